@@ -1,0 +1,12 @@
+// The library's terms of use, all in minutes.
+
+pub const first_session = 30
+pub const extension = 10
+pub const warning = 5
+pub const daily_limit = 120
+
+// A booked desk is held for this long after the booking starts.
+pub const booking_hold = 10
+
+// Someone who turns up at the very end of the hold can still be given the full warning.
+pub const shortest_booking = booking_hold + warning
