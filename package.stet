@@ -5,3 +5,5 @@ limits src/main.stet
   may read args
 
 foreign src/records sandboxed
+
+foreign src/old_scheduler sandboxed

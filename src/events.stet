@@ -1,0 +1,45 @@
+// What a scheduler is told each minute, and what a patron goes through.
+import glue
+import ./clock { Minute }
+import ./day { Booking, DeskId, PatronId }
+
+// A scheduler isn't told how long anyone's work will take, or how long they'll wait.
+pub data Request { patron: PatronId, needs_accessible: Bool, booking: Booking? = none }
+
+pub type Happening =
+  | arrives(Request)
+  | finishes(DeskId)
+  | gives_up(PatronId)
+  | breaks(DeskId)
+  | is_repaired(DeskId)
+
+// Why a session has to end.
+pub type Reason = someone_waiting | desk_booked | daily_limit | closing | out_of_order
+
+pub data Seat { desk: DeskId, until: Minute }
+pub data Notice { until: Minute, reason: Reason }
+
+pub type Event =
+  // A scheduler decides these.
+  | seated(Seat)
+  | extended(until: Minute)
+  | warned(Notice)
+  | signed_out(Reason)
+  | keeps(minutes: Minute)
+  | sent_to_back
+  | turned_away
+  | booking_lapsed
+  // These just happen.
+  | arrived
+  | waits
+  | terminal_failed
+  | finished
+  | gave_up
+  | closed_out
+
+pub data Decision { patron: PatronId, event: Event }
+
+pub trait Scheduler {
+  // Is called once for every minute from opening to closing, inclusive.
+  step(edit self, now: Minute, happenings: [Happening]) -> List<Decision> fails glue.LibraryError
+}
