@@ -1,0 +1,115 @@
+// The new rules for one session: when it's extended, warned and ended, and what's kept of it if its
+// terminal fails.
+import ./clock { Length, Minute }
+import ./events { Reason }
+import ./terms
+
+pub data Session {
+  ends: Minute,
+  warned_at: Minute? = none,
+  warned_earlier: Size = 0,  // minutes of warning that were had at a terminal that then failed
+}
+
+// The time that a session can't be extended past, even if nobody is waiting.
+pub data Limit { at: Minute, reason: Reason }
+
+pub type Verdict = carry_on | extend | warn(Reason) | sign_out(Reason)
+
+// What a patron holds on to while they wait for a replacement terminal.
+pub data Kept { minutes: Length, warned_earlier: Size = 0 }
+
+pub spec fn Session.has_had_full_warning(self, now: Int) -> Bool {
+  @warned_at is some(at) and now - at + @warned_earlier >= terms.warning
+}
+
+// Whether the session can still end on time, with the full warning. Every session starts out so,
+// and stays so as long as it's reviewed each minute.
+pub spec fn Session.is_on_track(self, now: Int) -> Bool {
+  match @warned_at {
+    some(at) => at <= now <= @ends and @ends - at + @warned_earlier >= terms.warning
+    none => now < @ends and @ends - now + @warned_earlier >= terms.warning
+  }
+}
+
+// Returns the session that runs from now until `ends`, unless that's too short for a full warning.
+pub fn Session.start(now: Minute, ends: Minute, warned_earlier: Size = 0) -> Session? {
+  claim (result is not none) == (now < ends and ends - now + warned_earlier >= terms.warning)
+  claim if result is some(session) {
+    session == Session { ends, warned_earlier } and session.is_on_track(now)
+  }
+
+  if now < ends and ends - now + warned_earlier >= terms.warning {
+    Session { ends, warned_earlier }
+  } else {
+    none
+  }
+}
+
+// Whether the session is near enough to its end for `review` to do anything.
+pub fn Session.is_due(self, now: Minute) -> Bool { @ends - now <= terms.warning }
+
+// An extension has to leave time for a fresh warning.
+pub fn Session.has_room(self, now: Minute, limit: Limit) -> Bool {
+  limit.at > @ends and limit.at - now > terms.warning
+}
+
+// Decides what becomes of the session this minute. `is_needed` says whether someone who's waiting
+// would get the desk when the session ends.
+pub fn Session.review(edit self, now: Minute, limit: Limit, is_needed: Bool) -> Verdict {
+  require now <= @ends
+
+  // Granted minutes are never taken away.
+  claim @ends >= old @ends
+  claim if result is :sign_out(_) { now == old @ends }
+
+  // Nobody is signed out without the full warning, and a warning only counts if it was announced.
+  claim if result is :sign_out(_) { (old self).has_had_full_warning(now) }
+  claim match result {
+    :warn(_) => self == Session { ..old self, warned_at: now }
+    :extend => @warned_at is none and @warned_earlier == 0
+    :carry_on | :sign_out(_) => self == old self
+  }
+
+  // Nobody overstays, or is extended into a booking, past their daily minutes or past closing.
+  claim if (old self).is_on_track(now) { result is :sign_out(_) or @is_on_track(now + 1) }
+  claim if result is :extend { old @ends < @ends <= limit.at and not is_needed }
+
+  // A patron may stay until someone else needs the desk, or the limit is near.
+  claim if result is :warn(_) | :sign_out(_) {
+    is_needed or limit.at <= old @ends or limit.at <= now + terms.warning
+  }
+
+  if not @is_due(now) { return :carry_on }
+  has_room = @has_room(now, limit)
+  if has_room and not is_needed {
+    self = Session { ends: min(@ends + terms.extension, limit.at) }
+    return :extend
+  }
+
+  reason = if has_room { Reason.someone_waiting } else { limit.reason }
+  warned_at = @warned_at else {
+    @warned_at = now
+    return :warn(reason)
+  }
+
+  is_fully_warned = now - warned_at + @warned_earlier >= terms.warning
+  if now == @ends and is_fully_warned { :sign_out(reason) } else { :carry_on }
+}
+
+// Returns what's kept when the terminal fails, which is nothing if the time was up anyway.
+pub fn Session.interrupt(self, now: Minute) -> Kept? {
+  require now <= @ends
+  claim (result is none) == (now == @ends)
+  claim if result is some(kept) { kept.minutes == @ends - now }
+  claim if result is none and @is_on_track(now) { @has_had_full_warning(now) }
+
+  // The warning pauses with the session, so what's kept is always enough to start another.
+  claim if result is some(kept) {
+    kept.warned_earlier == @warned_earlier + now - (@warned_at else now)
+      and if @is_on_track(now) { kept.minutes + kept.warned_earlier >= terms.warning }
+  }
+
+  if now == @ends { return none }
+  warned_here = if @warned_at is some(at) { now - at } else { 0 }
+  Kept { minutes: @ends - now, warned_earlier: @warned_earlier + warned_here }
+}

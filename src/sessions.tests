@@ -1,0 +1,38 @@
+const closing = Limit { at: 1000, reason: :closing }
+
+test "ten more minutes are granted five minutes before the end" {
+  var session = Session { ends: 630 }
+  expect session.review(624, closing, false) == :carry_on
+  expect session.review(625, closing, false) == :extend and session.ends == 640
+}
+
+test "an extension stops at the limit, which is then the reason for the warning" {
+  booked = Limit { at: 633, reason: :desk_booked }
+  var session = Session { ends: 630 }
+  expect session.review(625, booked, false) == :extend and session.ends == 633
+  expect session.review(628, booked, each(false, true)) == :warn(:desk_booked)
+}
+
+test "a desk that's needed is given up after five minutes' warning" {
+  var session = Session { ends: 630 }
+  expect session.review(625, closing, true) == :warn(:someone_waiting)
+  for now in 626..630 { expect session.review(now, closing, true) == :carry_on }
+  expect session.review(630, closing, true) == :sign_out(:someone_waiting)
+}
+
+test "a warning is withdrawn if the need passes, even at the last moment" {
+  var session = Session { ends: 630, warned_at: 625 }
+  expect session.review(each(626..631), closing, false) == :extend
+  expect session == Session { ends: 640 }
+}
+
+test "a failure pauses the warning" {
+  kept = Session { ends: 630, warned_at: 625 }.interrupt(628)
+  expect kept == Kept { minutes: 2, warned_earlier: 3 }
+  expect Session.start(700, 701, 3) is none
+
+  var session = Session.start(700, 702, 3) else panic("two minutes complete the warning")
+  expect session.review(700, closing, true) == :warn(:someone_waiting)
+  expect session.review(701, closing, true) == :carry_on
+  expect session.review(702, closing, true) == :sign_out(:someone_waiting)
+}
