@@ -1,0 +1,133 @@
+// The new waiting list: what each patron could be offered at a desk, and whose turn it is.
+import ./clock { Minute }
+import ./day { Booking, DeskId, PatronId }
+import ./sessions { Kept, Session }
+import ./terms
+
+pub type Entitlement =
+  | replacement(Kept)
+  | booking(Booking)
+  | walk_in(allowance: Minute)  // the daily minutes that they have to spend
+
+pub data Waiter { patron: PatronId, needs_accessible: Bool, entitlement: Entitlement }
+
+// A working desk that's empty at the time `at`.
+pub data Opening {
+  desk: DeskId,
+  is_accessible: Bool,
+  at: Minute,
+  // its next booking, or closing. It's not after `at` if the desk is being held
+  free_until: Minute,
+  closes: Minute,
+} where free_until <= closes
+
+// Returns the session that this patron would get, or none if the desk doesn't suit them.
+pub fn Waiter.offer(self, opening: Opening) -> Session? {
+  claim if result is some(session) { @is_fair(opening, session) }
+
+  // A replacement is never refused if the kept minutes fit.
+  claim if @entitlement is :replacement(kept)
+      and kept.minutes + kept.warned_earlier >= terms.warning {
+    if (opening.is_accessible or not @needs_accessible)
+        and opening.at + kept.minutes <= opening.free_until {
+      result is not none
+    }
+  }
+
+  if @needs_accessible and not opening.is_accessible { return none }
+  now = opening.at
+  is_booked_later = opening.free_until < opening.closes
+  match @entitlement {
+    :replacement(kept) => {
+      if is_booked_later and now + kept.minutes > opening.free_until { return none }
+      Session.start(now, min(now + kept.minutes, opening.closes), kept.warned_earlier)
+    }
+    :booking(booking) => {
+      if booking.desk != opening.desk or now < booking.span.starts { return none }
+      Session.start(now, booking.span.ends)
+    }
+    :walk_in(allowance) => {
+      if is_booked_later and opening.free_until - now < terms.shortest_gap { return none }
+      Session.start(now, min(now + min(terms.first_session, allowance), opening.free_until))
+    }
+  }
+}
+
+// What has to be true of any session that a patron is given.
+pub spec fn Waiter.is_fair(self, opening: Opening, session: Session) -> Bool {
+  session.is_on_track(opening.at)
+    and session.warned_at is none
+    and (opening.is_accessible or not @needs_accessible)
+    and match @entitlement {
+      // They get exactly the minutes that they kept, unless the library closes first.
+      :replacement(kept) => session.ends == min(opening.at + kept.minutes, opening.closes)
+        and session.ends <= opening.free_until
+        and session.warned_earlier == kept.warned_earlier
+      :booking(booking) => opening.desk == booking.desk
+        and session.ends == booking.span.ends
+        and session.warned_earlier == 0
+      :walk_in(allowance) => session.ends <= min(opening.at + allowance, opening.free_until)
+        and session.warned_earlier == 0
+    }
+}
+
+pub fn Waiter.is_displaced(self) -> Bool { @entitlement is :replacement(_) }
+
+// In the order in which they joined.
+pub type WaitingList { pub readonly waiters: List<Waiter> = [] }
+
+pub fn WaitingList.new() -> WaitingList { WaitingList {} }
+
+pub fn WaitingList.join(edit self, waiter: Waiter) { @waiters.push(waiter) }
+
+pub fn WaitingList.remove(edit self, patron: PatronId) {
+  @waiters.retain(waiter => waiter.patron != patron)
+}
+
+// Returns the position of the patron whose turn it is, among those whom the desk suits.
+pub fn WaitingList.find_next(self, opening: Opening) -> Size? {
+  // No desk is left empty if it suits someone.
+  claim (result is none) == every waiter in @waiters { waiter.offer(opening) is none }
+  claim if result is some(chosen) {
+    chosen < @waiters.size and @waiters[chosen].offer(opening) is not none
+  }
+
+  // A patron whose terminal failed is only ever passed over for one whose terminal failed earlier.
+  claim if result is some(chosen) {
+    every place, waiter in @waiters {
+      if waiter.is_displaced() and waiter.offer(opening) is not none {
+        @waiters[chosen].is_displaced() and chosen <= place
+      }
+    }
+  }
+
+  // Anyone else is only passed over for someone with a failed terminal or a need for this desk.
+  claim if result is some(chosen) {
+    every place, waiter in @waiters {
+      if place < chosen and waiter.offer(opening) is not none {
+        @waiters[chosen].is_displaced()
+          or (@waiters[chosen].needs_accessible and not waiter.needs_accessible)
+      }
+    }
+  }
+
+  @waiters.find_where(waiter => waiter.is_displaced() and waiter.offer(opening) is not none)
+    else @waiters.find_where(
+      waiter => waiter.needs_accessible and waiter.offer(opening) is not none
+    )
+    else @waiters.find_where(waiter => waiter.offer(opening) is not none)
+}
+
+// Takes the patron whose turn it is off the list, and returns them with their session.
+pub fn WaitingList.take_next(edit self, opening: Opening) -> (Waiter, Session)? {
+  claim match (old self).find_next(opening) {
+    none => result is none and self == old self
+    some(chosen) => result is some((waiter, session))
+      and waiter == (old @waiters)[chosen]
+      and waiter.is_fair(opening, session)
+      and @waiters == (old @waiters)[..chosen] + (old @waiters)[chosen + 1..]
+  }
+
+  waiter = @waiters.remove(try @find_next(opening))
+  (waiter, waiter.offer(opening) else panic("the desk suits whoever was found for it"))
+}

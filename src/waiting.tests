@@ -1,0 +1,52 @@
+import ./clock { Length, Span }
+
+fn desk(free_until: Minute = 1000, is_accessible: Bool = false) -> Opening {
+  Opening { desk: 0, is_accessible, at: 600, free_until, closes: 1000 }
+}
+
+fn walk_in(patron: PatronId, needs_accessible: Bool = false, allowance: Minute = 120) -> Waiter {
+  Waiter { patron, needs_accessible, entitlement: :walk_in(allowance) }
+}
+
+fn displaced(patron: PatronId, minutes: Length) -> Waiter {
+  Waiter { patron, needs_accessible: false, entitlement: :replacement(Kept { minutes }) }
+}
+
+// Returns the order in which patrons would get a desk like this one.
+fn order(waiters: List<Waiter>, opening: Opening) -> List<PatronId> {
+  var list = WaitingList { waiters }, patrons = List<PatronId>()
+  while list.take_next(opening) is some((waiter, _)) { patrons.push(waiter.patron) }
+  patrons
+}
+
+test "a walk-in gets half an hour, or what there's room for" {
+  expect walk_in(0).offer(desk())?.ends == 630
+  expect walk_in(0, allowance: 5).offer(desk())?.ends == 605
+  expect walk_in(0, allowance: 4).offer(desk()) is none
+  expect walk_in(0).offer(desk(free_until: 615))?.ends == 615
+  expect walk_in(0).offer(desk(free_until: each(614, 600, 595))) is none
+  expect walk_in(0).offer(Opening { ..desk(), at: 995 })?.ends == 1000
+  expect walk_in(0).offer(Opening { ..desk(), at: 996 }) is none
+}
+
+test "a replacement has to fit before the next booking, and stops at closing" {
+  expect displaced(0, 47).offer(desk(free_until: 647))?.ends == 647
+  expect displaced(0, 47).offer(desk(free_until: 646)) is none
+  expect displaced(0, 47).offer(Opening { ..desk(), at: 980 })?.ends == 1000
+}
+
+test "a booking is for its own desk, from its start to its end" {
+  booking = Booking { patron: 0, desk: 0, span: Span { starts: 600, ends: 660 } }
+  waiter = Waiter { ..walk_in(0), entitlement: :booking(booking) }
+  held = desk(free_until: 600)
+  expect waiter.offer(Opening { ..held, at: each(600, 610) })?.ends == 660
+  expect waiter.offer(Opening { ..held, at: 599 }) is none
+  expect waiter.offer(Opening { ..desk(), desk: 1 }) is none
+}
+
+test "failed terminals go first, then a need for the accessible desk, then the earliest" {
+  waiters = [walk_in(0), walk_in(1, true), displaced(2, 40), walk_in(3), displaced(4, 10)]
+  expect order(copy waiters, desk(is_accessible: true)) == [2, 4, 1, 0, 3]
+  expect order(copy waiters, desk()) == [2, 4, 0, 3]
+  expect order(copy waiters, desk(free_until: 620)) == [4, 0, 3]
+}
