@@ -1,0 +1,60 @@
+// The advance bookings that are still to be honored.
+import ./clock { Minute }
+import ./day { Booking, Day, DeskId, PatronId }
+import ./terms
+
+type Slot { booking: Booking, is_checked_in: Bool = false }
+
+pub type Diary {
+  slots: List<List<Slot>>,  // by desk
+  reserved: List<Int>,      // by patron, the minutes of their bookings that are still here
+}
+
+pub fn Diary.new(day: Day) -> Diary {
+  Diary {
+    slots: day.desks.map(desk => desk.bookings.map(booking => Slot { booking })),
+    reserved: day.patrons.map(patron => patron.bookings.sum(booking => booking.span.minutes())),
+  }
+}
+
+// Returns the time by which anyone else has to have left the desk.
+pub fn Diary.free_until(self, desk: DeskId, closes: Minute) -> Minute {
+  claim result <= closes and every slot in @slots[desk] { result <= slot.booking.span.starts }
+  claim result == closes or any slot in @slots[desk] { result == slot.booking.span.starts }
+
+  var earliest = closes
+  for slot in @slots[desk] { earliest = min(earliest, slot.booking.span.starts) }
+  earliest
+}
+
+// Returns how many of a patron's daily minutes are set aside for their bookings.
+pub fn Diary.reserved_for(self, patron: PatronId) -> Int { @reserved[patron] }
+
+// Returns false if the booking has lapsed, or has already been used.
+pub fn Diary.check_in(edit self, booking: Booking) -> Bool {
+  edit slot = @slots[booking.desk].first_where(slot => slot.booking == booking) else return false
+  slot.is_checked_in = true
+  true
+}
+
+// Removes a booking, once its patron has been given the minutes or has failed to come.
+pub fn Diary.settle(edit self, booking: Booking) {
+  edit slots = @slots[booking.desk]
+  _ = slots.remove(slots.find_where(slot => slot.booking == booking) else panic("it's still here"))
+  @reserved[booking.patron] -= booking.span.minutes()
+}
+
+// Removes and returns the bookings that have been held long enough with no sign of their patrons.
+pub fn Diary.lapse(edit self, now: Minute) -> List<Booking> {
+  var lapsed = List<Booking>()
+  for slots in @slots {
+    for Slot { booking, is_checked_in } in slots {
+      if not is_checked_in and now >= booking.span.starts + terms.booking_hold {
+        lapsed.push(booking)
+      }
+    }
+  }
+
+  for booking in lapsed { @settle(booking) }
+  lapsed
+}

@@ -1,0 +1,19 @@
+import ./helpers { morning }
+
+test "a booking holds its desk and its minutes until it's used or lapses" {
+  day = morning(["desk 1", "desk 2", "booking Ben 1 11:00-11:20", "booking Ben 1 10:00-10:30"])
+  [late, early] = day.desks[0].bookings else panic("there are two")
+  var diary = Diary.new(day)
+  expect diary.free_until(0, 720) == 600 and diary.free_until(1, 720) == 720
+  expect diary.reserved_for(1) == 50 and diary.reserved_for(2) == 0
+
+  expect diary.lapse(609).is_empty()
+  expect diary.lapse(610) == [early]
+  expect not diary.check_in(early)
+  expect diary.free_until(0, 720) == 660 and diary.reserved_for(1) == 20
+
+  expect diary.check_in(late)
+  expect diary.lapse(670).is_empty()
+  diary.settle(late)
+  expect diary.free_until(0, 720) == 720 and diary.reserved_for(1) == 0
+}
