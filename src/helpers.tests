@@ -1,6 +1,7 @@
 import ./clock
 import ./day { Day }
 import ./day_file
+import ./new_scheduler { NewScheduler }
 import ./old_scheduler { OldScheduler }
 import ./simulation { Story }
 import ./wording
@@ -15,6 +16,11 @@ pub fn morning(lines: [Str]) -> Day {
 
 pub fn play_old(day: Day) -> Played {
   var scheduler = OldScheduler.new(day)
+  Played { day, stories: simulation.play(day, edit scheduler) }
+}
+
+pub fn play_new(day: Day) -> Played {
+  var scheduler = NewScheduler.new(day)
   Played { day, stories: simulation.play(day, edit scheduler) }
 }
 

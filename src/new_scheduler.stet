@@ -1,0 +1,227 @@
+// The new scheduler. The C records say who is at each desk, until when, and how many daily minutes
+// everyone has left. This module puts those facts to the rules in sessions, waiting and diary, and
+// writes their answers back.
+import ./clock { Minute }
+import ./day { Day, DeskId, PatronId }
+import ./diary { Diary }
+import ./events { Decision, Event, Happening, Notice, Request, Scheduler, Seat }
+import ./records { Ledger, Occupant }
+import ./sessions { Kept, Limit, Session }
+import ./terms
+import ./waiting { Entitlement, Opening, Waiter, WaitingList }
+
+// What the C records don't hold. All but the first field are about the desk's latest session.
+type Desk {
+  is_accessible: Bool,
+  needs_accessible: Bool = false,
+  warned_at: Minute? = none,
+  warned_earlier: Size = 0,
+}
+
+pub type NewScheduler {
+  ledger: Ledger,
+  closes: Minute,
+  desks: List<Desk>,
+  diary: Diary,
+  waiting: WaitingList,
+  decisions: List<Decision> = [],  // this minute's, so far
+}
+
+// A session that's near its end.
+type Due { desk: DeskId, patron: PatronId, session: Session, limit: Limit, minutes_left: Minute }
+
+pub fn NewScheduler.new(day: Day) -> NewScheduler {
+  NewScheduler {
+    ledger: Ledger.open(day.desks.size, day.patrons.size, terms.daily_limit),
+    closes: day.hours.ends,
+    desks: day.desks.map(desk => Desk { is_accessible: desk.is_accessible }),
+    diary: Diary.new(day),
+    waiting: WaitingList.new(),
+  }
+}
+
+pub NewScheduler is Scheduler {
+  fn step(edit self, now: Minute, happenings: [Happening]) -> List<Decision> {
+    for happening in happenings { @note(happening, now) }
+    for booking in @diary.lapse(now) { @tell(booking.patron, :booking_lapsed) }
+    @displace_bookings(now)
+
+    // Empty desks are filled first, so that nobody is signed out for a patron who could have had
+    // one. Warnings come last, since a session that starts now may be short enough to need one.
+    @fill_empty_desks(now)
+    @review_ending(now)
+    @review_upcoming(now)
+    replace(edit @decisions, [])
+  }
+}
+
+fn NewScheduler.tell(edit self, patron: PatronId, event: Event) {
+  @decisions.push(Decision { patron, event })
+}
+
+fn NewScheduler.note(edit self, happening: Happening, now: Minute) {
+  match happening {
+    :arrives(request) => @admit(request)
+    :finishes(desk) => _ = @ledger.sign_out(desk, now)
+    :gives_up(patron) => @waiting.remove(patron)
+    :breaks(desk) => {
+      if @ledger.terminal(desk) is :in_use(occupant) { @displace(desk, occupant, now) }
+      @ledger.mark_out_of_order(desk)
+    }
+    :is_repaired(desk) => @ledger.mark_repaired(desk)
+  }
+}
+
+fn NewScheduler.admit(edit self, request: Request) {
+  Request { patron, needs_accessible, .. } = request
+  var entitlement = Entitlement.walk_in(@allowance(patron))
+  if request.booking is some(booking) and @diary.check_in(booking) {
+    entitlement = :booking(booking)
+  }
+
+  if entitlement is :walk_in(allowance) and allowance < terms.warning {
+    @tell(patron, :turned_away)
+  } else {
+    @waiting.join(Waiter { patron, needs_accessible, entitlement })
+  }
+}
+
+// Returns the daily minutes that a patron can spend without eating into their own bookings.
+fn NewScheduler.allowance(self, patron: PatronId) -> Minute {
+  @ledger.minutes_left(patron) - @diary.reserved_for(patron)
+}
+
+fn NewScheduler.displace(edit self, desk: DeskId, occupant: Occupant, now: Minute) {
+  _ = @ledger.sign_out(desk, now)
+  match @session(desk, occupant).interrupt(now) {
+    some(kept) => @await_replacement(occupant.patron, @desks[desk].needs_accessible, kept)
+    none => @tell(occupant.patron, :signed_out(:out_of_order))
+  }
+}
+
+// A patron who finds their booked desk out of order is treated as if it had failed under them.
+fn NewScheduler.displace_bookings(edit self, now: Minute) {
+  for waiter in @waiting.waiters.filter(waiter => waiter.entitlement is :booking(_)) {
+    :booking(booking) = waiter.entitlement else continue
+    if now < booking.span.starts or @ledger.terminal(booking.desk) is not :out_of_order { continue }
+    @waiting.remove(waiter.patron)
+    @diary.settle(booking)
+    kept = Kept { minutes: booking.span.ends - now }
+    @await_replacement(waiter.patron, waiter.needs_accessible, kept)
+  }
+}
+
+fn NewScheduler.await_replacement(edit self, patron: PatronId, needs_accessible: Bool, kept: Kept) {
+  @waiting.join(Waiter { patron, needs_accessible, entitlement: :replacement(kept) })
+  @tell(patron, :keeps(kept.minutes))
+}
+
+fn NewScheduler.opening(self, desk: DeskId, at: Minute) -> Opening {
+  free_until = @diary.free_until(desk, @closes)
+  Opening { desk, is_accessible: @desks[desk].is_accessible, at, free_until, closes: @closes }
+}
+
+// Accessible desks go last, to keep them for those who need them. Of the others, those that are
+// about to be booked go last.
+fn NewScheduler.fill_empty_desks(edit self, now: Minute) {
+  var openings = List<Opening>()
+  for desk, terminal in @ledger.terminals() {
+    if terminal is :free { openings.push(@opening(desk, now)) }
+  }
+
+  openings.sort_by(opening => {
+    (opening.is_accessible, -min(opening.free_until - now, terms.first_session))
+  })
+
+  for opening in openings { @fill(opening) }
+}
+
+fn NewScheduler.fill(edit self, opening: Opening) {
+  (waiter, session) = @waiting.take_next(opening) else return
+  if waiter.entitlement is :booking(booking) { @diary.settle(booking) }
+  @ledger.sign_in(opening.desk, waiter.patron, opening.at, session.ends)
+  @desks[opening.desk].needs_accessible = waiter.needs_accessible
+  @save_warning(opening.desk, session)
+  @tell(waiter.patron, :seated(Seat { desk: opening.desk, until: session.ends }))
+}
+
+fn NewScheduler.session(self, desk: DeskId, occupant: Occupant) -> Session {
+  Desk { warned_at, warned_earlier, .. } = @desks[desk]
+  Session { ends: occupant.ends, warned_at, warned_earlier }
+}
+
+fn NewScheduler.save_warning(edit self, desk: DeskId, session: Session) {
+  @desks[desk].warned_at = session.warned_at
+  @desks[desk].warned_earlier = session.warned_earlier
+}
+
+fn NewScheduler.limit(self, desk: DeskId, occupant: Occupant) -> Limit {
+  runs_out = occupant.ends + @allowance(occupant.patron)
+  free_until = @diary.free_until(desk, @closes)
+  if @closes <= min(runs_out, free_until) { return Limit { at: @closes, reason: :closing } }
+  if runs_out <= free_until { return Limit { at: runs_out, reason: :daily_limit } }
+  Limit { at: free_until, reason: :desk_booked }
+}
+
+// Returns the sessions that are near their ends, in the order in which they should make way: the
+// soonest, then those that have to end anyway, then ordinary desks, then the day's heaviest users.
+fn NewScheduler.due_sessions(self, now: Minute) -> List<Due> {
+  var due = List<Due>()
+  for desk, terminal in @ledger.terminals() {
+    :in_use(occupant) = terminal else continue
+    session = @session(desk, occupant)
+    if not session.is_due(now) { continue }
+    patron = occupant.patron
+    minutes_left = @ledger.minutes_left(patron)
+    due.push(Due { desk, patron, session, limit: @limit(desk, occupant), minutes_left })
+  }
+
+  due.sorted_by(each => {
+    has_room = each.session.has_room(now, each.limit)
+    (each.session.ends, has_room, @desks[each.desk].is_accessible, each.minutes_left)
+  })
+}
+
+// Each desk that's given up is filled at once, before the next session is judged to be needed.
+fn NewScheduler.review_ending(edit self, now: Minute) {
+  for due in @due_sessions(now) {
+    if due.session.ends > now { break }
+    opening = @opening(due.desk, now)
+    @review(due, now, @waiting.find_next(opening) is not none)
+    if @ledger.terminal(due.desk) is :free { @fill(opening) }
+  }
+}
+
+// Each waiting patron is matched with one desk that's coming free, so only that session is warned.
+fn NewScheduler.review_upcoming(edit self, now: Minute) {
+  var unmatched = copy @waiting
+  for due in @due_sessions(now) {
+    @review(due, now, unmatched.take_next(@opening(due.desk, due.session.ends)) is not none)
+  }
+}
+
+fn NewScheduler.review(edit self, due: Due, now: Minute, is_needed: Bool) {
+  claim before Ledger.sign_out(_, desk, at) {
+    desk == due.desk and at == due.session.ends and due.session.has_had_full_warning(at)
+  }
+
+  claim before Ledger.extend(_, desk, ends) {
+    desk == due.desk and due.session.ends < ends <= due.limit.at
+  }
+
+  var session = due.session
+  match session.review(now, due.limit, is_needed) {
+    :carry_on => {}
+    :extend => {
+      @ledger.extend(due.desk, session.ends)
+      @tell(due.patron, :extended(session.ends))
+    }
+    :warn(reason) => @tell(due.patron, :warned(Notice { until: session.ends, reason }))
+    :sign_out(reason) => {
+      _ = @ledger.sign_out(due.desk, now)
+      @tell(due.patron, :signed_out(reason))
+    }
+  }
+
+  @save_warning(due.desk, session)
+}

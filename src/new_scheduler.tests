@@ -1,0 +1,149 @@
+// These tests play small days against the real C records.
+import ./helpers { morning, play_new }
+
+test "with nobody waiting, a patron stays until the daily minutes run out" {
+  played = play_new(morning([
+    "desk 1",
+    "visit Ben 09:00 needs 200 waits 5",
+    "visit Ben 11:30 needs 9 waits 5",
+  ]))
+
+  expect played.of("Ben", from: "10:45") == [
+    "10:45 extended until 11:00",
+    "10:55 warned: ends 11:00, daily limit",
+    "11:00 signed out: daily limit",
+    "11:30 arrives",
+    "11:30 turned away: daily minutes used up",
+  ]
+}
+
+test "an extension is kept, even though someone is now waiting" {
+  played = play_new(morning([
+    "desk 1",
+    "visit Ben 09:00 needs 90 waits 5",
+    "visit Cy 09:31 needs 9 waits 30",
+  ]))
+
+  expect played.of("Ben", from: "09:25") == [
+    "09:25 extended until 09:40",
+    "09:35 warned: ends 09:40, someone is waiting",
+    "09:40 signed out: someone is waiting",
+  ]
+  expect played.of("Cy").has("09:40 gets desk 1 until 10:10")
+}
+
+test "one waiting patron ends one session, that of the day's heavier user" {
+  played = play_new(morning([
+    "desk 1",
+    "desk 2",
+    "visit Ben 09:00 needs 1 waits 5",
+    "visit Cy 09:00 needs 90 waits 5",
+    "visit Ben 09:10 needs 90 waits 5",
+    "visit Di 09:33 needs 9 waits 30",
+  ]))
+
+  expect played.of("Ben").has("09:35 extended until 09:50")
+  expect played.of("Cy").last() == "09:40 signed out: someone is waiting"
+}
+
+test "a warning is withdrawn when the patron who was waiting leaves" {
+  played = play_new(morning([
+    "desk 1",
+    "visit Ben 09:00 needs 33 waits 5",
+    "visit Cy 09:20 needs 9 waits 10",
+  ]))
+
+  expect played.of("Ben", from: "09:25") == [
+    "09:25 warned: ends 09:30, someone is waiting",
+    "09:30 extended until 09:40",
+    "09:33 finishes",
+  ]
+}
+
+test "accessible desks are given out last, and a wait for one holds up nobody else" {
+  played = play_new(morning([
+    "desk 1 accessible",
+    "desk 2",
+    "visit Ben 09:00 needs 90 waits 5",
+    "visit Cy 09:01 needs 90 waits 5",
+    "visit Ada 09:10 needs 9 waits 60",
+  ]))
+
+  expect played.of("Ben", from: "09:00").has("09:00 gets desk 2 until 09:30")
+  expect played.of("Ben").has("09:25 extended until 09:40")
+  expect played.of("Ada").has("09:31 gets desk 1 until 10:01")
+}
+
+test "sessions stop short of a booking, whose desk is held for ten minutes" {
+  played = play_new(morning([
+    "desk 1",
+    "booking Cy 1 09:35-10:05",
+    "booking Di 1 10:05-10:35",
+    "visit Ben 09:00 needs 90 waits 5",
+    "visit Cy 09:45 needs 60 waits 5 booked 09:35",
+    "visit Di 10:16 needs 9 waits 5 booked 10:05",
+  ]))
+
+  expect played.of("Ben", from: "09:25") == [
+    "09:25 extended until 09:35",
+    "09:30 warned: ends 09:35, the desk is booked",
+    "09:35 signed out: the desk is booked",
+  ]
+  expect played.of("Cy").has("09:45 gets desk 1 until 10:05")
+  expect played.of("Di")
+    == ["10:15 booking lapses", "10:16 arrives", "10:16 gets desk 1 until 10:46", "10:25 finishes"]
+}
+
+test "an earlier visit can't spend the minutes of a booking" {
+  played = play_new(morning([
+    "desk 1",
+    "booking Ben 1 10:20-12:00",
+    "visit Ben 09:00 needs 90 waits 5",
+    "visit Ben 10:20 needs 100 waits 5 booked 10:20",
+  ]))
+
+  expect played.of("Ben").has("09:20 signed out: daily limit")
+  expect played.of("Ben").last() == "12:00 finishes"
+}
+
+test "a patron whose terminal fails keeps the unused minutes, and goes first" {
+  played = play_new(morning([
+    "desk 1",
+    "fault 1 09:12-09:15",
+    "visit Ben 09:00 needs 25 waits 60",
+    "visit Cy 09:05 needs 9 waits 60",
+  ]))
+
+  expect played.of("Ben", from: "09:12") == [
+    "09:12 terminal fails",
+    "09:12 keeps 18 minutes and goes first",
+    "09:12 waits",
+    "09:15 gets desk 1 until 09:33",
+    "09:28 finishes",
+  ]
+}
+
+test "a failure during the warning pauses it, and one at its end leaves nothing" {
+  visits = "desk 1\nvisit Ben 09:00 needs 90 waits 60\nvisit Cy 09:05 needs 9 waits 60"
+  expect play_new(morning([visits, "fault 1 09:28-09:40"])).of("Ben", from: "09:40") == [
+    "09:40 gets desk 1 until 09:42",
+    "09:40 warned: ends 09:42, someone is waiting",
+    "09:42 signed out: someone is waiting",
+  ]
+  expect play_new(morning([visits, "fault 1 09:30-09:40"])).of("Ben", from: "09:30")
+    == ["09:30 terminal fails", "09:30 signed out: no minutes were left"]
+}
+
+test "a booking at a broken desk moves to another that suits" {
+  played = play_new(morning([
+    "desk 1 accessible",
+    "desk 2",
+    "desk 3 accessible",
+    "fault 1 09:00-12:00",
+    "booking Ada 1 10:00-10:45",
+    "visit Ada 09:55 needs 9 waits 5 booked 10:00",
+  ]))
+
+  expect played.of("Ada", from: "10:00")
+    == ["10:00 keeps 45 minutes and goes first", "10:00 gets desk 3 until 10:45", "10:09 finishes"]
+}
