@@ -1,14 +1,22 @@
-// ten-more-minutes FILE
+// ten-more-minutes [FILE] [--seed N] [--desks N] [--patrons N]
 //
-// Reads a day at the library, and prints it back.
+// Invents a day at the library, or reads one, and prints it.
 import cli
 import io
 import system
 import ./day { Day }
 import ./day_file
+import ./invent { Count }
 
-// Reads a day at the library, and prints it back.
-data Options { file: cli.File }
+// Invents a day at the library, or reads one, and prints it.
+data Options {
+  file: cli.File?,  // a day to read, in place of inventing one
+  seed: Int?,       // which day to invent (default 1)
+  desks: Count?,    // how many desks to invent (default 4)
+  patrons: Count?,  // how many patrons to invent (default 30)
+}
+  where file is none or (seed is none and desks is none and patrons is none),
+    "--seed, --desks and --patrons are for an invented day, and not for a FILE"
 
 Options is cli.Cli { file as "FILE" }
 
@@ -27,7 +35,12 @@ fn read_day(file: cli.File) -> Day {
 }
 
 fn run(options: Options) {
-  output = day_file.format(read_day(options.file))
+  day = match options.file {
+    some(file) => read_day(file)
+    none => invent.day(options.seed else 1, options.desks else 4, options.patrons else 30)
+  }
+
+  output = day_file.format(day)
   io.with_stdout(add => add(output)) catch e {
     fail Failure { exit_code: 3, message: "the output is incomplete: {e}" }
   }

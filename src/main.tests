@@ -27,3 +27,24 @@ test "a file that's missing or wrong is reported" with scenarios {
     expect run_command("empty") == refusal(1, "empty: there's no day in this file")
   })
 }
+
+test "the options choose the invented day" with scenarios {
+  with_tool(() => {
+    expect run_command("") == CommandResult { stdout: day_file.format(invent.day(1, 4, 30)) }
+    expect run_command("--seed -7 --desks 2 --patrons 5")
+      == CommandResult { stdout: day_file.format(invent.day(-7, 2, 5)) }
+  })
+}
+
+test "options that make no sense are refused" with scenarios {
+  with_tool(() => {
+    (arguments, complaint) = each(
+      ("--desks 0", "has to be at least 1"),
+      ("--patrons -1", "has to be at least 1"),
+      ("day --seed 2", "not for a FILE"),
+    )
+
+    outcome = run_command(arguments)
+    expect outcome.exit_code == 2 and outcome.stdout == "" and outcome.stderr.contains(complaint)
+  })
+}

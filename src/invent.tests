@@ -1,0 +1,15 @@
+import ./day_file
+
+type Few = Int where 1 <= it <= 70
+
+test "an invented day can be saved and read back" (seed: Int, desks: Few, patrons: Few) {
+  text = day_file.format(day(seed, desks, patrons))
+  read_back = day_file.parse(text)
+  expect day_file.format(read_back) == text
+  expect read_back.desks.size == desks and read_back.patrons.size == patrons
+  expect read_back.desks.any(desk => desk.is_accessible)
+}
+
+test "the seed decides the day" {
+  expect day(1, 4, 30) == day(1, 4, 30) and day(1, 4, 30) != day(2, 4, 30)
+}
