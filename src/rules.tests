@@ -1,0 +1,266 @@
+// Holds whole days to the rules in NOTES.md. The referee sees only the day and what the patrons
+// were told. It has its own copies of the numbers, and calls none of the scheduler's code.
+import random
+import ./clock { Span }
+import ./day { Booking, Day, Visit }
+import ./events { Event, Reason, Seat }
+import ./helpers { play_new, play_old }
+import ./invent
+import ./simulation { Story }
+
+type Breach =
+  | minutes_taken
+  | booking_not_honored
+  | short_warning
+  | wrong_minutes_kept
+  | replacement_passed_over
+  | needless_sign_out
+  | desk_left_empty
+  | unsuitable_desk
+  | overstay
+  | over_daily_limit
+
+type Person {
+  visits: List<Visit>,  // those to come, in order
+  seat: Seat? = none,
+  is_waiting: Bool = false,
+  booking: Booking? = none,  // one that they've come for in time, and are still owed
+  kept: Int? = none,
+  is_warned: Bool = false,
+  minutes_warned: Int = 0,
+  minutes_used: Int = 0,
+}
+
+type Referee {
+  day: Day,
+  people: List<Person>,
+  claimed: List<Booking> = [],
+  given_to_walk_ins: List<Size> = [],    // desks, this minute
+  given_up_for_others: List<Size> = [],  // desks, this minute
+  breaches: Set<Breach> = Set(),
+}
+
+fn breaches(day: Day, stories: [Story]) -> Set<Breach> {
+  visits = day.visits.sorted_by(visit => visit.arrives)
+  people = List.filled_by(stories.size, patron => {
+    Person { visits: visits.filter(visit => visit.patron == patron) }
+  })
+
+  var referee = Referee { day, people }
+  for now in day.hours.starts..=day.hours.ends {
+    for patron, story in stories {
+      for entry in story.entries {
+        if entry.at == now { referee.see(patron, entry.event, now) }
+      }
+    }
+
+    referee.end_minute(now)
+  }
+
+  referee.breaches
+}
+
+fn Referee.demand(edit self, holds: Bool, breach: Breach) {
+  if not holds { @breaches.add(breach) }
+}
+
+fn Referee.see(edit self, patron: Size, event: Event, now: Int) {
+  var person = copy @people[patron]
+  match event {
+    :arrived => {
+      booking = person.visits.remove(0).booking
+      person = Person { visits: person.visits, minutes_used: person.minutes_used, is_waiting: true }
+      if booking is some(booked) and now <= booked.span.starts + 10 and not @claimed.has(booked) {
+        person.booking = booked
+        @claimed.push(booked)
+      }
+    }
+    :seated(seat) => {
+      if person.booking is some(booked) {
+        is_as_booked = seat.desk == booked.desk and seat.until == booked.span.ends
+        @demand(is_as_booked, :booking_not_honored)
+      } else if person.kept is some(kept) {
+        @demand(seat.until == min(now + kept, @day.hours.ends), :wrong_minutes_kept)
+      } else {
+        @given_to_walk_ins.push(seat.desk)
+      }
+
+      person = Person { ..person, seat, is_waiting: false, booking: none, kept: none }
+    }
+    :extended(until) => {
+      edit seat = person.seat else panic("only a session can be extended")
+      @demand(until > seat.until, :minutes_taken)
+      seat.until = until
+      person = Person { ..person, is_warned: false, minutes_warned: 0 }
+    }
+    :warned(notice) => {
+      @demand(notice.until == person.seat?.until, :minutes_taken)
+      person.is_warned = true
+    }
+    :terminal_failed => {
+      seat = person.seat else panic("only a terminal that's in use can fail under someone")
+      person = Person {
+        ..person,
+        seat: none,
+        is_waiting: true,
+        kept: seat.until - now,
+        is_warned: false,
+      }
+    }
+    :keeps(minutes) => {
+      if person.booking.take() is some(booked) {
+        @demand(@is_broken(booked.desk, now), :booking_not_honored)
+        person.kept = booked.span.ends - now
+      }
+
+      @demand(person.kept == minutes, :wrong_minutes_kept)
+    }
+    :signed_out(reason) => {
+      @demand(person.minutes_warned >= 5, :short_warning)
+      if person.seat is some(seat) {
+        @demand(now == seat.until, :minutes_taken)
+        @see_reason(reason, patron, seat.desk, now)
+      } else {
+        @demand(person.kept == 0, :wrong_minutes_kept)
+      }
+
+      person = Person { ..person, seat: none, is_waiting: false }
+    }
+    :turned_away | :gave_up | :closed_out | :finished => {
+      @demand(person.booking is none, :booking_not_honored)
+      if event is :turned_away { @demand(@spare_minutes(patron, now) < 5, :desk_left_empty) }
+      person = Person { ..person, seat: none, is_waiting: false }
+    }
+    :waits | :booking_lapsed | :sent_to_back => {}
+  }
+
+  @people[patron] = person
+}
+
+// The reason that's given for a sign-out has to be true, or about to be.
+fn Referee.see_reason(edit self, reason: Reason, patron: Size, desk: Size, now: Int) {
+  match reason {
+    :someone_waiting => @given_up_for_others.push(desk)
+    :desk_booked => @demand(@is_booked(desk, now, 6), :needless_sign_out)
+    :daily_limit => @demand(@spare_minutes(patron, now) <= 5, :needless_sign_out)
+    :closing => @demand(now + 5 >= @day.hours.ends, :needless_sign_out)
+    :out_of_order => @demand(false, :needless_sign_out)
+  }
+}
+
+fn Referee.end_minute(edit self, now: Int) {
+  occupied = @people.filter_map(person => person.seat?.desk)
+  @demand(Set.of(occupied).size == occupied.size, :unsuitable_desk)
+  @demand(@given_up_for_others.all(desk => occupied.has(desk)), :needless_sign_out)
+
+  for patron, person in copy @people {
+    if person.seat is some(seat) {
+      @demand(@suits(patron, seat.desk, now), :unsuitable_desk)
+      @demand(now < seat.until <= @day.hours.ends, :overstay)
+      @demand(person.minutes_used < 120, :over_daily_limit)
+      @people[patron].minutes_used += 1
+      if person.is_warned { @people[patron].minutes_warned += 1 }
+    } else if person.booking is some(booked) {
+      @demand(now < booked.span.starts, :booking_not_honored)
+    } else if person.is_waiting and now + 5 <= @day.hours.ends {
+      for desk in 0..@day.desks.size {
+        if not @suits(patron, desk, now) or @is_booked(desk, now, person.kept else 15) { continue }
+        @demand(occupied.has(desk), :desk_left_empty)
+        @demand(person.kept is none or not @given_to_walk_ins.has(desk), :replacement_passed_over)
+      }
+    }
+  }
+
+  @given_to_walk_ins.clear()
+  @given_up_for_others.clear()
+}
+
+fn Referee.is_broken(self, desk: Size, now: Int) -> Bool {
+  @day.desks[desk].faults.any(fault => fault.starts <= now < fault.ends)
+}
+
+fn Referee.suits(self, patron: Size, desk: Size, now: Int) -> Bool {
+  not @is_broken(desk, now)
+    and (@day.desks[desk].is_accessible or not @day.patrons[patron].needs_accessible)
+}
+
+// Whether a booking starts in the next so many minutes, or may still be being held.
+fn Referee.is_booked(self, desk: Size, now: Int, minutes: Int) -> Bool {
+  @day.desks[desk].bookings.any(booking => now - 10 < booking.span.starts < now + minutes)
+}
+
+fn Referee.spare_minutes(self, patron: Size, now: Int) -> Int {
+  ahead = @day.patrons[patron].bookings.filter(booking => now <= booking.span.starts + 10)
+  120 - @people[patron].minutes_used - ahead.sum(booking => booking.span.ends - booking.span.starts)
+}
+
+// A short day with far more bookings, faults and return visits than an invented one has.
+fn rough_day(seed: Int) -> Day {
+  var rng = random.new(seed), day = Day.new(Span { starts: 0, ends: 200 })
+  desks = rng.between(1, 4)
+  patrons = rng.between(1, 8)
+  for desk in 0..desks { _ = day.add_desk("{desk}", rng.chance(0.4)) }
+  for patron in 0..patrons { _ = day.add_patron("{patron}", rng.chance(0.25)) }
+
+  // A fault, a booking or a visit that conflicts with the rest is just left out.
+  for _ in 0..rng.below(6 * desks) {
+    starts = rng.below(200)
+    span = Span { starts, ends: min(starts + rng.between(1, 30), 200) }
+    day.add_fault(rng.below(desks), span) catch _ {}
+  }
+
+  for _ in 0..rng.below(4 * desks) {
+    starts = 5 * rng.below(38)
+    span = Span { starts, ends: min(starts + 5 * rng.between(3, 16), 200) }
+    booking = Booking { patron: rng.below(patrons), desk: rng.below(desks), span }
+    day.add_booking(booking) catch _ { continue }
+    for _ in 0..rng.below(3) {
+      arrives = max(starts + rng.between(-15, 13), 0)
+      needs = rng.between(1, 150)
+      patience = rng.between(1, 60)
+      day.add_visit(Visit { patron: booking.patron, arrives, needs, patience, booking }) catch _ {}
+    }
+  }
+
+  for _ in 0..rng.below(3 * patrons + 1) {
+    day.add_visit(Visit {
+      patron: rng.below(patrons),
+      arrives: rng.below(200),
+      needs: rng.between(1, 150),
+      patience: rng.between(1, 60),
+    })
+  }
+
+  day
+}
+
+test "the new scheduler keeps every rule on rough days" {
+  set_time_limit(120s)
+  day = rough_day(each(0..300))
+  expect breaches(day, play_new(day).stories).keys() == []
+}
+
+type Desks = Int where 1 <= it <= 6
+type Patrons = Int where 1 <= it <= 50
+
+test "the new scheduler keeps every rule on invented days" (
+  seed: Int,
+  desks: Desks,
+  patrons: Patrons,
+) {
+  set_time_limit(120s)
+  day = invent.day(seed, desks, patrons)
+  expect breaches(day, play_new(day).stories).keys() == []
+}
+
+test "the referee catches each of the old scheduler's habits, and nothing else" {
+  set_time_limit(120s)
+  var found = Set<Breach>()
+  for seed in 0..150 {
+    day = rough_day(seed)
+    found.add_all(breaches(day, play_old(day).stories))
+  }
+
+  expect Breach.all.filter(breach => not found.has(breach))
+    == [:unsuitable_desk, :overstay, :over_daily_limit]
+}
