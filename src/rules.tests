@@ -2,6 +2,7 @@
 // were told. It has its own copies of the numbers, and calls none of the scheduler's code.
 import random
 import ./clock { Span }
+import ./comparison { Harms }
 import ./day { Booking, Day, Visit }
 import ./events { Event, Reason, Seat }
 import ./helpers { play_new, play_old }
@@ -234,10 +235,16 @@ fn rough_day(seed: Int) -> Day {
   day
 }
 
+fn expect_rules_kept(day: Day) {
+  stories = play_new(day).stories
+  expect breaches(day, stories).keys() == []
+  for story in stories { expect comparison.harms(story) == Harms {} }
+}
+
 test "the new scheduler keeps every rule on rough days" {
   set_time_limit(120s)
   day = rough_day(each(0..300))
-  expect breaches(day, play_new(day).stories).keys() == []
+  expect_rules_kept(day)
 }
 
 type Desks = Int where 1 <= it <= 6
@@ -250,7 +257,7 @@ test "the new scheduler keeps every rule on invented days" (
 ) {
   set_time_limit(120s)
   day = invent.day(seed, desks, patrons)
-  expect breaches(day, play_new(day).stories).keys() == []
+  expect_rules_kept(day)
 }
 
 test "the referee catches each of the old scheduler's habits, and nothing else" {

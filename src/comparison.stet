@@ -1,0 +1,88 @@
+// Runs one day through both schedulers, and measures how each patron fared.
+import ./clock { Minute }
+import ./day { Day, PatronId }
+import ./events { Seat }
+import ./new_scheduler { NewScheduler }
+import ./old_scheduler { OldScheduler }
+import ./simulation { Entry, Story }
+import ./terms
+
+// One patron's day under the old scheduler and under the new.
+pub data Pair { patron: PatronId, before: Story, after: Story }
+
+pub fn run(day: Day) -> List<Pair> {
+  var old_scheduler = OldScheduler.new(day), new_scheduler = NewScheduler.new(day)
+  before = simulation.play(day, edit old_scheduler)
+  after = simulation.play(day, edit new_scheduler)
+  List.filled_by(day.patrons.size, patron => {
+    Pair { patron, before: before[patron], after: after[patron] }
+  })
+}
+
+// Returns the minute in which the two stories part, or none if they're the same.
+pub fn Pair.parts_at(self) -> Minute? {
+  claim (result is none) == (@before.entries == @after.entries)
+
+  shared = shared_count(@before.entries, @after.entries)
+  match (@before.entries.get(shared), @after.entries.get(shared)) {
+    (some(first), some(second)) => min(first.at, second.at)
+    (some(only), none) | (none, some(only)) => only.at
+    (none, none) => none
+  }
+}
+
+// Returns how many entries the two have in common at the start.
+fn shared_count(first: [Entry], second: [Entry]) -> Size {
+  claim result <= min(first.size, second.size) and first[..result] == second[..result]
+  claim result == min(first.size, second.size) or first[result] != second[result]
+
+  var count = 0
+  while count < min(first.size, second.size) and first[count] == second[count] { count += 1 }
+  count
+}
+
+// Whether the stories would be the same if the desks had no names.
+pub fn Pair.has_same_times(self) -> Bool {
+  @before.entries.map(without_desk) == @after.entries.map(without_desk)
+}
+
+fn without_desk(entry: Entry) -> Entry {
+  :seated(seat) = entry.event else return entry
+  Entry { ..entry, event: :seated(Seat { ..seat, desk: 0 }) }
+}
+
+// Harms that the new scheduler promises not to do. They're counted from what the patron was told,
+// in the same way for both schedulers.
+pub data Harms {
+  minutes_taken: Int = 0,  // granted, and then lost to a sign-out
+  short_warnings: Int = 0,
+  sent_to_back: Int = 0,
+}
+
+pub fn harms(story: Story) -> Harms {
+  var harms = Harms {}, granted_until = 0, warned_at: Minute? = none, minutes_warned = 0
+  for Entry { at, event } in story.entries {
+    // A warning runs only while its patron is at a working terminal.
+    if event is :terminal_failed | :signed_out(_) and warned_at.take() is some(since) {
+      minutes_warned += at - since
+    }
+
+    if event is :arrived | :extended(_) | :sent_to_back {
+      warned_at = none
+      minutes_warned = 0
+    }
+
+    match event {
+      :seated(Seat { until, .. }) | :extended(until) => granted_until = until
+      :warned(_) => warned_at = at
+      :sent_to_back => harms.sent_to_back += 1
+      :signed_out(_) => {
+        harms.minutes_taken += granted_until - at
+        if minutes_warned < terms.warning { harms.short_warnings += 1 }
+      }
+      else => {}
+    }
+  }
+
+  harms
+}

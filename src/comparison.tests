@@ -1,0 +1,52 @@
+import ./helpers { morning }
+
+test "when nobody competes, the two schedulers agree" {
+  pairs = run(morning([
+    "desk 1",
+    "desk 2 accessible",
+    "booking Cy 1 11:10-11:30",
+    "booking Di 2 11:00-11:30",
+    "visit Ben 09:00 needs 200 waits 5",
+    "visit Ada 09:10 needs 77 waits 5",
+    "visit Cy 11:05 needs 200 waits 5 booked 11:10",
+  ]))
+
+  expect pairs.all(pair => pair.parts_at() is none and harms(pair.before) == Harms {})
+}
+
+test "each patron's stories part at their own first difference" {
+  [ada, ben, cy, _] = run(morning([
+    "desk 1",
+    "visit Ben 09:00 needs 90 waits 5",
+    "visit Cy 09:31 needs 9 waits 30",
+  ])) else panic("there are four patrons")
+
+  expect ada.parts_at() is none and ben.parts_at() == clock.parse("09:31")
+  expect cy.parts_at() == clock.parse("09:33") and not cy.has_same_times()
+  expect harms(ben.before) == Harms { minutes_taken: 7, short_warnings: 1 }
+  expect harms(ben.after) == Harms {}
+}
+
+test "a story that stops sooner parts where the other goes on" {
+  short = Story { entries: [Entry { at: 5, event: :arrived }] }
+  long = Story { entries: short.entries + [Entry { at: 9, event: :gave_up }] }
+  expect Pair { patron: 0, before: short, after: long }.parts_at() == 9
+  expect Pair { patron: 0, before: long, after: short }.parts_at() == 9
+}
+
+test "a different desk is a difference, at the same times" {
+  ben = run(morning(["desk 1 accessible", "desk 2", "visit Ben 09:00 needs 9 waits 5"]))[1]
+  expect ben.parts_at() == clock.parse("09:00") and ben.has_same_times()
+}
+
+test "a warning that's paused by a failure counts in full" {
+  ben = run(morning([
+    "desk 1",
+    "fault 1 09:28-09:40",
+    "visit Ben 09:00 needs 50 waits 60",
+    "visit Cy 09:05 needs 9 waits 60",
+  ]))[1]
+
+  expect harms(ben.before) == Harms { sent_to_back: 1 }
+  expect ben.after.cut_off == 1 and harms(ben.after) == Harms {}
+}
