@@ -1,5 +1,7 @@
 // These tests run the real main on a simulated machine.
+import glue
 import server/scenarios { CommandResult, run_command }
+import ./records { Records }
 
 fn with_tool(scene: fn()) {
   scenarios.run(
@@ -16,7 +18,7 @@ fn refusal(exit_code: u8, message: Str) -> CommandResult {
 
 test "a day is printed back" with scenarios {
   with_tool(() => {
-    expect run_command("day") == CommandResult { stdout: "hours 09:00-10:00\n" }
+    expect run_command("day --print-day") == CommandResult { stdout: "hours 09:00-10:00\n" }
   })
 }
 
@@ -30,8 +32,9 @@ test "a file that's missing or wrong is reported" with scenarios {
 
 test "the options choose the invented day" with scenarios {
   with_tool(() => {
-    expect run_command("") == CommandResult { stdout: day_file.format(invent.day(1, 4, 30)) }
-    expect run_command("--seed -7 --desks 2 --patrons 5")
+    expect run_command("--print-day")
+      == CommandResult { stdout: day_file.format(invent.day(1, 4, 30)) }
+    expect run_command("--seed -7 --desks 2 --patrons 5 --print-day")
       == CommandResult { stdout: day_file.format(invent.day(-7, 2, 5)) }
   })
 }
@@ -47,4 +50,18 @@ test "options that make no sense are refused" with scenarios {
     outcome = run_command(arguments)
     expect outcome.exit_code == 2 and outcome.stdout == "" and outcome.stderr.contains(complaint)
   })
+}
+
+test "an invented day is compared" with scenarios {
+  day = invent.day(1, 4, 30)
+  expected = report.render(day, comparison.run(day))
+  with_tool(() => { expect run_command("") == CommandResult { stdout: expected } })
+}
+
+test "a refusal by the C records ends the run" {
+  Records.sign_in.answer_next(glue.LibraryError { message: "no" })
+  expect compare(invent.day(1, 4, 30)) fails Failure {
+    exit_code: 4,
+    message: "a bug: the C records refused a decision: no",
+  }
 }

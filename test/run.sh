@@ -20,7 +20,7 @@ expect_text() {
 
 printf 'hours 09:00-10:00\n' > in
 printf 'hours 09:00-10:00\n' > expected
-expect_exit 0 "$PROGRAM" in
+expect_exit 0 "$PROGRAM" in --print-day
 diff expected out
 
 expect_exit 2 "$PROGRAM" missing
