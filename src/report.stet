@@ -1,14 +1,13 @@
-// The comparison as text: the first decision that separates the schedulers, and then each patron
-// whose day differs.
-import unicode
+// The comparison as text: the first decision that separates the schedulers, each patron whose day
+// differs, and a summary.
 import ./clock { Minute }
 import ./comparison { Pair }
 import ./day { Day }
 import ./events { Seat }
+import ./layout { Row, heading, indented }
 import ./simulation { Story }
+import ./summary
 import ./wording
-
-type Row = List<Text>
 
 // A patron whose day differs, and the minute from which it does.
 type Parting { at: Minute, pair: Pair }
@@ -27,6 +26,7 @@ pub fn render(day: Day, pairs: [Pair]) -> Text {
     sections.push("The two schedulers make the same decisions all day.\n")
   }
 
+  sections.push(summary.render(day, pairs))
   sections.join("\n")
 }
 
@@ -41,12 +41,6 @@ fn overview(day: Day) -> Text {
   ]
 
   "Open {day.hours}: {counts.join(", ")}\n"
-}
-
-fn heading(title: Str) -> Text { "{title}\n{"=".repeat(title.size)}\n" }
-
-fn indented(rows: [Row], alignments: [unicode.Align] = []) -> Text {
-  unicode.format_table(rows, alignments).lines().map(line => "  {line}\n").join("")
 }
 
 // Several patrons are listed if their days part in the same minute.

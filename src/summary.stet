@@ -1,0 +1,75 @@
+// The end of the report: whose sessions end early, who waits longer, and the day's totals.
+import ./comparison { Pair, harms }
+import ./day { Day }
+import ./events { Event }
+import ./layout { Row, heading, indented, name_rows }
+import ./simulation { Story }
+
+pub fn render(day: Day, pairs: [Pair]) -> Text {
+  [early_endings(day, pairs), longer_waits(day, pairs), totals(pairs)].join("\n")
+}
+
+fn early_endings(day: Day, pairs: [Pair]) -> Text {
+  cut_short = name_rows("old", ranked(day, pairs, pair => harms(pair.before).minutes_taken))
+    + name_rows("new", ranked(day, pairs, pair => harms(pair.after).minutes_taken))
+
+  unfinished = name_rows("old only", cut_off(day, pairs, true, false))
+    + name_rows("new only", cut_off(day, pairs, false, true))
+    + name_rows("both", cut_off(day, pairs, true, true))
+
+  heading("Whose sessions end early")
+    + "Before the time that they'd been granted, by how many minutes:\n{indented(cut_short)}"
+    + "Before their work was done:\n{indented(unfinished)}"
+}
+
+fn longer_waits(day: Day, pairs: [Pair]) -> Text {
+  rows = name_rows("old", ranked(day, pairs, pair => -extra_wait(pair)))
+    + name_rows("new", ranked(day, pairs, extra_wait))
+  heading("Who waits longer, by how many minutes") + indented(rows)
+}
+
+fn extra_wait(pair: Pair) -> Int { pair.after.minutes_waiting - pair.before.minutes_waiting }
+
+// Names the patrons whose minutes are above zero, with the most first.
+fn ranked(day: Day, pairs: [Pair], minutes: fn(Pair) -> Int) -> List<Text> {
+  scores = pairs.map(pair => (pair.patron, minutes(pair))).filter(((_, score)) => score > 0)
+  scores
+    .sorted_by(((_, score)) => -score)
+    .map(((patron, score)) => "{day.patrons[patron].name} {score}")
+}
+
+fn cut_off(day: Day, pairs: [Pair], under_old: Bool, under_new: Bool) -> List<Text> {
+  pairs
+    .filter(
+      pair => (pair.before.cut_off > 0) == under_old and (pair.after.cut_off > 0) == under_new
+    )
+    .map(pair => day.patrons[pair.patron].name)
+}
+
+fn totals(pairs: [Pair]) -> Text {
+  rows: List<Row> = [
+    ["", "old", "new"],
+    total("Minutes at a computer", pairs, story => story.minutes_working),
+    total("Minutes spent waiting", pairs, story => story.minutes_waiting),
+    total("Visits with the work done", pairs, story => count(story, [:finished])),
+    total("Visits signed out before that", pairs, story => story.cut_off),
+    total("Visits that ended on the waiting list", pairs, story => count(story, [
+      :gave_up,
+      :closed_out,
+    ])),
+    total("Visits turned away at the daily limit", pairs, story => count(story, [:turned_away])),
+    total("Granted minutes taken away", pairs, story => harms(story).minutes_taken),
+    total("Sign-outs without the full warning", pairs, story => harms(story).short_warnings),
+    total("Places lost to a failed terminal", pairs, story => harms(story).sent_to_back),
+  ]
+
+  heading("The whole day") + indented(rows, [:left, :right, :right])
+}
+
+fn total(label: Str, pairs: [Pair], measure: fn(Story) -> Int) -> Row {
+  [label, "{pairs.sum(pair => measure(pair.before))}", "{pairs.sum(pair => measure(pair.after))}"]
+}
+
+fn count(story: Story, endings: [Event]) -> Int {
+  story.entries.count(entry => endings.has(entry.event))
+}
