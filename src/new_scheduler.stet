@@ -92,6 +92,12 @@ fn NewScheduler.allowance(self, patron: PatronId) -> Minute {
 }
 
 fn NewScheduler.displace(edit self, desk: DeskId, occupant: Occupant, now: Minute) {
+  claim before NewScheduler.await_replacement(_, patron, _, kept) {
+    patron == occupant.patron and kept.minutes == occupant.ends - now
+  }
+
+  claim if succeeds and now < occupant.ends { NewScheduler.await_replacement called }
+
   _ = @ledger.sign_out(desk, now)
   match @session(desk, occupant).interrupt(now) {
     some(kept) => @await_replacement(occupant.patron, @desks[desk].needs_accessible, kept)
@@ -137,6 +143,12 @@ fn NewScheduler.fill_empty_desks(edit self, now: Minute) {
 }
 
 fn NewScheduler.fill(edit self, opening: Opening) {
+  claim before Ledger.sign_in(_, desk, patron, at, ends) {
+    last WaitingList.take_next(_, offered) returned some((waiter, session))
+      and offered == opening
+      and (desk, patron, at, ends) == (opening.desk, waiter.patron, opening.at, session.ends)
+  }
+
   (waiter, session) = @waiting.take_next(opening) else return
   if waiter.entitlement is :booking(booking) { @diary.settle(booking) }
   @ledger.sign_in(opening.desk, waiter.patron, opening.at, session.ends)
@@ -156,6 +168,8 @@ fn NewScheduler.save_warning(edit self, desk: DeskId, session: Session) {
 }
 
 fn NewScheduler.limit(self, desk: DeskId, occupant: Occupant) -> Limit {
+  claim result.at <= @diary.free_until(desk, @closes)
+
   runs_out = occupant.ends + @allowance(occupant.patron)
   free_until = @diary.free_until(desk, @closes)
   if @closes <= min(runs_out, free_until) { return Limit { at: @closes, reason: :closing } }
