@@ -14,17 +14,42 @@ expect_exit() {
   fi
 }
 
-expect_text() {
-  grep -qF -- "$2" "$1" || { echo "expected '$2' in $1, but got: $(cat "$1")"; exit 1; }
+expect_line() {
+  grep -qE -- "$2" "$1" || { echo "expected '$2' in $1, but got: $(tail -n 60 "$1")"; exit 1; }
 }
 
-printf 'hours 09:00-10:00\n' > in
-printf 'hours 09:00-10:00\n' > expected
-expect_exit 0 "$PROGRAM" in --print-day
+# An invented day gives the same report after it's been saved and read back.
+"$PROGRAM" --seed 7 > expected
+"$PROGRAM" --seed 7 --print-day > day
+expect_exit 0 "$PROGRAM" day
 diff expected out
+expect_line out '^The first decision that separates them, at '
+
+# The day in README.md, as an editor that adds a byte-order mark would save it.
+printf '\357\273\277' > day
+cat >> day <<'END'
+hours 09:00-12:00
+desk 1
+patron Ben
+patron Cy
+visit Ben 09:00 needs 90 waits 5
+visit Cy 09:31 needs 9 waits 30
+END
+expect_exit 0 "$PROGRAM" day
+expect_line out '^  Ben  warned: ends 09:33, someone is waiting  keeps the desk until 09:40$'
+
+# The promises hold in a very large and crowded library.
+expect_exit 0 "$PROGRAM" --desks 1000 --patrons 30000
+expect_line out '^  Granted minutes taken away +[1-9][0-9]* +0$'
+expect_line out '^  Sign-outs without the full warning +[1-9][0-9]* +0$'
+expect_line out '^  Places lost to a failed terminal +[1-9][0-9]* +0$'
+
+echo 'fault 2 10:00-11:00' >> day
+expect_exit 1 "$PROGRAM" day
+expect_line err 'line 7: no earlier line has a desk named 2'
 
 expect_exit 2 "$PROGRAM" missing
-expect_text err 'no such file or folder'
+expect_line err 'no such file or folder'
 
 expect_exit 0 "$PROGRAM" --help
-expect_text out usage
+expect_line out usage
