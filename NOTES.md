@@ -19,3 +19,35 @@
 4. I can stay until someone else needs my desk, my daily minutes run out or the library closes.
 5. If I need an accessible desk, I'm never sent to any other.
 6. Both schedulers get the same day, and the report hides no patron whose day differs.
+
+## Other rules
+The new scheduler:
+- A session is looked at every minute of its last five. An extension has to leave more than five
+  minutes, so a warning that's no longer needed still stands if a limit is that close.
+- The session that makes way for a waiting patron is the soonest to end. Ties go to one that has to
+  end anyway, then to an ordinary desk, and then to whoever has had the most minutes that day.
+- A patron whose terminal failed goes ahead even of someone who needs that accessible desk.
+- No session starts that's too short for the full warning, so a patron with under five daily minutes
+  left is turned away. A walk-in isn't offered a desk with under 15 minutes to go before a booking.
+- Booked minutes are set aside from the patron's daily minutes until the booking is used or lapses.
+- A patron whose booked desk is out of order keeps the rest of the booking, and goes first.
+- A patron who gives up waiting for a replacement loses their place, but not the daily minutes.
+
+Bookings:
+- A booking lasts at least 15 minutes, so that a late arrival can have the full warning. One patron's
+  bookings can't overlap, or add up to more than the daily minutes.
+- A patron who's early waits for the start, and that isn't counted as waiting. One who's late keeps
+  the booking's end. After 10 minutes it lapses, and they're a walk-in.
+- Only a visit that says `booked` claims a booking.
+
+Patrons, under both schedulers:
+- A patron who's signed out goes home, even with work to do. One whose terminal fails waits with
+  their whole patience again, and loses no work.
+- A visit that's due while its patron is still here begins once they've left, or never if the
+  library has closed by then.
+- Within a minute, patrons leave, then terminals are repaired or fail, then patrons arrive, and then
+  the scheduler decides.
+
+The report:
+- Patrons are listed in the order in which their days part. If several part in the first such minute,
+  all are shown as the first decision. A different desk counts as a difference.
