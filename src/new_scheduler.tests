@@ -147,3 +147,21 @@ test "a booking at a broken desk moves to another that suits" {
   expect played.of("Ada", from: "10:00")
     == ["10:00 keeps 45 minutes and goes first", "10:00 gets desk 3 until 10:45", "10:09 finishes"]
 }
+
+test "replacements go in the order in which the terminals failed" {
+  played = play_new(morning([
+    "desk 1",
+    "desk 2",
+    "desk 3",
+    "fault 2 09:05-09:20",
+    "fault 3 09:06-09:22",
+    "fault 1 09:07-09:21",
+    "visit Ben 09:00 needs 90 waits 60",
+    "visit Cy 09:00 needs 90 waits 60",
+    "visit Di 09:00 needs 90 waits 60",
+  ]))
+
+  expect played.of("Cy").has("09:20 gets desk 2 until 09:45")
+  expect played.of("Di").has("09:21 gets desk 1 until 09:45")
+  expect played.of("Ben").has("09:22 gets desk 3 until 09:45")
+}

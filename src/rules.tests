@@ -15,6 +15,7 @@ type Breach =
   | short_warning
   | wrong_minutes_kept
   | replacement_passed_over
+  | replacement_out_of_turn
   | needless_sign_out
   | desk_left_empty
   | unsuitable_desk
@@ -27,6 +28,7 @@ type Person {
   is_waiting: Bool = false,
   booking: Booking? = none,  // one that they've come for in time, and are still owed
   kept: Int? = none,
+  failed_at: Int = 0,  // when they last lost a terminal, or found their booked one out of order
   is_warned: Bool = false,
   minutes_warned: Int = 0,
   minutes_used: Int = 0,
@@ -37,6 +39,7 @@ type Referee {
   people: List<Person>,
   claimed: List<Booking> = [],
   given_to_walk_ins: List<Size> = [],    // desks, this minute
+  replacements: Map<Size, Int> = Map(),  // by desk, this minute: when its patron's terminal failed
   given_up_for_others: List<Size> = [],  // desks, this minute
   breaches: Set<Breach> = Set(),
 }
@@ -82,6 +85,7 @@ fn Referee.see(edit self, patron: Size, event: Event, now: Int) {
         @demand(is_as_booked, :booking_not_honored)
       } else if person.kept is some(kept) {
         @demand(seat.until == min(now + kept, @day.hours.ends), :wrong_minutes_kept)
+        @replacements[seat.desk] = person.failed_at
       } else {
         @given_to_walk_ins.push(seat.desk)
       }
@@ -105,6 +109,7 @@ fn Referee.see(edit self, patron: Size, event: Event, now: Int) {
         seat: none,
         is_waiting: true,
         kept: seat.until - now,
+        failed_at: now,
         is_warned: false,
       }
     }
@@ -112,6 +117,7 @@ fn Referee.see(edit self, patron: Size, event: Event, now: Int) {
       if person.booking.take() is some(booked) {
         @demand(@is_broken(booked.desk, now), :booking_not_honored)
         person.kept = booked.span.ends - now
+        person.failed_at = now
       }
 
       @demand(person.kept == minutes, :wrong_minutes_kept)
@@ -167,12 +173,17 @@ fn Referee.end_minute(edit self, now: Int) {
       for desk in 0..@day.desks.size {
         if not @suits(patron, desk, now) or @is_booked(desk, now, person.kept else 15) { continue }
         @demand(occupied.has(desk), :desk_left_empty)
-        @demand(person.kept is none or not @given_to_walk_ins.has(desk), :replacement_passed_over)
+        if person.kept is none { continue }
+        @demand(not @given_to_walk_ins.has(desk), :replacement_passed_over)
+        if @replacements.get(desk) is some(failed_at) {
+          @demand(failed_at <= person.failed_at, :replacement_out_of_turn)
+        }
       }
     }
   }
 
   @given_to_walk_ins.clear()
+  @replacements.clear()
   @given_up_for_others.clear()
 }
 
@@ -268,6 +279,7 @@ test "the referee catches each of the old scheduler's habits, and nothing else" 
     found.add_all(breaches(day, play_old(day).stories))
   }
 
+  // Patrons whose terminals fail go to the back of its list, and so keep their own order.
   expect Breach.all.filter(breach => not found.has(breach))
-    == [:unsuitable_desk, :overstay, :over_daily_limit]
+    == [:replacement_out_of_turn, :unsuitable_desk, :overstay, :over_daily_limit]
 }

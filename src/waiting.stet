@@ -73,14 +73,32 @@ pub spec fn Waiter.is_fair(self, opening: Opening, session: Session) -> Bool {
 
 pub fn Waiter.is_displaced(self) -> Bool { @entitlement is :replacement(_) }
 
+// The claims have their own copy, so that a slip in the one above can't change them too.
+spec fn Waiter.is_owed_a_terminal(self) -> Bool { @entitlement is :replacement(_) }
+
 // In the order in which they joined.
 pub type WaitingList { pub readonly waiters: List<Waiter> = [] }
 
 pub fn WaitingList.new() -> WaitingList { WaitingList {} }
 
-pub fn WaitingList.join(edit self, waiter: Waiter) { @waiters.push(waiter) }
+pub fn WaitingList.join(edit self, waiter: Waiter) {
+  claim @waiters == old @waiters + [waiter]
+
+  // If it's the turn of a patron whose terminal failed, no newcomer takes it from them.
+  claim every opening: Opening {
+    if (old self).find_next(opening) is some(chosen)
+        and (old @waiters)[chosen].is_owed_a_terminal() {
+      @find_next(opening) == chosen and @waiters[chosen] == (old @waiters)[chosen]
+    }
+  }
+
+  @waiters.push(waiter)
+}
 
 pub fn WaitingList.remove(edit self, patron: PatronId) {
+  // Everyone else stays, in the same order.
+  claim @waiters == (old @waiters).filter(waiter => waiter.patron != patron)
+
   @waiters.retain(waiter => waiter.patron != patron)
 }
 
@@ -95,8 +113,8 @@ pub fn WaitingList.find_next(self, opening: Opening) -> Size? {
   // A patron whose terminal failed is only ever passed over for one whose terminal failed earlier.
   claim if result is some(chosen) {
     every place, waiter in @waiters {
-      if waiter.is_displaced() and waiter.offer(opening) is not none {
-        @waiters[chosen].is_displaced() and chosen <= place
+      if waiter.is_owed_a_terminal() and waiter.offer(opening) is not none {
+        @waiters[chosen].is_owed_a_terminal() and chosen <= place
       }
     }
   }
@@ -105,8 +123,17 @@ pub fn WaitingList.find_next(self, opening: Opening) -> Size? {
   claim if result is some(chosen) {
     every place, waiter in @waiters {
       if place < chosen and waiter.offer(opening) is not none {
-        @waiters[chosen].is_displaced()
+        @waiters[chosen].is_owed_a_terminal()
           or (@waiters[chosen].needs_accessible and not waiter.needs_accessible)
+      }
+    }
+  }
+
+  // Failed terminals aside, an accessible desk goes to someone who needs one.
+  claim if result is some(chosen) and not @waiters[chosen].is_owed_a_terminal() {
+    every waiter in @waiters {
+      if waiter.needs_accessible and waiter.offer(opening) is not none {
+        @waiters[chosen].needs_accessible
       }
     }
   }

@@ -14,7 +14,8 @@ fn displaced(patron: PatronId, minutes: Length) -> Waiter {
 
 // Returns the order in which patrons would get a desk like this one.
 fn order(waiters: List<Waiter>, opening: Opening) -> List<PatronId> {
-  var list = WaitingList { waiters }, patrons = List<PatronId>()
+  var list = WaitingList.new(), patrons = List<PatronId>()
+  for waiter in waiters { list.join(waiter) }
   while list.take_next(opening) is some((waiter, _)) { patrons.push(waiter.patron) }
   patrons
 }
@@ -49,4 +50,12 @@ test "failed terminals go first, then a need for the accessible desk, then the e
   expect order(copy waiters, desk(is_accessible: true)) == [2, 4, 1, 0, 3]
   expect order(copy waiters, desk()) == [2, 4, 0, 3]
   expect order(copy waiters, desk(free_until: 620)) == [4, 0, 3]
+}
+
+test "when a patron leaves, the rest keep their places" {
+  leaver = each(0..4)
+  var list = WaitingList.new()
+  for patron in 0..4 { list.join(displaced(patron, 10)) }
+  list.remove(leaver)
+  expect list.waiters.map(waiter => waiter.patron) == [0, 1, 2, 3].filter(other => other != leaver)
 }
