@@ -26,7 +26,11 @@ The new scheduler:
   minutes, so a warning that's no longer needed still stands if a limit is that close.
 - The session that makes way for a waiting patron is the soonest to end. Ties go to one that has to
   end anyway, then to an ordinary desk, and then to whoever has had the most minutes that day.
-- A patron whose terminal failed goes ahead even of someone who needs that accessible desk.
+- Of the empty desks, ordinary ones are offered first. Among those of a kind, one with room for a
+  whole first session goes before one that's about to be booked, and otherwise the one that's free
+  for longer. Any tie that's left, here or above, goes to the desk that was declared first.
+- A patron whose terminal failed goes ahead even of someone who needs that accessible desk. Several
+  such patrons go in the order in which their terminals failed.
 - No session starts that's too short for the full warning, so a patron with under five daily minutes
   left is turned away. A walk-in isn't offered a desk with under 15 minutes to go before a booking.
 - Booked minutes are set aside from the patron's daily minutes until the booking is used or lapses.

@@ -123,15 +123,44 @@ fn NewScheduler.await_replacement(edit self, patron: PatronId, needs_accessible:
 }
 
 fn NewScheduler.opening(self, desk: DeskId, at: Minute) -> Opening {
+  claim (result.desk, result.at, result.closes) == (desk, at, @closes)
+  claim result.is_accessible == @is_accessible(desk)
+  claim result.free_until == @diary.free_until(desk, @closes)
+
   free_until = @diary.free_until(desk, @closes)
   Opening { desk, is_accessible: @desks[desk].is_accessible, at, free_until, closes: @closes }
 }
 
+fn NewScheduler.fill_empty_desks(edit self, now: Minute) {
+  for opening in @empty_desks(now) { @fill(opening) }
+}
+
 // Accessible desks go last, to keep them for those who need them. Of the others, those that are
 // about to be booked go last.
-fn NewScheduler.fill_empty_desks(edit self, now: Minute) {
+spec fn is_offered_before(first: Opening, second: Opening) -> Bool {
+  if first.is_accessible != second.is_accessible { return second.is_accessible }
+  first.free_until > second.free_until and second.free_until < second.at + terms.first_session
+}
+
+// Returns the working desks that are empty, in the order in which they're offered.
+fn NewScheduler.empty_desks(self, now: Minute) -> List<Opening> {
+  claim every later in 0..result.size {
+    every earlier in 0..later { not is_offered_before(result[later], result[earlier]) }
+  }
+
+  claim every opening in result { opening.at == now }
+  claim last Ledger.terminals returned recorded and every desk, terminal in recorded {
+    (terminal is :free) == any opening in result { opening.desk == desk }
+  }
+
   var openings = List<Opening>()
-  for desk, terminal in @ledger.terminals() {
+  terminals = @ledger.terminals()
+  for desk, terminal in terminals {
+    invariant every opening in openings { opening.at == now and opening.desk < desk }
+    invariant every other in 0..desk {
+      (terminals[other] is :free) == any opening in openings { opening.desk == other }
+    }
+
     if terminal is :free { openings.push(@opening(desk, now)) }
   }
 
@@ -139,7 +168,7 @@ fn NewScheduler.fill_empty_desks(edit self, now: Minute) {
     (opening.is_accessible, -min(opening.free_until - now, terms.first_session))
   })
 
-  for opening in openings { @fill(opening) }
+  openings
 }
 
 fn NewScheduler.fill(edit self, opening: Opening) {
@@ -177,9 +206,41 @@ fn NewScheduler.limit(self, desk: DeskId, occupant: Occupant) -> Limit {
   Limit { at: free_until, reason: :desk_booked }
 }
 
-// Returns the sessions that are near their ends, in the order in which they should make way: the
-// soonest, then those that have to end anyway, then ordinary desks, then the day's heaviest users.
+// The soonest to end makes way first, then one that has to end anyway, then an ordinary desk, and
+// then the day's heaviest user.
+spec fn NewScheduler.makes_way_before(self, first: Due, second: Due, now: Int) -> Bool {
+  if first.session.ends != second.session.ends { return first.session.ends < second.session.ends }
+  if first.has_to_end(now) != second.has_to_end(now) { return first.has_to_end(now) }
+  if @is_accessible(first.desk) != @is_accessible(second.desk) {
+    return @is_accessible(second.desk)
+  }
+
+  first.minutes_left < second.minutes_left
+}
+
+spec fn Due.has_to_end(self, now: Int) -> Bool {
+  @limit.at <= max(@session.ends, now + terms.warning)
+}
+
+spec fn NewScheduler.is_accessible(self, desk: Int) -> Bool {
+  0 <= desk < @desks.size and @desks[desk].is_accessible
+}
+
+// Returns the sessions that are near their ends, in the order in which they should make way.
 fn NewScheduler.due_sessions(self, now: Minute) -> List<Due> {
+  claim every later in 0..result.size {
+    every earlier in 0..later { not @makes_way_before(result[later], result[earlier], now) }
+  }
+
+  // No session in the records is overlooked in its last minutes.
+  claim last Ledger.terminals returned terminals and every desk, terminal in terminals {
+    if terminal is :in_use(occupant) and occupant.ends <= now + terms.warning {
+      any each in result {
+        (each.desk, each.patron, each.session.ends) == (desk, occupant.patron, occupant.ends)
+      }
+    }
+  }
+
   var due = List<Due>()
   for desk, terminal in @ledger.terminals() {
     :in_use(occupant) = terminal else continue

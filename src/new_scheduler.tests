@@ -165,3 +165,66 @@ test "replacements go in the order in which the terminals failed" {
   expect played.of("Di").has("09:21 gets desk 1 until 09:45")
   expect played.of("Ben").has("09:22 gets desk 3 until 09:45")
 }
+
+test "the soonest session to end makes way, even if a later one has to end anyway" {
+  played = play_new(morning([
+    "desk 1 accessible",
+    "desk 2",
+    "booking Di 2 09:31-10:00",
+    "visit Ada 09:00 needs 90 waits 5",
+    "visit Ben 09:01 needs 90 waits 5",
+    "visit Cy 09:10 needs 9 waits 30",
+  ]))
+
+  expect played.of("Ada").last() == "09:30 signed out: someone is waiting"
+  expect played.of("Cy").has("09:30 gets desk 1 until 10:00")
+}
+
+test "of sessions that end together, one that has to end anyway makes way" {
+  played = play_new(morning([
+    "desk 1",
+    "desk 2 accessible",
+    "booking Ada 2 10:30-12:00",
+    "visit Ada 09:00 needs 90 waits 5",
+    "visit Ben 09:00 needs 90 waits 5",
+    "visit Cy 09:10 needs 9 waits 30",
+  ]))
+
+  expect played.of("Ada").has("09:30 signed out: daily limit")
+  expect played.of("Ben").has("09:25 extended until 09:40")
+  expect played.of("Cy").has("09:30 gets desk 2 until 10:00")
+}
+
+test "of sessions that could both go on, the one at an ordinary desk makes way" {
+  played = play_new(morning([
+    "desk 1 accessible",
+    "desk 2",
+    "visit Ada 09:00 needs 5 waits 5",
+    "visit Ada 09:10 needs 90 waits 5",
+    "visit Ben 09:10 needs 90 waits 5",
+    "visit Cy 09:20 needs 9 waits 30",
+  ]))
+
+  expect played.of("Ada").has("09:35 extended until 09:50")
+  expect played.of("Ben").last() == "09:40 signed out: someone is waiting"
+}
+
+test "a walk-in is sent to a desk where a whole session fits, or else the most of one" {
+  (first_booked, second_booked, seat) = each(
+    ("09:29", "09:30", "2 until 09:30"),
+    ("09:20", "09:25", "2 until 09:25"),
+    ("09:25", "09:20", "1 until 09:25"),
+    ("09:30", "10:00", "1 until 09:30"),
+  )
+
+  played = play_new(morning([
+    "desk 1",
+    "desk 2",
+    "desk 3 accessible",
+    "booking Cy 1 {first_booked}-10:30",
+    "booking Di 2 {second_booked}-10:30",
+    "visit Ben 09:00 needs 9 waits 5",
+  ]))
+
+  expect played.of("Ben").has("09:00 gets desk {seat}")
+}
