@@ -11,30 +11,52 @@ import ./terms
 import ./waiting { Entitlement, Opening, Waiter, WaitingList }
 
 // What the C records don't hold. All but the first field are about the desk's latest session.
-type Desk {
-  is_accessible: Bool,
-  needs_accessible: Bool = false,
-  warned_at: Minute? = none,
-  warned_earlier: Size = 0,
-}
+type Desk { is_accessible: Bool, warned_at: Minute? = none, warned_earlier: Size = 0 }
 
 pub type NewScheduler {
   ledger: Ledger,
   closes: Minute,
   desks: List<Desk>,
+  needs_accessible: List<Bool>,  // by patron
   diary: Diary,
   waiting: WaitingList,
   decisions: List<Decision> = [],  // this minute's, so far
+}
+  // A patron's need for an accessible desk follows them, however they come to be on the list.
+  claim every waiter in @waiting.waiters {
+    @needs_accessible.get(waiter.patron) == waiter.needs_accessible
+  }
+
+  claim every decision in @decisions { @is_suitable(decision) }
+  claim every method {
+    @needs_accessible == old @needs_accessible
+      and @desks.size == (old @desks).size
+      and every id, desk in @desks { desk.is_accessible == (old @desks)[id].is_accessible }
+  }
+
+// Whether a decision keeps a patron who needs an accessible desk away from any other.
+spec fn NewScheduler.is_suitable(self, decision: Decision) -> Bool {
+  :seated(seat) = decision.event else return true
+  @is_accessible(seat.desk) or @needs_accessible.get(decision.patron) == false
+}
+
+spec fn NewScheduler.is_accessible(self, desk: Int) -> Bool {
+  0 <= desk < @desks.size and @desks[desk].is_accessible
 }
 
 // A session that's near its end.
 type Due { desk: DeskId, patron: PatronId, session: Session, limit: Limit, minutes_left: Minute }
 
 pub fn NewScheduler.new(day: Day) -> NewScheduler {
+  claim result.needs_accessible == day.patrons.map(patron => patron.needs_accessible)
+  claim result.desks.size == day.desks.size
+  claim every id, desk in day.desks { result.is_accessible(id) == desk.is_accessible }
+
   NewScheduler {
     ledger: Ledger.open(day.desks.size, day.patrons.size, terms.daily_limit),
     closes: day.hours.ends,
     desks: day.desks.map(desk => Desk { is_accessible: desk.is_accessible }),
+    needs_accessible: day.patrons.map(patron => patron.needs_accessible),
     diary: Diary.new(day),
     waiting: WaitingList.new(),
   }
@@ -42,6 +64,10 @@ pub fn NewScheduler.new(day: Day) -> NewScheduler {
 
 pub NewScheduler is Scheduler {
   fn step(edit self, now: Minute, happenings: [Happening]) -> List<Decision> {
+    claim if succeeds {
+      every decision in result { @is_suitable(decision) }
+    }
+
     for happening in happenings { @note(happening, now) }
     for booking in @diary.lapse(now) { @tell(booking.patron, :booking_lapsed) }
     @displace_bookings(now)
@@ -56,6 +82,8 @@ pub NewScheduler is Scheduler {
 }
 
 fn NewScheduler.tell(edit self, patron: PatronId, event: Event) {
+  proved require @is_suitable(Decision { patron, event })
+
   @decisions.push(Decision { patron, event })
 }
 
@@ -73,7 +101,7 @@ fn NewScheduler.note(edit self, happening: Happening, now: Minute) {
 }
 
 fn NewScheduler.admit(edit self, request: Request) {
-  Request { patron, needs_accessible, .. } = request
+  patron = request.patron
   var entitlement = Entitlement.walk_in(@allowance(patron))
   if request.booking is some(booking) and @diary.check_in(booking) {
     entitlement = :booking(booking)
@@ -82,8 +110,12 @@ fn NewScheduler.admit(edit self, request: Request) {
   if entitlement is :walk_in(allowance) and allowance < terms.warning {
     @tell(patron, :turned_away)
   } else {
-    @waiting.join(Waiter { patron, needs_accessible, entitlement })
+    @add_to_list(patron, entitlement)
   }
+}
+
+fn NewScheduler.add_to_list(edit self, patron: PatronId, entitlement: Entitlement) {
+  @waiting.join(Waiter { patron, needs_accessible: @needs_accessible[patron], entitlement })
 }
 
 // Returns the daily minutes that a patron can spend without eating into their own bookings.
@@ -92,7 +124,7 @@ fn NewScheduler.allowance(self, patron: PatronId) -> Minute {
 }
 
 fn NewScheduler.displace(edit self, desk: DeskId, occupant: Occupant, now: Minute) {
-  claim before NewScheduler.await_replacement(_, patron, _, kept) {
+  claim before NewScheduler.await_replacement(_, patron, kept) {
     patron == occupant.patron and kept.minutes == occupant.ends - now
   }
 
@@ -100,7 +132,7 @@ fn NewScheduler.displace(edit self, desk: DeskId, occupant: Occupant, now: Minut
 
   _ = @ledger.sign_out(desk, now)
   match @session(desk, occupant).interrupt(now) {
-    some(kept) => @await_replacement(occupant.patron, @desks[desk].needs_accessible, kept)
+    some(kept) => @await_replacement(occupant.patron, kept)
     none => @tell(occupant.patron, :signed_out(:out_of_order))
   }
 }
@@ -113,12 +145,12 @@ fn NewScheduler.displace_bookings(edit self, now: Minute) {
     @waiting.remove(waiter.patron)
     @diary.settle(booking)
     kept = Kept { minutes: booking.span.ends - now }
-    @await_replacement(waiter.patron, waiter.needs_accessible, kept)
+    @await_replacement(waiter.patron, kept)
   }
 }
 
-fn NewScheduler.await_replacement(edit self, patron: PatronId, needs_accessible: Bool, kept: Kept) {
-  @waiting.join(Waiter { patron, needs_accessible, entitlement: :replacement(kept) })
+fn NewScheduler.await_replacement(edit self, patron: PatronId, kept: Kept) {
+  @add_to_list(patron, :replacement(kept))
   @tell(patron, :keeps(kept.minutes))
 }
 
@@ -148,7 +180,10 @@ fn NewScheduler.empty_desks(self, now: Minute) -> List<Opening> {
     every earlier in 0..later { not is_offered_before(result[later], result[earlier]) }
   }
 
-  claim every opening in result { opening.at == now }
+  claim every opening in result {
+    opening.at == now and opening.is_accessible == @is_accessible(opening.desk)
+  }
+
   claim last Ledger.terminals returned recorded and every desk, terminal in recorded {
     (terminal is :free) == any opening in result { opening.desk == desk }
   }
@@ -157,6 +192,7 @@ fn NewScheduler.empty_desks(self, now: Minute) -> List<Opening> {
   terminals = @ledger.terminals()
   for desk, terminal in terminals {
     invariant every opening in openings { opening.at == now and opening.desk < desk }
+    invariant every opening in openings { opening.is_accessible == @is_accessible(opening.desk) }
     invariant every other in 0..desk {
       (terminals[other] is :free) == any opening in openings { opening.desk == other }
     }
@@ -172,6 +208,8 @@ fn NewScheduler.empty_desks(self, now: Minute) -> List<Opening> {
 }
 
 fn NewScheduler.fill(edit self, opening: Opening) {
+  proved require opening.is_accessible == @is_accessible(opening.desk)
+
   claim before Ledger.sign_in(_, desk, patron, at, ends) {
     last WaitingList.take_next(_, offered) returned some((waiter, session))
       and offered == opening
@@ -181,7 +219,6 @@ fn NewScheduler.fill(edit self, opening: Opening) {
   (waiter, session) = @waiting.take_next(opening) else return
   if waiter.entitlement is :booking(booking) { @diary.settle(booking) }
   @ledger.sign_in(opening.desk, waiter.patron, opening.at, session.ends)
-  @desks[opening.desk].needs_accessible = waiter.needs_accessible
   @save_warning(opening.desk, session)
   @tell(waiter.patron, :seated(Seat { desk: opening.desk, until: session.ends }))
 }
@@ -220,10 +257,6 @@ spec fn NewScheduler.makes_way_before(self, first: Due, second: Due, now: Int) -
 
 spec fn Due.has_to_end(self, now: Int) -> Bool {
   @limit.at <= max(@session.ends, now + terms.warning)
-}
-
-spec fn NewScheduler.is_accessible(self, desk: Int) -> Bool {
-  0 <= desk < @desks.size and @desks[desk].is_accessible
 }
 
 // Returns the sessions that are near their ends, in the order in which they should make way.

@@ -228,3 +228,17 @@ test "a walk-in is sent to a desk where a whole session fits, or else the most o
 
   expect played.of("Ben").has("09:00 gets desk {seat}")
 }
+
+test "a need for an accessible desk follows a patron through one failure after another" {
+  played = play_new(morning([
+    "desk 1 accessible",
+    "desk 2",
+    "fault 1 09:00-09:10",
+    "fault 1 09:15-09:20",
+    "booking Ada 1 09:00-09:30",
+    "visit Ada 09:00 needs 9 waits 60 booked 09:00",
+  ]))
+
+  expect played.of("Ada").filter(line => line.contains("gets desk"))
+    == ["09:10 gets desk 1 until 09:40", "09:20 gets desk 1 until 09:45"]
+}
