@@ -2,7 +2,7 @@
 // everyone has left. This module puts those facts to the rules in sessions, waiting and diary, and
 // writes their answers back.
 import ./clock { Minute }
-import ./day { Day, DeskId, PatronId }
+import ./day { Booking, Day, DeskId, PatronId }
 import ./diary { Diary }
 import ./events { Decision, Event, Happening, Notice, Request, Scheduler, Seat }
 import ./records { Ledger, Occupant }
@@ -88,6 +88,13 @@ fn NewScheduler.tell(edit self, patron: PatronId, event: Event) {
 }
 
 fn NewScheduler.note(edit self, happening: Happening, now: Minute) {
+  // Whoever the records have at a terminal that fails is displaced.
+  claim if succeeds and happening is :breaks(desk) {
+    Ledger.terminal(_, desk) returned :free | :out_of_order
+      or (last Ledger.terminal(_, desk) returned :in_use(occupant)
+        and NewScheduler.displace(_, desk, occupant, now) called)
+  }
+
   match happening {
     :arrives(request) => @admit(request)
     :finishes(desk) => _ = @ledger.sign_out(desk, now)
@@ -130,6 +137,12 @@ fn NewScheduler.displace(edit self, desk: DeskId, occupant: Occupant, now: Minut
 
   claim if succeeds and now < occupant.ends { NewScheduler.await_replacement called }
 
+  // The warning that they've had so far goes with them, and no more than that.
+  claim before NewScheduler.await_replacement(_, _, kept) {
+    kept.warned_earlier
+      == (old @desks)[desk].warned_earlier + now - ((old @desks)[desk].warned_at else now)
+  }
+
   _ = @ledger.sign_out(desk, now)
   match @session(desk, occupant).interrupt(now) {
     some(kept) => @await_replacement(occupant.patron, kept)
@@ -139,17 +152,54 @@ fn NewScheduler.displace(edit self, desk: DeskId, occupant: Occupant, now: Minut
 
 // A patron who finds their booked desk out of order is treated as if it had failed under them.
 fn NewScheduler.displace_bookings(edit self, now: Minute) {
-  for waiter in @waiting.waiters.filter(waiter => waiter.entitlement is :booking(_)) {
+  claim if succeeds {
+    every waiter in old @waiting.waiters {
+      if waiter.entitlement is :booking(booking) {
+        NewScheduler.displace_booking(_, waiter.patron, booking, now) called
+      }
+    }
+  }
+
+  booked = @waiting.waiters.filter(waiter => waiter.entitlement is :booking(_))
+  for place, waiter in booked {
+    invariant every done in booked[..place] {
+      if done.entitlement is :booking(theirs) {
+        NewScheduler.displace_booking(_, done.patron, theirs, now) called
+      }
+    }
+
     :booking(booking) = waiter.entitlement else continue
-    if now < booking.span.starts or @ledger.terminal(booking.desk) is not :out_of_order { continue }
-    @waiting.remove(waiter.patron)
-    @diary.settle(booking)
-    kept = Kept { minutes: booking.span.ends - now }
-    @await_replacement(waiter.patron, kept)
+    @displace_booking(waiter.patron, booking, now)
   }
 }
 
+fn NewScheduler.displace_booking(edit self, patron: PatronId, booking: Booking, now: Minute) {
+  // They keep exactly the rest of the booking, if it has begun and its desk is out of order.
+  claim before NewScheduler.await_replacement(_, displaced, kept) {
+    displaced == patron and kept.minutes == booking.span.ends - now and kept.warned_earlier == 0
+  }
+
+  claim if succeeds {
+    (NewScheduler.await_replacement called)
+      == (now >= booking.span.starts and Ledger.terminal(_, booking.desk) returned :out_of_order)
+  }
+
+  claim if succeeds and now >= booking.span.starts { Ledger.terminal(_, booking.desk) called }
+
+  if now < booking.span.starts or @ledger.terminal(booking.desk) is not :out_of_order { return }
+  @waiting.remove(patron)
+  @diary.settle(booking)
+  @await_replacement(patron, Kept { minutes: booking.span.ends - now })
+}
+
 fn NewScheduler.await_replacement(edit self, patron: PatronId, kept: Kept) {
+  // They join the list with what they kept, and that's what they're told.
+  claim @waiting.waiters.last() is some(joined)
+    and (joined.patron, joined.entitlement) == (patron, :replacement(kept))
+    and @waiting.waiters == old @waiting.waiters + [joined]
+
+  claim @decisions == old @decisions + [Decision { patron, event: :keeps(kept.minutes) }]
+
   @add_to_list(patron, :replacement(kept))
   @tell(patron, :keeps(kept.minutes))
 }

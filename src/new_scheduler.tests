@@ -242,3 +242,22 @@ test "a need for an accessible desk follows a patron through one failure after a
   expect played.of("Ada").filter(line => line.contains("gets desk"))
     == ["09:10 gets desk 1 until 09:40", "09:20 gets desk 1 until 09:45"]
 }
+
+test "a patron whose booked desk is out of order keeps the rest of the booking" {
+  (arrives, kept) = each(
+    ("09:50", "10:00 keeps 45 minutes and goes first"),
+    ("10:07", "10:07 keeps 38 minutes and goes first"),
+    ("10:10", "10:10 keeps 35 minutes and goes first"),
+  )
+
+  played = play_new(morning([
+    "desk 1",
+    "fault 1 09:00-10:20",
+    "booking Ben 1 10:00-10:45",
+    "visit Cy 09:40 needs 9 waits 60",
+    "visit Ben {arrives} needs 9 waits 60 booked 10:00",
+  ]))
+
+  expect played.of("Ben").has(kept)
+  expect played.of("Ben").last() == "10:29 finishes"
+}
