@@ -68,6 +68,11 @@ pub NewScheduler is Scheduler {
       every decision in result { @is_suitable(decision) }
     }
 
+    // There's no way around the functions whose claims keep the rules.
+    claim never uses Ledger.sign_in except [NewScheduler.fill]
+    claim never uses Ledger.extend except [NewScheduler.review]
+    claim never uses Ledger.sign_out except [NewScheduler.note, NewScheduler.review]
+
     for happening in happenings { @note(happening, now) }
     for booking in @diary.lapse(now) { @tell(booking.patron, :booking_lapsed) }
     @displace_bookings(now)
@@ -81,6 +86,11 @@ pub NewScheduler is Scheduler {
   }
 }
 
+// Whether this is the only thing that anyone has been told since `earlier`.
+spec fn NewScheduler.has_told(self, earlier: NewScheduler, patron: PatronId, event: Event) -> Bool {
+  @decisions == earlier.decisions + [Decision { patron, event }]
+}
+
 fn NewScheduler.tell(edit self, patron: PatronId, event: Event) {
   proved require @is_suitable(Decision { patron, event })
 
@@ -88,6 +98,11 @@ fn NewScheduler.tell(edit self, patron: PatronId, event: Event) {
 }
 
 fn NewScheduler.note(edit self, happening: Happening, now: Minute) {
+  // A session only ends here if its own patron finishes or its own terminal fails.
+  claim before Ledger.sign_out(_, ended, at) {
+    at == now and (happening == :finishes(ended) or happening == :breaks(ended))
+  }
+
   // Whoever the records have at a terminal that fails is displaced.
   claim if succeeds and happening is :breaks(desk) {
     Ledger.terminal(_, desk) returned :free | :out_of_order
@@ -198,7 +213,7 @@ fn NewScheduler.await_replacement(edit self, patron: PatronId, kept: Kept) {
     and (joined.patron, joined.entitlement) == (patron, :replacement(kept))
     and @waiting.waiters == old @waiting.waiters + [joined]
 
-  claim @decisions == old @decisions + [Decision { patron, event: :keeps(kept.minutes) }]
+  claim @has_told(old self, patron, :keeps(kept.minutes))
 
   @add_to_list(patron, :replacement(kept))
   @tell(patron, :keeps(kept.minutes))
@@ -214,6 +229,11 @@ fn NewScheduler.opening(self, desk: DeskId, at: Minute) -> Opening {
 }
 
 fn NewScheduler.fill_empty_desks(edit self, now: Minute) {
+  claim if succeeds {
+    last NewScheduler.empty_desks(_, now) returned openings
+      and every each in openings { NewScheduler.fill(_, each) called }
+  }
+
   for opening in @empty_desks(now) { @fill(opening) }
 }
 
@@ -266,6 +286,19 @@ fn NewScheduler.fill(edit self, opening: Opening) {
       and (desk, patron, at, ends) == (opening.desk, waiter.patron, opening.at, session.ends)
   }
 
+  // The patron is told of that same session, and the desk's warning is theirs and not the last
+  // one's.
+  claim if succeeds {
+    WaitingList.take_next returned none
+      or (last WaitingList.take_next returned some((waiter, session))
+        and Ledger.sign_in called
+        and @has_warning_of(opening.desk, session)
+        and @has_told(old self, waiter.patron, :seated(Seat {
+          desk: opening.desk,
+          until: session.ends,
+        })))
+  }
+
   (waiter, session) = @waiting.take_next(opening) else return
   if waiter.entitlement is :booking(booking) { @diary.settle(booking) }
   @ledger.sign_in(opening.desk, waiter.patron, opening.at, session.ends)
@@ -273,7 +306,15 @@ fn NewScheduler.fill(edit self, opening: Opening) {
   @tell(waiter.patron, :seated(Seat { desk: opening.desk, until: session.ends }))
 }
 
+spec fn NewScheduler.has_warning_of(self, desk: Int, session: Session) -> Bool {
+  0 <= desk < @desks.size
+    and @desks[desk].warned_at == session.warned_at
+    and @desks[desk].warned_earlier == session.warned_earlier
+}
+
 fn NewScheduler.session(self, desk: DeskId, occupant: Occupant) -> Session {
+  claim result.ends == occupant.ends and @has_warning_of(desk, result)
+
   Desk { warned_at, warned_earlier, .. } = @desks[desk]
   Session { ends: occupant.ends, warned_at, warned_earlier }
 }
@@ -285,6 +326,13 @@ fn NewScheduler.save_warning(edit self, desk: DeskId, session: Session) {
 
 fn NewScheduler.limit(self, desk: DeskId, occupant: Occupant) -> Limit {
   claim result.at <= @diary.free_until(desk, @closes)
+
+  // It's the next booking, closing or the end of the daily minutes, and nothing sooner.
+  claim last Ledger.minutes_left(_, occupant.patron) returned left
+    and result.at == min(
+      @diary.free_until(desk, @closes),
+      occupant.ends + left - @diary.reserved_for(occupant.patron),
+    )
 
   runs_out = occupant.ends + @allowance(occupant.patron)
   free_until = @diary.free_until(desk, @closes)
@@ -324,6 +372,11 @@ fn NewScheduler.due_sessions(self, now: Minute) -> List<Due> {
     }
   }
 
+  claim every each in result {
+    @has_warning_of(each.desk, each.session)
+      and each.limit.at <= @diary.free_until(each.desk, @closes)
+  }
+
   var due = List<Due>()
   for desk, terminal in @ledger.terminals() {
     :in_use(occupant) = terminal else continue
@@ -352,6 +405,11 @@ fn NewScheduler.review_ending(edit self, now: Minute) {
 
 // Each waiting patron is matched with one desk that's coming free, so only that session is warned.
 fn NewScheduler.review_upcoming(edit self, now: Minute) {
+  claim if succeeds {
+    last NewScheduler.due_sessions(_, now) returned sessions
+      and every each in sessions { NewScheduler.review(_, each, now) called }
+  }
+
   var unmatched = copy @waiting
   for due in @due_sessions(now) {
     @review(due, now, unmatched.take_next(@opening(due.desk, due.session.ends)) is not none)
@@ -365,6 +423,22 @@ fn NewScheduler.review(edit self, due: Due, now: Minute, is_needed: Bool) {
 
   claim before Ledger.extend(_, desk, ends) {
     desk == due.desk and due.session.ends < ends <= due.limit.at
+  }
+
+  // The records and the patron both get the verdict, so a warning that's noted has been announced.
+  claim if succeeds {
+    last Session.review(_, now, due.limit, is_needed) returned verdict and match verdict {
+      :carry_on => @decisions == old @decisions and @has_warning_of(due.desk, due.session)
+      :extend => last Ledger.extend(_, due.desk, ends) returned _
+        and @has_told(old self, due.patron, :extended(ends))
+        and @has_warning_of(due.desk, Session { ends })
+      :warn(reason) => @has_told(old self, due.patron, :warned(Notice {
+        until: due.session.ends,
+        reason,
+      })) and @has_warning_of(due.desk, Session { ..due.session, warned_at: now })
+      :sign_out(reason) =>
+        Ledger.sign_out called and @has_told(old self, due.patron, :signed_out(reason))
+    }
   }
 
   var session = due.session

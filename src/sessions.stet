@@ -79,6 +79,13 @@ pub fn Session.review(edit self, now: Minute, limit: Limit, is_needed: Bool) -> 
     is_needed or limit.at <= old @ends or limit.at <= now + terms.warning
   }
 
+  // Otherwise they get ten more minutes, or as many as there's room for.
+  claim (result is :extend)
+    == (old @ends <= now + terms.warning
+      and not is_needed
+      and limit.at > max(old @ends, now + terms.warning))
+  claim if result is :extend { @ends == min(old @ends + terms.extension, limit.at) }
+
   if not @is_due(now) { return :carry_on }
   has_room = @has_room(now, limit)
   if has_room and not is_needed {

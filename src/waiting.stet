@@ -34,6 +34,26 @@ pub fn Waiter.offer(self, opening: Opening) -> Session? {
     }
   }
 
+  // Nor is a booking, at its own desk and time, unless it's too late for the full warning.
+  claim if @entitlement is :booking(booking) and (opening.is_accessible or not @needs_accessible) {
+    (result is not none)
+      == (opening.desk == booking.desk
+        and booking.span.starts <= opening.at <= booking.span.ends - terms.warning)
+  }
+
+  // Nor is a walk-in, unless a booking, closing or the end of their daily minutes is too near.
+  claim if @entitlement is :walk_in(allowance)
+      and (opening.is_accessible or not @needs_accessible) {
+    needs_free = if opening.free_until < opening.closes {
+      terms.shortest_gap
+    } else {
+      terms.warning
+    }
+
+    (result is not none)
+      == (allowance >= terms.warning and opening.at + needs_free <= opening.free_until)
+  }
+
   if @needs_accessible and not opening.is_accessible { return none }
   now = opening.at
   is_booked_later = opening.free_until < opening.closes
@@ -66,7 +86,8 @@ pub spec fn Waiter.is_fair(self, opening: Opening, session: Session) -> Bool {
       :booking(booking) => opening.desk == booking.desk
         and session.ends == booking.span.ends
         and session.warned_earlier == 0
-      :walk_in(allowance) => session.ends <= min(opening.at + allowance, opening.free_until)
+      :walk_in(allowance) => session.ends
+          == min(opening.at + min(terms.first_session, allowance), opening.free_until)
         and session.warned_earlier == 0
     }
 }
