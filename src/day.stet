@@ -32,6 +32,32 @@ pub type Day {
   pub readonly patrons: List<Patron> = [],
   pub readonly visits: List<Visit> = [],
 }
+  // Every booking could be honored: it's within the hours, long enough, and has its desk to itself.
+  claim every id, desk in @desks {
+    every booking in desk.bookings {
+      booking.desk == id
+        and @hours.starts <= booking.span.starts
+        and booking.span.starts + terms.shortest_booking <= booking.span.ends <= @hours.ends
+    }
+  }
+
+  claim every desk in @desks { are_apart(desk.bookings) }
+
+  // So could all of one patron's.
+  claim every patron in @patrons {
+    are_apart(patron.bookings)
+      and patron.bookings.sum(booking => booking.span.ends - booking.span.starts)
+        <= terms.daily_limit
+  }
+
+spec fn are_apart(bookings: [Booking]) -> Bool {
+  every later in 0..bookings.size {
+    every earlier in 0..later {
+      bookings[earlier].span.ends <= bookings[later].span.starts
+        or bookings[later].span.ends <= bookings[earlier].span.starts
+    }
+  }
+}
 
 pub table Conflict    | message: Str {
   outside_hours       | "that's outside the opening hours"

@@ -10,7 +10,21 @@ pub type Diary {
   reserved: List<Int>,      // by patron, the minutes of their bookings that are still here
 }
 
+// Whether this booking is still to be honored.
+pub spec fn Diary.holds(self, booking: Booking) -> Bool {
+  @has_slot(Slot { booking, is_checked_in: false })
+    or @has_slot(Slot { booking, is_checked_in: true })
+}
+
+spec fn Diary.has_slot(self, slot: Slot) -> Bool {
+  slot.booking.desk < @slots.size and @slots[slot.booking.desk].has(slot)
+}
+
 pub fn Diary.new(day: Day) -> Diary {
+  claim every desk in day.desks {
+    every booking in desk.bookings { result.holds(booking) }
+  }
+
   Diary {
     slots: day.desks.map(desk => desk.bookings.map(booking => Slot { booking })),
     reserved: day.patrons.map(patron => patron.bookings.sum(booking => booking.span.minutes())),
@@ -22,6 +36,10 @@ pub fn Diary.free_until(self, desk: DeskId, closes: Minute) -> Minute {
   claim result <= closes and every slot in @slots[desk] { result <= slot.booking.span.starts }
   claim result == closes or any slot in @slots[desk] { result == slot.booking.span.starts }
 
+  claim every booking: Booking {
+    if @holds(booking) and booking.desk == desk { result <= booking.span.starts }
+  }
+
   var earliest = closes
   for slot in @slots[desk] { earliest = min(earliest, slot.booking.span.starts) }
   earliest
@@ -32,6 +50,12 @@ pub fn Diary.reserved_for(self, patron: PatronId) -> Int { @reserved[patron] }
 
 // Returns false if the booking has lapsed, or has already been used.
 pub fn Diary.check_in(edit self, booking: Booking) -> Bool {
+  claim result == (old self).holds(booking)
+  claim if result { @has_slot(Slot { booking, is_checked_in: true }) }
+  claim every other: Slot {
+    if other.booking != booking { @has_slot(other) == (old self).has_slot(other) }
+  }
+
   edit slot = @slots[booking.desk].first_where(slot => slot.booking == booking) else return false
   slot.is_checked_in = true
   true
@@ -39,16 +63,58 @@ pub fn Diary.check_in(edit self, booking: Booking) -> Bool {
 
 // Removes a booking, once its patron has been given the minutes or has failed to come.
 pub fn Diary.settle(edit self, booking: Booking) {
+  claim every other: Slot {
+    if other.booking != booking { @has_slot(other) == (old self).has_slot(other) }
+  }
+
   edit slots = @slots[booking.desk]
   _ = slots.remove(slots.find_where(slot => slot.booking == booking) else panic("it's still here"))
   @reserved[booking.patron] -= booking.span.minutes()
 }
 
+spec fn Slot.is_overdue(self, now: Int) -> Bool {
+  not @is_checked_in and now >= @booking.span.starts + terms.booking_hold
+}
+
 // Removes and returns the bookings that have been held long enough with no sign of their patrons.
 pub fn Diary.lapse(edit self, now: Minute) -> List<Booking> {
+  // No booking is dropped without a word, or before its hold is over.
+  claim every booking: Booking {
+    if (old self).holds(booking) { @holds(booking) or result.has(booking) }
+  }
+
+  claim every booking in result { now >= booking.span.starts + terms.booking_hold }
+
+  // Those that lapse are just the ones whose patrons haven't checked in.
+  claim every booking in result {
+    any slots in old @slots { slots.has(Slot { booking, is_checked_in: false }) }
+  }
+
+  claim every slots in old @slots {
+    every slot in slots {
+      if slot.is_overdue(now) { result.has(slot.booking) }
+    }
+  }
+
   var lapsed = List<Booking>()
-  for slots in @slots {
-    for Slot { booking, is_checked_in } in slots {
+  for desk, slots in @slots {
+    invariant every done in @slots[..desk] {
+      every slot in done {
+        if slot.is_overdue(now) { lapsed.has(slot.booking) }
+      }
+    }
+
+    for place, Slot { booking, is_checked_in } in slots {
+      invariant every done in @slots[..desk] {
+        every slot in done {
+          if slot.is_overdue(now) { lapsed.has(slot.booking) }
+        }
+      }
+
+      invariant every slot in slots[..place] {
+        if slot.is_overdue(now) { lapsed.has(slot.booking) }
+      }
+
       if not is_checked_in and now >= booking.span.starts + terms.booking_hold {
         lapsed.push(booking)
       }

@@ -17,3 +17,21 @@ test "a booking holds its desk and its minutes until it's used or lapses" {
   diary.settle(late)
   expect diary.free_until(0, 720) == 720 and diary.reserved_for(1) == 0
 }
+
+test "a booking is checked in, settled or lapses without touching the others" {
+  day = morning([
+    "desk 1",
+    "desk 2",
+    "booking Ben 1 10:00-10:15",
+    "booking Cy 1 10:15-10:35",
+    "booking Di 2 10:15-10:40",
+  ])
+
+  [bens, cys, dis] = day.desks.flat_map(desk => desk.bookings) else panic("there are three")
+  var diary = Diary.new(day)
+  expect diary.check_in(cys)
+  diary.settle(cys)
+  expect not diary.check_in(cys)
+  expect [1, 2, 3].map(patron => diary.reserved_for(patron)) == [15, 0, 25]
+  expect diary.lapse(625) == [bens, dis]
+}

@@ -72,6 +72,11 @@ pub NewScheduler is Scheduler {
     claim never uses Ledger.sign_in except [NewScheduler.fill]
     claim never uses Ledger.extend except [NewScheduler.review]
     claim never uses Ledger.sign_out except [NewScheduler.note, NewScheduler.review]
+    claim never uses Diary.settle except [
+      NewScheduler.fill,
+      NewScheduler.displace_booking,
+      Diary.lapse,
+    ]
 
     for happening in happenings { @note(happening, now) }
     for booking in @diary.lapse(now) { @tell(booking.patron, :booking_lapsed) }
@@ -123,6 +128,12 @@ fn NewScheduler.note(edit self, happening: Happening, now: Minute) {
 }
 
 fn NewScheduler.admit(edit self, request: Request) {
+  // A patron who comes for a booking that's still held joins the list for it.
+  claim if request.booking is some(booking) and (old @diary).holds(booking) {
+    @waiting.waiters.last() is some(joined)
+      and (joined.patron, joined.entitlement) == (request.patron, :booking(booking))
+  }
+
   patron = request.patron
   var entitlement = Entitlement.walk_in(@allowance(patron))
   if request.booking is some(booking) and @diary.check_in(booking) {
@@ -200,6 +211,9 @@ fn NewScheduler.displace_booking(edit self, patron: PatronId, booking: Booking, 
   }
 
   claim if succeeds and now >= booking.span.starts { Ledger.terminal(_, booking.desk) called }
+
+  claim before Diary.settle(_, settled) { settled == booking }
+  claim if succeeds and Diary.settle called { @waiting.waiters.last()?.patron == patron }
 
   if now < booking.span.starts or @ledger.terminal(booking.desk) is not :out_of_order { return }
   @waiting.remove(patron)
@@ -284,6 +298,11 @@ fn NewScheduler.fill(edit self, opening: Opening) {
     last WaitingList.take_next(_, offered) returned some((waiter, session))
       and offered == opening
       and (desk, patron, at, ends) == (opening.desk, waiter.patron, opening.at, session.ends)
+  }
+
+  claim before Diary.settle(_, booking) {
+    last WaitingList.take_next returned some((waiter, _))
+      and waiter.entitlement == :booking(booking)
   }
 
   // The patron is told of that same session, and the desk's warning is theirs and not the last
