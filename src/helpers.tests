@@ -1,5 +1,6 @@
-import ./clock
-import ./day { Day }
+import random
+import ./clock { Span }
+import ./day { Booking, Day, Visit }
 import ./day_file
 import ./new_scheduler { NewScheduler }
 import ./old_scheduler { OldScheduler }
@@ -35,4 +36,45 @@ pub fn Played.of(self, name: Str, from: Str = "00:00") -> List<Text> {
   })
 
   lines.filter(line => line >= from)
+}
+
+// A short day with far more bookings, faults and return visits than an invented one has. Faults
+// and walk-ins come on multiples of `beat`, so a larger one makes more things happen together.
+pub fn rough_day(seed: Int, beat: Int = 1) -> Day {
+  var rng = random.new(seed), day = Day.new(Span { starts: 0, ends: 200 })
+  desks = rng.between(1, 4)
+  patrons = rng.between(1, 8)
+  for desk in 0..desks { _ = day.add_desk("{desk}", rng.chance(0.4)) }
+  for patron in 0..patrons { _ = day.add_patron("{patron}", rng.chance(0.25)) }
+
+  // A fault, a booking or a visit that conflicts with the rest is just left out.
+  for _ in 0..rng.below(6 * desks) {
+    starts = rng.below(200) / beat * beat
+    span = Span { starts, ends: min(starts + rng.between(1, 30), 200) }
+    day.add_fault(rng.below(desks), span) catch _ {}
+  }
+
+  for _ in 0..rng.below(4 * desks) {
+    starts = 5 * rng.below(38)
+    span = Span { starts, ends: min(starts + 5 * rng.between(3, 16), 200) }
+    booking = Booking { patron: rng.below(patrons), desk: rng.below(desks), span }
+    day.add_booking(booking) catch _ { continue }
+    for _ in 0..rng.below(3) {
+      arrives = max(starts + rng.between(-15, 13), 0)
+      needs = rng.between(1, 150)
+      patience = rng.between(1, 60)
+      day.add_visit(Visit { patron: booking.patron, arrives, needs, patience, booking }) catch _ {}
+    }
+  }
+
+  for _ in 0..rng.below(3 * patrons + 1) {
+    day.add_visit(Visit {
+      patron: rng.below(patrons),
+      arrives: rng.below(200) / beat * beat,
+      needs: rng.between(1, 150),
+      patience: rng.between(1, 60),
+    })
+  }
+
+  day
 }

@@ -79,7 +79,7 @@ pub NewScheduler is Scheduler {
     ]
 
     for happening in happenings { @note(happening, now) }
-    for booking in @diary.lapse(now) { @tell(booking.patron, :booking_lapsed) }
+    @lapse_bookings(now)
     @displace_bookings(now)
 
     // Empty desks are filled first, so that nobody is signed out for a patron who could have had
@@ -173,6 +173,15 @@ fn NewScheduler.displace(edit self, desk: DeskId, occupant: Occupant, now: Minut
   match @session(desk, occupant).interrupt(now) {
     some(kept) => @await_replacement(occupant.patron, kept)
     none => @tell(occupant.patron, :signed_out(:out_of_order))
+  }
+}
+
+fn NewScheduler.lapse_bookings(edit self, now: Minute) {
+  for booking in @diary.lapse(now) {
+    @tell(booking.patron, :booking_lapsed)
+
+    // Its patron may be waiting as a walk-in, and can now spend the minutes that were set aside.
+    @waiting.set_allowance(booking.patron, @allowance(booking.patron))
   }
 }
 

@@ -261,3 +261,19 @@ test "a patron whose booked desk is out of order keeps the rest of the booking" 
   expect played.of("Ben").has(kept)
   expect played.of("Ben").last() == "10:29 finishes"
 }
+
+test "a booking that lapses gives its minutes back to a patron who's already waiting" {
+  played = play_new(morning([
+    "desk 1",
+    "booking Ben 1 09:00-10:50",
+    "visit Ben 09:05 needs 90 waits 60",
+    "visit Cy 09:06 needs 9 waits 60",
+  ]))
+
+  expect played.of("Ben", from: "09:10") == [
+    "09:10 booking lapses",
+    "09:10 gets desk 1 until 09:40",
+    "09:35 warned: ends 09:40, someone is waiting",
+    "09:40 signed out: someone is waiting",
+  ]
+}

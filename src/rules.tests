@@ -1,11 +1,9 @@
 // Holds whole days to the rules in NOTES.md. The referee sees only the day and what the patrons
 // were told. It has its own copies of the numbers, and calls none of the scheduler's code.
-import random
-import ./clock { Span }
 import ./comparison { Harms }
 import ./day { Booking, Day, Visit }
 import ./events { Event, Reason, Seat }
-import ./helpers { play_new, play_old }
+import ./helpers { play_new, play_old, rough_day }
 import ./invent
 import ./simulation { Story }
 
@@ -206,46 +204,6 @@ fn Referee.spare_minutes(self, patron: Size, now: Int) -> Int {
   120 - @people[patron].minutes_used - ahead.sum(booking => booking.span.ends - booking.span.starts)
 }
 
-// A short day with far more bookings, faults and return visits than an invented one has.
-fn rough_day(seed: Int) -> Day {
-  var rng = random.new(seed), day = Day.new(Span { starts: 0, ends: 200 })
-  desks = rng.between(1, 4)
-  patrons = rng.between(1, 8)
-  for desk in 0..desks { _ = day.add_desk("{desk}", rng.chance(0.4)) }
-  for patron in 0..patrons { _ = day.add_patron("{patron}", rng.chance(0.25)) }
-
-  // A fault, a booking or a visit that conflicts with the rest is just left out.
-  for _ in 0..rng.below(6 * desks) {
-    starts = rng.below(200)
-    span = Span { starts, ends: min(starts + rng.between(1, 30), 200) }
-    day.add_fault(rng.below(desks), span) catch _ {}
-  }
-
-  for _ in 0..rng.below(4 * desks) {
-    starts = 5 * rng.below(38)
-    span = Span { starts, ends: min(starts + 5 * rng.between(3, 16), 200) }
-    booking = Booking { patron: rng.below(patrons), desk: rng.below(desks), span }
-    day.add_booking(booking) catch _ { continue }
-    for _ in 0..rng.below(3) {
-      arrives = max(starts + rng.between(-15, 13), 0)
-      needs = rng.between(1, 150)
-      patience = rng.between(1, 60)
-      day.add_visit(Visit { patron: booking.patron, arrives, needs, patience, booking }) catch _ {}
-    }
-  }
-
-  for _ in 0..rng.below(3 * patrons + 1) {
-    day.add_visit(Visit {
-      patron: rng.below(patrons),
-      arrives: rng.below(200),
-      needs: rng.between(1, 150),
-      patience: rng.between(1, 60),
-    })
-  }
-
-  day
-}
-
 fn expect_rules_kept(day: Day) {
   stories = play_new(day).stories
   expect breaches(day, stories).keys() == []
@@ -255,6 +213,12 @@ fn expect_rules_kept(day: Day) {
 test "the new scheduler keeps every rule on rough days" {
   set_time_limit(120s)
   day = rough_day(each(0..300))
+  expect_rules_kept(day)
+}
+
+test "the new scheduler keeps every rule when things happen together" {
+  set_time_limit(120s)
+  day = rough_day(each(300..400), beat: 10)
   expect_rules_kept(day)
 }
 

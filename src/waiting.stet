@@ -123,6 +123,26 @@ pub fn WaitingList.remove(edit self, patron: PatronId) {
   @waiters.retain(waiter => waiter.patron != patron)
 }
 
+// Changes the daily minutes that a waiting walk-in has to spend.
+pub fn WaitingList.set_allowance(edit self, patron: PatronId, allowance: Minute) {
+  // Everyone keeps their place, and nobody else is affected.
+  claim @waiters.size == (old @waiters).size
+  claim every place, waiter in old @waiters {
+    @waiters[place]
+      == if waiter.patron == patron and waiter.entitlement is :walk_in(_) {
+        Waiter { ..waiter, entitlement: :walk_in(allowance) }
+      } else {
+        waiter
+      }
+  }
+
+  for edit waiter in @waiters {
+    if waiter.patron == patron and waiter.entitlement is :walk_in(_) {
+      waiter.entitlement = :walk_in(allowance)
+    }
+  }
+}
+
 // Returns the position of the patron whose turn it is, among those whom the desk suits.
 pub fn WaitingList.find_next(self, opening: Opening) -> Size? {
   // No desk is left empty if it suits someone.

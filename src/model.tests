@@ -1,0 +1,254 @@
+// A slow, plain copy of the new scheduler, written from README.md and NOTES.md. The referee in
+// rules.tests looks for harm, and this pins every other choice. It has its own numbers and records,
+// works everything out afresh, and has to stay apart from the code that it checks.
+import ./clock { Minute }
+import ./day { Booking, Day }
+import ./events { Decision, Event, Happening, Notice, Reason, Scheduler, Seat }
+import ./helpers { play_new, rough_day }
+import ./invent
+import ./simulation
+
+type Want = any_desk | booked(Booking) | replacement(minutes: Int, minutes_warned: Int)
+type Ticket { patron: Size, want: Want }
+
+type Sitting {
+  patron: Size,
+  desk: Size,
+  ends: Int,
+  minutes_warned: Int = 0,
+  is_warned: Bool = false,
+}
+
+type Model {
+  day: Day,
+  bookings: List<Booking>,  // those that haven't been used or lapsed
+  minutes_used: List<Int>,  // by patron
+  now: Int = 0,
+  line: List<Ticket> = [],
+  sittings: List<Sitting> = [],
+  decisions: List<Decision> = [],
+}
+
+Model is Scheduler {
+  fn step(edit self, now: Minute, happenings: [Happening]) -> List<Decision> {
+    @now = now
+    for happening in happenings { @hear(happening) }
+    @check_bookings()
+
+    for desk in @desks_by_preference() { @seat_next(desk) }
+
+    for sitting in @last_minutes().filter(sitting => sitting.ends == now) {
+      @judge(sitting, @whose_turn(@line, sitting.desk, now) is not none)
+      @seat_next(sitting.desk)
+    }
+
+    var line = copy @line
+    for sitting in @last_minutes() {
+      turn = @whose_turn(line, sitting.desk, sitting.ends)
+      if turn is some(place) { _ = line.remove(place) }
+      @judge(sitting, turn is not none)
+    }
+
+    for edit sitting in @sittings {
+      @minutes_used[sitting.patron] += 1
+      if sitting.is_warned { sitting.minutes_warned += 1 }
+    }
+
+    replace(edit @decisions, [])
+  }
+}
+
+fn Model.say(edit self, patron: Size, event: Event) { @decisions.push(Decision { patron, event }) }
+
+fn Model.hear(edit self, happening: Happening) {
+  match happening {
+    :arrives(request) => if request.booking is some(booking) and @bookings.has(booking) {
+      @line.push(Ticket { patron: request.patron, want: :booked(booking) })
+    } else if @spare_minutes(request.patron) >= 5 {
+      @line.push(Ticket { patron: request.patron, want: :any_desk })
+    } else {
+      @say(request.patron, :turned_away)
+    }
+    :finishes(desk) => @sittings.retain(sitting => sitting.desk != desk)
+    :gives_up(patron) => @line.retain(ticket => ticket.patron != patron)
+    :breaks(desk) => if @sittings.find_where(sitting => sitting.desk == desk) is some(index) {
+      Sitting { patron, ends, minutes_warned, .. } = @sittings.remove(index)
+      if ends == @now {
+        @say(patron, :signed_out(:out_of_order))
+      } else {
+        @owe(patron, ends - @now, minutes_warned)
+      }
+    }
+    :is_repaired(_) => {}
+  }
+}
+
+fn Model.owe(edit self, patron: Size, minutes: Int, minutes_warned: Int) {
+  @line.push(Ticket { patron, want: :replacement(minutes, minutes_warned) })
+  @say(patron, :keeps(minutes))
+}
+
+fn Model.check_bookings(edit self) {
+  for booking in copy @bookings {
+    has_come = @line.any(ticket => ticket.want == :booked(booking))
+    if @now == booking.span.starts + 10 and not has_come {
+      @bookings.retain(other => other != booking)
+      @say(booking.patron, :booking_lapsed)
+    }
+  }
+
+  for ticket in copy @line {
+    if ticket.want is :booked(booking)
+        and @now >= booking.span.starts
+        and @is_broken(booking.desk) {
+      @bookings.retain(other => other != booking)
+      @line.retain(other => other != ticket)
+      @owe(ticket.patron, booking.span.ends - @now, 0)
+    }
+  }
+}
+
+fn Model.is_broken(self, desk: Size) -> Bool {
+  @day.desks[desk].faults.any(fault => fault.starts <= @now < fault.ends)
+}
+
+fn Model.next_booking(self, desk: Size) -> Int? {
+  @bookings.filter(booking => booking.desk == desk).map(booking => Int(booking.span.starts)).min()
+}
+
+// The daily minutes that haven't been used or booked.
+fn Model.spare_minutes(self, patron: Size) -> Int {
+  booked = @bookings.filter(booking => booking.patron == patron)
+  120 - @minutes_used[patron] - booked.sum(booking => booking.span.ends - booking.span.starts)
+}
+
+fn Model.desks_by_preference(self) -> List<Int> {
+  List.filled_by(@day.desks.size, desk => desk).sorted_by(desk => {
+    short_by = max(@now + 30 - (@next_booking(desk) else @day.hours.ends), 0)
+    (@day.desks[desk].is_accessible, short_by)
+  })
+}
+
+// Returns the session that a patron would have if they sat down at this desk at that time.
+fn Model.sitting_for(self, ticket: Ticket, desk: Size, at: Int) -> Sitting? {
+  patron = ticket.patron
+  if @day.patrons[patron].needs_accessible and not @day.desks[desk].is_accessible { return none }
+  booked_from = @next_booking(desk) else 9999
+  var sitting = Sitting { patron, desk, ends: at }
+  match ticket.want {
+    :booked(booking) => if booking.desk == desk and at >= booking.span.starts {
+      sitting.ends = booking.span.ends
+    }
+    :replacement(minutes, minutes_warned) => if at + minutes <= booked_from {
+      sitting = Sitting { ..sitting, ends: at + minutes, minutes_warned }
+    }
+    :any_desk => if at + 15 <= booked_from {
+      sitting.ends = min(at + min(30, @spare_minutes(patron)), booked_from)
+    }
+  }
+
+  sitting.ends = min(sitting.ends, @day.hours.ends)
+  if sitting.ends - at >= max(5 - sitting.minutes_warned, 1) { sitting } else { none }
+}
+
+fn Model.whose_turn(self, line: [Ticket], desk: Size, at: Int) -> Size? {
+  places = List.filled_by(line.size, place => place)
+  places.filter(place => @sitting_for(line[place], desk, at) is not none).min_by(place => {
+    Ticket { patron, want } = line[place]
+    rank = if want is :replacement(_, _) {
+      1
+    } else if @day.patrons[patron].needs_accessible {
+      2
+    } else {
+      3
+    }
+
+    (rank, place)
+  })
+}
+
+fn Model.seat_next(edit self, desk: Size) {
+  if @is_broken(desk) or @sittings.any(sitting => sitting.desk == desk) { return }
+  place = @whose_turn(@line, desk, @now) else return
+  ticket = @line.remove(place)
+  sitting = @sitting_for(ticket, desk, @now) else panic("it was their turn")
+  @bookings.retain(booking => ticket.want != :booked(booking))
+  @sittings.push(sitting)
+  @say(ticket.patron, :seated(Seat { desk, until: sitting.ends }))
+}
+
+// Returns what's going to stop this session at the latest, and when.
+fn Model.latest_end(self, sitting: Sitting) -> (Int, Reason) {
+  limits = [
+    (Int(@day.hours.ends), Reason.closing),
+    (@now + @spare_minutes(sitting.patron), Reason.daily_limit),
+    (@next_booking(sitting.desk) else 9999, Reason.desk_booked),
+  ]
+
+  limits.min_by(((at, _)) => at) else panic("there are three")
+}
+
+fn Model.could_go_on(self, sitting: Sitting) -> Bool {
+  @latest_end(sitting).0 > max(sitting.ends, @now + 5)
+}
+
+// Returns the sessions that are in their last five minutes, with the first to make way first.
+fn Model.last_minutes(self) -> List<Sitting> {
+  @sittings.filter(sitting => sitting.ends <= @now + 5).sorted_by(sitting => {
+    is_accessible = @day.desks[sitting.desk].is_accessible
+    (
+      sitting.ends,
+      @could_go_on(sitting),
+      is_accessible,
+      -@minutes_used[sitting.patron],
+      sitting.desk,
+    )
+  })
+}
+
+fn Model.judge(edit self, sitting: Sitting, is_needed: Bool) {
+  Sitting { patron, desk, ends, .. } = sitting
+  (latest, obstacle) = @latest_end(sitting)
+  could_go_on = @could_go_on(sitting)
+  reason = if could_go_on { Reason.someone_waiting } else { obstacle }
+  @sittings.retain(other => other.desk != desk)
+  if could_go_on and not is_needed {
+    @sittings.push(Sitting { patron, desk, ends: min(ends + 10, latest) })
+    @say(patron, :extended(min(ends + 10, latest)))
+  } else if ends == @now {
+    @say(patron, :signed_out(reason))
+  } else {
+    @sittings.push(Sitting { ..sitting, is_warned: true })
+    if not sitting.is_warned { @say(patron, :warned(Notice { until: ends, reason })) }
+  }
+}
+
+fn expect_same_as_model(day: Day) {
+  var model = Model {
+    day,
+    bookings: day.desks.flat_map(desk => desk.bookings),
+    minutes_used: List.filled(day.patrons.size, 0),
+  }
+
+  expected = simulation.play(day, edit model)
+  for patron, story in play_new(day).stories { expect story.entries == expected[patron].entries }
+}
+
+test "the new scheduler agrees with a plain one on rough days" {
+  set_time_limit(120s)
+  day = rough_day(each(0..200), beat: each(1, 10))
+  expect_same_as_model(day)
+}
+
+type Desks = Int where 1 <= it <= 6
+type Patrons = Int where 1 <= it <= 50
+
+test "the new scheduler agrees with a plain one on invented days" (
+  seed: Int,
+  desks: Desks,
+  patrons: Patrons,
+) {
+  set_time_limit(120s)
+  day = invent.day(seed, desks, patrons)
+  expect_same_as_model(day)
+}
