@@ -23,11 +23,35 @@ pub fn run(day: Day) -> List<Pair> {
 pub fn Pair.parts_at(self) -> Minute? {
   claim (result is none) == (@before.entries == @after.entries)
 
+  // Nothing differs before that minute, and something does in it.
+  claim if result is some(at) and is_in_order(@before.entries) and is_in_order(@after.entries) {
+    agrees_until(@before.entries, @after.entries, at)
+      and agrees_until(@after.entries, @before.entries, at)
+  }
+
+  claim if result is some(at) {
+    not agrees_until(@before.entries, @after.entries, at + 1)
+      or not agrees_until(@after.entries, @before.entries, at + 1)
+  }
+
   shared = shared_count(@before.entries, @after.entries)
   match (@before.entries.get(shared), @after.entries.get(shared)) {
     (some(first), some(second)) => min(first.at, second.at)
     (some(only), none) | (none, some(only)) => only.at
     (none, none) => none
+  }
+}
+
+spec fn is_in_order(entries: [Entry]) -> Bool {
+  every later in 0..entries.size {
+    every earlier in 0..later { entries[earlier].at <= entries[later].at }
+  }
+}
+
+// Whether all that one story has before a given minute is in the same place in the other.
+spec fn agrees_until(story: [Entry], other: [Entry], at: Int) -> Bool {
+  every place, entry in story {
+    if entry.at < at { other.get(place) == entry }
   }
 }
 

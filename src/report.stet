@@ -12,11 +12,39 @@ import ./wording
 // A patron whose day differs, and the minute from which it does.
 type Parting { at: Minute, pair: Pair }
 
-pub fn render(day: Day, pairs: [Pair]) -> Text {
-  partings = pairs
+// Returns the patrons whose days differ, in the order in which their days part.
+fn find_partings(pairs: [Pair]) -> List<Parting> {
+  claim every pair in pairs {
+    if pair.before.entries != pair.after.entries {
+      any parting in result { parting.pair == pair }
+    }
+  }
+
+  claim every parting in result {
+    pairs.has(parting.pair) and parting.pair.parts_at() == parting.at
+  }
+
+  claim every later in 0..result.size {
+    every earlier in 0..later { result[earlier].at <= result[later].at }
+  }
+
+  pairs
     .filter_map(pair => Parting { at: try pair.parts_at(), pair })
     .sorted_by(parting => parting.at)
+}
 
+pub fn render(day: Day, pairs: [Pair]) -> Text {
+  // The first decision is about everyone whose day parts in the earliest minute, and nobody else.
+  claim before first_decision(_, shown) {
+    last find_partings returned found and every each in found {
+      shown.has(each) == every other in found { each.at <= other.at }
+    }
+  }
+
+  claim last find_partings(pairs) returned found
+    and every each in found { patron_section(_, each) called }
+
+  partings = find_partings(pairs)
   var sections: List<Text> = [overview(day)]
   if partings.first() is some(first) {
     sections.push(first_decision(day, partings.filter(parting => parting.at == first.at)))
