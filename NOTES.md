@@ -47,8 +47,8 @@ Bookings:
 Patrons, under both schedulers:
 - A patron who's signed out goes home, even with work to do. One whose terminal fails waits with
   their whole patience again, and loses no work.
-- A visit that's due while its patron is still here begins once they've left, or never if the
-  library has closed by then.
+- A visit that's due while its patron is still here begins once they've left (the next minute, if
+  the scheduler sent them away), or never if the library has closed by then.
 - Within a minute, patrons leave, then terminals are repaired or fail, then patrons arrive, and then
   the scheduler decides.
 

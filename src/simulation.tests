@@ -1,4 +1,4 @@
-import ./helpers { morning, play_old }
+import ./helpers { morning, play_new, play_old, rough_day }
 
 test "a patron works until the work is done" {
   played = play_old(morning(["desk 1", "visit Ben 09:10 needs 30 waits 5"]))
@@ -53,4 +53,87 @@ test "work carries on after a failure from where it stopped" {
 
   expect played.of("Ben").last() == "09:18 finishes"
   expect played.story("Ben") is Story { minutes_waiting: 10, minutes_working: 8, .. }
+}
+
+test "a terminal that fails as a patron finishes doesn't hold them back, or take a newcomer" {
+  played = play_old(morning([
+    "desk 1",
+    "fault 1 09:10-09:20",
+    "visit Ben 09:00 needs 10 waits 5",
+    "visit Cy 09:10 needs 5 waits 10",
+    "visit Di 09:20 needs 5 waits 1",
+  ]))
+
+  expect played.of("Ben", from: "09:01") == ["09:10 finishes"]
+  expect played.of("Cy") == ["09:10 arrives", "09:10 waits", "09:20 gives up waiting"]
+  expect played.of("Di").has("09:20 gets desk 1 until 09:50")
+}
+
+test "a visit that's still held up at closing never begins" {
+  played = play_old(morning([
+    "desk 1",
+    "visit Ben 11:50 needs 10 waits 5",
+    "visit Ben 11:55 needs 5 waits 5",
+  ]))
+
+  expect played.of("Ben").last() == "12:00 finishes"
+}
+
+// Follows one patron's entries beside their visits, and works out their totals again.
+fn expect_story_fits(story: Story, take visits: List<Visit>, closes: Minute) {
+  var recounted = Story { entries: story.entries }, visit: Visit? = none
+  var since = 0, worked = 0, is_seated = false, latest = 0
+  for Entry { at, event } in story.entries {
+    expect at >= latest
+    if is_seated {
+      worked += at - latest
+      recounted.minutes_working += at - latest
+    } else if visit is not none {
+      recounted.minutes_waiting += max(at - max(latest, since), 0)
+    }
+
+    latest = at
+    match event {
+      :arrived => {
+        next = visits.remove(0)
+        expect visit is none and at >= next.arrives
+        since = max(at, next.booking?.span.starts else 0)
+        worked = 0
+        visit = next
+      }
+      :seated(_) => is_seated = true
+      :terminal_failed => {
+        is_seated = false
+        since = at
+      }
+      :finished | :gave_up | :signed_out(_) | :turned_away | :closed_out => {
+        Visit { needs, patience, .. } = visit.take() else panic("they weren't here")
+        expect if event is :finished { worked == needs } else { worked < needs }
+        if event is :gave_up { expect at == since + patience }
+        if event is :signed_out(_) { recounted.cut_off += 1 }
+        is_seated = false
+      }
+      else => {}
+    }
+  }
+
+  expect visit is none and recounted == story
+
+  // A scheduler decides after the minute's arrivals, so whoever it sends away is back a minute
+  // later.
+  is_sent_away = story.entries.any(
+    entry => entry.at == closes - 1 and entry.event is :signed_out(_) | :turned_away
+  )
+  expect visits.is_empty() or latest == closes or is_sent_away
+}
+
+test "each story fits its patron's visits, and adds up to its totals" {
+  set_time_limit(120s)
+  day = rough_day(each(0..60))
+  visits = day.visits.sorted_by(visit => visit.arrives)
+  for played in [play_old(day), play_new(day)] {
+    for patron, story in played.stories {
+      expect_story_fits(story, visits.filter(visit => visit.patron == patron), day.hours.ends)
+    }
+  }
 }

@@ -1,4 +1,4 @@
-import ./helpers { morning }
+import ./helpers { morning, rough_day }
 
 test "the summary says who gains and who loses" {
   day = morning([
@@ -52,4 +52,50 @@ test "the longest extra wait is named first" {
   ])
 
   expect longer_waits(day, comparison.run(day)).ends_with("  old  Cy 15, Ben 5\n  new  nobody\n")
+}
+
+// Returns the old and the new figure from one row of the totals.
+fn figures(text: Str, label: Str) -> List<Int> {
+  row = text.lines().filter_map(line => line.trim().strip_prefix(label)).first()
+    else panic("there's no such row")
+  row.words().filter_map(word => word.to_int())
+}
+
+test "a wait that lasts until closing counts, and a lapsed booking isn't a visit" {
+  text = totals(comparison.run(morning([
+    "desk 1",
+    "desk 2",
+    "booking Di 2 10:00-10:30",
+    "booking Di 2 11:00-11:30",
+    "visit Ben 09:00 needs 120 waits 5",
+    "visit Ben 11:30 needs 9 waits 5",
+    "visit Ada 09:00 needs 9 waits 20",
+    "visit Ada 11:50 needs 9 waits 20",
+  ])))
+
+  expect figures(text, "Visits that ended on the waiting list") == [2, 2]
+  expect figures(text, "Visits turned away at the daily limit") == [1, 1]
+  expect figures(text, "Minutes spent waiting") == [30, 30]
+}
+
+test "every visit is in just one row of the totals" {
+  pairs = comparison.run(rough_day(each(0..40)))
+  text = totals(pairs)
+  rows = [
+    "Visits with the work done",
+    "Visits signed out before that",
+    "Visits that ended on the waiting list",
+    "Visits turned away at the daily limit",
+  ].map(label => figures(text, label))
+
+  expect rows.sum(row => row[0]) == pairs.sum(pair => arrivals(pair.before))
+  expect rows.sum(row => row[1]) == pairs.sum(pair => arrivals(pair.after))
+}
+
+fn arrivals(story: Story) -> Int { story.entries.count(entry => entry.event is :arrived) }
+
+test "a patron who's cut off only by the new scheduler is named as such" {
+  day = morning(["desk 1", "booking Cy 1 09:30-10:00", "visit Ben 09:00 needs 35 waits 5"])
+  expect early_endings(day, comparison.run(day))
+    .ends_with("  old only  nobody\n  new only  Ben\n  both      nobody\n")
 }

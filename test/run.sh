@@ -44,6 +44,12 @@ expect_line out '^  Granted minutes taken away +[1-9][0-9]* +0$'
 expect_line out '^  Sign-outs without the full warning +[1-9][0-9]* +0$'
 expect_line out '^  Places lost to a failed terminal +[1-9][0-9]* +0$'
 
+# A report that can't be written isn't passed off as complete.
+if [ -w /dev/full ]; then
+  expect_exit 3 sh -c '"$0" day > /dev/full' "$PROGRAM"
+  expect_line err 'the output is incomplete'
+fi
+
 echo 'fault 2 10:00-11:00' >> day
 expect_exit 1 "$PROGRAM" day
 expect_line err 'line 7: no earlier line has a desk named 2'
