@@ -37,6 +37,12 @@ The new scheduler:
 - A patron whose booked desk is out of order keeps the rest of the booking, and goes first.
 - A patron who gives up waiting for a replacement loses their place, but not the daily minutes.
 
+The old scheduler:
+- The extension that's called in is the oldest, or the first desk's of several as old. None is
+  called in while any session has two minutes or less to go.
+- It sets no minutes aside for a booking, and cuts one down to the daily minutes that are left. A
+  patron whose booked desk is out of order goes to the back of the list.
+
 Bookings:
 - A booking lasts at least 15 minutes, so that a late arrival can have the full warning. One patron's
   bookings can't overlap, or add up to more than the daily minutes.

@@ -31,6 +31,121 @@ test "an extension is called in, at two minutes' notice, when someone waits" {
   expect played.story("Ben").cut_off == 1
 }
 
+test "the oldest extension is the one that's called in, and one at a time" {
+  played = play_old(morning([
+    "desk 1",
+    "desk 2",
+    "desk 3",
+    "fault 1 09:00-09:03",
+    "fault 3 09:00-09:04",
+    "visit Ben 09:00 needs 90 waits 5",
+    "visit Cy 09:03 needs 90 waits 5",
+    "visit Di 09:04 needs 90 waits 5",
+    "visit Ada 09:34 needs 9 waits 3",
+  ]))
+
+  expect played.of("Ben", from: "09:30")
+    == ["09:34 warned: ends 09:36, someone is waiting", "09:36 signed out: someone is waiting"]
+  expect played.of("Cy", from: "09:30")
+    == ["09:36 warned: ends 09:38, someone is waiting", "09:38 signed out: someone is waiting"]
+  expect played.story("Di").cut_off == 0
+}
+
+test "of extensions that are as old, the first desk's is called in" {
+  played = play_old(morning([
+    "desk 1",
+    "desk 2",
+    "visit Ben 09:00 needs 50 waits 5",
+    "visit Cy 09:00 needs 50 waits 5",
+    "visit Di 09:30 needs 9 waits 30",
+  ]))
+
+  expect played.of("Ben").has("09:30 warned: ends 09:32, someone is waiting")
+  expect played.of("Cy").last() == "09:50 finishes"
+}
+
+test "nothing is called in from a first session, or when one is about to end anyway" {
+  played = play_old(morning([
+    "desk 1",
+    "desk 2",
+    "booking Cy 2 09:15-09:33",
+    "visit Ben 09:00 needs 45 waits 5",
+    "visit Cy 09:15 needs 90 waits 5 booked 09:15",
+    "visit Di 09:27 needs 9 waits 2",
+    "visit Di 09:31 needs 9 waits 30",
+  ]))
+
+  expect played.of("Ben", from: "09:26") == ["09:35 extended until 09:50", "09:45 finishes"]
+  expect played.of("Di").has("09:33 gets desk 2 until 10:03")
+}
+
+test "one waiting patron stops every extension, and a warning stands after they've gone" {
+  played = play_old(morning([
+    "desk 1",
+    "desk 2",
+    "visit Ben 09:00 needs 90 waits 5",
+    "visit Cy 09:00 needs 90 waits 5",
+    "visit Di 09:24 needs 9 waits 2",
+  ]))
+
+  expect played.of(each("Ben", "Cy"), from: "09:01")
+    == ["09:25 warned: ends 09:30, someone is waiting", "09:30 signed out: someone is waiting"]
+}
+
+test "the list keeps its order when someone gives up" {
+  played = play_old(morning([
+    "desk 1 accessible",
+    "fault 1 09:00-09:20",
+    "visit Di 09:00 needs 5 waits 60",
+    "visit Ben 09:01 needs 5 waits 5",
+    "visit Cy 09:02 needs 5 waits 60",
+    "visit Ada 09:03 needs 5 waits 60",
+  ]))
+
+  expect ["Di", "Cy", "Ada"].map(name => played.of(name).last() else "")
+    == ["09:25 finishes", "09:30 finishes", "09:35 finishes"]
+}
+
+test "a booking at a broken desk goes to the back of the list, and becomes a first session" {
+  played = play_old(morning([
+    "desk 1",
+    "fault 1 09:00-10:05",
+    "booking Ben 1 10:00-11:00",
+    "visit Ben 09:50 needs 9 waits 60 booked 10:00",
+    "visit Cy 09:55 needs 9 waits 60",
+  ]))
+
+  expect played.of("Ben", from: "10:00")
+    == ["10:00 sent to the back of the list", "10:14 gets desk 1 until 10:44", "10:23 finishes"]
+}
+
+test "a booking is cut down to the daily minutes that are left" {
+  (used, outcome) =
+    each((110, "11:15 gets desk 1 until 11:25"), (120, "11:15 turned away: daily minutes used up"))
+
+  played = play_old(morning([
+    "desk 1",
+    "booking Ben 1 11:15-11:45",
+    "visit Ben 09:00 needs {used} waits 5",
+    "visit Ben 11:15 needs 30 waits 5 booked 11:15",
+  ]))
+
+  expect played.of("Ben").has(outcome)
+}
+
+test "a patron who misses the hold is a walk-in, and doesn't use up their next booking" {
+  (arrives, seat) = each(("09:10", "until 09:20"), ("09:11", "until 09:41"))
+  played = play_old(morning([
+    "desk 1",
+    "booking Cy 1 09:00-09:20",
+    "booking Cy 1 11:00-11:20",
+    "visit Cy {arrives} needs 5 waits 5 booked 09:00",
+  ]))
+
+  expect played.of("Cy").has("{arrives} gets desk 1 {seat}")
+  expect played.of("Cy").last() == "11:10 booking lapses"
+}
+
 test "a booking turns out whoever is at the desk, with no warning" {
   played = play_old(morning([
     "desk 1",
