@@ -203,3 +203,63 @@ test "the daily minutes last across visits" {
     "11:30 turned away: daily minutes used up",
   ]
 }
+
+test "a later extension can be called in until its patron has been warned" {
+  (arrives, ending) = each(
+    ("09:35", "09:37 signed out: someone is waiting"),
+    ("09:36", "09:38 signed out: someone is waiting"),
+    ("10:50", "10:52 signed out: someone is waiting"),
+    ("10:56", "11:00 signed out: daily limit"),
+  )
+
+  played = play_old(morning([
+    "desk 1",
+    "visit Ben 09:00 needs 200 waits 5",
+    "visit Cy {arrives} needs 9 waits 30",
+  ]))
+
+  expect played.of("Ben").last() == ending
+  expect played.of("Ben").count(line => line.contains("warned")) == 1
+}
+
+test "a warning isn't left behind for the desk's next patron" {
+  played = play_old(morning([
+    "desk 1",
+    "visit Ben 09:00 needs 90 waits 5",
+    "visit Cy 09:10 needs 90 waits 30",
+    "visit Di 10:01 needs 9 waits 30",
+  ]))
+
+  expect played.of("Cy").last() == "10:03 signed out: someone is waiting"
+}
+
+test "within a minute, sessions end, then bookings start, and then the list is seated" {
+  played = play_old(morning([
+    "desk 1",
+    "booking Di 1 09:30-10:00",
+    "visit Ben 09:00 needs 90 waits 5",
+    "visit Cy 09:10 needs 9 waits 60",
+    "visit Di 09:30 needs 5 waits 5 booked 09:30",
+  ]))
+
+  expect played.of("Ben").last() == "09:30 signed out: someone is waiting"
+  expect played.of("Cy", from: "09:11") == ["09:35 gets desk 1 until 10:05", "09:44 finishes"]
+}
+
+test "a limit is given as the reason, even if someone is waiting too" {
+  played = play_old(morning([
+    "desk 1",
+    "booking Ben 1 09:30-11:30",
+    "visit Ben 09:30 needs 200 waits 5 booked 09:30",
+    "visit Cy 11:00 needs 90 waits 60",
+    "visit Di 11:40 needs 9 waits 60",
+  ]))
+
+  expect played.of("Ben").last() == "11:30 signed out: daily limit"
+  expect played.of("Cy").last() == "12:00 signed out: closing time"
+}
+
+test "a session may start too near to closing for any warning" {
+  expect play_old(morning(["desk 1", "visit Ben 11:59 needs 9 waits 5"])).of("Ben")
+    == ["11:59 arrives", "11:59 gets desk 1 until 12:00", "12:00 signed out: closing time"]
+}
