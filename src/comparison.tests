@@ -1,3 +1,4 @@
+import ./events { Event, Notice }
 import ./helpers { morning }
 
 test "when nobody competes, the two schedulers agree" {
@@ -49,4 +50,58 @@ test "a warning that's paused by a failure counts in full" {
 
   expect harms(ben.before) == Harms { sent_to_back: 1 }
   expect ben.after.cut_off == 1 and harms(ben.after) == Harms {}
+}
+
+fn story_of(entries: [(Minute, Event)]) -> Story {
+  Story { entries: entries.map(((at, event)) => Entry { at, event }) }
+}
+
+fn seated_until(until: Minute) -> Event { :seated(Seat { desk: 0, until }) }
+fn warned_until(until: Minute) -> Event { :warned(Notice { until, reason: :closing }) }
+
+const signed_out = Event.signed_out(:closing)
+
+test "a session of another length is more than a change of desk" {
+  pair = Pair {
+    patron: 0,
+    before: story_of([(0, seated_until(30))]),
+    after: story_of([(0, seated_until(20))]),
+  }
+
+  expect not pair.has_same_times()
+}
+
+test "four minutes' warning is short, and five isn't" {
+  (at, short_warnings) = each((25, 0), (26, 1))
+  story = story_of([(0, seated_until(30)), (at, warned_until(30)), (30, signed_out)])
+  expect harms(story) == Harms { short_warnings }
+}
+
+test "a warning doesn't carry over to an extension, a new session or another visit" {
+  warned = story_of([(0, seated_until(30)), (25, warned_until(30))])
+  rest = each(
+    story_of([(30, :extended(40))]),
+    story_of([(30, :terminal_failed), (30, :sent_to_back), (35, seated_until(40))]),
+    story_of([(30, signed_out), (35, :arrived), (35, seated_until(40))]),
+  )
+
+  story = Story { entries: warned.entries + rest.entries + story_of([(40, signed_out)]).entries }
+  expect harms(story).short_warnings == 1
+}
+
+test "harms add up over a day" {
+  story = story_of([
+    (0, :arrived),
+    (0, seated_until(30)),
+    (5, :terminal_failed),
+    (5, :sent_to_back),
+    (5, seated_until(35)),
+    (28, signed_out),
+    (50, :arrived),
+    (50, :sent_to_back),
+    (50, seated_until(80)),
+    (74, signed_out),
+  ])
+
+  expect harms(story) == Harms { minutes_taken: 13, short_warnings: 2, sent_to_back: 2 }
 }

@@ -164,3 +164,39 @@ test "a patron has a section just when their day differs" {
     expect sections == if pair.before == pair.after { 0 } else { 1 }
   }
 }
+
+// Returns one side of a patron's section, as the time and the words of each thing that happened.
+fn column(section: Str, side: Str) -> List<Text> {
+  lines = section.lines()
+  starts = lines[1].find_bytes(side) else panic("there's no such column")
+  var cells = List<Text>(), time = ""
+  for line in lines[2..] {
+    if line.starts_with("  all day") { break }
+    if not line.starts_with("   ") { time = line[2..7] }
+    cell = line[starts..].cut_text("  ").0
+    if cell != "-" { cells.push("{time} {cell}") }
+  }
+
+  cells
+}
+
+test "a section has all that happened to its patron from the minute that their day parts" {
+  day = invent.day(each(0..10), 3, 25)
+  for parting in find_partings(comparison.run(day)) {
+    if parting.pair.has_same_times() { continue }
+    section = patron_section(day, parting)
+    for (side, story) in [("old", parting.pair.before), ("new", parting.pair.after)] {
+      expect column(section, side)
+        == story.entries.filter(entry => entry.at >= parting.at).map(entry => {
+          "{clock.show(entry.at)} {wording.describe(day, entry.event)}"
+        })
+    }
+  }
+}
+
+test "a patron who has gone home isn't said to keep a desk" {
+  day = morning(["desk 1", "visit Ben 09:00 needs 5 waits 5"])
+  story = comparison.run(day)[1].after
+  expect outcome(day, story, 9 * 60 + 4) == ["keeps the desk until 09:30"]
+  expect outcome(day, story, 9 * 60 + 6) == ["no change"]
+}

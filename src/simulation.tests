@@ -137,3 +137,14 @@ test "each story fits its patron's visits, and adds up to its totals" {
     }
   }
 }
+
+test "a patron who waited for a desk is said to wait again when its terminal fails" {
+  played = play_old(morning([
+    "desk 1",
+    "fault 1 09:00-09:05",
+    "fault 1 09:10-09:15",
+    "visit Ben 09:00 needs 9 waits 6",
+  ]))
+
+  expect played.of("Ben").filter(line => line.ends_with("waits")) == ["09:00 waits", "09:10 waits"]
+}

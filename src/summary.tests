@@ -1,4 +1,6 @@
+import ./events { Seat }
 import ./helpers { morning, rough_day }
+import ./simulation { Entry }
 
 test "the summary says who gains and who loses" {
   day = morning([
@@ -98,4 +100,29 @@ test "a patron who's cut off only by the new scheduler is named as such" {
   day = morning(["desk 1", "booking Cy 1 09:30-10:00", "visit Ben 09:00 needs 35 waits 5"])
   expect early_endings(day, comparison.run(day))
     .ends_with("  old only  nobody\n  new only  Ben\n  both      nobody\n")
+}
+
+test "a harm would be shown under either scheduler, however small or often" {
+  entries: List<Entry> = [
+    Entry { at: 0, event: :seated(Seat { desk: 0, until: 30 }) },
+    Entry { at: 29, event: :signed_out(:desk_booked) },
+  ]
+
+  harmed = Story { entries, cut_off: 2 }
+  pairs = [
+    Pair { patron: 1, before: harmed, after: Story {} },
+    Pair { patron: 2, before: Story {}, after: harmed },
+  ]
+  expect early_endings(morning([]), pairs).ends_with("""
+      old  Ben 1
+      new  Cy 1
+    Before their work was done:
+      old only  Ben
+      new only  Cy
+      both      nobody
+
+    """)
+
+  expect figures(totals(pairs), "Sign-outs without the full warning") == [1, 1]
+  expect figures(totals(pairs), "Places lost to a failed terminal") == [0, 0]
 }
