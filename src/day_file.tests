@@ -61,6 +61,8 @@ test "what couldn't happen is refused" {
     ("booking Ben 2 11:44-11:59", Conflict.double_booked),
     ("booking Ben 2 12:00-12:16", Conflict.over_daily_limit),
     ("visit Ada 10:00 needs 5 waits 5 booked 10:00", Conflict.no_such_booking),
+    ("visit Ben 10:00 needs 5 waits 5 booked 09:59", Conflict.no_such_booking),
+    ("visit Ben 10:00 needs 5 waits 5 booked 10:01", Conflict.no_such_booking),
     ("fault 2 10:59-11:30", Conflict.already_faulty),
   )
 

@@ -25,7 +25,22 @@ expect_exit 0 "$PROGRAM" day
 diff expected out
 expect_line out '^The first decision that separates them, at '
 
-# The day in README.md, as an editor that adds a byte-order mark would save it.
+# With no options, it prints the patron whom README.md shows.
+cat > expected <<'END'
+Grace: works 36 minutes more under the new
+           old                             new
+  13:26    arrives                         arrives
+           gets desk 2 until 13:56         gets desk 3 until 13:56
+  13:30    signed out: the desk is booked  -
+  13:51    -                               extended until 14:06
+  14:01    -                               warned: ends 14:06, someone is waiting
+  14:06    -                               signed out: someone is waiting
+  all day  waits 0, works 4 minutes        waits 0, works 40 minutes
+END
+expect_exit 0 "$PROGRAM"
+sed -n '/^Grace:/,/all day/p' out | diff expected -
+
+# A small day, as an editor that adds a byte-order mark would save it.
 printf '\357\273\277' > day
 cat >> day <<'END'
 hours 09:00-12:00
