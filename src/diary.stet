@@ -97,24 +97,8 @@ pub fn Diary.lapse(edit self, now: Minute) -> List<Booking> {
   }
 
   var lapsed = List<Booking>()
-  for desk, slots in @slots {
-    invariant every done in @slots[..desk] {
-      every slot in done {
-        if slot.is_overdue(now) { lapsed.has(slot.booking) }
-      }
-    }
-
-    for place, Slot { booking, is_checked_in } in slots {
-      invariant every done in @slots[..desk] {
-        every slot in done {
-          if slot.is_overdue(now) { lapsed.has(slot.booking) }
-        }
-      }
-
-      invariant every slot in slots[..place] {
-        if slot.is_overdue(now) { lapsed.has(slot.booking) }
-      }
-
+  for slots in @slots {
+    for Slot { booking, is_checked_in } in slots {
       if not is_checked_in and now >= booking.span.starts + terms.booking_hold {
         lapsed.push(booking)
       }

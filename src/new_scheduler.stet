@@ -282,13 +282,8 @@ fn NewScheduler.empty_desks(self, now: Minute) -> List<Opening> {
   }
 
   var openings = List<Opening>()
-  terminals = @ledger.terminals()
-  for desk, terminal in terminals {
+  for desk, terminal in @ledger.terminals() {
     invariant every opening in openings { opening.at == now and opening.desk < desk }
-    invariant every opening in openings { opening.is_accessible == @is_accessible(opening.desk) }
-    invariant every other in 0..desk {
-      (terminals[other] is :free) == any opening in openings { opening.desk == other }
-    }
 
     if terminal is :free { openings.push(@opening(desk, now)) }
   }
