@@ -274,7 +274,9 @@ fn NewScheduler.empty_desks(self, now: Minute) -> List<Opening> {
   }
 
   claim every opening in result {
-    opening.at == now and opening.is_accessible == @is_accessible(opening.desk)
+    opening.at == now
+      and opening.is_accessible == @is_accessible(opening.desk)
+      and opening.free_until == @diary.free_until(opening.desk, @closes)
   }
 
   claim last Ledger.terminals returned recorded and every desk, terminal in recorded {
