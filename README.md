@@ -53,18 +53,43 @@ A day begins with its hours, and a name has to be declared before it's used. Nam
     visit Ben 10:03 needs 40 waits 10 booked 10:00
 
 ## What's proved
-These are proved of each of the new scheduler's decisions, given the facts that are put to it:
-- Reviewing a session never shortens it, and signs nobody out before its end or without 5 minutes
-  of warning. It warns or signs out only if the desk is needed, or a booking, the daily minutes or
-  closing leave no room to extend it.
-- A session that's reviewed every minute ends on time. No extension, walk-in's session or
-  replacement runs into a booking that's in the diary.
-- A patron whose terminal fails keeps exactly the unused minutes, and their replacement session is
-  exactly that long unless the library closes first. At a desk that suits them, they're passed over
-  only for a patron who is ahead of them on the list and also needs a replacement.
-- A patron who needs an accessible desk is offered no other.
+The proofs are about the new scheduler and the report. They take the library's numbers from
+src/terms.stet, and they don't rule out a panic.
 
-The rest is only tested: all of the C, gathering those facts each minute (such as whether a desk is
-needed), keeping the diary and honoring its bookings, reading and inventing days, and the report. An
-independent referee in the tests holds hundreds of whole days to the first five rules in NOTES.md.
-The C records also check each grant against the daily minutes as the program runs.
+This holds for every decision of every minute, whatever the C records answer:
+- A patron who needs an accessible desk is never given any other, even after a failure.
+
+These hold for each decision, given the facts that are put to it:
+- **Granted minutes.** Reviewing a session never shortens it or ends it early. Otherwise a session
+  only ends when its own patron finishes or its own terminal fails.
+- **Warnings.** A review signs nobody out without the full warning, and a warning only counts if
+  the patron was told. A session that's reviewed every minute ends on time.
+- **Staying.** A session in its last minutes is extended unless its desk is needed, or a booking,
+  the daily minutes or closing leave no room. The records and the patron are given the same times.
+- **Failures.** A patron whose terminal fails keeps exactly the unused minutes, and one whose booked
+  desk is out of order keeps exactly the rest of the booking. The replacement is exactly that long
+  unless the library closes first.
+- **Whose turn it is.** Patrons join the list at the back, and keep their order when others leave.
+  A desk that's offered goes to someone if it suits anyone: first the earliest who needs a
+  replacement, then the earliest who needs an accessible desk, and then the earliest of the rest.
+- **Which desk.** Empty desks, and sessions that could make way, are sorted as NOTES.md says, apart
+  from the last tie-break. None that's in the records is left out.
+- **Bookings.** No two overlap at a desk or for a patron, and all of them reach the diary. One only
+  leaves it when its patron is seated or moved, or hasn't come by the end of the hold. No
+  extension, walk-in's session or replacement runs into one that's in the diary.
+- **The report.** A section is made for every patron whose day differs. They're sorted by the minute
+  in which their days part, and all who part in the earliest are put in the first decision. That
+  minute is the first difference, given stories that are in order of time.
+
+## What's only tested
+- How those decisions are put together into a minute and a day: the order of the steps, going
+  through the sorted lists in order, judging whether a desk is needed, and the count of minutes that
+  are set aside for bookings. So it's tests that show the rules to hold over a whole day. An
+  independent referee holds hundreds of days to the first five rules in NOTES.md, and on hundreds
+  every decision is compared with a slow, plain scheduler's.
+- All of the C, including the old scheduler and the records of sessions and daily minutes.
+- The patrons' behavior, and reading, saving and inventing days.
+- The report's text, the counts of harm, and the summary and its totals.
+
+As the program runs, the C records also refuse a grant beyond the daily minutes, two patrons at one
+desk, and a session at a terminal that's out of order.
