@@ -126,3 +126,20 @@ test "a harm would be shown under either scheduler, however small or often" {
   expect figures(totals(pairs), "Sign-outs without the full warning") == [1, 1]
   expect figures(totals(pairs), "Places lost to a failed terminal") == [0, 0]
 }
+
+test "a session that a failure ends for good has ended before the work was done" {
+  (needs, lists) = each(
+    (20, "  old only  Ben\n  new only  nobody\n  both      nobody\n"),
+    (90, "  old only  nobody\n  new only  nobody\n  both      Ben\n"),
+  )
+
+  // Only the old scheduler gives the repaired desk to Cy, and leaves Ben to give up.
+  day = morning([
+    "desk 1",
+    "fault 1 09:10-09:15",
+    "visit Ben 09:00 needs {needs} waits 6",
+    "visit Cy 09:05 needs 9 waits 60",
+  ])
+
+  expect early_endings(day, comparison.run(day)).ends_with(lists)
+}
