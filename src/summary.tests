@@ -143,3 +143,41 @@ test "a session that a failure ends for good has ended before the work was done"
 
   expect early_endings(day, comparison.run(day)).ends_with(lists)
 }
+
+// Whether a patron had some time at a desk on one of their visits, but less than the work takes.
+fn left_work_undone(day: Day, patron: Size, story: Story) -> Bool {
+  var minutes = List<Int>(), is_seated = false, latest = 0
+  for Entry { at, event } in story.entries {
+    if is_seated { minutes[minutes.size - 1] += at - latest }
+    latest = at
+    if event is :arrived { minutes.push(0) }
+    if event is :seated(_) { is_seated = true }
+    if event is :terminal_failed | :signed_out(_) | :finished { is_seated = false }
+  }
+
+  visits = day.visits.filter(visit => visit.patron == patron).sorted_by(visit => visit.arrives)
+  for index, worked in minutes {
+    if 0 < worked < visits[index].needs { return true }
+  }
+
+  false
+}
+
+test "whoever had a desk and went home with work to do is named, however the session ended" {
+  set_time_limit(120s)
+  day = rough_day(each(0..60), beat: each(1, 10))
+  pairs = comparison.run(day)
+  lines = early_endings(day, pairs).lines().last_items(3).map(line => line.words().list().join(" "))
+  for (label, under_old, under_new) in [
+    ("old only", true, false),
+    ("new only", false, true),
+    ("both", true, true),
+  ] {
+    names = pairs
+      .filter(pair => left_work_undone(day, pair.patron, pair.before) == under_old)
+      .filter(pair => left_work_undone(day, pair.patron, pair.after) == under_new)
+      .map(pair => day.patrons[pair.patron].name)
+
+    expect lines.has("{label} {if names.is_empty() { "nobody" } else { names.join(", ") }}")
+  }
+}
