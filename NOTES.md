@@ -61,3 +61,5 @@ Patrons, under both schedulers:
 The report:
 - Patrons are listed in the order in which their days part. If several part in the first such minute,
   all are shown as the first decision. A different desk counts as a difference.
+- A session ends before the work is done if its patron is signed out, or if their terminal fails
+  and they go home without another. Granted minutes are only counted as taken away at a sign-out.

@@ -75,6 +75,22 @@ fn without_desk(entry: Entry) -> Entry {
   Entry { ..entry, event: :seated(Seat { ..seat, desk: 0 }) }
 }
 
+// Whether the patron had a desk on some visit, and went home with work to do. They may have been
+// signed out, or have lost their terminal and never got another.
+pub fn ends_unfinished(story: Story) -> Bool {
+  var has_had_desk = false
+  for entry in story.entries {
+    match entry.event {
+      :arrived => has_had_desk = false
+      :seated(_) => has_had_desk = true
+      :signed_out(_) | :gave_up | :turned_away | :closed_out if has_had_desk => return true
+      else => {}
+    }
+  }
+
+  false
+}
+
 // Harms that the new scheduler promises not to do. They're counted from what the patron was told,
 // in the same way for both schedulers.
 pub data Harms {

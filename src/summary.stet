@@ -1,5 +1,5 @@
 // The end of the report: whose sessions end early, who waits longer, and the day's totals.
-import ./comparison { Pair, harms }
+import ./comparison { Pair, ends_unfinished, harms }
 import ./day { Day }
 import ./events { Event }
 import ./layout { Row, heading, indented, name_rows }
@@ -13,12 +13,13 @@ fn early_endings(day: Day, pairs: [Pair]) -> Text {
   cut_short = name_rows("old", ranked(day, pairs, pair => harms(pair.before).minutes_taken))
     + name_rows("new", ranked(day, pairs, pair => harms(pair.after).minutes_taken))
 
-  unfinished = name_rows("old only", cut_off(day, pairs, true, false))
-    + name_rows("new only", cut_off(day, pairs, false, true))
-    + name_rows("both", cut_off(day, pairs, true, true))
+  unfinished = name_rows("old only", left_unfinished(day, pairs, true, false))
+    + name_rows("new only", left_unfinished(day, pairs, false, true))
+    + name_rows("both", left_unfinished(day, pairs, true, true))
 
   heading("Whose sessions end early")
-    + "Before the time that they'd been granted, by how many minutes:\n{indented(cut_short)}"
+    + "Signed out before the time that they'd been granted, by how many minutes:\n"
+    + indented(cut_short)
     + "Before their work was done:\n{indented(unfinished)}"
 }
 
@@ -38,10 +39,10 @@ fn ranked(day: Day, pairs: [Pair], minutes: fn(Pair) -> Int) -> List<Text> {
     .map(((patron, score)) => "{day.patrons[patron].name} {score}")
 }
 
-fn cut_off(day: Day, pairs: [Pair], under_old: Bool, under_new: Bool) -> List<Text> {
+fn left_unfinished(day: Day, pairs: [Pair], under_old: Bool, under_new: Bool) -> List<Text> {
   pairs
     .filter(
-      pair => (pair.before.cut_off > 0) == under_old and (pair.after.cut_off > 0) == under_new
+      pair => ends_unfinished(pair.before) == under_old and ends_unfinished(pair.after) == under_new
     )
     .map(pair => day.patrons[pair.patron].name)
 }

@@ -15,7 +15,7 @@ test "the summary says who gains and who loses" {
   expect render(day, comparison.run(day)) == """
     Whose sessions end early
     ========================
-    Before the time that they'd been granted, by how many minutes:
+    Signed out before the time that they'd been granted, by how many minutes:
       old  Ben 7
       new  nobody
     Before their work was done:
