@@ -105,3 +105,16 @@ test "harms add up over a day" {
 
   expect harms(story) == Harms { minutes_taken: 13, short_warnings: 2, sent_to_back: 2 }
 }
+
+test "a sign-out and a lapse in the same minute, under both schedulers, are no difference" {
+  pairs = run(morning([
+    "desk 1",
+    "desk 2",
+    "fault 2 09:00-12:00",
+    "booking Ben 2 09:20-09:50",
+    "visit Ben 09:00 needs 90 waits 5",
+    "visit Cy 09:05 needs 9 waits 60",
+  ]))
+
+  expect pairs[1].parts_at() is none
+}
