@@ -1,5 +1,5 @@
 import ./events { Event, Notice }
-import ./helpers { morning }
+import ./helpers { morning, rough_day }
 
 test "when nobody competes, the two schedulers agree" {
   pairs = run(morning([
@@ -117,4 +117,34 @@ test "a sign-out and a lapse in the same minute, under both schedulers, are no d
   ]))
 
   expect pairs[1].parts_at() is none
+}
+
+test "days only part in a minute when something happens in one and not in the other" {
+  set_time_limit(120s)
+  for pair in run(rough_day(each(0..40), beat: each(1, 10))) {
+    at = pair.parts_at() else continue
+    before = pair.before.entries.filter(entry => entry.at == at)
+    after = pair.after.entries.filter(entry => entry.at == at)
+    expect before.any(entry => not after.has(entry)) or after.any(entry => not before.has(entry))
+  }
+}
+
+// Ben waits, is seated, warned and signed out, gives up, and is then extended and finishes. His
+// booking is at a desk that's of no use to anyone.
+test "a day that the schedulers agree on stays so, whatever a lapse coincides with" {
+  set_time_limit(120s)
+  starts = 9 * 60 + each(0..=80)
+  pairs = run(morning([
+    "desk 1",
+    "desk 2",
+    "fault 2 09:00-12:00",
+    "booking Ben 2 {clock.show(starts)}-{clock.show(starts + 15)}",
+    "visit Di 09:00 needs 15 waits 5",
+    "visit Ben 09:12 needs 90 waits 5",
+    "visit Cy 09:35 needs 9 waits 60",
+    "visit Ben 09:47 needs 9 waits 3",
+    "visit Ben 10:00 needs 28 waits 3",
+  ]))
+
+  expect pairs.all(pair => pair.parts_at() is none)
 }
