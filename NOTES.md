@@ -56,7 +56,7 @@ Patrons, under both schedulers:
 - A visit that's due while its patron is still here begins once they've left (the next minute, if
   the scheduler sent them away), or never if the library has closed by then.
 - Within a minute, patrons leave, then terminals are repaired or fail, then patrons arrive, and then
-  the scheduler decides.
+  the scheduler decides. Of its decisions, a patron hears of a lapsed booking first.
 
 The report:
 - Patrons are listed in the order in which their days part. If several part in the first such minute,

@@ -42,7 +42,9 @@ pub fn play(day: Day, edit scheduler: any Scheduler) -> List<Story> {
     happenings.append(library.break_and_repair(day, now))
     if now < day.hours.ends { happenings.append(library.arrive(day, now)) }
 
-    for decision in scheduler.step(now, happenings) { library.obey(decision, now) }
+    // A scheduler may mention a lapse before or after the rest, which is all the same to a patron.
+    decisions = scheduler.step(now, happenings).sorted_by(made => made.event is not :booking_lapsed)
+    for decision in decisions { library.obey(decision, now) }
     if now < day.hours.ends { library.pass_minute(now) } else { library.close(now) }
   }
 
