@@ -277,3 +277,11 @@ test "a booking that lapses gives its minutes back to a patron who's already wai
     "09:40 signed out: someone is waiting",
   ]
 }
+
+test "a booking that lapses gives its minutes back to a patron who walks in that very minute" {
+  played =
+    play_new(morning(["desk 1", "booking Ben 1 09:00-11:00", "visit Ben 09:10 needs 9 waits 5"]))
+
+  expect played.of("Ben")
+    == ["09:10 arrives", "09:10 booking lapses", "09:10 gets desk 1 until 09:40", "09:19 finishes"]
+}
