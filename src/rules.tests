@@ -1,9 +1,10 @@
 // Holds whole days to the rules in NOTES.md. The referee sees only the day and what the patrons
 // were told. It has its own copies of the numbers, and calls none of the scheduler's code.
+import ./clock
 import ./comparison { Harms }
 import ./day { Booking, Day, Visit }
 import ./events { Event, Reason, Seat }
-import ./helpers { play_new, play_old, rough_day }
+import ./helpers { morning, play_new, play_old, rough_day }
 import ./invent
 import ./simulation { Story }
 
@@ -199,8 +200,11 @@ fn Referee.is_booked(self, desk: Size, now: Int, minutes: Int) -> Bool {
   @day.desks[desk].bookings.any(booking => now - 10 < booking.span.starts < now + minutes)
 }
 
+// Minutes are only set aside for a booking that its patron could still come back for.
 fn Referee.spare_minutes(self, patron: Size, now: Int) -> Int {
-  ahead = @day.patrons[patron].bookings.filter(booking => now <= booking.span.starts + 10)
+  ahead = @day.patrons[patron].bookings.filter(
+    booking => now < booking.span.starts + 10 and not @claimed.has(booking)
+  )
   120 - @people[patron].minutes_used - ahead.sum(booking => booking.span.ends - booking.span.starts)
 }
 
@@ -219,6 +223,19 @@ test "the new scheduler keeps every rule on rough days" {
 test "the new scheduler keeps every rule when things happen together" {
   set_time_limit(120s)
   day = rough_day(each(300..400), beat: 10)
+  expect_rules_kept(day)
+}
+
+test "the new scheduler keeps every rule for a walk-in who has booked most of their minutes" {
+  set_time_limit(120s)
+  arrives = clock.show(9 * 60 + each(0..35))
+  day = morning([
+    "desk 1",
+    "desk 2",
+    "booking Ben 2 09:20-{each("11:05", "11:15", "11:16", "11:20")}",
+    "visit Ben {arrives} needs 40 waits 20",
+  ])
+
   expect_rules_kept(day)
 }
 
