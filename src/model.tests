@@ -116,9 +116,9 @@ fn Model.next_booking(self, desk: Size) -> Int? {
   @bookings.filter(booking => booking.desk == desk).map(booking => Int(booking.span.starts)).min()
 }
 
-// The daily minutes that haven't been used or booked.
+// The daily minutes that haven't been used, or set aside for a booking that could still be claimed.
 fn Model.spare_minutes(self, patron: Size) -> Int {
-  booked = @bookings.filter(booking => booking.patron == patron)
+  booked = @bookings.filter(booking => booking.patron == patron and @now < booking.span.starts + 10)
   120 - @minutes_used[patron] - booked.sum(booking => booking.span.ends - booking.span.starts)
 }
 

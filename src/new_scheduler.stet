@@ -80,6 +80,7 @@ pub NewScheduler is Scheduler {
 
     for happening in happenings { @note(happening, now) }
     @lapse_bookings(now)
+    @turn_away_spent()
     @displace_bookings(now)
 
     // Empty desks are filled first, so that nobody is signed out for a patron who could have had
@@ -140,11 +141,7 @@ fn NewScheduler.admit(edit self, request: Request) {
     entitlement = :booking(booking)
   }
 
-  if entitlement is :walk_in(allowance) and allowance < terms.warning {
-    @tell(patron, :turned_away)
-  } else {
-    @add_to_list(patron, entitlement)
-  }
+  @add_to_list(patron, entitlement)
 }
 
 fn NewScheduler.add_to_list(edit self, patron: PatronId, entitlement: Entitlement) {
@@ -182,6 +179,15 @@ fn NewScheduler.lapse_bookings(edit self, now: Minute) {
 
     // Its patron may be waiting as a walk-in, and can now spend the minutes that were set aside.
     @waiting.set_allowance(booking.patron, @allowance(booking.patron))
+  }
+}
+
+// Sends home the walk-ins who have too few daily minutes for any session. That isn't known when
+// they arrive, since a booking of theirs may be about to lapse.
+fn NewScheduler.turn_away_spent(edit self) {
+  for waiter in @waiting.waiters.filter(waiter => waiter.is_spent()) {
+    @waiting.remove(waiter.patron)
+    @tell(waiter.patron, :turned_away)
   }
 }
 

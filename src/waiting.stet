@@ -97,6 +97,11 @@ pub fn Waiter.is_displaced(self) -> Bool { @entitlement is :replacement(_) }
 // The claims have their own copy, so that a slip in the one above can't change them too.
 spec fn Waiter.is_owed_a_terminal(self) -> Bool { @entitlement is :replacement(_) }
 
+// Whether this is a walk-in whose daily minutes don't leave time for the full warning.
+pub fn Waiter.is_spent(self) -> Bool {
+  @entitlement is :walk_in(allowance) and allowance < terms.warning
+}
+
 // In the order in which they joined.
 pub type WaitingList { pub readonly waiters: List<Waiter> = [] }
 
