@@ -11,6 +11,11 @@ import ./terms
 pub data Pair { patron: PatronId, before: Story, after: Story }
 
 pub fn run(day: Day) -> List<Pair> {
+  // Nobody is left out.
+  claim if succeeds {
+    result.size == day.patrons.size and every patron, pair in result { pair.patron == patron }
+  }
+
   var old_scheduler = OldScheduler.new(day), new_scheduler = NewScheduler.new(day)
   before = simulation.play(day, edit old_scheduler)
   after = simulation.play(day, edit new_scheduler)

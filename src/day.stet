@@ -83,6 +83,12 @@ pub fn Day.add_patron(edit self, name: Str, needs_accessible: Bool) -> PatronId 
 }
 
 pub fn Day.add_booking(edit self, booking: Booking) {
+  // It's in both of the lists that the claims above are about, along with those that were there.
+  claim if succeeds {
+    @desks[booking.desk].bookings == (old @desks)[booking.desk].bookings + [booking]
+      and @patrons[booking.patron].bookings == (old @patrons)[booking.patron].bookings + [booking]
+  }
+
   edit desk = @desks[booking.desk]
   edit patron = @patrons[booking.patron]
   span = booking.span

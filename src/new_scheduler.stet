@@ -408,6 +408,12 @@ fn NewScheduler.due_sessions(self, now: Minute) -> List<Due> {
       and each.limit.at <= @diary.free_until(each.desk, @closes)
   }
 
+  // Each is ranked and judged by its own daily minutes and its own limit.
+  claim every each in result {
+    Ledger.minutes_left(_, each.patron) returned each.minutes_left
+      and NewScheduler.limit(_, each.desk) returned each.limit
+  }
+
   var due = List<Due>()
   for desk, terminal in @ledger.terminals() {
     :in_use(occupant) = terminal else continue
@@ -426,6 +432,11 @@ fn NewScheduler.due_sessions(self, now: Minute) -> List<Due> {
 
 // Each desk that's given up is filled at once, before the next session is judged to be needed.
 fn NewScheduler.review_ending(edit self, now: Minute) {
+  // A desk that's given up is offered with the diary's next booking, as an empty one is.
+  claim before NewScheduler.fill(_, offered) {
+    last NewScheduler.opening(_, offered.desk, now) returned found and found == offered
+  }
+
   for due in @due_sessions(now) {
     if due.session.ends > now { break }
     opening = @opening(due.desk, now)
