@@ -1,6 +1,21 @@
 # Notes
 
 ## Open questions
+- **Is a desk a suitable replacement if only most of the unused minutes fit before its next
+  booking?** Taken as no, since the minutes have to be exact and booked ones count as granted. That
+  can be harsh. Ben has booked 10:00-11:00, Cy has the desk next, and it's out of order 10:10-10:12.
+  Ben's 50 minutes no longer fit, so a walk-in gets his desk while he waits. The alternative is to
+  give him the 48 that fit, and keep the other 2 for the next desk that comes free.
+- **Should a patron be steered to one empty desk so that the next in turn fits another?** Taken as
+  no: desks are filled one at a time. So one who kept 10 minutes can take the only desk that would
+  fit another's 28, and a walk-in gets the desk that's left. The alternative is to match them all.
+- **A warning is no longer needed, and a limit is at most five minutes off. May the patron stay
+  until then?** Taken as no, so that an extension always leaves time for a fresh warning. One who
+  was warned for 11:55 is signed out then for "closing time", though nobody is waiting any more and
+  the library closes at 12:00. The alternative is to extend, and count the warning they've had.
+- **Does a patron who's still here from an earlier visit count as having come for their booking?**
+  Taken as no, under both schedulers. So it can lapse while they wait as a walk-in or for a
+  replacement, and the desk goes to someone else. The alternative is to move them to it.
 - **Do the rules bind the old scheduler too?** Taken as no. They bind the new one, and the old one is
   written with the habits that the library wants to be rid of, so that there's something to compare.
 - **A terminal fails during a warning, with 2 minutes left. "Exactly the unused minutes" says 2, and
@@ -8,15 +23,14 @@
   minutes, is warned again on sitting down, and has had 5 warned minutes at a working terminal in all.
 - **The unused minutes no longer fit before closing.** Closing wins. The replacement runs until
   closing, if that leaves the full warning, and the rest stay in the patron's daily minutes.
-- **Does a patron whose terminal failed go ahead of a booking?** No. Booked minutes count as granted,
-  so a desk is a suitable replacement only if all the unused minutes fit before its next booking.
 - **May a patron stay past the daily minutes if nobody needs the desk?** Taken as no.
 
 ## Rules that must always hold
 1. Minutes that I've been granted or have booked are never taken away for another patron.
 2. I'm never signed out at a time limit without the full warning period.
 3. If my terminal fails, I keep exactly my unused minutes, and go first for a suitable replacement.
-4. I can stay until someone else needs my desk, my daily minutes run out or the library closes.
+4. I can stay until someone else needs my desk, my daily minutes run out or the library closes,
+   though a warning stands if one of those is at most five minutes off.
 5. If I need an accessible desk, I'm never sent to any other.
 6. Both schedulers get the same day, and the report hides no patron whose day differs.
 
@@ -34,6 +48,7 @@ The new scheduler:
 - No session starts that's too short for the full warning, so a patron with under five daily minutes
   left is turned away. A walk-in isn't offered a desk with under 15 minutes to go before a booking.
 - Booked minutes are set aside from the patron's daily minutes until the booking is used or lapses.
+  Until then they count as used up, when the patron is turned away or reaches the daily limit.
 - A patron whose booked desk is out of order keeps the rest of the booking, and goes first.
 - A patron who gives up waiting for a replacement loses their place, but not the daily minutes.
 

@@ -13,7 +13,7 @@ that it differs, whose sessions end early and who waits longer.
 
 The program needs the folder main.foreign beside it. It exits with 1 for a mistake in a day, 2 for a
 wrong option or a file that can't be read, 3 if output was lost, and 4 if the C records refuse a
-decision, which would be a bug.
+decision, which would be a bug. If a pipe's reader leaves early, it ends quietly with 141.
 
 Here's one patron from the first of those runs:
 
@@ -83,9 +83,10 @@ These hold for each decision, given the facts that are put to it:
 
 ## What's only tested
 - How those decisions are put together into a minute and a day: the order of the steps, going
-  through the sorted lists in order, judging whether a desk is needed, and the count of minutes that
-  are set aside for bookings. So it's tests that show the rules to hold over a whole day. An
-  independent referee holds hundreds of days to the first five rules in NOTES.md, and on hundreds
+  through the sorted lists in order, judging whether a desk is needed, turning patrons away, the
+  reason that's given for a warning, the count of minutes that are set aside for bookings, and that
+  a used booking stops holding its desk. So it's tests that show the rules to hold over a whole day.
+  An independent referee holds hundreds of days to the first five rules in NOTES.md, and on hundreds
   every decision is compared with a slow, plain scheduler's.
 - All of the C, including the old scheduler and the records of sessions and daily minutes.
 - The patrons' behavior, and reading, saving and inventing days.
