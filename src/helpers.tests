@@ -78,3 +78,38 @@ pub fn rough_day(seed: Int, beat: Int = 1) -> Day {
 
   day
 }
+
+// A short day on which kept minutes seldom fit, since each desk has a run of bookings and often
+// fails. Everything comes on multiples of `beat`, which has to divide 5.
+pub fn booked_up_day(seed: Int, beat: Int) -> Day {
+  var rng = random.new(seed), day = Day.new(Span { starts: 0, ends: 200 })
+  desks = rng.between(1, 4)
+  patrons = 4 * desks
+  for desk in 0..desks { _ = day.add_desk("{desk}", rng.chance(0.4)) }
+  for patron in 0..patrons { _ = day.add_patron("{patron}", rng.chance(0.15)) }
+
+  for desk in 0..desks {
+    for _ in 0..4 {
+      starts = rng.below(180) / beat * beat
+      span = Span { starts, ends: starts + rng.between(5, 20) / beat * beat }
+      day.add_fault(desk, span) catch _ {}
+    }
+
+    for _ in 0..6 {
+      starts = 5 * rng.below(38)
+      span = Span { starts, ends: min(starts + 5 * rng.between(3, 14), 200) }
+      booking = Booking { patron: rng.below(patrons), desk, span }
+      day.add_booking(booking) catch _ { continue }
+      if rng.chance(0.3) { continue }
+      needs = rng.between(10, 100)
+      day.add_visit(Visit { patron: booking.patron, arrives: starts, needs, patience: 40, booking })
+    }
+  }
+
+  for patron in 0..patrons {
+    arrives = rng.below(200) / beat * beat
+    day.add_visit(Visit { patron, arrives, needs: rng.between(10, 100), patience: 30 })
+  }
+
+  day
+}

@@ -4,7 +4,7 @@ import ./clock
 import ./comparison { Harms }
 import ./day { Booking, Day, Visit }
 import ./events { Event, Reason, Seat }
-import ./helpers { morning, play_new, play_old, rough_day }
+import ./helpers { booked_up_day, morning, play_new, play_old, rough_day }
 import ./invent
 import ./simulation { Story }
 
@@ -170,11 +170,11 @@ fn Referee.end_minute(edit self, now: Int) {
       @demand(now < booked.span.starts, :booking_not_honored)
     } else if person.is_waiting and now + 5 <= @day.hours.ends {
       for desk in 0..@day.desks.size {
-        if not @suits(patron, desk, now) or @is_booked(desk, now, person.kept else 15) { continue }
+        if not @suits(patron, desk, now) { continue }
+        @demand(person.kept is none or not @given_to_walk_ins.has(desk), :replacement_passed_over)
+        if @is_booked(desk, now, person.kept else 15) { continue }
         @demand(occupied.has(desk), :desk_left_empty)
-        if person.kept is none { continue }
-        @demand(not @given_to_walk_ins.has(desk), :replacement_passed_over)
-        if @replacements.get(desk) is some(failed_at) {
+        if person.kept is not none and @replacements.get(desk) is some(failed_at) {
           @demand(failed_at <= person.failed_at, :replacement_out_of_turn)
         }
       }
@@ -223,6 +223,12 @@ test "the new scheduler keeps every rule on rough days" {
 test "the new scheduler keeps every rule when things happen together" {
   set_time_limit(120s)
   day = rough_day(each(300..400), beat: 10)
+  expect_rules_kept(day)
+}
+
+test "the new scheduler keeps every rule when kept minutes seldom fit" {
+  set_time_limit(120s)
+  day = booked_up_day(each(0..100), beat: each(1, 5))
   expect_rules_kept(day)
 }
 

@@ -165,6 +165,17 @@ pub fn WaitingList.find_next(self, opening: Opening) -> Size? {
     }
   }
 
+  // A walk-in never gets a desk that a patron with kept minutes could sit at, whatever it would
+  // offer them. What's kept of a session that was on track always covers the rest of its warning.
+  claim if result is some(chosen) and @waiters[chosen].entitlement is :walk_in(_) {
+    every waiter in @waiters {
+      if waiter.entitlement is :replacement(kept)
+          and kept.minutes + kept.warned_earlier >= terms.warning {
+        waiter.needs_accessible and not opening.is_accessible
+      }
+    }
+  }
+
   // Anyone else is only passed over for someone with a failed terminal or a need for this desk.
   claim if result is some(chosen) {
     every place, waiter in @waiters {
