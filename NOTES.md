@@ -1,11 +1,6 @@
 # Notes
 
 ## Open questions
-- **Is a desk a suitable replacement if only most of the unused minutes fit before its next
-  booking?** Taken as no, since the minutes have to be exact and booked ones count as granted. That
-  can be harsh. Ben has booked 10:00-11:00, Cy has the desk next, and it's out of order 10:10-10:12.
-  Ben's 50 minutes no longer fit, so a walk-in gets his desk while he waits. The alternative is to
-  give him the 48 that fit, and keep the other 2 for the next desk that comes free.
 - **Should a patron be steered to one empty desk so that the next in turn fits another?** Taken as
   no: desks are filled one at a time. So one who kept 10 minutes can take the only desk that would
   fit another's 28, and a walk-in gets the desk that's left. The alternative is to match them all.
@@ -33,6 +28,12 @@
    though a warning stands if one of those is at most five minutes off.
 5. If I need an accessible desk, I'm never sent to any other.
 6. Both schedulers get the same day, and the report hides no patron whose day differs.
+7. No walk-in is given a desk while I'm waiting with kept minutes, unless I need an accessible desk
+   and that one isn't.
+8. The parts that I'm given and the rest that I keep add up to exactly my unused minutes, unless the
+   library closes first.
+9. A part never runs into anyone's booking, and I never have to leave the desk for that booking
+   without the full warning.
 
 ## Other rules
 The new scheduler:
@@ -50,7 +51,19 @@ The new scheduler:
 - Booked minutes are set aside from the patron's daily minutes until the booking is used or lapses.
   Until then they count as used up, when the patron is turned away or reaches the daily limit.
 - A patron whose booked desk is out of order keeps the rest of the booking, and goes first.
-- A patron who gives up waiting for a replacement loses their place, but not the daily minutes.
+- A patron who finishes, or gives up waiting for a replacement, has no further claim to kept minutes.
+  They're charged only for the minutes that they used.
+
+Kept minutes in parts, under the new scheduler:
+- A desk whose next booking comes too soon for all of them suits the patron for a part, if that
+  booking is at least 15 minutes off. The part runs until the booking starts, and has the usual
+  warning. A desk that would give a part counts as needed.
+- At its end the patron "leaves the desk for a booking", and keeps exactly the rest. That isn't a
+  sign-out. All then goes on as if their terminal had just failed, and the rest may come in parts too.
+  The warning that they've had counts, so a rest of 2 minutes is still given.
+- They're behind anyone who already keeps minutes, even from a failure in that same minute, and ahead
+  of anyone who finds their booked desk out of order then. Parts that end together go in desk order.
+- If the terminal fails during a part, or as it ends, they keep its unused minutes plus the rest.
 
 The old scheduler:
 - The extension that's called in is the oldest, or the first desk's of several as old. None is

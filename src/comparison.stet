@@ -108,7 +108,8 @@ pub fn harms(story: Story) -> Harms {
   var harms = Harms {}, granted_until = 0, warned_at: Minute? = none, minutes_warned = 0
   for Entry { at, event } in story.entries {
     // A warning runs only while its patron is at a working terminal.
-    if event is :terminal_failed | :signed_out(_) and warned_at.take() is some(since) {
+    if event is :terminal_failed | :leaves_for_booking | :signed_out(_)
+        and warned_at.take() is some(since) {
       minutes_warned += at - since
     }
 

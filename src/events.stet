@@ -25,6 +25,7 @@ pub type Event =
   | extended(until: Minute)
   | warned(Notice)
   | signed_out(Reason)
+  | leaves_for_booking  // at the end of a part of their kept minutes
   | keeps(minutes: Minute)
   | sent_to_back
   | turned_away

@@ -4,7 +4,7 @@
 import ./clock { Minute }
 import ./day { Booking, Day }
 import ./events { Decision, Event, Happening, Notice, Reason, Scheduler, Seat }
-import ./helpers { play_new, rough_day }
+import ./helpers { booked_up_day, play_new, rough_day }
 import ./invent
 import ./simulation
 
@@ -17,6 +17,7 @@ type Sitting {
   ends: Int,
   minutes_warned: Int = 0,
   is_warned: Bool = false,
+  still_owed: Int = 0,  // after a part
 }
 
 type Model {
@@ -33,6 +34,7 @@ Model is Scheduler {
   fn step(edit self, now: Minute, happenings: [Happening]) -> List<Decision> {
     @now = now
     for happening in happenings { @hear(happening) }
+    @finish_parts()
     @check_bookings()
 
     for desk in @desks_by_preference() { @seat_next(desk) }
@@ -72,11 +74,11 @@ fn Model.hear(edit self, happening: Happening) {
     :finishes(desk) => @sittings.retain(sitting => sitting.desk != desk)
     :gives_up(patron) => @line.retain(ticket => ticket.patron != patron)
     :breaks(desk) => if @sittings.find_where(sitting => sitting.desk == desk) is some(index) {
-      Sitting { patron, ends, minutes_warned, .. } = @sittings.remove(index)
-      if ends == @now {
+      Sitting { patron, ends, minutes_warned, still_owed, .. } = @sittings.remove(index)
+      if ends == @now and still_owed == 0 {
         @say(patron, :signed_out(:out_of_order))
       } else {
-        @owe(patron, ends - @now, minutes_warned)
+        @owe(patron, ends - @now + still_owed, minutes_warned)
       }
     }
     :is_repaired(_) => {}
@@ -86,6 +88,16 @@ fn Model.hear(edit self, happening: Happening) {
 fn Model.owe(edit self, patron: Size, minutes: Int, minutes_warned: Int) {
   @line.push(Ticket { patron, want: :replacement(minutes, minutes_warned) })
   @say(patron, :keeps(minutes))
+}
+
+fn Model.finish_parts(edit self) {
+  for sitting in @sittings.sorted_by(sitting => sitting.desk) {
+    if sitting.ends == @now and sitting.still_owed > 0 {
+      @sittings.retain(other => other != sitting)
+      @say(sitting.patron, :leaves_for_booking)
+      @owe(sitting.patron, sitting.still_owed, sitting.minutes_warned)
+    }
+  }
 }
 
 fn Model.check_bookings(edit self) {
@@ -141,6 +153,9 @@ fn Model.sitting_for(self, ticket: Ticket, desk: Size, at: Int) -> Sitting? {
     }
     :replacement(minutes, minutes_warned) => if at + minutes <= booked_from {
       sitting = Sitting { ..sitting, ends: at + minutes, minutes_warned }
+    } else if at + 15 <= booked_from {
+      still_owed = at + minutes - booked_from
+      sitting = Sitting { ..sitting, ends: booked_from, minutes_warned, still_owed }
     }
     :any_desk => if at + 15 <= booked_from {
       sitting.ends = min(at + min(30, @spare_minutes(patron)), booked_from)
@@ -237,6 +252,12 @@ fn expect_same_as_model(day: Day) {
 test "the new scheduler agrees with a plain one on rough days" {
   set_time_limit(120s)
   day = rough_day(each(0..200), beat: each(1, 10))
+  expect_same_as_model(day)
+}
+
+test "the new scheduler agrees with a plain one when kept minutes seldom fit" {
+  set_time_limit(120s)
+  day = booked_up_day(each(0..100), beat: each(1, 5))
   expect_same_as_model(day)
 }
 

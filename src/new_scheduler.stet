@@ -11,7 +11,12 @@ import ./terms
 import ./waiting { Entitlement, Opening, Waiter, WaitingList }
 
 // What the C records don't hold. All but the first field are about the desk's latest session.
-type Desk { is_accessible: Bool, warned_at: Minute? = none, warned_earlier: Size = 0 }
+type Desk {
+  is_accessible: Bool,
+  warned_at: Minute? = none,
+  warned_earlier: Size = 0,
+  rest: Size = 0,
+}
 
 pub type NewScheduler {
   ledger: Ledger,
@@ -71,7 +76,11 @@ pub NewScheduler is Scheduler {
     // There's no way around the functions whose claims keep the rules.
     claim never uses Ledger.sign_in except [NewScheduler.fill]
     claim never uses Ledger.extend except [NewScheduler.review]
-    claim never uses Ledger.sign_out except [NewScheduler.note, NewScheduler.review]
+    claim never uses Ledger.sign_out except [
+      NewScheduler.note,
+      NewScheduler.end_part,
+      NewScheduler.review,
+    ]
     claim never uses Diary.settle except [
       NewScheduler.fill,
       NewScheduler.displace_booking,
@@ -79,6 +88,7 @@ pub NewScheduler is Scheduler {
     ]
 
     for happening in happenings { @note(happening, now) }
+    for desk in 0..@desks.size { @end_part(desk, now) }
     @lapse_bookings(now)
     @turn_away_spent()
     @displace_bookings(now)
@@ -155,10 +165,12 @@ fn NewScheduler.allowance(self, patron: PatronId) -> Minute {
 
 fn NewScheduler.displace(edit self, desk: DeskId, occupant: Occupant, now: Minute) {
   claim before NewScheduler.await_replacement(_, patron, kept) {
-    patron == occupant.patron and kept.minutes == occupant.ends - now
+    patron == occupant.patron and kept.minutes == occupant.ends - now + (old @desks)[desk].rest
   }
 
-  claim if succeeds and now < occupant.ends { NewScheduler.await_replacement called }
+  claim if succeeds and (now < occupant.ends or (old @desks)[desk].rest > 0) {
+    NewScheduler.await_replacement called
+  }
 
   // The warning that they've had so far goes with them, and no more than that.
   claim before NewScheduler.await_replacement(_, _, kept) {
@@ -171,6 +183,33 @@ fn NewScheduler.displace(edit self, desk: DeskId, occupant: Occupant, now: Minut
     some(kept) => @await_replacement(occupant.patron, kept)
     none => @tell(occupant.patron, :signed_out(:out_of_order))
   }
+}
+
+// A patron whose part is over leaves the desk, and then fares as if its terminal had failed.
+fn NewScheduler.end_part(edit self, desk: DeskId, now: Minute) {
+  // Only a part ends here, on time and after the full warning.
+  claim before Ledger.sign_out(_, ended, at) {
+    (ended, at) == (desk, now)
+      and last Ledger.terminal(_, desk) returned :in_use(occupant)
+      and occupant.ends == now
+      and (old @desks)[desk].rest > 0
+      and (old @desks)[desk].warned_at is some(warned_at)
+      and now - warned_at >= terms.warning
+  }
+
+  // Its patron keeps exactly the rest.
+  claim if succeeds {
+    Ledger.sign_out never called
+      or (last Ledger.terminal(_, desk) returned :in_use(occupant)
+        and last NewScheduler.await_replacement(_, occupant.patron, kept) returned _
+        and kept.minutes == (old @desks)[desk].rest)
+  }
+
+  if @desks[desk].rest == 0 { return }
+  :in_use(occupant) = @ledger.terminal(desk) else return
+  if not @session(desk, occupant).is_part_over(now) { return }
+  @tell(occupant.patron, :leaves_for_booking)
+  @displace(desk, occupant, now)
 }
 
 fn NewScheduler.lapse_bookings(edit self, now: Minute) {
@@ -317,13 +356,13 @@ fn NewScheduler.fill(edit self, opening: Opening) {
       and waiter.entitlement == :booking(booking)
   }
 
-  // The patron is told of that same session, and the desk's warning is theirs and not the last
-  // one's.
+  // The patron is told of that same session, and the desk's warning and rest are theirs and not
+  // the last one's.
   claim if succeeds {
     WaitingList.take_next returned none
       or (last WaitingList.take_next returned some((waiter, session))
         and Ledger.sign_in called
-        and @has_warning_of(opening.desk, session)
+        and @has_saved(opening.desk, session)
         and @has_told(old self, waiter.patron, :seated(Seat {
           desk: opening.desk,
           until: session.ends,
@@ -333,26 +372,28 @@ fn NewScheduler.fill(edit self, opening: Opening) {
   (waiter, session) = @waiting.take_next(opening) else return
   if waiter.entitlement is :booking(booking) { @diary.settle(booking) }
   @ledger.sign_in(opening.desk, waiter.patron, opening.at, session.ends)
-  @save_warning(opening.desk, session)
+  @save_session(opening.desk, session)
   @tell(waiter.patron, :seated(Seat { desk: opening.desk, until: session.ends }))
 }
 
-spec fn NewScheduler.has_warning_of(self, desk: Int, session: Session) -> Bool {
+spec fn NewScheduler.has_saved(self, desk: Int, session: Session) -> Bool {
   0 <= desk < @desks.size
     and @desks[desk].warned_at == session.warned_at
     and @desks[desk].warned_earlier == session.warned_earlier
+    and @desks[desk].rest == session.rest
 }
 
 fn NewScheduler.session(self, desk: DeskId, occupant: Occupant) -> Session {
-  claim result.ends == occupant.ends and @has_warning_of(desk, result)
+  claim result.ends == occupant.ends and @has_saved(desk, result)
 
-  Desk { warned_at, warned_earlier, .. } = @desks[desk]
-  Session { ends: occupant.ends, warned_at, warned_earlier }
+  Desk { warned_at, warned_earlier, rest, .. } = @desks[desk]
+  Session { ends: occupant.ends, warned_at, warned_earlier, rest }
 }
 
-fn NewScheduler.save_warning(edit self, desk: DeskId, session: Session) {
+fn NewScheduler.save_session(edit self, desk: DeskId, session: Session) {
   @desks[desk].warned_at = session.warned_at
   @desks[desk].warned_earlier = session.warned_earlier
+  @desks[desk].rest = session.rest
 }
 
 fn NewScheduler.limit(self, desk: DeskId, occupant: Occupant) -> Limit {
@@ -404,8 +445,7 @@ fn NewScheduler.due_sessions(self, now: Minute) -> List<Due> {
   }
 
   claim every each in result {
-    @has_warning_of(each.desk, each.session)
-      and each.limit.at <= @diary.free_until(each.desk, @closes)
+    @has_saved(each.desk, each.session) and each.limit.at <= @diary.free_until(each.desk, @closes)
   }
 
   // Each is ranked and judged by its own daily minutes and its own limit.
@@ -470,14 +510,14 @@ fn NewScheduler.review(edit self, due: Due, now: Minute, is_needed: Bool) {
   // The records and the patron both get the verdict, so a warning that's noted has been announced.
   claim if succeeds {
     last Session.review(_, now, due.limit, is_needed) returned verdict and match verdict {
-      :carry_on => @decisions == old @decisions and @has_warning_of(due.desk, due.session)
+      :carry_on => @decisions == old @decisions and @has_saved(due.desk, due.session)
       :extend => last Ledger.extend(_, due.desk, ends) returned _
         and @has_told(old self, due.patron, :extended(ends))
-        and @has_warning_of(due.desk, Session { ends })
+        and @has_saved(due.desk, Session { ends })
       :warn(reason) => @has_told(old self, due.patron, :warned(Notice {
         until: due.session.ends,
         reason,
-      })) and @has_warning_of(due.desk, Session { ..due.session, warned_at: now })
+      })) and @has_saved(due.desk, Session { ..due.session, warned_at: now })
       :sign_out(reason) =>
         Ledger.sign_out called and @has_told(old self, due.patron, :signed_out(reason))
     }
@@ -497,5 +537,5 @@ fn NewScheduler.review(edit self, due: Due, now: Minute, is_needed: Bool) {
     }
   }
 
-  @save_warning(due.desk, session)
+  @save_session(due.desk, session)
 }

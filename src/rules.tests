@@ -27,8 +27,9 @@ type Person {
   is_waiting: Bool = false,
   booking: Booking? = none,  // one that they've come for in time, and are still owed
   kept: Int? = none,
-  failed_at: Int = 0,  // when they last lost a terminal, or found their booked one out of order
-  is_warned: Bool = false,
+  rest: Int = 0,           // the kept minutes that their session leaves out, if it's a part
+  failed_at: Int = 0,      // when they last lost a terminal, or found their booked one out of order
+  warned_at: Int? = none,  // at this desk
   minutes_warned: Int = 0,
   minutes_used: Int = 0,
 }
@@ -83,7 +84,12 @@ fn Referee.see(edit self, patron: Size, event: Event, now: Int) {
         is_as_booked = seat.desk == booked.desk and seat.until == booked.span.ends
         @demand(is_as_booked, :booking_not_honored)
       } else if person.kept is some(kept) {
-        @demand(seat.until == min(now + kept, @day.hours.ends), :wrong_minutes_kept)
+        if seat.until != min(now + kept, @day.hours.ends) {
+          person.rest = kept - (seat.until - now)
+          is_part = person.rest > 0 and seat.until >= now + 15
+          @demand(is_part and @next_booking(seat.desk, now) == seat.until, :wrong_minutes_kept)
+        }
+
         @replacements[seat.desk] = person.failed_at
       } else {
         @given_to_walk_ins.push(seat.desk)
@@ -94,22 +100,30 @@ fn Referee.see(edit self, patron: Size, event: Event, now: Int) {
     :extended(until) => {
       edit seat = person.seat else panic("only a session can be extended")
       @demand(until > seat.until, :minutes_taken)
+      @demand(person.rest == 0, :wrong_minutes_kept)
       seat.until = until
-      person = Person { ..person, is_warned: false, minutes_warned: 0 }
+      person = Person { ..person, warned_at: none, minutes_warned: 0 }
     }
     :warned(notice) => {
       @demand(notice.until == person.seat?.until, :minutes_taken)
-      person.is_warned = true
+      person.warned_at = person.warned_at else now
     }
-    :terminal_failed => {
-      seat = person.seat else panic("only a terminal that's in use can fail under someone")
+    :terminal_failed | :leaves_for_booking => {
+      seat = person.seat else panic("only someone who has a desk can lose it")
+      if event is :leaves_for_booking {
+        @demand(now == seat.until, :minutes_taken)
+        @demand(person.rest > 0, :wrong_minutes_kept)
+        @demand(person.warned_at is some(at) and now - at >= 5, :short_warning)
+      }
+
       person = Person {
         ..person,
         seat: none,
         is_waiting: true,
-        kept: seat.until - now,
+        kept: seat.until - now + person.rest,
+        rest: 0,
         failed_at: now,
-        is_warned: false,
+        warned_at: none,
       }
     }
     :keeps(minutes) => {
@@ -125,6 +139,7 @@ fn Referee.see(edit self, patron: Size, event: Event, now: Int) {
       @demand(person.minutes_warned >= 5, :short_warning)
       if person.seat is some(seat) {
         @demand(now == seat.until, :minutes_taken)
+        @demand(person.rest == 0, :wrong_minutes_kept)
         @see_reason(reason, patron, seat.desk, now)
       } else {
         @demand(person.kept == 0, :wrong_minutes_kept)
@@ -165,14 +180,14 @@ fn Referee.end_minute(edit self, now: Int) {
       @demand(now < seat.until <= @day.hours.ends, :overstay)
       @demand(person.minutes_used < 120, :over_daily_limit)
       @people[patron].minutes_used += 1
-      if person.is_warned { @people[patron].minutes_warned += 1 }
+      if person.warned_at is not none { @people[patron].minutes_warned += 1 }
     } else if person.booking is some(booked) {
       @demand(now < booked.span.starts, :booking_not_honored)
     } else if person.is_waiting and now + 5 <= @day.hours.ends {
       for desk in 0..@day.desks.size {
         if not @suits(patron, desk, now) { continue }
         @demand(person.kept is none or not @given_to_walk_ins.has(desk), :replacement_passed_over)
-        if @is_booked(desk, now, person.kept else 15) { continue }
+        if @is_booked(desk, now, min(person.kept else 15, 15)) { continue }
         @demand(occupied.has(desk), :desk_left_empty)
         if person.kept is not none and @replacements.get(desk) is some(failed_at) {
           @demand(failed_at <= person.failed_at, :replacement_out_of_turn)
@@ -198,6 +213,10 @@ fn Referee.suits(self, patron: Size, desk: Size, now: Int) -> Bool {
 // Whether a booking starts in the next so many minutes, or may still be being held.
 fn Referee.is_booked(self, desk: Size, now: Int, minutes: Int) -> Bool {
   @day.desks[desk].bookings.any(booking => now - 10 < booking.span.starts < now + minutes)
+}
+
+fn Referee.next_booking(self, desk: Size, now: Int) -> Int? {
+  @day.desks[desk].bookings.map(booking => Int(booking.span.starts)).filter(at => at > now).min()
 }
 
 // Minutes are only set aside for a booking that its patron could still come back for.

@@ -1,5 +1,5 @@
 // The new rules for one session: when it's extended, warned and ended, and what's kept of it if its
-// terminal fails.
+// terminal fails or it was only a part.
 import ./clock { Length, Minute }
 import ./events { Reason }
 import ./terms
@@ -7,7 +7,8 @@ import ./terms
 pub data Session {
   ends: Minute,
   warned_at: Minute? = none,
-  warned_earlier: Size = 0,  // minutes of warning that were had at a terminal that then failed
+  warned_earlier: Size = 0,  // minutes of warning that were had before this was a replacement
+  rest: Size = 0,  // if this is only a part of the kept minutes, those that are still to come
 }
 
 // The time that a session can't be extended past, even if nobody is waiting.
@@ -18,16 +19,21 @@ pub type Verdict = carry_on | extend | warn(Reason) | sign_out(Reason)
 // What a patron holds on to while they wait for a replacement terminal.
 pub data Kept { minutes: Length, warned_earlier: Size = 0 }
 
+// The minutes of warning that are owed at this desk. A part has a whole warning of its own.
+spec fn Session.warning_owed(self) -> Int {
+  if @rest > 0 { terms.warning } else { terms.warning - @warned_earlier }
+}
+
 pub spec fn Session.has_had_full_warning(self, now: Int) -> Bool {
-  @warned_at is some(at) and now - at + @warned_earlier >= terms.warning
+  @warned_at is some(at) and now - at >= @warning_owed()
 }
 
 // Whether the session can still end on time, with the full warning. Every session starts out so,
 // and stays so as long as it's reviewed each minute.
 pub spec fn Session.is_on_track(self, now: Int) -> Bool {
   match @warned_at {
-    some(at) => at <= now <= @ends and @ends - at + @warned_earlier >= terms.warning
-    none => now < @ends and @ends - now + @warned_earlier >= terms.warning
+    some(at) => at <= now <= @ends and @ends - at >= @warning_owed()
+    none => now < @ends and @ends - now >= @warning_owed()
   }
 }
 
@@ -58,9 +64,12 @@ pub fn Session.has_room(self, now: Minute, limit: Limit) -> Bool {
 pub fn Session.review(edit self, now: Minute, limit: Limit, is_needed: Bool) -> Verdict {
   require now <= @ends
 
-  // Granted minutes are never taken away.
-  claim @ends >= old @ends
-  claim if result is :sign_out(_) { now == old @ends }
+  // A part runs right up to a booking, and its patron leaves before there's a review at its end.
+  require @rest == 0 or now < @ends == limit.at
+
+  // Granted minutes are never taken away, and nor is the rest that follows a part.
+  claim @ends >= old @ends and @rest == old @rest
+  claim if result is :sign_out(_) { now == old @ends and @rest == 0 }
 
   // Nobody is signed out without the full warning, and a warning only counts if it was announced.
   claim if result is :sign_out(_) { (old self).has_had_full_warning(now) }
@@ -103,11 +112,20 @@ pub fn Session.review(edit self, now: Minute, limit: Limit, is_needed: Bool) -> 
   if now == @ends and is_fully_warned { :sign_out(reason) } else { :carry_on }
 }
 
-// Returns what's kept when the terminal fails, which is nothing if the time was up anyway.
+// Whether this is a part, and it's time for its patron to leave the desk.
+pub fn Session.is_part_over(self, now: Minute) -> Bool {
+  claim if result { @rest > 0 and now == @ends and @has_had_full_warning(now) }
+  claim if @rest > 0 and now == @ends and @is_on_track(now) { result }
+
+  @rest > 0 and now == @ends and @warned_at is some(at) and now - at >= terms.warning
+}
+
+// Returns what's kept when the terminal fails or a part is over, which is nothing if the time was
+// up anyway.
 pub fn Session.interrupt(self, now: Minute) -> Kept? {
   require now <= @ends
-  claim (result is none) == (now == @ends)
-  claim if result is some(kept) { kept.minutes == @ends - now }
+  claim (result is none) == (now == @ends and @rest == 0)
+  claim if result is some(kept) { kept.minutes == @ends - now + @rest }
   claim if result is none and @is_on_track(now) { @has_had_full_warning(now) }
 
   // The warning pauses with the session, so what's kept is always enough to start another.
@@ -116,7 +134,8 @@ pub fn Session.interrupt(self, now: Minute) -> Kept? {
       and if @is_on_track(now) { kept.minutes + kept.warned_earlier >= terms.warning }
   }
 
-  if now == @ends { return none }
+  unused = @ends - now + @rest
+  if unused == 0 { return none }
   warned_here = if @warned_at is some(at) { now - at } else { 0 }
-  Kept { minutes: @ends - now, warned_earlier: @warned_earlier + warned_here }
+  Kept { minutes: unused, warned_earlier: @warned_earlier + warned_here }
 }

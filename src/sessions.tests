@@ -36,3 +36,12 @@ test "a failure pauses the warning" {
   expect session.review(701, closing, true) == :carry_on
   expect session.review(702, closing, true) == :sign_out(:someone_waiting)
 }
+
+test "a part has a whole warning of its own, which then counts toward the rest" {
+  booked = Limit { at: 630, reason: :desk_booked }
+  var part = Session { ends: 630, warned_earlier: 3, rest: 2 }
+  expect part.review(625, booked, false) == :warn(:desk_booked)
+  expect not part.is_part_over(629) and part.is_part_over(630)
+  expect part.interrupt(628) == Kept { minutes: 4, warned_earlier: 6 }
+  expect part.interrupt(630) == Kept { minutes: 2, warned_earlier: 8 }
+}

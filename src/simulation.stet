@@ -90,14 +90,21 @@ fn Library.break_and_repair(edit self, day: Day, now: Minute) -> List<Happening>
     if not desk.faults.any(fault => fault.starts == now) { continue }
     happenings.push(:breaks(id))
 
-    patron = @occupants[id].take() else continue
+    patron = @occupants[id] else continue
     @record(patron, now, :terminal_failed)
-    edit stay = @stays[patron] else panic("whoever is at a desk is here")
-    stay.place = :waiting(now)
-    stay.is_told_to_wait = false
+    @wait_again(patron, now)
   }
 
   happenings
+}
+
+// A patron who has to give up their desk waits for another with their whole patience.
+fn Library.wait_again(edit self, patron: PatronId, now: Minute) {
+  edit stay = @stays[patron] else panic("whoever is at a desk is here")
+  :at_desk(desk) = stay.place else panic("a patron with no desk can't give one up")
+  @occupants[desk] = none
+  stay.place = :waiting(now)
+  stay.is_told_to_wait = false
 }
 
 fn Library.arrive(edit self, day: Day, now: Minute) -> List<Happening> {
@@ -133,6 +140,7 @@ fn Library.obey(edit self, decision: Decision, now: Minute) {
       @stories[patron].cut_off += 1
       @leave(patron)
     }
+    :leaves_for_booking => @wait_again(patron, now)
     :turned_away => @leave(patron)
     else => {}
   }

@@ -152,7 +152,9 @@ fn left_work_undone(day: Day, patron: Size, story: Story) -> Bool {
     latest = at
     if event is :arrived { minutes.push(0) }
     if event is :seated(_) { is_seated = true }
-    if event is :terminal_failed | :signed_out(_) | :finished { is_seated = false }
+    if event is :terminal_failed | :leaves_for_booking | :signed_out(_) | :finished {
+      is_seated = false
+    }
   }
 
   visits = day.visits.filter(visit => visit.patron == patron).sorted_by(visit => visit.arrives)

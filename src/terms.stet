@@ -11,6 +11,6 @@ pub const booking_hold = 10
 // Someone who turns up at the very end of the hold can still be given the full warning.
 pub const shortest_booking = booking_hold + warning
 
-// A desk isn't offered to a walk-in with less than this to go before a booking. They'd lose their
-// place on the list for too little.
+// A desk with less than this to go before a booking isn't offered to a walk-in, or for a part of
+// anyone's kept minutes. They'd lose their place on the list for too little.
 pub const shortest_gap = 15

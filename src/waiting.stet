@@ -25,11 +25,11 @@ pub data Opening {
 pub fn Waiter.offer(self, opening: Opening) -> Session? {
   claim if result is some(session) { @is_fair(opening, session) }
 
-  // A replacement is never refused if the kept minutes fit.
+  // A replacement is never refused if the kept minutes fit, or there's time enough for a part.
   claim if @entitlement is :replacement(kept)
       and kept.minutes + kept.warned_earlier >= terms.warning {
     if (opening.is_accessible or not @needs_accessible)
-        and opening.at + kept.minutes <= opening.free_until {
+        and opening.at + min(kept.minutes, terms.shortest_gap) <= opening.free_until {
       result is not none
     }
   }
@@ -57,17 +57,23 @@ pub fn Waiter.offer(self, opening: Opening) -> Session? {
   if @needs_accessible and not opening.is_accessible { return none }
   now = opening.at
   is_booked_later = opening.free_until < opening.closes
+  gap = opening.free_until - now
   match @entitlement {
     :replacement(kept) => {
-      if is_booked_later and now + kept.minutes > opening.free_until { return none }
-      Session.start(now, min(now + kept.minutes, opening.closes), kept.warned_earlier)
+      Kept { minutes, warned_earlier } = kept
+      if not is_booked_later or minutes <= gap {
+        return Session.start(now, min(now + minutes, opening.closes), warned_earlier)
+      }
+
+      if gap < terms.shortest_gap { return none }
+      Session { ends: opening.free_until, warned_earlier, rest: minutes - gap }
     }
     :booking(booking) => {
       if booking.desk != opening.desk or now < booking.span.starts { return none }
       Session.start(now, booking.span.ends)
     }
     :walk_in(allowance) => {
-      if is_booked_later and opening.free_until - now < terms.shortest_gap { return none }
+      if is_booked_later and gap < terms.shortest_gap { return none }
       Session.start(now, min(now + min(terms.first_session, allowance), opening.free_until))
     }
   }
@@ -79,16 +85,25 @@ pub spec fn Waiter.is_fair(self, opening: Opening, session: Session) -> Bool {
     and session.warned_at is none
     and (opening.is_accessible or not @needs_accessible)
     and match @entitlement {
-      // They get exactly the minutes that they kept, unless the library closes first.
-      :replacement(kept) => session.ends == min(opening.at + kept.minutes, opening.closes)
-        and session.ends <= opening.free_until
+      :replacement(kept) => session.ends <= opening.free_until
         and session.warned_earlier == kept.warned_earlier
+        and if session.rest == 0 {
+          // They get exactly the minutes that they kept, unless the library closes first.
+          session.ends == min(opening.at + kept.minutes, opening.closes)
+        } else {
+          // A part runs until the next booking, and with the rest it makes up what they kept.
+          session.ends == opening.free_until
+            and opening.at + terms.shortest_gap <= session.ends < opening.closes
+            and session.ends - opening.at + session.rest == kept.minutes
+        }
       :booking(booking) => opening.desk == booking.desk
         and session.ends == booking.span.ends
         and session.warned_earlier == 0
+        and session.rest == 0
       :walk_in(allowance) => session.ends
           == min(opening.at + min(terms.first_session, allowance), opening.free_until)
         and session.warned_earlier == 0
+        and session.rest == 0
     }
 }
 

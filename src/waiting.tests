@@ -30,10 +30,16 @@ test "a walk-in gets half an hour, or what there's room for" {
   expect walk_in(0).offer(Opening { ..desk(), at: 996 }) is none
 }
 
-test "a replacement has to fit before the next booking, and stops at closing" {
-  expect displaced(0, 47).offer(desk(free_until: 647))?.ends == 647
-  expect displaced(0, 47).offer(desk(free_until: 646)) is none
-  expect displaced(0, 47).offer(Opening { ..desk(), at: 980 })?.ends == 1000
+test "a replacement is whole if it fits before the next booking, and stops at closing" {
+  expect displaced(0, 47).offer(desk(free_until: 647)) == Session { ends: 647 }
+  expect displaced(0, 9).offer(desk(free_until: 609)) == Session { ends: 609 }
+  expect displaced(0, 47).offer(Opening { ..desk(), at: 980 }) == Session { ends: 1000 }
+}
+
+test "otherwise it's a part, if the booking is at least 15 minutes off" {
+  expect displaced(0, 47).offer(desk(free_until: 646)) == Session { ends: 646, rest: 1 }
+  expect displaced(0, 47).offer(desk(free_until: 615)) == Session { ends: 615, rest: 32 }
+  expect displaced(0, 47).offer(desk(free_until: each(614, 600, 595))) is none
 }
 
 test "a booking is for its own desk, from its start to its end" {
@@ -49,7 +55,8 @@ test "failed terminals go first, then a need for the accessible desk, then the e
   waiters = [walk_in(0), walk_in(1, true), displaced(2, 40), walk_in(3), displaced(4, 10)]
   expect order(copy waiters, desk(is_accessible: true)) == [2, 4, 1, 0, 3]
   expect order(copy waiters, desk()) == [2, 4, 0, 3]
-  expect order(copy waiters, desk(free_until: 620)) == [4, 0, 3]
+  expect order(copy waiters, desk(free_until: 620)) == [2, 4, 0, 3]
+  expect order(copy waiters, desk(free_until: 614)) == [4]
 }
 
 test "when a patron leaves, the rest keep their places" {

@@ -9,6 +9,7 @@ pub fn describe(day: Day, event: Event) -> Text {
     :extended(until) => "extended until {clock.show(until)}"
     :warned(notice) => "warned: ends {clock.show(notice.until)}, {explain(notice.reason)}"
     :signed_out(reason) => "signed out: {explain(reason)}"
+    :leaves_for_booking => "leaves the desk for a booking"
     :keeps(kept) => "keeps {minutes(kept)} and goes first"
     :sent_to_back => "sent to the back of the list"
     :turned_away => "turned away: daily minutes used up"
