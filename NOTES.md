@@ -58,6 +58,10 @@ Kept minutes in parts, under the new scheduler:
 - A desk whose next booking comes too soon for all of them suits the patron for a part, if that
   booking is at least 15 minutes off. The part runs until the booking starts, and has the usual
   warning. A desk that would give a part counts as needed.
+- Before anyone else gets an empty desk, those who keep minutes are served in order. Each gets the
+  first empty desk, in the usual order, that fits all of their minutes (closing may cut them short),
+  or else the first that suits them for a part. A desk that someone is signed out of in that minute
+  isn't among them. It's offered afterward, by itself.
 - At its end the patron "leaves the desk for a booking", and keeps exactly the rest. That isn't a
   sign-out. All then goes on as if their terminal had just failed, and the rest may come in parts too.
   The warning that they've had counts, so a rest of 2 minutes is still given.

@@ -165,3 +165,156 @@ test "the rest comes after the booking, and ahead of a walk-in, however short it
 
     """
 }
+
+test "a desk that fits all of the kept minutes goes before one that fits a part" {
+  day = """
+    # Desk 2 has room for 35 of Ada's 50 minutes, and desk 3 for all of them.
+    hours 09:00-11:00
+    desk 1
+    desk 2
+    desk 3 accessible
+    patron Ada
+    patron Ben
+    booking Ada 1 09:00-10:00
+    booking Ben 2 09:45-10:15
+    fault 1 09:10-11:00
+    visit Ada 09:00 needs 40 waits 10 booked 09:00
+    """
+
+  expect report_on(day) == """
+    Open 09:00-11:00: 3 desks (1 accessible), 2 patrons, 1 visit, 2 bookings, 1 fault
+
+    The first decision that separates them, at 09:10
+    ================================================
+           old                           new
+      Ada  terminal fails                terminal fails
+           sent to the back of the list  keeps 50 minutes and goes first
+           gets desk 2 until 09:40       gets desk 3 until 10:00
+
+    Each patron whose day differs, from the minute that it does
+    ===========================================================
+
+    Ada: waits and works as long under both
+               old                           new
+      09:10    terminal fails                terminal fails
+               sent to the back of the list  keeps 50 minutes and goes first
+               gets desk 2 until 09:40       gets desk 3 until 10:00
+      09:35    extended until 09:50          -
+      09:40    finishes                      finishes
+      all day  waits 0, works 40 minutes     waits 0, works 40 minutes
+
+    Whose sessions end early
+    ========================
+    Signed out before the time that they'd been granted, by how many minutes:
+      old  nobody
+      new  nobody
+    Before their work was done:
+      old only  nobody
+      new only  nobody
+      both      nobody
+
+    Who waits longer, by how many minutes
+    =====================================
+      old  nobody
+      new  nobody
+
+    The whole day
+    =============
+                                             old  new
+      Minutes at a computer                   40   40
+      Minutes spent waiting                    0    0
+      Visits with the work done                1    1
+      Visits signed out before that            0    0
+      Visits that ended on the waiting list    0    0
+      Visits turned away at the daily limit    0    0
+      Granted minutes taken away               0    0
+      Sign-outs without the full warning       0    0
+      Places lost to a failed terminal         1    0
+
+    """
+}
+
+test "a part for the patron whose terminal failed first goes before another's whole" {
+  day = """
+    # Ada failed first, so her part goes before Ben's whole. Then she gives up on the rest.
+    hours 09:00-11:00
+    desk 1
+    desk 2
+    desk 3
+    patron Ada
+    patron Ben
+    patron Cy
+    booking Ada 1 09:00-10:00
+    booking Cy 3 09:35-10:35
+    fault 1 09:10-11:00
+    fault 2 09:14-11:00
+    fault 3 09:00-09:15
+    visit Ada 09:00 needs 60 waits 10 booked 09:00
+    visit Ben 09:00 needs 25 waits 10
+    visit Cy 09:35 needs 20 waits 10 booked 09:35
+    """
+
+  expect report_on(day) == """
+    Open 09:00-11:00: 3 desks (0 accessible), 3 patrons, 3 visits, 2 bookings, 3 faults
+
+    The first decision that separates them, at 09:10
+    ================================================
+           old                           new
+      Ada  terminal fails                terminal fails
+           sent to the back of the list  keeps 50 minutes and goes first
+           waits                         waits
+
+    Each patron whose day differs, from the minute that it does
+    ===========================================================
+
+    Ada: waits 10 minutes more under the new
+               old                             new
+      09:10    terminal fails                  terminal fails
+               sent to the back of the list    keeps 50 minutes and goes first
+               waits                           waits
+      09:15    gets desk 3 until 09:45         gets desk 3 until 09:35
+      09:30    -                               warned: ends 09:35, the desk is booked
+      09:35    signed out: the desk is booked  leaves the desk for a booking
+               -                               keeps 30 minutes and goes first
+               -                               waits
+      09:45    -                               gives up waiting
+      all day  waits 5, works 30 minutes       waits 15, works 30 minutes
+
+    Ben: waits and works as long under both
+               old                           new
+      09:14    terminal fails                terminal fails
+               sent to the back of the list  keeps 16 minutes and goes first
+               waits                         waits
+      09:24    gives up waiting              gives up waiting
+      all day  waits 10, works 14 minutes    waits 10, works 14 minutes
+
+    Whose sessions end early
+    ========================
+    Signed out before the time that they'd been granted, by how many minutes:
+      old  Ada 10
+      new  nobody
+    Before their work was done:
+      old only  nobody
+      new only  nobody
+      both      Ada, Ben
+
+    Who waits longer, by how many minutes
+    =====================================
+      old  nobody
+      new  Ada 10
+
+    The whole day
+    =============
+                                             old  new
+      Minutes at a computer                   64   64
+      Minutes spent waiting                   15   25
+      Visits with the work done                1    1
+      Visits signed out before that            1    0
+      Visits that ended on the waiting list    1    2
+      Visits turned away at the daily limit    0    0
+      Granted minutes taken away              10    0
+      Sign-outs without the full warning       1    0
+      Places lost to a failed terminal         2    0
+
+    """
+}

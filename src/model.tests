@@ -37,6 +37,10 @@ Model is Scheduler {
     @finish_parts()
     @check_bookings()
 
+    for ticket in copy @line {
+      if ticket.want is :replacement(_, _) { @seat_at_best_desk(ticket) }
+    }
+
     for desk in @desks_by_preference() { @seat_next(desk) }
 
     for sitting in @last_minutes().filter(sitting => sitting.ends == now) {
@@ -182,14 +186,29 @@ fn Model.whose_turn(self, line: [Ticket], desk: Size, at: Int) -> Size? {
   })
 }
 
+fn Model.is_empty(self, desk: Size) -> Bool {
+  not @is_broken(desk) and @sittings.all(sitting => sitting.desk != desk)
+}
+
+fn Model.seat_at_best_desk(edit self, ticket: Ticket) {
+  desks = @desks_by_preference().filter(desk => @is_empty(desk))
+  choices = desks.filter_map(desk => @sitting_for(ticket, desk, @now))
+  best = choices.min_by(sitting => sitting.still_owed > 0) else return
+  @seat(ticket, best)
+}
+
 fn Model.seat_next(edit self, desk: Size) {
-  if @is_broken(desk) or @sittings.any(sitting => sitting.desk == desk) { return }
+  if not @is_empty(desk) { return }
   place = @whose_turn(@line, desk, @now) else return
-  ticket = @line.remove(place)
-  sitting = @sitting_for(ticket, desk, @now) else panic("it was their turn")
+  ticket = @line[place]
+  @seat(ticket, @sitting_for(ticket, desk, @now) else panic("it was their turn"))
+}
+
+fn Model.seat(edit self, ticket: Ticket, sitting: Sitting) {
+  @line.retain(other => other != ticket)
   @bookings.retain(booking => ticket.want != :booked(booking))
   @sittings.push(sitting)
-  @say(ticket.patron, :seated(Seat { desk, until: sitting.ends }))
+  @say(ticket.patron, :seated(Seat { desk: sitting.desk, until: sitting.ends }))
 }
 
 // Returns what's going to stop this session at the latest, and when.

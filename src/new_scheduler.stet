@@ -302,7 +302,15 @@ fn NewScheduler.fill_empty_desks(edit self, now: Minute) {
       and every each in openings { NewScheduler.fill(_, each) called }
   }
 
-  for opening in @empty_desks(now) { @fill(opening) }
+  // Those who keep minutes choose first. The desk that one chooses goes to them, since anyone who's
+  // still ahead of them was suited by none.
+  var unfilled = @empty_desks(now)
+  for waiter in @waiting.waiters.filter(waiter => waiter.is_displaced()) {
+    chosen = waiter.choose(unfilled) else continue
+    @fill(unfilled.remove(chosen))
+  }
+
+  for opening in unfilled { @fill(opening) }
 }
 
 // Accessible desks go last, to keep them for those who need them. Of the others, those that are

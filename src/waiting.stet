@@ -107,6 +107,31 @@ pub spec fn Waiter.is_fair(self, opening: Opening, session: Session) -> Bool {
     }
 }
 
+// Returns the position of the first desk that fits all of a patron's kept minutes, or else of the
+// first that suits them for a part.
+pub fn Waiter.choose(self, openings: [Opening]) -> Size? {
+  claim (result is none) == every opening in openings { @offer(opening) is none }
+  claim if result is some(chosen) {
+    chosen < openings.size and @offer(openings[chosen]) is not none
+  }
+
+  // They're only given a part if no desk fits everything, and no desk that's as good comes earlier.
+  claim if result is some(chosen) and @offer(openings[chosen]) is some(given) {
+    every place, opening in openings {
+      if @offer(opening) is some(other) {
+        if other.rest == 0 {
+          given.rest == 0 and chosen <= place
+        } else {
+          given.rest == 0 or chosen <= place
+        }
+      }
+    }
+  }
+
+  openings.find_where(opening => @offer(opening)?.rest == 0)
+    else openings.find_where(opening => @offer(opening) is not none)
+}
+
 pub fn Waiter.is_displaced(self) -> Bool { @entitlement is :replacement(_) }
 
 // The claims have their own copy, so that a slip in the one above can't change them too.

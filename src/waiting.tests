@@ -42,6 +42,14 @@ test "otherwise it's a part, if the booking is at least 15 minutes off" {
   expect displaced(0, 47).offer(desk(free_until: each(614, 600, 595))) is none
 }
 
+test "the first desk that fits all of the kept minutes is chosen, or else the first for a part" {
+  desks = [desk(free_until: 610), desk(free_until: 620), desk(free_until: 640), desk(), desk()]
+  expect displaced(0, 40).choose(desks) == 2
+  expect displaced(0, 500).choose(desks) == 3
+  expect displaced(0, 47).choose(desks[..3]) == 1
+  expect displaced(0, 47).choose(desks[..each(0, 1)]) is none
+}
+
 test "a booking is for its own desk, from its start to its end" {
   booking = Booking { patron: 0, desk: 0, span: Span { starts: 600, ends: 660 } }
   waiter = Waiter { ..walk_in(0), entitlement: :booking(booking) }
