@@ -318,3 +318,239 @@ test "a part for the patron whose terminal failed first goes before another's wh
 
     """
 }
+
+test "a part needs 15 minutes, and the rest may follow in the minute that it ends" {
+  day = """
+    # Desk 2 has 14 minutes to go, and desk 3 has 15. When that part ends, Ada gets desk 1 ahead of Dev.
+    hours 09:00-11:00
+    desk 1
+    desk 2
+    desk 3 accessible
+    patron Ada
+    patron Ben
+    patron Cy
+    patron Dev
+    booking Ada 1 09:00-10:00
+    booking Ben 2 09:24-10:00
+    booking Cy 3 09:25-10:00
+    fault 1 09:10-09:25
+    visit Ada 09:00 needs 40 waits 10 booked 09:00
+    visit Dev 09:20 needs 10 waits 20
+    """
+
+  expect report_on(day) == """
+    Open 09:00-11:00: 3 desks (1 accessible), 4 patrons, 2 visits, 3 bookings, 1 fault
+
+    The first decision that separates them, at 09:10
+    ================================================
+           old                           new
+      Ada  terminal fails                terminal fails
+           sent to the back of the list  keeps 50 minutes and goes first
+           gets desk 2 until 09:40       gets desk 3 until 09:25
+
+    Each patron whose day differs, from the minute that it does
+    ===========================================================
+
+    Ada: waits and works as long under both
+               old                           new
+      09:10    terminal fails                terminal fails
+               sent to the back of the list  keeps 50 minutes and goes first
+               gets desk 2 until 09:40       gets desk 3 until 09:25
+      09:20    -                             warned: ends 09:25, the desk is booked
+      09:25    -                             leaves the desk for a booking
+               -                             keeps 35 minutes and goes first
+               -                             gets desk 1 until 10:00
+      09:35    extended until 09:50          -
+      09:40    finishes                      finishes
+      all day  waits 0, works 40 minutes     waits 0, works 40 minutes
+
+    Dev: waits 14 minutes more under the new
+               old                        new
+      09:20    arrives                    arrives
+               gets desk 3 until 09:50    waits
+      09:30    finishes                   -
+      09:34    -                          gets desk 2 until 10:04
+      09:44    -                          finishes
+      all day  waits 0, works 10 minutes  waits 14, works 10 minutes
+
+    Whose sessions end early
+    ========================
+    Signed out before the time that they'd been granted, by how many minutes:
+      old  nobody
+      new  nobody
+    Before their work was done:
+      old only  nobody
+      new only  nobody
+      both      nobody
+
+    Who waits longer, by how many minutes
+    =====================================
+      old  nobody
+      new  Dev 14
+
+    The whole day
+    =============
+                                             old  new
+      Minutes at a computer                   50   50
+      Minutes spent waiting                    0   14
+      Visits with the work done                2    2
+      Visits signed out before that            0    0
+      Visits that ended on the waiting list    0    0
+      Visits turned away at the daily limit    0    0
+      Granted minutes taken away               0    0
+      Sign-outs without the full warning       0    0
+      Places lost to a failed terminal         1    0
+
+    """
+}
+
+test "a failure during a part, or as it ends, leaves its unused minutes and the rest" {
+  day = """
+    # The terminal fails during a part, and again just as the next part ends.
+    hours 09:00-12:00
+    desk 1
+    patron Ada
+    patron Ben
+    booking Ada 1 09:00-10:00
+    booking Ben 1 10:00-10:20
+    fault 1 09:10-09:15
+    fault 1 09:25-09:30
+    fault 1 10:00-10:05
+    visit Ada 09:00 needs 58 waits 15 booked 09:00
+    """
+
+  expect report_on(day) == """
+    Open 09:00-12:00: 1 desk (0 accessible), 2 patrons, 1 visit, 2 bookings, 3 faults
+
+    The first decision that separates them, at 09:10
+    ================================================
+           old                           new
+      Ada  terminal fails                terminal fails
+           sent to the back of the list  keeps 50 minutes and goes first
+           waits                         waits
+
+    Each patron whose day differs, from the minute that it does
+    ===========================================================
+
+    Ada: waits 5 minutes more under the new
+               old                           new
+      09:10    terminal fails                terminal fails
+               sent to the back of the list  keeps 50 minutes and goes first
+               waits                         waits
+      09:15    gets desk 1 until 09:45       gets desk 1 until 10:00
+      09:25    terminal fails                terminal fails
+               sent to the back of the list  keeps 40 minutes and goes first
+               waits                         waits
+      09:30    gets desk 1 until 10:00       gets desk 1 until 10:00
+      09:55    extended until 10:10          warned: ends 10:00, the desk is booked
+      10:00    terminal fails                terminal fails
+               sent to the back of the list  keeps 10 minutes and goes first
+               waits                         waits
+      10:05    gets desk 1 until 10:35       -
+      10:10    -                             gets desk 1 until 10:20
+      10:13    finishes                      -
+      10:15    -                             extended until 10:30
+      10:18    -                             finishes
+      all day  waits 15, works 58 minutes    waits 20, works 58 minutes
+
+    Whose sessions end early
+    ========================
+    Signed out before the time that they'd been granted, by how many minutes:
+      old  nobody
+      new  nobody
+    Before their work was done:
+      old only  nobody
+      new only  nobody
+      both      nobody
+
+    Who waits longer, by how many minutes
+    =====================================
+      old  nobody
+      new  Ada 5
+
+    The whole day
+    =============
+                                             old  new
+      Minutes at a computer                   58   58
+      Minutes spent waiting                   15   20
+      Visits with the work done                1    1
+      Visits signed out before that            0    0
+      Visits that ended on the waiting list    0    0
+      Visits turned away at the daily limit    0    0
+      Granted minutes taken away               0    0
+      Sign-outs without the full warning       0    0
+      Places lost to a failed terminal         3    0
+
+    """
+}
+
+test "a desk that would give only a part is needed" {
+  day = """
+    # Ben makes way for Ada, though his desk has room for only a part of her minutes.
+    hours 09:00-11:00
+    desk 1 accessible
+    desk 2 accessible
+    desk 3
+    patron Ada accessible
+    patron Ben
+    patron Cy
+    booking Ada 1 09:00-10:30
+    booking Cy 2 10:00-10:30
+    fault 1 09:20-11:00
+    fault 3 09:00-09:05
+    visit Ada 09:00 needs 45 waits 20 booked 09:00
+    visit Ben 09:00 needs 50 waits 10
+    """
+
+  expect report_on(day) == """
+    Open 09:00-11:00: 3 desks (2 accessible), 3 patrons, 2 visits, 2 bookings, 2 faults
+
+    The first decision that separates them, at 09:20
+    ================================================
+           old                           new
+      Ada  terminal fails                terminal fails
+           sent to the back of the list  keeps 70 minutes and goes first
+           waits                         waits
+
+    Each patron whose day differs, from the minute that it does
+    ===========================================================
+
+    Ada (needs an accessible desk): waits and works as long under both
+               old                           new
+      09:20    terminal fails                terminal fails
+               sent to the back of the list  keeps 70 minutes and goes first
+               waits                         waits
+      09:30    gets desk 2 until 10:00       gets desk 2 until 10:00
+      09:55    finishes                      finishes
+      all day  waits 10, works 45 minutes    waits 10, works 45 minutes
+
+    Whose sessions end early
+    ========================
+    Signed out before the time that they'd been granted, by how many minutes:
+      old  nobody
+      new  nobody
+    Before their work was done:
+      old only  nobody
+      new only  nobody
+      both      Ben
+
+    Who waits longer, by how many minutes
+    =====================================
+      old  nobody
+      new  nobody
+
+    The whole day
+    =============
+                                             old  new
+      Minutes at a computer                   75   75
+      Minutes spent waiting                   10   10
+      Visits with the work done                1    1
+      Visits signed out before that            1    1
+      Visits that ended on the waiting list    0    0
+      Visits turned away at the daily limit    0    0
+      Granted minutes taken away               0    0
+      Sign-outs without the full warning       0    0
+      Places lost to a failed terminal         1    0
+
+    """
+}

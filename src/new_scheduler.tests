@@ -285,3 +285,70 @@ test "a booking that lapses gives its minutes back to a patron who walks in that
   expect played.of("Ben")
     == ["09:10 arrives", "09:10 booking lapses", "09:10 gets desk 1 until 09:40", "09:19 finishes"]
 }
+
+test "a booking at a broken desk may come in several parts, and closing cuts the last one short" {
+  played = play_new(morning([
+    "desk 1",
+    "desk 2",
+    "fault 1 09:00-12:00",
+    "booking Ben 1 10:30-12:00",
+    "booking Cy 2 10:50-11:10",
+    "booking Di 2 11:20-11:40",
+    "visit Ben 10:30 needs 90 waits 11 booked 10:30",
+  ]))
+
+  expect played.of("Ben", from: "10:30").filter(line => not line.ends_with("waits")) == [
+    "10:30 arrives",
+    "10:30 keeps 90 minutes and goes first",
+    "10:30 gets desk 2 until 10:50",
+    "10:45 warned: ends 10:50, the desk is booked",
+    "10:50 leaves the desk for a booking",
+    "10:50 keeps 70 minutes and goes first",
+    "11:00 gets desk 2 until 11:20",
+    "11:15 warned: ends 11:20, the desk is booked",
+    "11:20 leaves the desk for a booking",
+    "11:20 keeps 50 minutes and goes first",
+    "11:30 gets desk 2 until 12:00",
+    "11:55 warned: ends 12:00, closing time",
+    "12:00 signed out: closing time",
+  ]
+}
+
+test "a patron who finishes during a part, or gives up after it, is charged only for what they used" {
+  (needs, runs_out) = each((30, "11:50"), (90, "11:25"))
+  played = play_new(morning([
+    "desk 1",
+    "booking Ben 1 09:00-10:00",
+    "booking Cy 1 10:00-10:15",
+    "fault 1 09:10-09:15",
+    "visit Ben 09:00 needs {needs} waits 6 booked 09:00",
+    "visit Cy 10:00 needs 90 waits 5 booked 10:00",
+    "visit Di 10:01 needs 5 waits 30",
+    "visit Ben 10:20 needs 200 waits 5",
+  ]))
+
+  expect played.of("Ben").has("10:20 gets desk 1 until 10:50")
+  expect played.of("Ben").last() == "{runs_out} signed out: daily limit"
+  expect played.of("Cy").last() == "10:15 signed out: someone is waiting"
+}
+
+test "in one minute, a failure goes before the end of a part, and that before a broken booking" {
+  played = play_new(morning([
+    "desk 1 accessible",
+    "desk 2",
+    "desk 3",
+    "booking Ada 1 09:00-09:30",
+    "booking Di 1 09:30-10:30",
+    "booking Cy 3 09:30-10:30",
+    "fault 1 09:05-09:10",
+    "fault 2 09:30-12:00",
+    "fault 3 09:00-12:00",
+    "visit Ada 09:00 needs 30 waits 60 booked 09:00",
+    "visit Ben 09:10 needs 25 waits 60",
+    "visit Cy 09:30 needs 5 waits 60 booked 09:30",
+  ]))
+
+  expect played.of("Ben").has("09:40 gets desk 1 until 09:50")
+  expect played.of("Ada").has("09:45 gets desk 1 until 09:50")
+  expect played.of("Cy").has("09:50 gets desk 1 until 10:50")
+}
