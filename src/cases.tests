@@ -554,3 +554,63 @@ test "a desk that would give only a part is needed" {
 
     """
 }
+
+test "a patron who's turned away after a failure has gone home with work to do" {
+  day = """
+    hours 09:00-12:00
+    desk 1
+    patron Ada
+    fault 1 11:00-11:10
+    visit Ada 09:00 needs 150 waits 30
+    """
+
+  expect report_on(day) == """
+    Open 09:00-12:00: 1 desk (0 accessible), 1 patron, 1 visit, 0 bookings, 1 fault
+
+    The first decision that separates them, at 11:00
+    ================================================
+           old                                 new
+      Ada  terminal fails                      terminal fails
+           sent to the back of the list        signed out: no minutes were left
+           turned away: daily minutes used up  -
+
+    Each patron whose day differs, from the minute that it does
+    ===========================================================
+
+    Ada: waits and works as long under both
+               old                                 new
+      11:00    terminal fails                      terminal fails
+               sent to the back of the list        signed out: no minutes were left
+               turned away: daily minutes used up  -
+      all day  waits 0, works 120 minutes          waits 0, works 120 minutes
+
+    Whose sessions end early
+    ========================
+    Signed out before the time that they'd been granted, by how many minutes:
+      old  nobody
+      new  nobody
+    Before their work was done:
+      old only  nobody
+      new only  nobody
+      both      Ada
+
+    Who waits longer, by how many minutes
+    =====================================
+      old  nobody
+      new  nobody
+
+    The whole day
+    =============
+                                             old  new
+      Minutes at a computer                  120  120
+      Minutes spent waiting                    0    0
+      Visits with the work done                0    0
+      Visits signed out before that            0    1
+      Visits that ended on the waiting list    0    0
+      Visits turned away at the daily limit    1    0
+      Granted minutes taken away               0    0
+      Sign-outs without the full warning       0    0
+      Places lost to a failed terminal         1    0
+
+    """
+}

@@ -61,6 +61,24 @@ fn warned_until(until: Minute) -> Event { :warned(Notice { until, reason: :closi
 
 const signed_out = Event.signed_out(:closing)
 
+test "however a visit ends with work to do, it's unfinished just if the patron had a desk on it" {
+  ending = each(signed_out, :gave_up, :turned_away, :closed_out)
+  expect ends_unfinished(story_of([
+    (0, :arrived),
+    (0, seated_until(30)),
+    (30, :terminal_failed),
+    (30, ending),
+  ]))
+
+  expect not ends_unfinished(story_of([
+    (0, :arrived),
+    (0, seated_until(30)),
+    (9, :finished),
+    (50, :arrived),
+    (50, ending),
+  ]))
+}
+
 test "a session of another length is more than a change of desk" {
   pair = Pair {
     patron: 0,
