@@ -1,26 +1,12 @@
 # Notes
 
 ## Open questions
-- **Should a patron be steered to one empty desk so that the next in turn fits another?** Taken as
-  no: desks are filled one at a time. So one who kept 10 minutes can take the only desk that would
-  fit another's 28, and a walk-in gets the desk that's left. The alternative is to match them all.
-- **A warning is no longer needed, and a limit is at most five minutes off. May the patron stay
-  until then?** Taken as no, so that an extension always leaves time for a fresh warning. One who
-  was warned for 11:55 is signed out then for "closing time", though nobody is waiting any more and
-  the library closes at 12:00. The alternative is to extend, and count the warning they've had.
-- **Does a patron who's still here from an earlier visit count as having come for their booking?**
-  Taken as no, under both schedulers. So it can lapse while they wait as a walk-in or for a
-  replacement, and the desk goes to someone else. The alternative is to move them to it.
-- **Do the rules bind the old scheduler too?** Taken as no. They bind the new one, and the old one is
-  written with the habits that the library wants to be rid of, so that there's something to compare.
-- **A terminal fails during a warning, with 2 minutes left. "Exactly the unused minutes" says 2, and
-  "the full warning period" says 5.** The warning pauses with the session. The patron gets exactly 2
-  minutes, is warned again on sitting down, and has had 5 warned minutes at a working terminal in all.
-- **The unused minutes no longer fit before closing.** Closing wins. The replacement runs until
-  closing, if that leaves the full warning, and the rest stay in the patron's daily minutes.
-- **May a patron stay past the daily minutes if nobody needs the desk?** Taken as no.
+None.
 
 ## Rules that must always hold
+The rules about desks and minutes bind the new scheduler. The old one has the habits that the library
+wants to be rid of, so that there's something to compare.
+
 1. Minutes that I've been granted or have booked are never taken away for another patron.
 2. I'm never signed out at a time limit without the full warning period.
 3. If my terminal fails, I keep exactly my unused minutes, and go first for a suitable replacement.
@@ -38,14 +24,22 @@
 ## Other rules
 The new scheduler:
 - A session is looked at every minute of its last five. An extension has to leave more than five
-  minutes, so a warning that's no longer needed still stands if a limit is that close.
+  minutes, so a warning that's no longer needed still stands if a limit is that close. One who was
+  warned for 11:55 is signed out then, though nobody is waiting any more and closing is at 12:00.
+- Nobody stays past the daily minutes, even if the desk isn't needed.
 - The session that makes way for a waiting patron is the soonest to end. Ties go to one that has to
   end anyway, then to an ordinary desk, and then to whoever has had the most minutes that day.
 - Of the empty desks, ordinary ones are offered first. Among those of a kind, one with room for a
   whole first session goes before one that's about to be booked, and otherwise the one that's free
   for longer. Any tie that's left, here or above, goes to the desk that was declared first.
+- Nobody is steered to one desk so that a later patron fits another. One who kept 10 minutes can take
+  the only desk that would fit all of another's 28.
 - A patron whose terminal failed goes ahead even of someone who needs that accessible desk. Several
   such patrons go in the order in which their terminals failed.
+- A warning pauses with its session. If a terminal fails with 2 minutes left, the patron gets exactly
+  2, is warned again on sitting down, and has had 5 warned minutes at a working terminal in all.
+- If kept minutes no longer fit before closing, the replacement runs until closing, so long as that
+  leaves the full warning. Those that don't fit stay in the patron's daily minutes.
 - No session starts that's too short for the full warning, so a patron with under five daily minutes
   left is turned away. A walk-in isn't offered a desk with under 15 minutes to go before a booking.
 - Booked minutes are set aside from the patron's daily minutes until the booking is used or lapses.
@@ -80,7 +74,8 @@ Bookings:
   bookings can't overlap, or add up to more than the daily minutes.
 - A patron who's early waits for the start, and that isn't counted as waiting. One who's late keeps
   the booking's end. After 10 minutes it lapses, and they're a walk-in.
-- Only a visit that says `booked` claims a booking.
+- Only a visit that says `booked` claims a booking. Under both schedulers, a booking can lapse while
+  its patron is still here from an earlier visit, whether at a desk or waiting.
 
 Patrons, under both schedulers:
 - A patron who's signed out goes home, even with work to do. One whose terminal fails waits with

@@ -37,7 +37,7 @@ keep sessions, daily minutes and broken terminals in the older C module, legacy/
 | They stop waiting | The warning stands | The session is extended |
 | A booking | Whoever is at the desk is signed out on the spot | Sessions stop short of it, and the desk is held for 10 minutes |
 | Accessible desks | Given out like any other, and a patron who's waiting for one holds up the list | Given out last, and first to those who need them |
-| A terminal fails | Back of the list | Keeps the unused minutes, and goes first |
+| A terminal fails | Back of the list | Keeps the unused minutes, and goes first. They come in parts if a booking is in the way |
 
 ## A day of your own
 A day begins with its hours, and a name has to be declared before it's used. Names are single words.
@@ -51,6 +51,10 @@ A day begins with its hours, and a name has to be declared before it's used. Nam
     fault 2 09:20-09:40                              # desk 2 is out of order
     visit Ada 09:05 needs 50 waits 30                # minutes of work, and of patience
     visit Ben 10:03 needs 40 waits 10 booked 10:00
+
+A patron makes one visit at a time, so one that's due while they're still here begins once they've
+left. Being here from an earlier visit doesn't count as coming for a booking, which can lapse in the
+meantime.
 
 ## What's proved
 The proofs are about the new scheduler and the report. They take the library's numbers from

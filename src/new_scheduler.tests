@@ -352,3 +352,50 @@ test "in one minute, a failure goes before the end of a part, and that before a 
   expect played.of("Ada").has("09:45 gets desk 1 until 09:50")
   expect played.of("Cy").has("09:50 gets desk 1 until 10:50")
 }
+
+test "nobody is steered to one desk so that a later patron fits another" {
+  played = play_new(morning([
+    "desk 1",
+    "desk 2",
+    "booking Di 2 09:50-10:30",
+    "fault 1 09:20-09:30",
+    "fault 2 09:21-09:30",
+    "visit Ben 09:00 needs 90 waits 60",
+    "visit Cy 09:19 needs 90 waits 60",
+  ]))
+
+  expect played.of("Ben").has("09:30 gets desk 1 until 09:40")
+  expect played.of("Cy").has("09:30 gets desk 2 until 09:50")
+  expect played.of("Cy").has("09:50 keeps 8 minutes and goes first")
+}
+
+test "a warning that's no longer needed stands if a limit is at most five minutes off" {
+  (arrives, outcome) =
+    each(("11:24", "11:54 extended until 12:00"), ("11:25", "11:55 signed out: closing time"))
+
+  played = play_new(morning([
+    "desk 1",
+    "visit Ben {arrives} needs 90 waits 5",
+    "visit Cy {arrives} needs 9 waits 30",
+  ]))
+
+  expect played.of("Ben").has(outcome)
+}
+
+test "a booking lapses while its patron is still here from an earlier visit" {
+  played = play_new(morning([
+    "desk 1",
+    "desk 2",
+    "booking Ben 2 09:30-10:00",
+    "visit Ben 09:00 needs 45 waits 5",
+    "visit Ben 09:30 needs 9 waits 5 booked 09:30",
+  ]))
+
+  expect played.of("Ben", from: "09:40") == [
+    "09:40 booking lapses",
+    "09:45 finishes",
+    "09:45 arrives",
+    "09:45 gets desk 1 until 10:15",
+    "09:54 finishes",
+  ]
+}
