@@ -305,7 +305,10 @@ fn NewScheduler.fill_empty_desks(edit self, now: Minute) {
   // Those who keep minutes choose first. The desk that one chooses goes to them, since anyone who's
   // still ahead of them was suited by none.
   var unfilled = @empty_desks(now)
+  spec empty = unfilled
   for waiter in @waiting.waiters.filter(waiter => waiter.is_displaced()) {
+    invariant every each in empty { unfilled.has(each) or NewScheduler.fill(_, each) called }
+
     chosen = waiter.choose(unfilled) else continue
     @fill(unfilled.remove(chosen))
   }
