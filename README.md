@@ -65,33 +65,42 @@ This holds for every decision of every minute, whatever the C records answer:
 
 These hold for each decision, given the facts that are put to it:
 - **Granted minutes.** Reviewing a session never shortens it or ends it early. Otherwise a session
-  only ends when its own patron finishes or its own terminal fails.
+  only ends when its own patron finishes, its own terminal fails, or it's a part whose time is up.
 - **Warnings.** A review signs nobody out without the full warning, and a warning only counts if
-  the patron was told. A session that's reviewed every minute ends on time.
+  the patron was told. Nobody leaves a desk at the end of a part without a whole warning there. A
+  session that's reviewed every minute ends on time.
 - **Staying.** A session in its last minutes is extended unless its desk is needed, or a booking,
   the daily minutes or closing leave no room. The records and the patron are given the same times.
 - **Failures.** A patron whose terminal fails keeps exactly the unused minutes, and one whose booked
   desk is out of order keeps exactly the rest of the booking. The replacement is exactly that long
-  unless the library closes first.
+  unless the library closes first, or it's a part.
+- **Parts.** A part lasts at least 15 minutes, runs until the desk's next booking, and with its rest
+  adds up to the kept minutes. The patron keeps exactly the rest when it ends, and its unused minutes
+  as well if the terminal fails. Of the desks that they choose among, they take the first that fits
+  everything, or else the first that gives a part.
 - **Whose turn it is.** Patrons join the list at the back, and keep their order when others leave.
   A desk that's offered goes to someone if it suits anyone: first the earliest who needs a
   replacement, then the earliest who needs an accessible desk, and then the earliest of the rest.
+  No walk-in gets a desk while someone waits with kept minutes, unless that patron needs an
+  accessible desk and it isn't one. That takes the kept minutes to cover what's left of the warning,
+  which is proved after a failure or a part, and only tested for a booked desk that's out of order.
 - **Which desk.** Empty desks, and sessions that could make way, are sorted as NOTES.md says, apart
   from the last tie-break. None that's in the records is left out.
 - **Bookings.** No two overlap at a desk or for a patron, and all of them reach the diary. One only
   leaves it when its patron is seated or moved, or hasn't come by the end of the hold. No
-  extension, walk-in's session or replacement runs into one that's in the diary.
+  extension, walk-in's session, replacement or part runs into one that's in the diary.
 - **The report.** A section is made for every patron whose day differs. They're sorted by the minute
   in which their days part, and all who part in the earliest are put in the first decision. That
   minute is the first difference, given stories that are in order of time.
 
 ## What's only tested
 - How those decisions are put together into a minute and a day: the order of the steps, going
-  through the sorted lists in order, judging whether a desk is needed, turning patrons away, the
+  through the sorted lists in order, giving those who keep minutes the first choice of empty desks,
+  ending each part when it's over, judging whether a desk is needed, turning patrons away, the
   reason that's given for a warning, the count of minutes that are set aside for bookings, and that
   a used booking stops holding its desk. So it's tests that show the rules to hold over a whole day.
-  An independent referee holds hundreds of days to the first five rules in NOTES.md, and on hundreds
-  every decision is compared with a slow, plain scheduler's.
+  An independent referee holds hundreds of days to rules 1 to 5 and 7 to 9 in NOTES.md, and on
+  hundreds every decision is compared with a slow, plain scheduler's.
 - All of the C, including the old scheduler and the records of sessions and daily minutes.
 - The patrons' behavior, and reading, saving and inventing days.
 - The report's text, the counts of harm, and the summary and its totals.
