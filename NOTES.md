@@ -56,9 +56,9 @@ Kept minutes in parts, under the new scheduler:
   first empty desk, in the usual order, that fits all of their minutes (closing may cut them short),
   or else the first that suits them for a part. A desk that someone is signed out of in that minute
   isn't among them. It's offered afterward, by itself.
-- At its end the patron "leaves the desk for a booking", and keeps exactly the rest. That isn't a
-  sign-out. All then goes on as if their terminal had just failed, and the rest may come in parts too.
-  The warning that they've had counts, so a rest of 2 minutes is still given.
+- When a part ends, the patron "leaves the desk for a booking", and keeps exactly the rest. That
+  isn't a sign-out. All then goes on as if their terminal had just failed, and the rest may come in
+  parts too. The warning that they've had counts, so a rest of 2 minutes is still given.
 - They're behind anyone who already keeps minutes, even from a failure in that same minute, and ahead
   of anyone who finds their booked desk out of order then. Parts that end together go in desk order.
 - If the terminal fails during a part, or as it ends, they keep its unused minutes plus the rest.
@@ -89,4 +89,5 @@ The report:
 - Patrons are listed in the order in which their days part. If several part in the first such minute,
   all are shown as the first decision. A different desk counts as a difference.
 - A session ends before the work is done if its patron is signed out, or if their terminal fails
-  and they go home without another. Granted minutes are only counted as taken away at a sign-out.
+  or a part ends, and they go home without another desk. Granted minutes are only counted as taken
+  away at a sign-out.
