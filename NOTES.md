@@ -20,6 +20,11 @@ wants to be rid of, so that there's something to compare.
    library closes first.
 9. A part never runs into anyone's booking, and I never have to leave the desk for that booking
    without the full warning.
+10. A move never shortens my granted minutes, runs into anyone's booking, or gives me a desk that
+    someone who's waiting could have had.
+11. If I have five minutes left to spend, I'm never signed out for a booking or for someone waiting
+    while a spare desk that I can use stays empty.
+12. If I need an accessible desk, I'm never left waiting while a move could free one for me.
 
 ## Other rules
 The new scheduler:
@@ -63,6 +68,24 @@ Kept minutes in parts, under the new scheduler:
   of anyone who finds their booked desk out of order then. Parts that end together go in desk order.
 - If the terminal fails during a part, or as it ends, they keep its unused minutes plus the rest.
 
+Moves, under the new scheduler:
+- They come after the minute's empty and given-up desks have been offered, and before sessions with
+  time still to run are extended or warned. A desk is spare if it's then working and empty, isn't
+  being held, and has no booking in under 15 minutes. A move isn't a sign-out or a wait.
+- First, accessible desks are freed, in the order in which they'd be offered if empty. If one would
+  suit someone who's waiting and needs it, an occupant who doesn't need it moves to the first spare
+  ordinary desk with room for all of their granted minutes. They keep their end time and their
+  warning, and the freed desk is offered at once, by itself.
+- Nobody is moved during a part, or before the end of the booking that they were seated for. A whole
+  replacement can be moved, even one for a booking, or the last of the minutes that came in parts.
+- Then a patron who'd be signed out for a booking or for someone waiting moves to the first spare
+  desk that they can use. They get 10 minutes, or what their daily minutes and closing leave if
+  that's at least 5, and the earlier warning no longer counts. Those who need an accessible desk
+  choose first, then whoever has had the fewest minutes, then whoever left the first-declared desk.
+- That goes for a patron's own booking too, which may then lapse while they work at the other desk.
+- Moving a walk-in isn't giving them a desk, in the sense of rule 7. That only matters in the last
+  four minutes, when a spare desk may be of no use to a patron who's waiting with kept minutes.
+
 The old scheduler:
 - The extension that's called in is the oldest, or the first desk's of several as old. None is
   called in while any session has two minutes or less to go.
@@ -91,3 +114,5 @@ The report:
 - A session ends before the work is done if its patron is signed out, or if their terminal fails
   or a part ends, and they go home without another desk. Granted minutes are only counted as taken
   away at a sign-out.
+- "Minutes waited for an accessible desk" is all of the waiting of patrons who need one, and "Moves
+  to another desk" counts both kinds of move.
