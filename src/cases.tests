@@ -75,6 +75,7 @@ test "a repaired desk goes to the patron it failed under, though not all her min
       Granted minutes taken away               0    0
       Sign-outs without the full warning       0    0
       Places lost to a failed terminal         1    0
+      Minutes waited for an accessible desk    0    0
 
     """
 }
@@ -162,6 +163,7 @@ test "the rest comes after the booking, and ahead of a walk-in, however short it
       Granted minutes taken away              32    0
       Sign-outs without the full warning       2    0
       Places lost to a failed terminal         1    0
+      Minutes waited for an accessible desk    0    0
 
     """
 }
@@ -230,6 +232,7 @@ test "a desk that fits all of the kept minutes goes before one that fits a part"
       Granted minutes taken away               0    0
       Sign-outs without the full warning       0    0
       Places lost to a failed terminal         1    0
+      Minutes waited for an accessible desk    0    0
 
     """
 }
@@ -315,6 +318,7 @@ test "a part for the patron whose terminal failed first goes before another's wh
       Granted minutes taken away              10    0
       Sign-outs without the full warning       1    0
       Places lost to a failed terminal         2    0
+      Minutes waited for an accessible desk    0    0
 
     """
 }
@@ -400,6 +404,7 @@ test "a part needs 15 minutes, and the rest may follow in the minute that it end
       Granted minutes taken away               0    0
       Sign-outs without the full warning       0    0
       Places lost to a failed terminal         1    0
+      Minutes waited for an accessible desk    0    0
 
     """
 }
@@ -480,6 +485,7 @@ test "a failure during a part, or as it ends, leaves its unused minutes and the 
       Granted minutes taken away               0    0
       Sign-outs without the full warning       0    0
       Places lost to a failed terminal         3    0
+      Minutes waited for an accessible desk    0    0
 
     """
 }
@@ -551,6 +557,7 @@ test "a desk that would give only a part is needed" {
       Granted minutes taken away               0    0
       Sign-outs without the full warning       0    0
       Places lost to a failed terminal         1    0
+      Minutes waited for an accessible desk   10   10
 
     """
 }
@@ -611,6 +618,7 @@ test "a patron who's turned away after a failure has gone home with work to do" 
       Granted minutes taken away               0    0
       Sign-outs without the full warning       0    0
       Places lost to a failed terminal         1    0
+      Minutes waited for an accessible desk    0    0
 
     """
 }

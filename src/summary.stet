@@ -6,7 +6,7 @@ import ./layout { Row, heading, indented, name_rows }
 import ./simulation { Story }
 
 pub fn render(day: Day, pairs: [Pair]) -> Text {
-  [early_endings(day, pairs), longer_waits(day, pairs), totals(pairs)].join("\n")
+  [early_endings(day, pairs), longer_waits(day, pairs), totals(day, pairs)].join("\n")
 }
 
 fn early_endings(day: Day, pairs: [Pair]) -> Text {
@@ -47,7 +47,8 @@ fn left_unfinished(day: Day, pairs: [Pair], under_old: Bool, under_new: Bool) ->
     .map(pair => day.patrons[pair.patron].name)
 }
 
-fn totals(pairs: [Pair]) -> Text {
+fn totals(day: Day, pairs: [Pair]) -> Text {
+  with_need = pairs.filter(pair => day.patrons[pair.patron].needs_accessible)
   rows: List<Row> = [
     ["", "old", "new"],
     total("Minutes at a computer", pairs, story => story.minutes_working),
@@ -62,6 +63,7 @@ fn totals(pairs: [Pair]) -> Text {
     total("Granted minutes taken away", pairs, story => harms(story).minutes_taken),
     total("Sign-outs without the full warning", pairs, story => harms(story).short_warnings),
     total("Places lost to a failed terminal", pairs, story => harms(story).sent_to_back),
+    total("Minutes waited for an accessible desk", with_need, story => story.minutes_waiting),
   ]
 
   heading("The whole day") + indented(rows, [:left, :right, :right])

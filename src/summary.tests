@@ -40,6 +40,7 @@ test "the summary says who gains and who loses" {
       Granted minutes taken away               7    0
       Sign-outs without the full warning       1    0
       Places lost to a failed terminal         1    0
+      Minutes waited for an accessible desk   20   20
 
     """
 }
@@ -64,7 +65,7 @@ fn figures(text: Str, label: Str) -> List<Int> {
 }
 
 test "a wait that lasts until closing counts, and a lapsed booking isn't a visit" {
-  text = totals(comparison.run(morning([
+  day = morning([
     "desk 1",
     "desk 2",
     "booking Di 2 10:00-10:30",
@@ -73,16 +74,32 @@ test "a wait that lasts until closing counts, and a lapsed booking isn't a visit
     "visit Ben 11:30 needs 9 waits 5",
     "visit Ada 09:00 needs 9 waits 20",
     "visit Ada 11:50 needs 9 waits 20",
-  ])))
+  ])
 
+  text = totals(day, comparison.run(day))
   expect figures(text, "Visits that ended on the waiting list") == [2, 2]
   expect figures(text, "Visits turned away at the daily limit") == [1, 1]
   expect figures(text, "Minutes spent waiting") == [30, 30]
 }
 
+test "the wait for an accessible desk is all the waiting of those who need one, and no other" {
+  day = morning([
+    "desk 1 accessible",
+    "fault 1 09:25-09:28",
+    "visit Ben 09:00 needs 10 waits 5",
+    "visit Cy 09:01 needs 10 waits 60",
+    "visit Ada 09:04 needs 30 waits 60",
+  ])
+
+  text = totals(day, comparison.run(day))
+  expect figures(text, "Minutes waited for an accessible desk") == [19, 9]
+  expect figures(text, "Minutes spent waiting") == [28, 51]
+}
+
 test "every visit is in just one row of the totals" {
-  pairs = comparison.run(rough_day(each(0..40)))
-  text = totals(pairs)
+  day = rough_day(each(0..40))
+  pairs = comparison.run(day)
+  text = totals(day, pairs)
   rows = [
     "Visits with the work done",
     "Visits signed out before that",
@@ -123,8 +140,9 @@ test "a harm would be shown under either scheduler, however small or often" {
 
     """)
 
-  expect figures(totals(pairs), "Sign-outs without the full warning") == [1, 1]
-  expect figures(totals(pairs), "Places lost to a failed terminal") == [0, 0]
+  text = totals(morning([]), pairs)
+  expect figures(text, "Sign-outs without the full warning") == [1, 1]
+  expect figures(text, "Places lost to a failed terminal") == [0, 0]
 }
 
 test "a session that a failure ends for good has ended before the work was done" {
