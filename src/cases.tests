@@ -76,6 +76,7 @@ test "a repaired desk goes to the patron it failed under, though not all her min
       Sign-outs without the full warning       0    0
       Places lost to a failed terminal         1    0
       Minutes waited for an accessible desk    0    0
+      Moves to another desk                    0    0
 
     """
 }
@@ -164,6 +165,7 @@ test "the rest comes after the booking, and ahead of a walk-in, however short it
       Sign-outs without the full warning       2    0
       Places lost to a failed terminal         1    0
       Minutes waited for an accessible desk    0    0
+      Moves to another desk                    0    0
 
     """
 }
@@ -233,6 +235,7 @@ test "a desk that fits all of the kept minutes goes before one that fits a part"
       Sign-outs without the full warning       0    0
       Places lost to a failed terminal         1    0
       Minutes waited for an accessible desk    0    0
+      Moves to another desk                    0    0
 
     """
 }
@@ -319,6 +322,7 @@ test "a part for the patron whose terminal failed first goes before another's wh
       Sign-outs without the full warning       1    0
       Places lost to a failed terminal         2    0
       Minutes waited for an accessible desk    0    0
+      Moves to another desk                    0    0
 
     """
 }
@@ -405,6 +409,7 @@ test "a part needs 15 minutes, and the rest may follow in the minute that it end
       Sign-outs without the full warning       0    0
       Places lost to a failed terminal         1    0
       Minutes waited for an accessible desk    0    0
+      Moves to another desk                    0    0
 
     """
 }
@@ -486,6 +491,7 @@ test "a failure during a part, or as it ends, leaves its unused minutes and the 
       Sign-outs without the full warning       0    0
       Places lost to a failed terminal         3    0
       Minutes waited for an accessible desk    0    0
+      Moves to another desk                    0    0
 
     """
 }
@@ -558,6 +564,7 @@ test "a desk that would give only a part is needed" {
       Sign-outs without the full warning       0    0
       Places lost to a failed terminal         1    0
       Minutes waited for an accessible desk   10   10
+      Moves to another desk                    0    0
 
     """
 }
@@ -619,6 +626,7 @@ test "a patron who's turned away after a failure has gone home with work to do" 
       Sign-outs without the full warning       0    0
       Places lost to a failed terminal         1    0
       Minutes waited for an accessible desk    0    0
+      Moves to another desk                    0    0
 
     """
 }

@@ -113,13 +113,16 @@ pub fn harms(story: Story) -> Harms {
       minutes_warned += at - since
     }
 
-    if event is :arrived | :extended(_) | :sent_to_back {
+    // A move that brings more minutes starts afresh, as an extension does. Any other keeps it.
+    is_renewed = event is :moved(seat) and seat.until > granted_until
+    if is_renewed or event is :arrived | :extended(_) | :sent_to_back {
       warned_at = none
       minutes_warned = 0
     }
 
     match event {
-      :seated(Seat { until, .. }) | :extended(until) => granted_until = until
+      :seated(seat) | :moved(seat) => granted_until = seat.until
+      :extended(until) => granted_until = until
       :warned(_) => warned_at = at
       :sent_to_back => harms.sent_to_back += 1
       :signed_out(_) => {

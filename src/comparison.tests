@@ -107,6 +107,18 @@ test "a warning doesn't carry over to an extension, a new session or another vis
   expect harms(story).short_warnings == 1
 }
 
+test "a move keeps its patron's warning, unless it brings more minutes" {
+  (moves_at, until, short_warnings) = each((28, 30, 0), (30, 40, 1))
+  story = story_of([
+    (0, seated_until(30)),
+    (25, warned_until(30)),
+    (moves_at, :moved(Seat { desk: 1, until })),
+    (until, signed_out),
+  ])
+
+  expect harms(story) == Harms { short_warnings }
+}
+
 test "harms add up over a day" {
   story = story_of([
     (0, :arrived),

@@ -25,7 +25,9 @@ pub type Event =
   | extended(until: Minute)
   | warned(Notice)
   | signed_out(Reason)
-  | leaves_for_booking  // at the end of a part of their kept minutes
+  | leaves_for_booking     // at the end of a part of their kept minutes
+  | frees_accessible_desk  // and then moves
+  | moved(Seat)
   | keeps(minutes: Minute)
   | sent_to_back
   | turned_away

@@ -152,6 +152,7 @@ fn Referee.see(edit self, patron: Size, event: Event, now: Int) {
       if event is :turned_away { @demand(@spare_minutes(patron, now) < 5, :desk_left_empty) }
       person = Person { ..person, seat: none, is_waiting: false }
     }
+    :frees_accessible_desk | :moved(_) => panic("no scheduler moves anyone yet")
     :waits | :booking_lapsed | :sent_to_back => {}
   }
 

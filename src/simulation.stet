@@ -80,7 +80,12 @@ fn Library.depart(edit self, now: Minute) -> List<Happening> {
 
 fn Library.leave(edit self, patron: PatronId) {
   stay = @stays[patron].take() else panic("a patron who isn't here can't leave")
-  if stay.place is :at_desk(desk) { @occupants[desk] = none }
+  @vacate(patron, stay.place)
+}
+
+// A scheduler may hand a desk on before it says what becomes of the patron who had it.
+fn Library.vacate(edit self, patron: PatronId, place: Place) {
+  if place is :at_desk(desk) and @occupants[desk] == patron { @occupants[desk] = none }
 }
 
 fn Library.break_and_repair(edit self, day: Day, now: Minute) -> List<Happening> {
@@ -130,9 +135,10 @@ fn Library.obey(edit self, decision: Decision, now: Minute) {
   patron = decision.patron
   @record(patron, now, decision.event)
   match decision.event {
-    :seated(seat) => {
+    :seated(seat) | :moved(seat) => {
       edit stay = @stays[patron] else panic("a patron who isn't here was seated")
-      stay.place = :at_desk(seat.desk)
+      left = replace(edit stay.place, :at_desk(seat.desk))
+      @vacate(patron, left)
       @occupants[seat.desk] = patron
     }
     :signed_out(_) => {

@@ -1,3 +1,4 @@
+import ./events { Seat }
 import ./helpers { morning, play_new, play_old, rough_day }
 
 test "a patron works until the work is done" {
@@ -147,4 +148,39 @@ test "a patron who waited for a desk is said to wait again when its terminal fai
   ]))
 
   expect played.of("Ben").filter(line => line.ends_with("waits")) == ["09:00 waits", "09:10 waits"]
+}
+
+// Makes the decisions that it's been given, each at its minute.
+type Script { decisions: List<(Minute, PatronId, Event)> }
+
+Script is Scheduler {
+  fn step(edit self, now: Minute, _happenings: [Happening]) -> List<Decision> {
+    @decisions
+      .filter(((at, _, _)) => at == now)
+      .map(((_, patron, event)) => Decision { patron, event })
+  }
+}
+
+test "a patron who moves works on at the new desk, even if the old one was handed on first" {
+  day = morning([
+    "desk 1",
+    "desk 2",
+    "fault 1 09:15-12:00",
+    "fault 2 09:18-12:00",
+    "visit Ben 09:00 needs 30 waits 1",
+    "visit Cy 09:10 needs 30 waits 1",
+  ])
+
+  var script = Script {
+    decisions: [
+      (540, 1, :seated(Seat { desk: 0, until: 550 })),
+      (550, 2, :seated(Seat { desk: 0, until: 580 })),
+      (550, 1, :moved(Seat { desk: 1, until: 560 })),
+    ],
+  }
+
+  [_, ben, cy, _] = play(day, edit script) else panic("there are four patrons")
+  expect ben.entries.has(Entry { at: 558, event: :terminal_failed })
+  expect cy.entries.has(Entry { at: 555, event: :terminal_failed })
+  expect ben is Story { minutes_waiting: 1, minutes_working: 18, cut_off: 0, .. }
 }

@@ -64,6 +64,9 @@ fn totals(day: Day, pairs: [Pair]) -> Text {
     total("Sign-outs without the full warning", pairs, story => harms(story).short_warnings),
     total("Places lost to a failed terminal", pairs, story => harms(story).sent_to_back),
     total("Minutes waited for an accessible desk", with_need, story => story.minutes_waiting),
+    total("Moves to another desk", pairs, story => {
+      story.entries.count(entry => entry.event is :moved(_))
+    }),
   ]
 
   heading("The whole day") + indented(rows, [:left, :right, :right])

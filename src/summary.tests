@@ -41,6 +41,7 @@ test "the summary says who gains and who loses" {
       Sign-outs without the full warning       1    0
       Places lost to a failed terminal         1    0
       Minutes waited for an accessible desk   20   20
+      Moves to another desk                    0    0
 
     """
 }

@@ -10,6 +10,8 @@ pub fn describe(day: Day, event: Event) -> Text {
     :warned(notice) => "warned: ends {clock.show(notice.until)}, {explain(notice.reason)}"
     :signed_out(reason) => "signed out: {explain(reason)}"
     :leaves_for_booking => "leaves the desk for a booking"
+    :frees_accessible_desk => "frees an accessible desk"
+    :moved(seat) => "moves to desk {day.desks[seat.desk].name} until {clock.show(seat.until)}"
     :keeps(kept) => "keeps {minutes(kept)} and goes first"
     :sent_to_back => "sent to the back of the list"
     :turned_away => "turned away: daily minutes used up"
