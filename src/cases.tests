@@ -509,7 +509,7 @@ test "a desk that would give only a part is needed" {
     booking Ada 1 09:00-10:30
     booking Cy 2 10:00-10:30
     fault 1 09:20-11:00
-    fault 3 09:00-09:05
+    fault 3 09:00-11:00
     visit Ada 09:00 needs 45 waits 20 booked 09:00
     visit Ben 09:00 needs 50 waits 10
     """
@@ -565,6 +565,93 @@ test "a desk that would give only a part is needed" {
       Places lost to a failed terminal         1    0
       Minutes waited for an accessible desk   10   10
       Moves to another desk                    0    0
+
+    """
+}
+
+test "an accessible desk is freed, though it would give only a part" {
+  day = """
+    # Ben makes way for Ada, though his desk has room for only a part of her minutes.
+    hours 09:00-11:00
+    desk 1 accessible
+    desk 2 accessible
+    desk 3
+    patron Ada accessible
+    patron Ben
+    patron Cy
+    booking Ada 1 09:00-10:30
+    booking Cy 2 10:00-10:30
+    fault 1 09:20-11:00
+    fault 3 09:00-09:05
+    visit Ada 09:00 needs 45 waits 20 booked 09:00
+    visit Ben 09:00 needs 50 waits 10
+    """
+
+  expect report_on(day) == """
+    Open 09:00-11:00: 3 desks (2 accessible), 3 patrons, 2 visits, 2 bookings, 2 faults
+
+    The first decision that separates them, at 09:20
+    ================================================
+           old                           new
+      Ada  terminal fails                terminal fails
+           sent to the back of the list  keeps 70 minutes and goes first
+           waits                         gets desk 2 until 10:00
+      Ben  keeps the desk until 09:30    frees an accessible desk
+           -                             moves to desk 3 until 09:30
+
+    Each patron whose day differs, from the minute that it does
+    ===========================================================
+
+    Ada (needs an accessible desk): waits 10 minutes less under the new
+               old                           new
+      09:20    terminal fails                terminal fails
+               sent to the back of the list  keeps 70 minutes and goes first
+               waits                         gets desk 2 until 10:00
+      09:30    gets desk 2 until 10:00       -
+      09:45    -                             finishes
+      09:55    finishes                      -
+      all day  waits 10, works 45 minutes    waits 0, works 45 minutes
+
+    Ben: works 20 minutes more under the new
+               old                                     new
+      09:20    -                                       frees an accessible desk
+               -                                       moves to desk 3 until 09:30
+      09:25    warned: ends 09:30, someone is waiting  extended until 09:40
+      09:30    signed out: someone is waiting          -
+      09:35    -                                       extended until 09:50
+      09:45    -                                       extended until 10:00
+      09:50    -                                       finishes
+      all day  waits 0, works 30 minutes               waits 0, works 50 minutes
+
+    Whose sessions end early
+    ========================
+    Signed out before the time that they'd been granted, by how many minutes:
+      old  nobody
+      new  nobody
+    Before their work was done:
+      old only  Ben
+      new only  nobody
+      both      nobody
+
+    Who waits longer, by how many minutes
+    =====================================
+      old  Ada 10
+      new  nobody
+
+    The whole day
+    =============
+                                             old  new
+      Minutes at a computer                   75   95
+      Minutes spent waiting                   10    0
+      Visits with the work done                1    2
+      Visits signed out before that            1    0
+      Visits that ended on the waiting list    0    0
+      Visits turned away at the daily limit    0    0
+      Granted minutes taken away               0    0
+      Sign-outs without the full warning       0    0
+      Places lost to a failed terminal         1    0
+      Minutes waited for an accessible desk   10    0
+      Moves to another desk                    0    1
 
     """
 }

@@ -18,6 +18,7 @@ type Sitting {
   minutes_warned: Int = 0,
   is_warned: Bool = false,
   still_owed: Int = 0,  // after a part
+  booking_ends: Int = 0,
 }
 
 type Model {
@@ -47,6 +48,8 @@ Model is Scheduler {
       @judge(sitting, @whose_turn(@line, sitting.desk, now) is not none)
       @seat_next(sitting.desk)
     }
+
+    for desk in @desks_by_preference() { @free_for_need(desk) }
 
     var line = copy @line
     for sitting in @last_minutes() {
@@ -153,7 +156,7 @@ fn Model.sitting_for(self, ticket: Ticket, desk: Size, at: Int) -> Sitting? {
   var sitting = Sitting { patron, desk, ends: at }
   match ticket.want {
     :booked(booking) => if booking.desk == desk and at >= booking.span.starts {
-      sitting.ends = booking.span.ends
+      sitting = Sitting { ..sitting, ends: booking.span.ends, booking_ends: booking.span.ends }
     }
     :replacement(minutes, minutes_warned) => if at + minutes <= booked_from {
       sitting = Sitting { ..sitting, ends: at + minutes, minutes_warned }
@@ -211,6 +214,28 @@ fn Model.seat(edit self, ticket: Ticket, sitting: Sitting) {
   @say(ticket.patron, :seated(Seat { desk: sitting.desk, until: sitting.ends }))
 }
 
+fn Model.spare_desks(self) -> List<Int> {
+  @desks_by_preference()
+    .filter(desk => @is_empty(desk) and @now + 15 <= (@next_booking(desk) else 9999))
+}
+
+fn Model.free_for_need(edit self, desk: Size) {
+  if not @day.desks[desk].is_accessible { return }
+  index = @sittings.find_where(sitting => sitting.desk == desk) else return
+  Sitting { patron, ends, still_owed, booking_ends, .. } = @sittings[index]
+  if @day.patrons[patron].needs_accessible or still_owed > 0 or @now < booking_ends { return }
+  with_need = @line.filter(ticket => @day.patrons[ticket.patron].needs_accessible)
+  if @whose_turn(with_need, desk, @now) is none { return }
+
+  ordinary = @spare_desks().filter(spare => not @day.desks[spare].is_accessible)
+  with_room = ordinary.filter(spare => ends <= (@next_booking(spare) else 9999))
+  if with_room.is_empty() { return }
+  @sittings[index].desk = with_room[0]
+  @say(patron, :frees_accessible_desk)
+  @say(patron, :moved(Seat { desk: with_room[0], until: ends }))
+  @seat_next(desk)
+}
+
 // Returns what's going to stop this session at the latest, and when.
 fn Model.latest_end(self, sitting: Sitting) -> (Int, Reason) {
   limits = [
@@ -241,13 +266,13 @@ fn Model.last_minutes(self) -> List<Sitting> {
 }
 
 fn Model.judge(edit self, sitting: Sitting, is_needed: Bool) {
-  Sitting { patron, desk, ends, .. } = sitting
+  Sitting { patron, desk, ends, booking_ends, .. } = sitting
   (latest, obstacle) = @latest_end(sitting)
   could_go_on = @could_go_on(sitting)
   reason = if could_go_on { Reason.someone_waiting } else { obstacle }
   @sittings.retain(other => other.desk != desk)
   if could_go_on and not is_needed {
-    @sittings.push(Sitting { patron, desk, ends: min(ends + 10, latest) })
+    @sittings.push(Sitting { patron, desk, ends: min(ends + 10, latest), booking_ends })
     @say(patron, :extended(min(ends + 10, latest)))
   } else if ends == @now {
     @say(patron, :signed_out(reason))

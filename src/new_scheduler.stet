@@ -1,10 +1,11 @@
 // The new scheduler. The C records say who is at each desk, until when, and how many daily minutes
-// everyone has left. This module puts those facts to the rules in sessions, waiting and diary, and
-// writes their answers back.
+// everyone has left. This module puts those facts to the rules in sessions, waiting, moves and
+// diary, and writes their answers back.
 import ./clock { Minute }
 import ./day { Booking, Day, DeskId, PatronId }
 import ./diary { Diary }
 import ./events { Decision, Event, Happening, Notice, Request, Scheduler, Seat }
+import ./moves
 import ./records { Ledger, Occupant }
 import ./sessions { Kept, Limit, Session }
 import ./terms
@@ -16,6 +17,7 @@ type Desk {
   warned_at: Minute? = none,
   warned_earlier: Size = 0,
   rest: Size = 0,
+  booked_until: Minute? = none,  // the end of the booking that its patron was seated for
 }
 
 pub type NewScheduler {
@@ -41,8 +43,11 @@ pub type NewScheduler {
 
 // Whether a decision keeps a patron who needs an accessible desk away from any other.
 spec fn NewScheduler.is_suitable(self, decision: Decision) -> Bool {
-  :seated(seat) = decision.event else return true
-  @is_accessible(seat.desk) or @needs_accessible.get(decision.patron) == false
+  match decision.event {
+    :seated(seat) | :moved(seat) =>
+      @is_accessible(seat.desk) or @needs_accessible.get(decision.patron) == false
+    else => true
+  }
 }
 
 spec fn NewScheduler.is_accessible(self, desk: Int) -> Bool {
@@ -74,12 +79,13 @@ pub NewScheduler is Scheduler {
     }
 
     // There's no way around the functions whose claims keep the rules.
-    claim never uses Ledger.sign_in except [NewScheduler.fill]
+    claim never uses Ledger.sign_in except [NewScheduler.fill, NewScheduler.move_to]
     claim never uses Ledger.extend except [NewScheduler.review]
     claim never uses Ledger.sign_out except [
       NewScheduler.note,
       NewScheduler.end_part,
       NewScheduler.review,
+      NewScheduler.free_desk,
     ]
     claim never uses Diary.settle except [
       NewScheduler.fill,
@@ -97,6 +103,7 @@ pub NewScheduler is Scheduler {
     // one. Warnings come last, since a session that starts now may be short enough to need one.
     @fill_empty_desks(now)
     @review_ending(now)
+    @free_accessible_desks(now)
     @review_upcoming(now)
     replace(edit @decisions, [])
   }
@@ -346,11 +353,14 @@ fn NewScheduler.empty_desks(self, now: Minute) -> List<Opening> {
     if terminal is :free { openings.push(@opening(desk, now)) }
   }
 
-  openings.sort_by(opening => {
-    (opening.is_accessible, -min(opening.free_until - now, terms.first_session))
-  })
-
+  sort_for_offering(edit openings)
   openings
+}
+
+fn sort_for_offering(edit openings: List<Opening>) {
+  openings.sort_by(opening => {
+    (opening.is_accessible, -min(opening.free_until - opening.at, terms.first_session))
+  })
 }
 
 fn NewScheduler.fill(edit self, opening: Opening) {
@@ -381,7 +391,12 @@ fn NewScheduler.fill(edit self, opening: Opening) {
   }
 
   (waiter, session) = @waiting.take_next(opening) else return
-  if waiter.entitlement is :booking(booking) { @diary.settle(booking) }
+  @desks[opening.desk].booked_until = none
+  if waiter.entitlement is :booking(booking) {
+    @diary.settle(booking)
+    @desks[opening.desk].booked_until = booking.span.ends
+  }
+
   @ledger.sign_in(opening.desk, waiter.patron, opening.at, session.ends)
   @save_session(opening.desk, session)
   @tell(waiter.patron, :seated(Seat { desk: opening.desk, until: session.ends }))
@@ -494,6 +509,49 @@ fn NewScheduler.review_ending(edit self, now: Minute) {
     @review(due, now, @waiting.find_next(opening) is not none)
     if @ledger.terminal(due.desk) is :free { @fill(opening) }
   }
+}
+
+// Returns the desks that patrons can be moved to, in the order in which they're offered.
+fn NewScheduler.spare_desks(self, now: Minute) -> List<Opening> {
+  @empty_desks(now).filter(opening => moves.is_spare(opening))
+}
+
+fn NewScheduler.free_accessible_desks(edit self, now: Minute) {
+  var wanted = List<Opening>()
+  for id, desk in @desks {
+    if not desk.is_accessible { continue }
+    opening = @opening(id, now)
+    if @waiting.has_need_for(opening) { wanted.push(opening) }
+  }
+
+  if wanted.is_empty() { return }
+  sort_for_offering(edit wanted)
+  var spare = @spare_desks(now)
+  for opening in wanted { @free_desk(opening, edit spare) }
+}
+
+// Moves the occupant of an accessible desk, if they can make way for someone who needs it.
+fn NewScheduler.free_desk(edit self, opening: Opening, edit spare: List<Opening>) {
+  Opening { desk, at: now, .. } = opening
+  if spare.is_empty() or not @waiting.has_need_for(opening) { return }
+  :in_use(occupant) = @ledger.terminal(desk) else return
+  session = @session(desk, occupant)
+  if @needs_accessible[occupant.patron] or session.rest > 0 { return }
+  if @desks[desk].booked_until is some(ends) and now < ends { return }
+  chosen = moves.find_room(session, spare) else return
+
+  _ = @ledger.sign_out(desk, now)
+  @tell(occupant.patron, :frees_accessible_desk)
+  @move_to(spare.remove(chosen), occupant.patron, session)
+  @fill(opening)
+}
+
+// Gives a spare desk to a patron whom the records no longer have at their old one.
+fn NewScheduler.move_to(edit self, opening: Opening, patron: PatronId, session: Session) {
+  @ledger.sign_in(opening.desk, patron, opening.at, session.ends)
+  @save_session(opening.desk, session)
+  @desks[opening.desk].booked_until = none
+  @tell(patron, :moved(Seat { desk: opening.desk, until: session.ends }))
 }
 
 // Each waiting patron is matched with one desk that's coming free, so only that session is warned.

@@ -68,8 +68,8 @@ test "two who part together are both in the first decision, and one who parts la
   text = report_on([
     "desk 1 accessible",
     "desk 2",
-    "visit Di 09:00 needs 4 waits 60",
-    "visit Cy 09:00 needs 12 waits 60",
+    "visit Di 09:00 needs 12 waits 60",
+    "visit Cy 09:00 needs 4 waits 60",
     "visit Ada 09:05 needs 5 waits 10",
   ])
 
@@ -84,7 +84,7 @@ test "two who part together are both in the first decision, and one who parts la
   expect section_titles(text) == [
     "Cy: the same times, at a different desk",
     "Di: the same times, at a different desk",
-    "Ada (needs an accessible desk): waits 7 minutes more under the new",
+    "Ada (needs an accessible desk): waits 7 minutes less under the new",
   ]
 }
 

@@ -17,6 +17,8 @@ type Breach =
   | replacement_out_of_turn
   | needless_sign_out
   | desk_left_empty
+  | accessible_desk_not_freed
+  | wrongful_move
   | unsuitable_desk
   | overstay
   | over_daily_limit
@@ -26,6 +28,7 @@ type Person {
   seat: Seat? = none,
   is_waiting: Bool = false,
   booking: Booking? = none,  // one that they've come for in time, and are still owed
+  booked_until: Int = 0,     // if they were seated for a booking
   kept: Int? = none,
   rest: Int = 0,           // the kept minutes that their session leaves out, if it's a part
   failed_at: Int = 0,      // when they last lost a terminal, or found their booked one out of order
@@ -41,6 +44,8 @@ type Referee {
   given_to_walk_ins: List<Size> = [],    // desks, this minute
   replacements: Map<Size, Int> = Map(),  // by desk, this minute: when its patron's terminal failed
   given_up_for_others: List<Size> = [],  // desks, this minute
+  freed: List<Size> = [],                // accessible desks, this minute
+  moved_to: List<Size> = [],             // desks, this minute
   breaches: Set<Breach> = Set(),
 }
 
@@ -80,6 +85,7 @@ fn Referee.see(edit self, patron: Size, event: Event, now: Int) {
       }
     }
     :seated(seat) => {
+      person.booked_until = person.booking?.span.ends else 0
       if person.booking is some(booked) {
         is_as_booked = seat.desk == booked.desk and seat.until == booked.span.ends
         @demand(is_as_booked, :booking_not_honored)
@@ -152,7 +158,19 @@ fn Referee.see(edit self, patron: Size, event: Event, now: Int) {
       if event is :turned_away { @demand(@spare_minutes(patron, now) < 5, :desk_left_empty) }
       person = Person { ..person, seat: none, is_waiting: false }
     }
-    :frees_accessible_desk | :moved(_) => panic("no scheduler moves anyone yet")
+    :frees_accessible_desk => {
+      @freed.push(person.seat?.desk else panic("only someone who has a desk can free it"))
+      @demand(not @day.patrons[patron].needs_accessible, :wrongful_move)
+    }
+    :moved(seat) => {
+      left = person.seat else panic("only someone who has a desk can move")
+      @demand(seat.until >= left.until, :minutes_taken)
+      @demand(not @runs_into_booking(seat, now), :booking_not_honored)
+      @demand(person.rest == 0 and now >= person.booked_until, :wrongful_move)
+      @demand(@freed.has(left.desk) and seat.until == left.until, :wrongful_move)
+      @moved_to.push(seat.desk)
+      person.seat = seat
+    }
     :waits | :booking_lapsed | :sent_to_back => {}
   }
 
@@ -174,6 +192,7 @@ fn Referee.end_minute(edit self, now: Int) {
   occupied = @people.filter_map(person => person.seat?.desk)
   @demand(Set.of(occupied).size == occupied.size, :unsuitable_desk)
   @demand(@given_up_for_others.all(desk => occupied.has(desk)), :needless_sign_out)
+  @demand(@freed.all(desk => @is_used_for_need(desk)), :wrongful_move)
 
   for patron, person in copy @people {
     if person.seat is some(seat) {
@@ -190,6 +209,11 @@ fn Referee.end_minute(edit self, now: Int) {
         @demand(person.kept is none or not @given_to_walk_ins.has(desk), :replacement_passed_over)
         if @is_booked(desk, now, min(person.kept else 15, 15)) { continue }
         @demand(occupied.has(desk), :desk_left_empty)
+        @demand(not @moved_to.has(desk), :wrongful_move)
+        if @day.patrons[patron].needs_accessible {
+          @demand(not @could_be_freed(desk, now), :accessible_desk_not_freed)
+        }
+
         if person.kept is not none and @replacements.get(desk) is some(failed_at) {
           @demand(failed_at <= person.failed_at, :replacement_out_of_turn)
         }
@@ -200,6 +224,41 @@ fn Referee.end_minute(edit self, now: Int) {
   @given_to_walk_ins.clear()
   @replacements.clear()
   @given_up_for_others.clear()
+  @freed.clear()
+  @moved_to.clear()
+}
+
+fn Referee.occupant(self, desk: Size) -> Size? {
+  @people.find_where(person => person.seat?.desk == desk)
+}
+
+fn Referee.is_used_for_need(self, desk: Size) -> Bool {
+  @occupant(desk) is some(patron) and @day.patrons[patron].needs_accessible
+}
+
+fn Referee.spare_desks(self, now: Int) -> List<Int> {
+  List.filled_by(@day.desks.size, desk => desk).filter(desk => {
+    @occupant(desk) is none and not @is_broken(desk, now) and not @is_booked(desk, now, 15)
+  })
+}
+
+// Whether this desk's occupant could just as well be at an ordinary one that stands empty.
+fn Referee.could_be_freed(self, desk: Size, now: Int) -> Bool {
+  patron = @occupant(desk) else return false
+  Person { seat, rest, booked_until, .. } = @people[patron]
+  until = seat?.until else panic("they're at this desk")
+  if @day.patrons[patron].needs_accessible or rest > 0 or now < booked_until { return false }
+  @spare_desks(now).any(spare => {
+    not @day.desks[spare].is_accessible and not @is_booked(spare, now, until - now)
+  })
+}
+
+// A booking that has begun no longer counts once its patron has come for it, or it has lapsed.
+fn Referee.runs_into_booking(self, seat: Seat, now: Int) -> Bool {
+  @day.desks[seat.desk].bookings.any(booking => {
+    starts = booking.span.starts
+    now - 10 < starts < seat.until and (now < starts or not @claimed.has(booking))
+  })
 }
 
 fn Referee.is_broken(self, desk: Size, now: Int) -> Bool {
@@ -286,7 +345,8 @@ test "the referee catches each of the old scheduler's habits, and nothing else" 
     found.add_all(breaches(day, play_old(day).stories))
   }
 
-  // Patrons whose terminals fail go to the back of its list, and so keep their own order.
+  // Patrons whose terminals fail go to the back of its list, and so keep their own order. It
+  // never moves anyone.
   expect Breach.all.filter(breach => not found.has(breach))
-    == [:replacement_out_of_turn, :unsuitable_desk, :overstay, :over_daily_limit]
+    == [:replacement_out_of_turn, :wrongful_move, :unsuitable_desk, :overstay, :over_daily_limit]
 }

@@ -12,5 +12,6 @@ pub const booking_hold = 10
 pub const shortest_booking = booking_hold + warning
 
 // A desk with less than this to go before a booking isn't offered to a walk-in, or for a part of
-// anyone's kept minutes. They'd lose their place on the list for too little.
+// anyone's kept minutes. They'd lose their place on the list for too little. Nor is anyone moved to
+// it.
 pub const shortest_gap = 15

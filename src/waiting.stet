@@ -242,6 +242,11 @@ pub fn WaitingList.find_next(self, opening: Opening) -> Size? {
     else @waiters.find_where(waiter => waiter.offer(opening) is not none)
 }
 
+// Whether the desk would suit someone who's waiting and needs an accessible one.
+pub fn WaitingList.has_need_for(self, opening: Opening) -> Bool {
+  @waiters.any(waiter => waiter.needs_accessible and waiter.offer(opening) is not none)
+}
+
 // Takes the patron whose turn it is off the list, and returns them with their session.
 pub fn WaitingList.take_next(edit self, opening: Opening) -> (Waiter, Session)? {
   claim match (old self).find_next(opening) {
