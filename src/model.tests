@@ -28,6 +28,7 @@ type Model {
   now: Int = 0,
   line: List<Ticket> = [],
   sittings: List<Sitting> = [],
+  out_of_time: List<(Sitting, Reason)> = [],  // this minute
   decisions: List<Decision> = [],
 }
 
@@ -50,6 +51,7 @@ Model is Scheduler {
     }
 
     for desk in @desks_by_preference() { @free_for_need(desk) }
+    @move_or_send_home()
 
     var line = copy @line
     for sitting in @last_minutes() {
@@ -236,6 +238,26 @@ fn Model.free_for_need(edit self, desk: Size) {
   @seat_next(desk)
 }
 
+fn Model.move_or_send_home(edit self) {
+  in_order = replace(edit @out_of_time, []).sorted_by(((sitting, _)) => {
+    rank = if @day.patrons[sitting.patron].needs_accessible { 1 } else { 2 }
+    (rank, @minutes_used[sitting.patron], sitting.desk)
+  })
+
+  for (Sitting { patron, .. }, reason) in in_order {
+    minutes = min(10, min(@spare_minutes(patron), @day.hours.ends - @now))
+    desks = @spare_desks()
+      .filter(desk => @day.desks[desk].is_accessible or not @day.patrons[patron].needs_accessible)
+
+    if reason is :desk_booked | :someone_waiting and minutes >= 5 and not desks.is_empty() {
+      @sittings.push(Sitting { patron, desk: desks[0], ends: @now + minutes })
+      @say(patron, :moved(Seat { desk: desks[0], until: @now + minutes }))
+    } else {
+      @say(patron, :signed_out(reason))
+    }
+  }
+}
+
 // Returns what's going to stop this session at the latest, and when.
 fn Model.latest_end(self, sitting: Sitting) -> (Int, Reason) {
   limits = [
@@ -275,7 +297,7 @@ fn Model.judge(edit self, sitting: Sitting, is_needed: Bool) {
     @sittings.push(Sitting { patron, desk, ends: min(ends + 10, latest), booking_ends })
     @say(patron, :extended(min(ends + 10, latest)))
   } else if ends == @now {
-    @say(patron, :signed_out(reason))
+    @out_of_time.push((sitting, reason))
   } else {
     @sittings.push(Sitting { ..sitting, is_warned: true })
     if not sitting.is_warned { @say(patron, :warned(Notice { until: ends, reason })) }

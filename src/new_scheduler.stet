@@ -4,8 +4,8 @@
 import ./clock { Minute }
 import ./day { Booking, Day, DeskId, PatronId }
 import ./diary { Diary }
-import ./events { Decision, Event, Happening, Notice, Request, Scheduler, Seat }
-import ./moves
+import ./events { Decision, Event, Happening, Notice, Reason, Request, Scheduler, Seat }
+import ./moves { Leaver }
 import ./records { Ledger, Occupant }
 import ./sessions { Kept, Limit, Session }
 import ./terms
@@ -100,10 +100,12 @@ pub NewScheduler is Scheduler {
     @displace_bookings(now)
 
     // Empty desks are filled first, so that nobody is signed out for a patron who could have had
-    // one. Warnings come last, since a session that starts now may be short enough to need one.
+    // one. Moves only take the desks that are left. Warnings come last, since a session that starts
+    // now may be short enough to need one.
     @fill_empty_desks(now)
-    @review_ending(now)
+    leavers = @review_ending(now)
     @free_accessible_desks(now)
+    @see_to_leavers(leavers, now)
     @review_upcoming(now)
     replace(edit @decisions, [])
   }
@@ -497,18 +499,23 @@ fn NewScheduler.due_sessions(self, now: Minute) -> List<Due> {
 }
 
 // Each desk that's given up is filled at once, before the next session is judged to be needed.
-fn NewScheduler.review_ending(edit self, now: Minute) {
+// Returns the patrons who gave them up, and who have yet to be told.
+fn NewScheduler.review_ending(edit self, now: Minute) -> List<Leaver> {
   // A desk that's given up is offered with the diary's next booking, as an empty one is.
   claim before NewScheduler.fill(_, offered) {
     last NewScheduler.opening(_, offered.desk, now) returned found and found == offered
   }
 
+  var leavers = List<Leaver>()
   for due in @due_sessions(now) {
     if due.session.ends > now { break }
     opening = @opening(due.desk, now)
-    @review(due, now, @waiting.find_next(opening) is not none)
-    if @ledger.terminal(due.desk) is :free { @fill(opening) }
+    leaver = @review(due, now, @waiting.find_next(opening) is not none) else continue
+    leavers.push(leaver)
+    @fill(opening)
   }
+
+  leavers
 }
 
 // Returns the desks that patrons can be moved to, in the order in which they're offered.
@@ -546,6 +553,19 @@ fn NewScheduler.free_desk(edit self, opening: Opening, edit spare: List<Opening>
   @fill(opening)
 }
 
+fn NewScheduler.see_to_leavers(edit self, leavers: [Leaver], now: Minute) {
+  if leavers.is_empty() { return }
+  var spare = @spare_desks(now)
+  for leaver in moves.in_order_of_choice(leavers) { @move_or_sign_out(leaver, edit spare) }
+}
+
+fn NewScheduler.move_or_sign_out(edit self, leaver: Leaver, edit spare: List<Opening>) {
+  match leaver.choose(spare) {
+    some((chosen, session)) => @move_to(spare.remove(chosen), leaver.patron, session)
+    none => @tell(leaver.patron, :signed_out(leaver.reason))
+  }
+}
+
 // Gives a spare desk to a patron whom the records no longer have at their old one.
 fn NewScheduler.move_to(edit self, opening: Opening, patron: PatronId, session: Session) {
   @ledger.sign_in(opening.desk, patron, opening.at, session.ends)
@@ -563,11 +583,13 @@ fn NewScheduler.review_upcoming(edit self, now: Minute) {
 
   var unmatched = copy @waiting
   for due in @due_sessions(now) {
-    @review(due, now, unmatched.take_next(@opening(due.desk, due.session.ends)) is not none)
+    is_needed = unmatched.take_next(@opening(due.desk, due.session.ends)) is not none
+    if @review(due, now, is_needed) is not none { panic("a session that ends now was overlooked") }
   }
 }
 
-fn NewScheduler.review(edit self, due: Due, now: Minute, is_needed: Bool) {
+// Returns the patron if their session has ended. They aren't told yet, since they may move instead.
+fn NewScheduler.review(edit self, due: Due, now: Minute, is_needed: Bool) -> Leaver? {
   claim before Ledger.sign_out(_, desk, at) {
     desk == due.desk and at == due.session.ends and due.session.has_had_full_warning(at)
   }
@@ -587,8 +609,10 @@ fn NewScheduler.review(edit self, due: Due, now: Minute, is_needed: Bool) {
         until: due.session.ends,
         reason,
       })) and @has_saved(due.desk, Session { ..due.session, warned_at: now })
-      :sign_out(reason) =>
-        Ledger.sign_out called and @has_told(old self, due.patron, :signed_out(reason))
+      :sign_out(reason) => Ledger.sign_out called
+        and @decisions == old @decisions
+        and result is some(leaver)
+        and (leaver.patron, leaver.desk, leaver.reason) == (due.patron, due.desk, reason)
     }
   }
 
@@ -602,9 +626,16 @@ fn NewScheduler.review(edit self, due: Due, now: Minute, is_needed: Bool) {
     :warn(reason) => @tell(due.patron, :warned(Notice { until: session.ends, reason }))
     :sign_out(reason) => {
       _ = @ledger.sign_out(due.desk, now)
-      @tell(due.patron, :signed_out(reason))
+      return @leaver(due, reason)
     }
   }
 
   @save_session(due.desk, session)
+  none
+}
+
+fn NewScheduler.leaver(self, due: Due, reason: Reason) -> Leaver {
+  Due { patron, desk, minutes_left, .. } = due
+  needs_accessible = @needs_accessible[patron]
+  Leaver { patron, needs_accessible, desk, reason, minutes_left, allowance: @allowance(patron) }
 }

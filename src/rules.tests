@@ -16,6 +16,7 @@ type Breach =
   | replacement_passed_over
   | replacement_out_of_turn
   | needless_sign_out
+  | signed_out_beside_spare_desk
   | desk_left_empty
   | accessible_desk_not_freed
   | wrongful_move
@@ -41,11 +42,12 @@ type Referee {
   day: Day,
   people: List<Person>,
   claimed: List<Booking> = [],
-  given_to_walk_ins: List<Size> = [],    // desks, this minute
+  given_to_walk_ins: List<Size> = [],  // desks, this minute
   replacements: Map<Size, Int> = Map(),  // by desk, this minute: when its patron's terminal failed
   given_up_for_others: List<Size> = [],  // desks, this minute
-  freed: List<Size> = [],                // accessible desks, this minute
-  moved_to: List<Size> = [],             // desks, this minute
+  freed: List<Size> = [],  // accessible desks, this minute
+  moved_to: List<Size> = [],  // desks, this minute
+  made_way: List<Size> = [],  // patrons who were signed out for someone else, this minute
   breaches: Set<Breach> = Set(),
 }
 
@@ -167,7 +169,15 @@ fn Referee.see(edit self, patron: Size, event: Event, now: Int) {
       @demand(seat.until >= left.until, :minutes_taken)
       @demand(not @runs_into_booking(seat, now), :booking_not_honored)
       @demand(person.rest == 0 and now >= person.booked_until, :wrongful_move)
-      @demand(@freed.has(left.desk) and seat.until == left.until, :wrongful_move)
+      if @freed.has(left.desk) {
+        @demand(seat.until == left.until, :wrongful_move)
+      } else {
+        // It's in place of a sign-out.
+        @demand(now == left.until and now + 5 <= seat.until <= now + 10, :wrongful_move)
+        if not @is_booked(left.desk, now, 6) { @given_up_for_others.push(left.desk) }
+        person = Person { ..person, warned_at: none, minutes_warned: 0 }
+      }
+
       @moved_to.push(seat.desk)
       person.seat = seat
     }
@@ -179,6 +189,7 @@ fn Referee.see(edit self, patron: Size, event: Event, now: Int) {
 
 // The reason that's given for a sign-out has to be true, or about to be.
 fn Referee.see_reason(edit self, reason: Reason, patron: Size, desk: Size, now: Int) {
+  if reason is :someone_waiting | :desk_booked { @made_way.push(patron) }
   match reason {
     :someone_waiting => @given_up_for_others.push(desk)
     :desk_booked => @demand(@is_booked(desk, now, 6), :needless_sign_out)
@@ -193,6 +204,7 @@ fn Referee.end_minute(edit self, now: Int) {
   @demand(Set.of(occupied).size == occupied.size, :unsuitable_desk)
   @demand(@given_up_for_others.all(desk => occupied.has(desk)), :needless_sign_out)
   @demand(@freed.all(desk => @is_used_for_need(desk)), :wrongful_move)
+  @demand(not @made_way.any(patron => @could_stay(patron, now)), :signed_out_beside_spare_desk)
 
   for patron, person in copy @people {
     if person.seat is some(seat) {
@@ -226,6 +238,7 @@ fn Referee.end_minute(edit self, now: Int) {
   @given_up_for_others.clear()
   @freed.clear()
   @moved_to.clear()
+  @made_way.clear()
 }
 
 fn Referee.occupant(self, desk: Size) -> Size? {
@@ -240,6 +253,12 @@ fn Referee.spare_desks(self, now: Int) -> List<Int> {
   List.filled_by(@day.desks.size, desk => desk).filter(desk => {
     @occupant(desk) is none and not @is_broken(desk, now) and not @is_booked(desk, now, 15)
   })
+}
+
+fn Referee.could_stay(self, patron: Size, now: Int) -> Bool {
+  @spare_minutes(patron, now) >= 5
+    and now + 5 <= @day.hours.ends
+    and @spare_desks(now).any(desk => @suits(patron, desk, now))
 }
 
 // Whether this desk's occupant could just as well be at an ordinary one that stands empty.
