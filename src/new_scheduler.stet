@@ -104,8 +104,7 @@ pub NewScheduler is Scheduler {
     // now may be short enough to need one.
     @fill_empty_desks(now)
     leavers = @review_ending(now)
-    @free_accessible_desks(now)
-    @see_to_leavers(leavers, now)
+    @make_moves(leavers, now)
     @review_upcoming(now)
     replace(edit @decisions, [])
   }
@@ -523,18 +522,22 @@ fn NewScheduler.spare_desks(self, now: Minute) -> List<Opening> {
   @empty_desks(now).filter(opening => moves.is_spare(opening))
 }
 
-fn NewScheduler.free_accessible_desks(edit self, now: Minute) {
-  var wanted = List<Opening>()
+// Returns all of the accessible desks, in the order in which they'd be offered if they were empty.
+fn NewScheduler.accessible_desks(self, now: Minute) -> List<Opening> {
+  var openings = List<Opening>()
   for id, desk in @desks {
-    if not desk.is_accessible { continue }
-    opening = @opening(id, now)
-    if @waiting.has_need_for(opening) { wanted.push(opening) }
+    if desk.is_accessible { openings.push(@opening(id, now)) }
   }
 
-  if wanted.is_empty() { return }
-  sort_for_offering(edit wanted)
+  sort_for_offering(edit openings)
+  openings
+}
+
+fn NewScheduler.make_moves(edit self, leavers: [Leaver], now: Minute) {
+  if leavers.is_empty() and not @waiting.waiters.any(waiter => waiter.needs_accessible) { return }
   var spare = @spare_desks(now)
-  for opening in wanted { @free_desk(opening, edit spare) }
+  for opening in @accessible_desks(now) { @free_desk(opening, edit spare) }
+  for leaver in moves.in_order_of_choice(leavers) { @move_or_sign_out(leaver, edit spare) }
 }
 
 // Moves the occupant of an accessible desk, if they can make way for someone who needs it.
@@ -551,12 +554,6 @@ fn NewScheduler.free_desk(edit self, opening: Opening, edit spare: List<Opening>
   @tell(occupant.patron, :frees_accessible_desk)
   @move_to(spare.remove(chosen), occupant.patron, session)
   @fill(opening)
-}
-
-fn NewScheduler.see_to_leavers(edit self, leavers: [Leaver], now: Minute) {
-  if leavers.is_empty() { return }
-  var spare = @spare_desks(now)
-  for leaver in moves.in_order_of_choice(leavers) { @move_or_sign_out(leaver, edit spare) }
 }
 
 fn NewScheduler.move_or_sign_out(edit self, leaver: Leaver, edit spare: List<Opening>) {
