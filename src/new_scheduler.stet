@@ -93,6 +93,12 @@ pub NewScheduler is Scheduler {
       Diary.lapse,
     ]
 
+    // Nobody whose session has ended is forgotten.
+    claim if succeeds {
+      last NewScheduler.review_ending returned ended
+        and NewScheduler.make_moves(_, ended, now) called
+    }
+
     for happening in happenings { @note(happening, now) }
     for desk in 0..@desks.size { @end_part(desk, now) }
     @lapse_bookings(now)
@@ -338,7 +344,7 @@ fn NewScheduler.empty_desks(self, now: Minute) -> List<Opening> {
   }
 
   claim every opening in result {
-    opening.at == now
+    (opening.at, opening.closes) == (now, @closes)
       and opening.is_accessible == @is_accessible(opening.desk)
       and opening.free_until == @diary.free_until(opening.desk, @closes)
   }
@@ -389,6 +395,14 @@ fn NewScheduler.fill(edit self, opening: Opening) {
           desk: opening.desk,
           until: session.ends,
         })))
+  }
+
+  // The desk is marked as booked for just as long as this patron has booked it.
+  claim if succeeds {
+    WaitingList.take_next returned none
+      or (last WaitingList.take_next returned some((waiter, _))
+        and @desks[opening.desk].booked_until
+          == if waiter.entitlement is :booking(booking) { some(booking.span.ends) } else { none })
   }
 
   (waiter, session) = @waiting.take_next(opening) else return
@@ -497,6 +511,17 @@ fn NewScheduler.due_sessions(self, now: Minute) -> List<Due> {
   })
 }
 
+spec fn NewScheduler.knows_needs(self, leavers: [Leaver]) -> Bool {
+  every leaver in leavers {
+    @needs_accessible.get(leaver.patron) == leaver.needs_accessible
+  }
+}
+
+// Whether these openings are all right about which desks are accessible.
+spec fn NewScheduler.knows_desks(self, openings: [Opening]) -> Bool {
+  every opening in openings { opening.is_accessible == @is_accessible(opening.desk) }
+}
+
 // Each desk that's given up is filled at once, before the next session is judged to be needed.
 // Returns the patrons who gave them up, and who have yet to be told.
 fn NewScheduler.review_ending(edit self, now: Minute) -> List<Leaver> {
@@ -504,6 +529,12 @@ fn NewScheduler.review_ending(edit self, now: Minute) -> List<Leaver> {
   claim before NewScheduler.fill(_, offered) {
     last NewScheduler.opening(_, offered.desk, now) returned found and found == offered
   }
+
+  claim if succeeds {
+    every NewScheduler.review returned ended { ended is none or result.any(each => each == ended) }
+  }
+
+  claim if succeeds { @knows_needs(result) }
 
   var leavers = List<Leaver>()
   for due in @due_sessions(now) {
@@ -519,13 +550,36 @@ fn NewScheduler.review_ending(edit self, now: Minute) -> List<Leaver> {
 
 // Returns the desks that patrons can be moved to, in the order in which they're offered.
 fn NewScheduler.spare_desks(self, now: Minute) -> List<Opening> {
+  claim moves.are_spare(result, now, @closes) and @knows_desks(result)
+  claim every opening in result {
+    opening.free_until == @diary.free_until(opening.desk, @closes)
+  }
+
+  // They're all of the empty desks that aren't booked soon.
+  claim last NewScheduler.empty_desks(_, now) returned empty
+    and result == empty.filter(opening => not moves.is_booked_soon(opening))
+
   @empty_desks(now).filter(opening => moves.is_spare(opening))
 }
 
 // Returns all of the accessible desks, in the order in which they'd be offered if they were empty.
 fn NewScheduler.accessible_desks(self, now: Minute) -> List<Opening> {
+  claim @knows_desks(result)
+  claim every later in 0..result.size {
+    every earlier in 0..later { not is_offered_before(result[later], result[earlier]) }
+  }
+
+  claim every id, desk in @desks {
+    desk.is_accessible == any opening in result { opening.desk == id }
+  }
+
   var openings = List<Opening>()
   for id, desk in @desks {
+    invariant every opening in openings { opening.at == now and opening.desk < id }
+    invariant every done in 0..id {
+      @desks[done].is_accessible == any opening in openings { opening.desk == done }
+    }
+
     if desk.is_accessible { openings.push(@opening(id, now)) }
   }
 
@@ -534,14 +588,81 @@ fn NewScheduler.accessible_desks(self, now: Minute) -> List<Opening> {
 }
 
 fn NewScheduler.make_moves(edit self, leavers: [Leaver], now: Minute) {
+  proved require @knows_needs(leavers)
+
+  claim if succeeds {
+    every leaver in leavers { NewScheduler.move_or_sign_out(_, leaver) called }
+  }
+
+  // Nobody is moved to a desk that wasn't found to be spare.
+  claim before NewScheduler.move_to(_, opening, _, _) {
+    last NewScheduler.spare_desks(_, now) returned found and found.has(opening)
+  }
+
   if leavers.is_empty() and not @waiting.waiters.any(waiter => waiter.needs_accessible) { return }
   var spare = @spare_desks(now)
-  for opening in @accessible_desks(now) { @free_desk(opening, edit spare) }
-  for leaver in moves.in_order_of_choice(leavers) { @move_or_sign_out(leaver, edit spare) }
+  spec at_first = spare
+  for opening in @accessible_desks(now) {
+    invariant every each in spare { at_first.has(each) }
+
+    @free_desk(opening, edit spare)
+  }
+
+  for leaver in moves.in_order_of_choice(leavers) {
+    invariant every each in spare { at_first.has(each) }
+
+    @move_or_sign_out(leaver, edit spare)
+  }
+}
+
+spec fn NewScheduler.is_wanted(self, opening: Opening) -> Bool {
+  any waiter in @waiting.waiters {
+    waiter.needs_accessible and waiter.offer(opening) is not none
+  }
+}
+
+spec fn NewScheduler.can_be_moved(self, patron: Int, from: Opening) -> Bool {
+  @needs_accessible.get(patron) == false
+    and @desks.get(from.desk) is some(desk)
+    and desk.rest == 0
+    and (desk.booked_until else 0) <= from.at
 }
 
 // Moves the occupant of an accessible desk, if they can make way for someone who needs it.
 fn NewScheduler.free_desk(edit self, opening: Opening, edit spare: List<Opening>) {
+  proved require @knows_desks(spare) and opening.is_accessible == @is_accessible(opening.desk)
+
+  claim every each in spare { (old spare).has(each) }
+  claim before NewScheduler.move_to(_, target, _, _) { (old spare).has(target) }
+
+  // Only someone who can be moved is, and only for a patron who needs the desk.
+  claim before Ledger.sign_out(_, ended, at) {
+    (ended, at) == (opening.desk, opening.at)
+      and (old self).is_wanted(opening)
+      and last Ledger.terminal(_, ended) returned :in_use(occupant)
+      and (old self).can_be_moved(occupant.patron, opening)
+  }
+
+  // They keep their end time and their warning, at an ordinary desk, and theirs is offered.
+  claim if succeeds {
+    Ledger.sign_out never called
+      or (last Ledger.terminal(_, opening.desk) returned :in_use(occupant)
+        and last NewScheduler.move_to(_, target, occupant.patron, session) returned _
+        and session.ends == occupant.ends
+        and (old self).has_saved(opening.desk, session)
+        and not target.is_accessible
+        and NewScheduler.fill(_, opening) called)
+  }
+
+  // Nobody who needs the desk is left waiting if its occupant could move.
+  claim if succeeds and (old self).is_wanted(opening) and not (old spare).is_empty() {
+    NewScheduler.move_to called
+      or Ledger.terminal(_, opening.desk) returned :free | :out_of_order
+      or (last Ledger.terminal(_, opening.desk) returned :in_use(occupant)
+        and not ((old self).can_be_moved(occupant.patron, opening)
+          and any each in old spare { moves.can_take_over(each, occupant.ends) }))
+  }
+
   Opening { desk, at: now, .. } = opening
   if spare.is_empty() or not @waiting.has_need_for(opening) { return }
   :in_use(occupant) = @ledger.terminal(desk) else return
@@ -557,6 +678,21 @@ fn NewScheduler.free_desk(edit self, opening: Opening, edit spare: List<Opening>
 }
 
 fn NewScheduler.move_or_sign_out(edit self, leaver: Leaver, edit spare: List<Opening>) {
+  proved require @knows_desks(spare) and @knows_needs([leaver])
+  proved require every opening in spare { moves.are_spare(spare, opening.at, opening.closes) }
+
+  claim every each in spare { (old spare).has(each) }
+  claim before NewScheduler.move_to(_, target, _, _) { (old spare).has(target) }
+
+  // They're only signed out if there's no spare desk where they could stay.
+  claim if succeeds {
+    last Leaver.choose(leaver, choices) returned choice and choices == old spare and match choice {
+      some((chosen, session)) =>
+        NewScheduler.move_to(_, (old spare)[chosen], leaver.patron, session) called
+      none => @has_told(old self, leaver.patron, :signed_out(leaver.reason))
+    }
+  }
+
   match leaver.choose(spare) {
     some((chosen, session)) => @move_to(spare.remove(chosen), leaver.patron, session)
     none => @tell(leaver.patron, :signed_out(leaver.reason))
@@ -565,6 +701,22 @@ fn NewScheduler.move_or_sign_out(edit self, leaver: Leaver, edit spare: List<Ope
 
 // Gives a spare desk to a patron whom the records no longer have at their old one.
 fn NewScheduler.move_to(edit self, opening: Opening, patron: PatronId, session: Session) {
+  proved require @is_accessible(opening.desk) or @needs_accessible.get(patron) == false
+
+  // No move runs into a booking.
+  proved require session.ends <= opening.free_until
+
+  claim before Ledger.sign_in(_, desk, moved, at, ends) {
+    (desk, moved, at, ends) == (opening.desk, patron, opening.at, session.ends)
+  }
+
+  claim if succeeds {
+    Ledger.sign_in called
+      and @has_saved(opening.desk, session)
+      and @desks[opening.desk].booked_until is none
+      and @has_told(old self, patron, :moved(Seat { desk: opening.desk, until: session.ends }))
+  }
+
   @ledger.sign_in(opening.desk, patron, opening.at, session.ends)
   @save_session(opening.desk, session)
   @desks[opening.desk].booked_until = none
@@ -613,6 +765,10 @@ fn NewScheduler.review(edit self, due: Due, now: Minute, is_needed: Bool) -> Lea
     }
   }
 
+  claim if succeeds and result is some(leaver) {
+    @knows_needs([leaver]) and Session.review returned :sign_out(_)
+  }
+
   var session = due.session
   match session.review(now, due.limit, is_needed) {
     :carry_on => {}
@@ -632,6 +788,12 @@ fn NewScheduler.review(edit self, due: Due, now: Minute, is_needed: Bool) -> Lea
 }
 
 fn NewScheduler.leaver(self, due: Due, reason: Reason) -> Leaver {
+  // A move can't spend the minutes that are set aside for their bookings.
+  claim last Ledger.minutes_left(_, due.patron) returned left
+    and result.allowance == left - @diary.reserved_for(due.patron)
+
+  claim result.minutes_left == due.minutes_left
+
   Due { patron, desk, minutes_left, .. } = due
   needs_accessible = @needs_accessible[patron]
   Leaver { patron, needs_accessible, desk, reason, minutes_left, allowance: @allowance(patron) }
