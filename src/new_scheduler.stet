@@ -538,6 +538,9 @@ fn NewScheduler.review_ending(edit self, now: Minute) -> List<Leaver> {
 
   var leavers = List<Leaver>()
   for due in @due_sessions(now) {
+    // The prover can do without this, but only by a long search that doesn't always succeed.
+    invariant @knows_needs(leavers)
+
     if due.session.ends > now { break }
     opening = @opening(due.desk, now)
     leaver = @review(due, now, @waiting.find_next(opening) is not none) else continue
