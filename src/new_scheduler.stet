@@ -512,9 +512,12 @@ fn NewScheduler.due_sessions(self, now: Minute) -> List<Due> {
 }
 
 spec fn NewScheduler.knows_needs(self, leavers: [Leaver]) -> Bool {
-  every leaver in leavers {
-    @needs_accessible.get(leaver.patron) == leaver.needs_accessible
-  }
+  every leaver in leavers { @knows_need(leaver) }
+}
+
+spec fn NewScheduler.knows_need(self, leaver: Leaver) -> Bool {
+  leaver.patron < @needs_accessible.size
+    and @needs_accessible[leaver.patron] == leaver.needs_accessible
 }
 
 // Whether these openings are all right about which desks are accessible.
@@ -538,7 +541,6 @@ fn NewScheduler.review_ending(edit self, now: Minute) -> List<Leaver> {
 
   var leavers = List<Leaver>()
   for due in @due_sessions(now) {
-    // The prover can do without this, but only by a long search that doesn't always succeed.
     invariant @knows_needs(leavers)
 
     if due.session.ends > now { break }
@@ -681,7 +683,7 @@ fn NewScheduler.free_desk(edit self, opening: Opening, edit spare: List<Opening>
 }
 
 fn NewScheduler.move_or_sign_out(edit self, leaver: Leaver, edit spare: List<Opening>) {
-  proved require @knows_desks(spare) and @knows_needs([leaver])
+  proved require @knows_desks(spare) and @knows_need(leaver)
   proved require every opening in spare { moves.are_spare(spare, opening.at, opening.closes) }
 
   claim every each in spare { (old spare).has(each) }
@@ -769,7 +771,7 @@ fn NewScheduler.review(edit self, due: Due, now: Minute, is_needed: Bool) -> Lea
   }
 
   claim if succeeds and result is some(leaver) {
-    @knows_needs([leaver]) and Session.review returned :sign_out(_)
+    @knows_need(leaver) and Session.review returned :sign_out(_)
   }
 
   var session = due.session
