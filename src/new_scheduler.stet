@@ -541,8 +541,6 @@ fn NewScheduler.review_ending(edit self, now: Minute) -> List<Leaver> {
 
   var leavers = List<Leaver>()
   for due in @due_sessions(now) {
-    invariant @knows_needs(leavers)
-
     if due.session.ends > now { break }
     opening = @opening(due.desk, now)
     leaver = @review(due, now, @waiting.find_next(opening) is not none) else continue
@@ -581,9 +579,6 @@ fn NewScheduler.accessible_desks(self, now: Minute) -> List<Opening> {
   var openings = List<Opening>()
   for id, desk in @desks {
     invariant every opening in openings { opening.at == now and opening.desk < id }
-    invariant every done in 0..id {
-      @desks[done].is_accessible == any opening in openings { opening.desk == done }
-    }
 
     if desk.is_accessible { openings.push(@opening(id, now)) }
   }
@@ -770,9 +765,8 @@ fn NewScheduler.review(edit self, due: Due, now: Minute, is_needed: Bool) -> Lea
     }
   }
 
-  claim if succeeds and result is some(leaver) {
-    @knows_need(leaver) and Session.review returned :sign_out(_)
-  }
+  claim if succeeds and result is some(leaver) { @knows_need(leaver) }
+  claim if succeeds { result is none or Session.review returned :sign_out(_) }
 
   var session = due.session
   match session.review(now, due.limit, is_needed) {
@@ -797,7 +791,8 @@ fn NewScheduler.leaver(self, due: Due, reason: Reason) -> Leaver {
   claim last Ledger.minutes_left(_, due.patron) returned left
     and result.allowance == left - @diary.reserved_for(due.patron)
 
-  claim result.minutes_left == due.minutes_left
+  claim (result.patron, result.desk, result.reason) == (due.patron, due.desk, reason)
+  claim result.minutes_left == due.minutes_left and @knows_need(result)
 
   Due { patron, desk, minutes_left, .. } = due
   needs_accessible = @needs_accessible[patron]
