@@ -59,6 +59,12 @@ expect_line out '^  Granted minutes taken away +[1-9][0-9]* +0$'
 expect_line out '^  Sign-outs without the full warning +[1-9][0-9]* +0$'
 expect_line out '^  Places lost to a failed terminal +[1-9][0-9]* +0$'
 
+# They also hold in one that has room for patrons to move.
+expect_exit 0 "$PROGRAM" --desks 2000 --patrons 15000
+expect_line out '^  Granted minutes taken away +[1-9][0-9]* +0$'
+expect_line out '^  Sign-outs without the full warning +[1-9][0-9]* +0$'
+expect_line out '^  Moves to another desk +0 +[1-9][0-9]*$'
+
 # A report that can't be written isn't passed off as complete.
 if [ -w /dev/full ]; then
   expect_exit 3 sh -c '"$0" day > /dev/full' "$PROGRAM"
