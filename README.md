@@ -38,6 +38,27 @@ keep sessions, daily minutes and broken terminals in the older C module, legacy/
 | A booking | Whoever is at the desk is signed out on the spot | Sessions stop short of it, and the desk is held for 10 minutes |
 | Accessible desks | Given out like any other, and a patron who's waiting for one holds up the list | Given out last, and first to those who need them |
 | A terminal fails | Back of the list | Keeps the unused minutes, and goes first. They come in parts if a booking is in the way |
+| A desk stands empty | Nobody is moved | A patron is moved to it, to free an accessible desk or in place of a sign-out |
+
+## Moves
+Once everyone who's waiting has been offered the empty desks, the new scheduler moves people to
+those that are left, as staff would. A desk is *spare* if it's working and empty, isn't being held,
+and has no booking in under 15 minutes. A move takes no time, and a patron may move any number of
+times.
+
+1. **To free an accessible desk.** If someone who needs it is waiting, an occupant who doesn't need
+   it moves to a spare ordinary desk with room for all of their granted minutes. They keep their end
+   time and any warning. Their day shows "frees an accessible desk", and then "moves to desk 1 until
+   09:31". Nobody is moved during a part of their kept minutes, or during the booking that they were
+   seated for.
+2. **In place of a sign-out.** A patron who would be signed out because the desk is booked or
+   someone is waiting "moves to desk 2 until 09:50". They get 10 minutes, or fewer if their daily
+   minutes or closing come first, and the earlier warning no longer counts. If that's under 5, or no
+   desk is spare, they're signed out. Those who need an accessible desk choose first, and then
+   whoever has had the fewest minutes that day.
+
+The report ends with the minutes waited by patrons who need an accessible desk, and the number of
+moves of both kinds.
 
 ## A day of your own
 A day begins with its hours, and a name has to be declared before it's used. Names are single words.
@@ -61,11 +82,12 @@ The proofs are about the new scheduler and the report. They take the library's n
 src/terms.stet, and they don't rule out a panic.
 
 This holds for every decision of every minute, whatever the C records answer:
-- A patron who needs an accessible desk is never given any other, even after a failure.
+- A patron who needs an accessible desk is never given any other, even after a failure or a move.
 
 These hold for each decision, given the facts that are put to it:
 - **Granted minutes.** Reviewing a session never shortens it or ends it early. Otherwise a session
   only ends when its own patron finishes, its own terminal fails, or it's a part whose time is up.
+  One that's moved to free an accessible desk goes on, with the same end and the same warning.
 - **Warnings.** A review signs nobody out without the full warning, and a warning only counts if
   the patron was told. Nobody leaves a desk at the end of a part without a whole warning there. A
   session that's reviewed every minute ends on time.
@@ -78,6 +100,12 @@ These hold for each decision, given the facts that are put to it:
   adds up to the kept minutes. The patron keeps exactly the rest when it ends, and its unused minutes
   as well if the terminal fails. Of the desks that they choose among, they take the first that fits
   everything, or else the first that gives a part.
+- **Moves.** A move is always to a desk that was found to be spare, and never runs into its next
+  booking. An accessible desk that's tried is freed just when it would suit someone who's waiting
+  and needs it, its occupant can be moved, and a spare ordinary desk has room. A patron with five
+  minutes to spend is never signed out for a booking or for someone waiting if they can use one of
+  the spare desks on offer. They get the first, for the minutes given above. Several such patrons
+  are sorted as NOTES.md says.
 - **Whose turn it is.** Patrons join the list at the back, and keep their order when others leave.
   A desk that's offered goes to someone if it suits anyone: first the earliest who needs a
   replacement, then the earliest who needs an accessible desk, and then the earliest of the rest.
@@ -99,8 +127,10 @@ These hold for each decision, given the facts that are put to it:
   ending each part when it's over, judging whether a desk is needed, turning patrons away, the
   reason that's given for a warning, the count of minutes that are set aside for bookings, and that
   a used booking stops holding its desk. So it's tests that show the rules to hold over a whole day.
-  An independent referee holds hundreds of days to rules 1 to 5 and 7 to 9 in NOTES.md, and on
+  An independent referee holds hundreds of days to rules 1 to 5 and 7 to 12 in NOTES.md, and on
   hundreds every decision is compared with a slow, plain scheduler's.
+- That a spare desk is of no use to anyone who's waiting, that every accessible desk is tried and a
+  freed one goes to someone who needs it, and that a spare desk stays on offer until it's taken.
 - All of the C, including the old scheduler and the records of sessions and daily minutes.
 - The patrons' behavior, and reading, saving and inventing days.
 - The report's text, the counts of harm, and the summary and its totals.
