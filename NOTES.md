@@ -1,7 +1,14 @@
 # Notes
 
 ## Open questions
-None.
+- **Should a booking be declined if another patron has already been granted some of its minutes?**
+  Ben has desk 1 until 10:20, and at 09:55 Cy books it from 10:00. The ticket that added `made` would
+  take the booking, but then either Ben loses granted minutes (rule 1) or Cy's booking isn't honored
+  (rule 13). So it's declined, even if Ben could have been moved, or would have finished by then.
+- **What if those granted minutes are the patron's own?** Nothing is taken away for another patron,
+  so the booking is taken, as the ticket says, and their session runs on to its end. Like any other,
+  the booking lapses if they're still on that earlier visit after the hold. The exception is a part
+  of their kept minutes, which may not run into anyone's booking (rule 9), so then it's declined.
 
 ## Rules that must always hold
 The rules about desks and minutes bind the new scheduler. The old one has the habits that the library
@@ -25,6 +32,8 @@ wants to be rid of, so that there's something to compare.
 11. If I have five minutes left to spend, I'm never signed out for a booking or for someone waiting
     while a spare desk that I can use stays empty.
 12. If I need an accessible desk, I'm never left waiting while a move could free one for me.
+13. Once my booking is taken, it's honored just like one that was known from opening.
+14. Until it's made, a booking changes nobody's day.
 
 ## Other rules
 The new scheduler:
@@ -100,13 +109,24 @@ Bookings:
 - Only a visit that says `booked` claims a booking. Under both schedulers, a booking can lapse while
   its patron is still here from an earlier visit, whether at a desk or waiting.
 
+Bookings that are made during the day, under the new scheduler:
+- One is declined if its desk is out of order then, if the patron's daily minutes can't cover all of
+  it on top of those used, granted, kept or set aside, or if it starts before the end of another
+  patron's session at that desk, or of anyone's part there. Otherwise it's taken.
+- One patron's bookings in the same minute go in order of their starts. Minutes are still set aside
+  for a booking that lapses later in that minute.
+- A walk-in who books while they're waiting has that much less to spend, and is turned away if it
+  leaves them under five minutes.
+- A patron whose booking was declined waits from when they arrive, and not from its start.
+
 Patrons, under both schedulers:
 - A patron who's signed out goes home, even with work to do. One whose terminal fails waits with
   their whole patience again, and loses no work.
 - A visit that's due while its patron is still here begins once they've left (the next minute, if
   the scheduler sent them away), or never if the library has closed by then.
-- Within a minute, patrons leave, then terminals are repaired or fail, then patrons arrive, and then
-  the scheduler decides. Of its decisions, a patron hears of a lapsed booking first.
+- Within a minute, patrons leave, then terminals are repaired or fail, then bookings are made, then
+  patrons arrive, and then the scheduler decides. Of its decisions, a patron hears of a declined
+  booking first, and then of a lapsed one. Their own arrival or failed terminal is shown before those.
 
 The report:
 - Patrons are listed in the order in which their days part. If several part in the first such minute,
