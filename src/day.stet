@@ -7,7 +7,12 @@ import ./terms
 pub type DeskId = Size
 pub type PatronId = Size
 
-pub data Booking { patron: PatronId, desk: DeskId, span: Span }
+pub data Booking {
+  patron: PatronId,
+  desk: DeskId,
+  span: Span,
+  made: Minute? = none,  // none if it's known from opening
+}
 
 pub data Desk {
   name: Text,
@@ -61,12 +66,14 @@ spec fn are_apart(bookings: [Booking]) -> Bool {
 
 pub table Conflict    | message: Str {
   outside_hours       | "that's outside the opening hours"
+  made_too_late       | "a booking can't be made after it starts"
   booking_too_short   | "a booking has to last at least 15 minutes"
   desk_already_booked | "that desk is already booked for some of that time"
   double_booked       | "that patron already has a booking for some of that time"
   over_daily_limit    | "that patron's bookings add up to more than the daily minutes"
   desk_not_accessible | "that patron needs an accessible desk"
   no_such_booking     | "that patron has no booking that starts then"
+  not_yet_made        | "that booking hasn't been made by then"
   already_faulty      | "that desk is already out of order for some of that time"
 }
 
@@ -93,6 +100,11 @@ pub fn Day.add_booking(edit self, booking: Booking) {
   edit patron = @patrons[booking.patron]
   span = booking.span
   if not @hours.covers(span) { fail Conflict.outside_hours }
+  if booking.made is some(made) {
+    if not @hours.has(made) { fail Conflict.outside_hours }
+    if made > span.starts { fail Conflict.made_too_late }
+  }
+
   if span.minutes() < terms.shortest_booking { fail Conflict.booking_too_short }
   if patron.needs_accessible and not desk.is_accessible { fail Conflict.desk_not_accessible }
   if desk.bookings.any(other => other.span.overlaps(span)) { fail Conflict.desk_already_booked }
@@ -111,6 +123,7 @@ pub fn Day.add_visit(edit self, visit: Visit) {
     fail Conflict.no_such_booking
   }
 
+  if visit.booking?.made is some(made) and visit.arrives < made { fail Conflict.not_yet_made }
   @visits.push(visit)
 }
 

@@ -42,8 +42,10 @@ fn Reader.add(edit self, words: [Str]) {
     ["desk", name, "accessible"] => @add_desk(name, true)
     ["patron", name] => @add_patron(name, false)
     ["patron", name, "accessible"] => @add_patron(name, true)
-    ["booking", patron, desk, span] => {
-      @day.add_booking(Booking { patron: @patron(patron), desk: @desk(desk), span: span_of(span) })
+    ["booking", patron, desk, span] => @day.add_booking(@new_booking(patron, desk, span))
+    ["booking", patron, desk, span, "made", made] => {
+      booking = @new_booking(patron, desk, span)
+      @day.add_booking(Booking { ..booking, made: time_of(made) })
     }
     ["visit", patron, arrives, "needs", needs, "waits", waits] => {
       @day.add_visit(@visit(patron, arrives, needs, waits))
@@ -61,7 +63,7 @@ table usage(keyword: Str) -> Str {
   "hours"   => "the hours have already been given"
   "desk"    => "expected: desk NAME [accessible]"
   "patron"  => "expected: patron NAME [accessible]"
-  "booking" => "expected: booking PATRON DESK HH:MM-HH:MM"
+  "booking" => "expected: booking PATRON DESK HH:MM-HH:MM [made HH:MM]"
   "visit"   => "expected: visit PATRON HH:MM needs MINUTES waits MINUTES [booked HH:MM]"
   "fault"   => "expected: fault DESK HH:MM-HH:MM"
   else      => "expected a desk, patron, booking, visit or fault"
@@ -98,6 +100,10 @@ fn Reader.booking(self, patron: PatronId, starts: Minute) -> Booking {
   bookings.first_where(booking => booking.span.starts == starts) else fail Conflict.no_such_booking
 }
 
+fn Reader.new_booking(self, patron: Str, desk: Str, span: Str) -> Booking {
+  Booking { patron: @patron(patron), desk: @desk(desk), span: span_of(span) }
+}
+
 fn Reader.visit(self, patron: Str, arrives: Str, needs: Str, waits: Str) -> Visit {
   Visit {
     patron: @patron(patron),
@@ -132,7 +138,9 @@ pub fn format(day: Day) -> Text {
 
   for desk in day.desks {
     for booking in desk.bookings {
-      text.add("booking {day.patrons[booking.patron].name} {desk.name} {booking.span}\n")
+      text.add("booking {day.patrons[booking.patron].name} {desk.name} {booking.span}")
+      if booking.made is some(made) { text.add(" made {clock.show(made)}") }
+      text.add("\n")
     }
 
     for fault in desk.faults { text.add("fault {desk.name} {fault}\n") }

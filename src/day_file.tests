@@ -36,6 +36,9 @@ test "a line that can't be read is refused" {
   expect complaint("hours 09:00-10:00") == "the hours have already been given"
   expect complaint("chair 3") == "expected a desk, patron, booking, visit or fault"
   expect complaint("desk 3 tall") == "expected: desk NAME [accessible]"
+  expect complaint("booking Ada 2 12:00-12:30 made")
+    == "expected: booking PATRON DESK HH:MM-HH:MM [made HH:MM]"
+  expect complaint("booking Ada 2 12:00-12:30 made noon") == "noon isn't a time such as 09:30"
   expect complaint("desk 1") == "the name 1 is already taken"
   expect complaint("patron Ben") == "the name Ben is already taken"
   expect complaint("patron C\x1by") == "a name can't have a control character"
@@ -55,6 +58,11 @@ test "what couldn't happen is refused" {
     ("visit Ada 17:00 needs 5 waits 5", Conflict.outside_hours),
     ("booking Ada 2 16:30-17:01", Conflict.outside_hours),
     ("fault 1 08:00-09:30", Conflict.outside_hours),
+    ("booking Ada 2 12:00-12:30 made 08:59", Conflict.outside_hours),
+    ("booking Ada 2 12:00-12:30 made 17:00", Conflict.outside_hours),
+    ("booking Ada 2 12:00-12:30 made 12:01", Conflict.made_too_late),
+    ("booking Ben 1 11:44-12:00 made 11:00", Conflict.desk_already_booked),
+    ("booking Ben 2 12:00-12:16 made 11:00", Conflict.over_daily_limit),
     ("booking Ada 2 12:00-12:14", Conflict.booking_too_short),
     ("booking Ada 1 12:00-12:30", Conflict.desk_not_accessible),
     ("booking Ben 1 11:44-12:00", Conflict.desk_already_booked),
@@ -71,6 +79,10 @@ test "what couldn't happen is refused" {
 
 test "bookings and faults may touch" {
   expect complaint(each("booking Ben 1 11:45-12:00", "fault 2 11:00-17:00")) == ""
+}
+
+test "a booking can be made from opening until it starts" {
+  expect complaint("booking Ada 2 12:00-12:30 made {each("09:00", "12:00")}") == ""
 }
 
 test "a damaged day is read or refused, without a panic" (position: u16, new_byte: u8?) {

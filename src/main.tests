@@ -1,6 +1,6 @@
 // These tests run the real main on a simulated machine.
 import glue
-import server/scenarios { CommandResult, run_command }
+import server/scenarios { CommandResult, run_command, write_file }
 import ./records { Records }
 
 fn with_tool(scene: fn()) {
@@ -19,6 +19,35 @@ fn refusal(exit_code: u8, message: Str) -> CommandResult {
 test "a day is printed back" with scenarios {
   with_tool(() => {
     expect run_command("day --print-day") == CommandResult { stdout: "hours 09:00-10:00\n" }
+  })
+}
+
+test "a day is printed back with the times at which its bookings are made" with scenarios {
+  day = """
+    hours 09:00-12:00
+    desk 1
+    patron Ada
+    patron Ben
+    booking Ada 1 11:00-11:30
+    booking Ben 1 10:00-10:45 made 10:00
+    visit Ben 10:00 needs 40 waits 10 booked 10:00
+
+    """
+
+  with_tool(() => {
+    write_file("day", day)
+    expect run_command("day --print-day") == CommandResult { stdout: day }
+  })
+}
+
+test "a booking that's made after its start, or after its visit, is reported" with scenarios {
+  with_tool(() => {
+    booking = "hours 09:00-12:00\ndesk 1\npatron Ben\nbooking Ben 1 10:00-10:45"
+    write_file("day", "{booking} made 10:01\n")
+    expect run_command("day") == refusal(1, "day: line 4: a booking can't be made after it starts")
+
+    write_file("day", "{booking} made 09:50\nvisit Ben 09:49 needs 40 waits 10 booked 10:00\n")
+    expect run_command("day") == refusal(1, "day: line 5: that booking hasn't been made by then")
   })
 }
 
