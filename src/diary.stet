@@ -20,15 +20,28 @@ spec fn Diary.has_slot(self, slot: Slot) -> Bool {
   slot.booking.desk < @slots.size and @slots[slot.booking.desk].has(slot)
 }
 
+// Starts with the bookings that are known from opening.
 pub fn Diary.new(day: Day) -> Diary {
   claim every desk in day.desks {
-    every booking in desk.bookings { result.holds(booking) }
+    every booking in desk.bookings { result.holds(booking) == (booking.made is none) }
   }
 
   Diary {
-    slots: day.desks.map(desk => desk.bookings.map(booking => Slot { booking })),
-    reserved: day.patrons.map(patron => patron.bookings.sum(booking => booking.span.minutes())),
+    slots: day.desks.map(desk => known_at_opening(desk.bookings).map(booking => Slot { booking })),
+    reserved: day.patrons.map(patron => {
+      known_at_opening(patron.bookings).sum(booking => booking.span.minutes())
+    }),
   }
+}
+
+fn known_at_opening(bookings: [Booking]) -> List<Booking> {
+  bookings.filter(booking => booking.made is none)
+}
+
+// Takes a booking that's made during the day.
+pub fn Diary.add(edit self, booking: Booking) {
+  @slots[booking.desk].push(Slot { booking })
+  @reserved[booking.patron] += booking.span.minutes()
 }
 
 // Returns the time by which anyone else has to have left the desk.

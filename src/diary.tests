@@ -35,3 +35,15 @@ test "a booking is checked in, settled or lapses without touching the others" {
   expect [1, 2, 3].map(patron => diary.reserved_for(patron)) == [15, 0, 25]
   expect diary.lapse(625) == [bens, dis]
 }
+
+test "a booking that's made during the day holds nothing until it's added" {
+  day = morning(["desk 1", "booking Ben 1 10:00-10:30 made 09:30", "booking Ben 1 11:00-11:20"])
+  booking = day.desks[0].bookings[0]
+  var diary = Diary.new(day)
+  expect diary.free_until(0, 720) == 660 and diary.reserved_for(1) == 20
+  expect not diary.check_in(booking) and diary.lapse(610).is_empty()
+
+  diary.add(booking)
+  expect diary.free_until(0, 720) == 600 and diary.reserved_for(1) == 50
+  expect diary.lapse(610) == [booking]
+}

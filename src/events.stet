@@ -12,6 +12,7 @@ pub type Happening =
   | gives_up(PatronId)
   | breaks(DeskId)
   | is_repaired(DeskId)
+  | books(Booking)
 
 // Why a session has to end.
 pub type Reason = someone_waiting | desk_booked | daily_limit | closing | out_of_order
@@ -31,6 +32,7 @@ pub type Event =
   | keeps(minutes: Minute)
   | sent_to_back
   | turned_away
+  | booking_declined(Booking)
   | booking_lapsed
   // These just happen.
   | arrived

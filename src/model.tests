@@ -90,7 +90,7 @@ fn Model.hear(edit self, happening: Happening) {
         @owe(patron, ends - @now + still_owed, minutes_warned)
       }
     }
-    :is_repaired(_) => {}
+    :is_repaired(_) | :books(_) => {}
   }
 }
 

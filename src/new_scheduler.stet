@@ -149,7 +149,38 @@ fn NewScheduler.note(edit self, happening: Happening, now: Minute) {
       @ledger.mark_out_of_order(desk)
     }
     :is_repaired(desk) => @ledger.mark_repaired(desk)
+    :books(booking) => @consider_booking(booking)
   }
+}
+
+fn NewScheduler.consider_booking(edit self, booking: Booking) {
+  patron = booking.patron
+  if not @can_honor(booking) {
+    @tell(patron, :booking_declined(booking))
+    return
+  }
+
+  @diary.add(booking)
+
+  // Its patron may be waiting as a walk-in, and can no longer spend the minutes that are set aside.
+  @waiting.set_allowance(patron, @allowance(patron))
+}
+
+fn NewScheduler.can_honor(self, booking: Booking) -> Bool {
+  Booking { patron, desk, span, .. } = booking
+  @ledger.terminal(desk) is not :out_of_order
+    and span.minutes() <= @allowance(patron) - @kept_by(patron)
+}
+
+// Returns the minutes that a patron keeps, and that the records won't charge until they're granted.
+fn NewScheduler.kept_by(self, patron: PatronId) -> Int {
+  for id, desk in @desks {
+    if desk.rest > 0 and @ledger.terminal(id) is :in_use(occupant) and occupant.patron == patron {
+      return desk.rest
+    }
+  }
+
+  @waiting.kept_by(patron)
 }
 
 fn NewScheduler.admit(edit self, request: Request) {

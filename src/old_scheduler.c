@@ -74,6 +74,7 @@ static void report(struct oldsched *scheduler, int now, Happening happening) {
     case Happening_gives_up: os_give_up(scheduler, happening.gives_up); break;
     case Happening_breaks: os_break(scheduler, happening.breaks, now); break;
     case Happening_is_repaired: os_repair(scheduler, happening.is_repaired); break;
+    case Happening_books: break;  // It has them all from opening, and only looks at one once it starts.
   }
 }
 

@@ -181,7 +181,7 @@ fn Referee.see(edit self, patron: Size, event: Event, now: Int) {
       @moved_to.push(seat.desk)
       person.seat = seat
     }
-    :waits | :booking_lapsed | :sent_to_back => {}
+    :waits | :booking_declined(_) | :booking_lapsed | :sent_to_back => {}
   }
 
   @people[patron] = person

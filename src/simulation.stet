@@ -1,7 +1,7 @@
 // Plays a day through a scheduler, a minute at a time. This module acts for the patrons and the
 // terminals, in the same way whichever scheduler it's given.
 import ./clock { Minute }
-import ./day { Day, DeskId, PatronId, Visit }
+import ./day { Booking, Day, DeskId, PatronId, Visit }
 import ./events { Decision, Event, Happening, Request, Scheduler }
 
 pub data Entry { at: Minute, event: Event }
@@ -17,7 +17,13 @@ pub data Story {
 type Place = waiting(since: Minute) | at_desk(DeskId)
 
 // A visit that's under way.
-type Stay { patience: Int, work_left: Int, place: Place, is_told_to_wait: Bool = false }
+type Stay {
+  patience: Int,
+  work_left: Int,
+  booking: Booking?,  // the one that they came for
+  place: Place,
+  is_told_to_wait: Bool = false,
+}
 
 type Library {
   stories: List<Story>,
@@ -25,6 +31,7 @@ type Library {
   occupants: List<PatronId?>,  // by desk
   // A visit that's due while its patron is still here from an earlier one begins once they've left.
   due: List<Visit> = [],
+  declined: Set<Booking> = Set(),
 }
 
 // Returns each patron's story.
@@ -36,19 +43,31 @@ pub fn play(day: Day, edit scheduler: any Scheduler) -> List<Story> {
   }
 
   arrivals = day.visits.group_by(visit => visit.arrives)
+  bookings = day.desks
+    .flat_map(desk => desk.bookings)
+    .sorted_by(booking => booking.span.starts)
+    .group_by(booking => booking.made)
+
   for now in day.hours.starts..=day.hours.ends {
     if arrivals.get(now) is some(visits) { library.due.extend(visits) }
     var happenings = library.depart(now)
     happenings.append(library.break_and_repair(day, now))
+    if bookings.get(now) is some(made) { happenings.append(made.map(booking => :books(booking))) }
     if now < day.hours.ends { happenings.append(library.arrive(day, now)) }
 
-    // A scheduler may mention a lapse before or after the rest, which is all the same to a patron.
-    decisions = scheduler.step(now, happenings).sorted_by(made => made.event is not :booking_lapsed)
+    decisions = scheduler.step(now, happenings).sorted_by(made => order_of_telling(made.event))
     for decision in decisions { library.obey(decision, now) }
     if now < day.hours.ends { library.pass_minute(now) } else { library.close(now) }
   }
 
   library.stories
+}
+
+// A patron hears about their bookings first, whenever in the minute a scheduler mentions them.
+table order_of_telling(event: Event) -> Int {
+  :booking_declined(_) => 0
+  :booking_lapsed      => 1
+  else                 => 2
 }
 
 fn Library.record(edit self, patron: PatronId, at: Minute, event: Event) {
@@ -115,14 +134,16 @@ fn Library.wait_again(edit self, patron: PatronId, now: Minute) {
 fn Library.arrive(edit self, day: Day, now: Minute) -> List<Happening> {
   var happenings = List<Happening>()
   for visit in replace(edit @due, []) {
-    Visit { patron, needs, patience, booking, .. } = visit
+    Visit { patron, needs, patience, .. } = visit
     if @stays[patron] is not none {
       @due.push(visit)
       continue
     }
 
+    is_declined = visit.booking is some(booked) and @declined.has(booked)
+    booking = if is_declined { none } else { visit.booking }
     since = if booking is some(booked) { max(now, booked.span.starts) } else { now }
-    @stays[patron] = Stay { patience, work_left: needs, place: :waiting(since) }
+    @stays[patron] = Stay { patience, work_left: needs, booking, place: :waiting(since) }
     @record(patron, now, :arrived)
     needs_accessible = day.patrons[patron].needs_accessible
     happenings.push(:arrives(Request { patron, needs_accessible, booking }))
@@ -148,6 +169,14 @@ fn Library.obey(edit self, decision: Decision, now: Minute) {
     }
     :leaves_for_booking => @wait_again(patron, now)
     :turned_away => @leave(patron)
+    :booking_declined(booking) => {
+      @declined.add(booking)
+
+      // They may have come for it in this same minute, and now have no start to wait for.
+      if edit @stays[patron] is some(stay) and stay.booking == booking {
+        stay.place = :waiting(now)
+      }
+    }
     else => {}
   }
 }

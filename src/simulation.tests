@@ -184,3 +184,33 @@ test "a patron who moves works on at the new desk, even if the old one was hande
   expect cy.entries.has(Entry { at: 555, event: :terminal_failed })
   expect ben is Story { minutes_waiting: 1, minutes_working: 18, cut_off: 0, .. }
 }
+
+test "a visit for a declined booking waits from when it arrives, even in that same minute" {
+  (arrives, gives_up) = each(("09:30", "09:35"), ("09:31", "09:36"))
+  played = play_new(morning([
+    "desk 1",
+    "fault 1 09:00-09:50",
+    "booking Ben 1 10:00-10:30 made 09:30",
+    "visit Ben {arrives} needs 5 waits 5 booked 10:00",
+  ]))
+
+  expect played.of("Ben").last() == "{gives_up} gives up waiting"
+  expect played.story("Ben").minutes_waiting == 5
+}
+
+test "a patron who's early for one booking still waits for it when another is declined" {
+  played = play_new(morning([
+    "desk 1",
+    "fault 1 09:00-09:50",
+    "booking Ben 1 10:00-10:30 made 09:55",
+    "booking Cy 1 10:30-11:00",
+    "booking Cy 1 11:00-11:30 made 09:40",
+    "visit Ben 09:55 needs 5 waits 1 booked 10:00",
+    "visit Cy 09:30 needs 5 waits 1 booked 10:30",
+  ]))
+
+  expect played.of("Ben", from: "10:00") == ["10:00 gets desk 1 until 10:30", "10:05 finishes"]
+  expect played.of("Cy", from: "09:40")
+    == ["09:40 booking declined", "10:30 gets desk 1 until 11:00", "10:35 finishes"]
+  expect played.story("Cy").minutes_waiting == 0
+}

@@ -188,6 +188,17 @@ pub fn WaitingList.set_allowance(edit self, patron: PatronId, allowance: Minute)
   }
 }
 
+// Returns the minutes that a patron keeps while they wait for a replacement.
+pub fn WaitingList.kept_by(self, patron: PatronId) -> Int {
+  @waiters.sum(waiter => {
+    if waiter.patron == patron and waiter.entitlement is :replacement(kept) {
+      kept.minutes
+    } else {
+      0
+    }
+  })
+}
+
 // Returns the position of the patron whose turn it is, among those whom the desk suits.
 pub fn WaitingList.find_next(self, opening: Opening) -> Size? {
   // No desk is left empty if it suits someone.

@@ -15,6 +15,7 @@ pub fn describe(day: Day, event: Event) -> Text {
     :keeps(kept) => "keeps {minutes(kept)} and goes first"
     :sent_to_back => "sent to the back of the list"
     :turned_away => "turned away: daily minutes used up"
+    :booking_declined(_) => "booking declined"
     :booking_lapsed => "booking lapses"
     :arrived => "arrives"
     :waits => "waits"
