@@ -168,8 +168,15 @@ fn NewScheduler.consider_booking(edit self, booking: Booking) {
 
 fn NewScheduler.can_honor(self, booking: Booking) -> Bool {
   Booking { patron, desk, span, .. } = booking
-  @ledger.terminal(desk) is not :out_of_order
-    and span.minutes() <= @allowance(patron) - @kept_by(patron)
+  is_desk_available = match @ledger.terminal(desk) {
+    :free => true
+    :out_of_order => false
+    // Granted minutes aren't taken away for another patron, and a part runs into nobody's booking.
+    :in_use(occupant) =>
+      occupant.ends <= span.starts or (occupant.patron == patron and @desks[desk].rest == 0)
+  }
+
+  is_desk_available and span.minutes() <= @allowance(patron) - @kept_by(patron)
 }
 
 // Returns the minutes that a patron keeps, and that the records won't charge until they're granted.

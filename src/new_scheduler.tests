@@ -666,3 +666,76 @@ test "a declined booking is told before a lapse or kept minutes, and can't have 
     "10:10 keeps 19 minutes and goes first",
   ]
 }
+
+test "a booking is declined if another patron has been granted its first minute" {
+  played = play_new(morning([
+    "desk 1",
+    "desk 2",
+    "booking Cy 1 09:29-10:00 made 09:10",
+    "visit Ben 09:00 needs 35 waits 5",
+    "visit Cy 09:29 needs 9 waits 5 booked 09:29",
+  ]))
+
+  expect played.of("Ben", from: "09:01") == ["09:25 extended until 09:40", "09:35 finishes"]
+  expect played.of("Cy").first_items(3)
+    == ["09:10 booking declined", "09:29 arrives", "09:29 gets desk 2 until 09:59"]
+}
+
+test "a booking for the end of a session is taken until the session has been extended" {
+  (made, bens_last, cys_seat) = each(
+    ("09:25", "09:30 signed out: the desk is booked", "09:30 gets desk 1 until 10:00"),
+    ("09:26", "09:40 signed out: someone is waiting", "09:40 gets desk 1 until 10:10"),
+  )
+
+  played = play_new(morning([
+    "desk 1",
+    "booking Cy 1 09:30-10:00 made {made}",
+    "visit Ben 09:00 needs 90 waits 5",
+    "visit Cy 09:30 needs 9 waits 30 booked 09:30",
+  ]))
+
+  expect played.of("Ben").last() == bens_last
+  expect played.of("Cy").has(cys_seat)
+}
+
+test "a booking that's made as it starts gets a desk that's given up in that minute" {
+  played = play_new(morning([
+    "desk 1",
+    "booking Cy 1 09:30-10:00 made 09:30",
+    "visit Ben 09:00 needs {each(30, 90)} waits 5",
+    "visit Di 09:10 needs 9 waits 60",
+    "visit Cy 09:30 needs 9 waits 5 booked 09:30",
+  ]))
+
+  expect played.of("Cy") == ["09:30 arrives", "09:30 gets desk 1 until 10:00", "09:39 finishes"]
+}
+
+test "a patron can book minutes that they've been granted themselves, and keeps their session" {
+  (needs, told) = each((25, "09:25 gets desk 1 until 10:00"), (35, "09:30 booking lapses"))
+  played = play_new(morning([
+    "desk 1",
+    "booking Ben 1 09:20-10:00 made 09:10",
+    "visit Ben 09:00 needs {needs} waits 5",
+    "visit Ben 09:20 needs 9 waits 5 booked 09:20",
+  ]))
+
+  expect played.of("Ben").has(told)
+  expect played.story("Ben").minutes_working == needs + 9
+}
+
+test "a booking is declined if a part would run into it, even the patron's own" {
+  played = play_new(morning([
+    "desk 1",
+    "fault 1 09:01-09:05",
+    "booking Di 1 09:30-09:45",
+    "booking {each("Ben", "Cy")} 1 09:15-09:30 made 09:10",
+    "visit Ben 09:00 needs 90 waits 30",
+  ]))
+
+  expect (played.of("Ben") + played.of("Cy")).has("09:10 booking declined")
+  expect played.of("Ben", from: "09:11").first_items(3) == [
+    "09:25 warned: ends 09:30, the desk is booked",
+    "09:30 leaves the desk for a booking",
+    "09:30 keeps 4 minutes and goes first",
+  ]
+}
