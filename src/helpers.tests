@@ -113,3 +113,38 @@ pub fn booked_up_day(seed: Int, beat: Int) -> Day {
 
   day
 }
+
+// Returns the same day with each booking changed. If one is dropped, its visits are walk-ins'.
+pub fn with_bookings(day: Day, change: fn(Booking) -> Booking?) -> Day {
+  var changed = Day.new(day.hours)
+  for patron in day.patrons { _ = changed.add_patron(patron.name, patron.needs_accessible) }
+  for desk in day.desks {
+    id = changed.add_desk(desk.name, desk.is_accessible)
+    for fault in desk.faults { changed.add_fault(id, fault) }
+    for booking in desk.bookings.filter_map(change) { changed.add_booking(booking) }
+  }
+
+  for visit in day.visits {
+    booking = if visit.booking is some(booked) { change(booked) } else { none }
+    changed.add_visit(Visit { ..visit, booking })
+  }
+
+  changed
+}
+
+// A rough or a booked-up day on which most bookings are made after opening, many at the last
+// moment.
+pub fn short_notice_day(seed: Int, beat: Int) -> Day {
+  day = if seed % 2 == 0 { rough_day(seed, beat) } else { booked_up_day(seed, beat) }
+  with_bookings(day, booking => {
+    var rng = random.new((seed * 10 + booking.desk) * 1000 + booking.span.starts)
+    var latest = booking.span.starts
+    for visit in day.visits {
+      if visit.booking == booking { latest = min(latest, visit.arrives) }
+    }
+
+    notices = [0, rng.below(10), rng.below(40), rng.below(200)]
+    made = max(latest - notices[rng.below(4)], 0) / beat * beat
+    if rng.chance(0.25) { booking } else { Booking { ..booking, made } }
+  })
+}

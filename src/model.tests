@@ -4,7 +4,7 @@
 import ./clock { Minute }
 import ./day { Booking, Day }
 import ./events { Decision, Event, Happening, Notice, Reason, Scheduler, Seat }
-import ./helpers { booked_up_day, play_new, rough_day }
+import ./helpers { booked_up_day, play_new, rough_day, short_notice_day }
 import ./invent
 import ./simulation
 
@@ -23,7 +23,7 @@ type Sitting {
 
 type Model {
   day: Day,
-  bookings: List<Booking>,  // those that haven't been used or lapsed
+  bookings: List<Booking>,  // those that it knows of, and that haven't been used or lapsed
   minutes_used: List<Int>,  // by patron
   now: Int = 0,
   line: List<Ticket> = [],
@@ -38,6 +38,13 @@ Model is Scheduler {
     for happening in happenings { @hear(happening) }
     @finish_parts()
     @check_bookings()
+
+    for ticket in copy @line {
+      if ticket.want is :any_desk and @spare_minutes(ticket.patron) < 5 {
+        @line.retain(other => other != ticket)
+        @say(ticket.patron, :turned_away)
+      }
+    }
 
     for ticket in copy @line {
       if ticket.want is :replacement(_, _) { @seat_at_best_desk(ticket) }
@@ -75,10 +82,8 @@ fn Model.hear(edit self, happening: Happening) {
   match happening {
     :arrives(request) => if request.booking is some(booking) and @bookings.has(booking) {
       @line.push(Ticket { patron: request.patron, want: :booked(booking) })
-    } else if @spare_minutes(request.patron) >= 5 {
-      @line.push(Ticket { patron: request.patron, want: :any_desk })
     } else {
-      @say(request.patron, :turned_away)
+      @line.push(Ticket { patron: request.patron, want: :any_desk })
     }
     :finishes(desk) => @sittings.retain(sitting => sitting.desk != desk)
     :gives_up(patron) => @line.retain(ticket => ticket.patron != patron)
@@ -90,8 +95,39 @@ fn Model.hear(edit self, happening: Happening) {
         @owe(patron, ends - @now + still_owed, minutes_warned)
       }
     }
-    :is_repaired(_) | :books(_) => {}
+    :is_repaired(_) => {}
+    :books(booking) => if @is_broken(booking.desk)
+        or @is_in_the_way(booking)
+        or @is_too_long(booking) {
+      @say(booking.patron, :booking_declined(booking))
+    } else {
+      @bookings.push(booking)
+    }
   }
+}
+
+fn Model.is_in_the_way(self, booking: Booking) -> Bool {
+  @sittings
+    .filter(sitting => sitting.desk == booking.desk and booking.span.starts < sitting.ends)
+    .any(sitting => sitting.patron != booking.patron or sitting.still_owed > 0)
+}
+
+fn Model.is_too_long(self, booking: Booking) -> Bool {
+  patron = booking.patron
+  var minutes = @minutes_used[patron]
+  for sitting in @sittings {
+    if sitting.patron == patron { minutes += sitting.ends - @now + sitting.still_owed }
+  }
+
+  for ticket in @line {
+    if ticket.patron == patron and ticket.want is :replacement(kept, _) { minutes += kept }
+  }
+
+  for each in @bookings + [booking] {
+    if each.patron == patron { minutes += each.span.ends - each.span.starts }
+  }
+
+  minutes > 120
 }
 
 fn Model.owe(edit self, patron: Size, minutes: Int, minutes_warned: Int) {
@@ -307,7 +343,7 @@ fn Model.judge(edit self, sitting: Sitting, is_needed: Bool) {
 fn expect_same_as_model(day: Day) {
   var model = Model {
     day,
-    bookings: day.desks.flat_map(desk => desk.bookings),
+    bookings: day.desks.flat_map(desk => desk.bookings).filter(booking => booking.made is none),
     minutes_used: List.filled(day.patrons.size, 0),
   }
 
@@ -324,6 +360,12 @@ test "the new scheduler agrees with a plain one on rough days" {
 test "the new scheduler agrees with a plain one when kept minutes seldom fit" {
   set_time_limit(120s)
   day = booked_up_day(each(0..100), beat: each(1, 5))
+  expect_same_as_model(day)
+}
+
+test "the new scheduler agrees with a plain one when bookings are made during the day" {
+  set_time_limit(120s)
+  day = short_notice_day(each(0..150), beat: each(1, 5))
   expect_same_as_model(day)
 }
 
