@@ -4,9 +4,11 @@ import ./clock
 import ./comparison { Harms }
 import ./day { Booking, Day, Visit }
 import ./events { Event, Reason, Seat }
-import ./helpers { booked_up_day, morning, play_new, play_old, rough_day }
+import ./helpers {
+  booked_up_day, morning, play_new, play_old, rough_day, short_notice_day, with_bookings,
+}
 import ./invent
-import ./simulation { Story }
+import ./simulation { Entry, Story }
 
 type Breach =
   | minutes_taken
@@ -41,6 +43,7 @@ type Person {
 type Referee {
   day: Day,
   people: List<Person>,
+  declined: List<Booking>,  // at any time in the day
   claimed: List<Booking> = [],
   given_to_walk_ins: List<Size> = [],  // desks, this minute
   replacements: Map<Size, Int> = Map(),  // by desk, this minute: when its patron's terminal failed
@@ -57,7 +60,7 @@ fn breaches(day: Day, stories: [Story]) -> Set<Breach> {
     Person { visits: visits.filter(visit => visit.patron == patron) }
   })
 
-  var referee = Referee { day, people }
+  var referee = Referee { day, people, declined: declined_bookings(stories) }
   for now in day.hours.starts..=day.hours.ends {
     for patron, story in stories {
       for entry in story.entries {
@@ -71,6 +74,17 @@ fn breaches(day: Day, stories: [Story]) -> Set<Breach> {
   referee.breaches
 }
 
+fn declined_bookings(stories: [Story]) -> List<Booking> {
+  stories.flat_map(story => story.entries).filter_map(entry => {
+    if entry.event is :booking_declined(booking) { booking } else { none }
+  })
+}
+
+// Once it's taken, a booking is held to all of the same rules as one that was known from opening.
+fn Referee.is_taken(self, booking: Booking, now: Int) -> Bool {
+  (booking.made else 0) <= now and not @declined.has(booking)
+}
+
 fn Referee.demand(edit self, holds: Bool, breach: Breach) {
   if not holds { @breaches.add(breach) }
 }
@@ -81,7 +95,10 @@ fn Referee.see(edit self, patron: Size, event: Event, now: Int) {
     :arrived => {
       booking = person.visits.remove(0).booking
       person = Person { visits: person.visits, minutes_used: person.minutes_used, is_waiting: true }
-      if booking is some(booked) and now <= booked.span.starts + 10 and not @claimed.has(booked) {
+      if booking is some(booked)
+          and @is_taken(booked, now)
+          and now <= booked.span.starts + 10
+          and not @claimed.has(booked) {
         person.booking = booked
         @claimed.push(booked)
       }
@@ -210,6 +227,7 @@ fn Referee.end_minute(edit self, now: Int) {
     if person.seat is some(seat) {
       @demand(@suits(patron, seat.desk, now), :unsuitable_desk)
       @demand(now < seat.until <= @day.hours.ends, :overstay)
+      @demand(person.rest == 0 or not @runs_into_booking(seat, now), :booking_not_honored)
       @demand(person.minutes_used < 120, :over_daily_limit)
       @people[patron].minutes_used += 1
       if person.warned_at is not none { @people[patron].minutes_warned += 1 }
@@ -276,7 +294,9 @@ fn Referee.could_be_freed(self, desk: Size, now: Int) -> Bool {
 fn Referee.runs_into_booking(self, seat: Seat, now: Int) -> Bool {
   @day.desks[seat.desk].bookings.any(booking => {
     starts = booking.span.starts
-    now - 10 < starts < seat.until and (now < starts or not @claimed.has(booking))
+    @is_taken(booking, now)
+      and now - 10 < starts < seat.until
+      and (now < starts or not @claimed.has(booking))
   })
 }
 
@@ -291,17 +311,22 @@ fn Referee.suits(self, patron: Size, desk: Size, now: Int) -> Bool {
 
 // Whether a booking starts in the next so many minutes, or may still be being held.
 fn Referee.is_booked(self, desk: Size, now: Int, minutes: Int) -> Bool {
-  @day.desks[desk].bookings.any(booking => now - 10 < booking.span.starts < now + minutes)
+  @day.desks[desk].bookings.any(booking => {
+    @is_taken(booking, now) and now - 10 < booking.span.starts < now + minutes
+  })
 }
 
 fn Referee.next_booking(self, desk: Size, now: Int) -> Int? {
-  @day.desks[desk].bookings.map(booking => Int(booking.span.starts)).filter(at => at > now).min()
+  taken = @day.desks[desk].bookings.filter(booking => @is_taken(booking, now))
+  taken.map(booking => Int(booking.span.starts)).filter(at => at > now).min()
 }
 
 // Minutes are only set aside for a booking that its patron could still come back for.
 fn Referee.spare_minutes(self, patron: Size, now: Int) -> Int {
   ahead = @day.patrons[patron].bookings.filter(
-    booking => now < booking.span.starts + 10 and not @claimed.has(booking)
+    booking => @is_taken(booking, now)
+      and now < booking.span.starts + 10
+      and not @claimed.has(booking)
   )
   120 - @people[patron].minutes_used - ahead.sum(booking => booking.span.ends - booking.span.starts)
 }
@@ -328,6 +353,65 @@ test "the new scheduler keeps every rule when kept minutes seldom fit" {
   set_time_limit(120s)
   day = booked_up_day(each(0..100), beat: each(1, 5))
   expect_rules_kept(day)
+}
+
+test "the new scheduler keeps every rule when bookings are made during the day" {
+  set_time_limit(120s)
+  day = short_notice_day(each(0..150), beat: each(1, 5))
+  expect_rules_kept(day)
+}
+
+test "on those days, many bookings are taken and many are declined" {
+  days = List.filled_by(40, seed => short_notice_day(seed, 1))
+  made = days.sum(
+    day => day.desks.flat_map(desk => desk.bookings).count(booking => booking.made is not none)
+  )
+  var declined = 0
+  for day in days { declined += declined_bookings(play_new(day).stories).size }
+  expect declined >= 30 and made - declined >= 30
+}
+
+fn entries_where(stories: [Story], keep: fn(Entry) -> Bool) -> List<List<Entry>> {
+  stories.map(story => story.entries.filter(keep))
+}
+
+test "a booking changes nobody's day until it's made, or at all if it's declined" {
+  set_time_limit(120s)
+  day = short_notice_day(each(0..30), beat: 5)
+  stories = play_new(day).stories
+  for booking in day.desks.flat_map(desk => desk.bookings) {
+    made = booking.made else continue
+    without = with_bookings(day, other => if other == booking { none } else { other })
+    unbooked = play_new(without).stories
+    expect entries_where(stories, entry => entry.at < made)
+      == entries_where(unbooked, entry => entry.at < made)
+
+    if declined_bookings(stories).has(booking) {
+      expect entries_where(stories, entry => entry.event != :booking_declined(booking))
+        == unbooked.map(story => story.entries)
+    }
+
+    expect entries_where(play_old(day).stories, entry => entry.at < made)
+      == entries_where(play_old(without).stories, entry => entry.at < made)
+  }
+}
+
+test "a booking that's taken at opening is just like one that was known then" {
+  set_time_limit(120s)
+  known = booked_up_day(each(0..30), beat: 5)
+  day = with_bookings(known, booking => {
+    is_broken = known.desks[booking.desk].faults.any(fault => fault.starts == 0)
+    if is_broken { booking } else { Booking { ..booking, made: 0 } }
+  })
+
+  expect play_new(day).stories == play_new(known).stories
+}
+
+test "it's all the same to the old scheduler when a booking is made" {
+  set_time_limit(120s)
+  day = short_notice_day(each(0..30), beat: 1)
+  known = with_bookings(day, booking => Booking { ..booking, made: none })
+  expect play_old(day).stories == play_old(known).stories
 }
 
 test "the new scheduler keeps every rule for a walk-in who has booked most of their minutes" {
