@@ -23,7 +23,11 @@ spec fn Diary.has_slot(self, slot: Slot) -> Bool {
 // Starts with the bookings that are known from opening.
 pub fn Diary.new(day: Day) -> Diary {
   claim every desk in day.desks {
-    every booking in desk.bookings { result.holds(booking) == (booking.made is none) }
+    every booking in desk.bookings { booking.made is not none or result.holds(booking) }
+  }
+
+  claim every booking: Booking {
+    if booking.made is not none { not result.holds(booking) }
   }
 
   Diary {
@@ -40,6 +44,14 @@ fn known_at_opening(bookings: [Booking]) -> List<Booking> {
 
 // Takes a booking that's made during the day.
 pub fn Diary.add(edit self, booking: Booking) {
+  claim @holds(booking)
+  claim every other: Slot {
+    if other.booking != booking { @has_slot(other) == (old self).has_slot(other) }
+  }
+
+  claim @reserved_for(booking.patron)
+    == (old self).reserved_for(booking.patron) + booking.span.ends - booking.span.starts
+
   @slots[booking.desk].push(Slot { booking })
   @reserved[booking.patron] += booking.span.minutes()
 }

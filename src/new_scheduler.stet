@@ -6,7 +6,7 @@ import ./day { Booking, Day, DeskId, PatronId }
 import ./diary { Diary }
 import ./events { Decision, Event, Happening, Notice, Reason, Request, Scheduler, Seat }
 import ./moves { Leaver }
-import ./records { Ledger, Occupant }
+import ./records { Ledger, Occupant, Terminal }
 import ./sessions { Kept, Limit, Session }
 import ./terms
 import ./waiting { Entitlement, Opening, Waiter, WaitingList }
@@ -87,6 +87,7 @@ pub NewScheduler is Scheduler {
       NewScheduler.review,
       NewScheduler.free_desk,
     ]
+    claim never uses Diary.add except [NewScheduler.consider_booking]
     claim never uses Diary.settle except [
       NewScheduler.fill,
       NewScheduler.displace_booking,
@@ -140,6 +141,10 @@ fn NewScheduler.note(edit self, happening: Happening, now: Minute) {
         and NewScheduler.displace(_, desk, occupant, now) called)
   }
 
+  claim if succeeds and happening is :books(booking) {
+    NewScheduler.consider_booking(_, booking) called
+  }
+
   match happening {
     :arrives(request) => @admit(request)
     :finishes(desk) => _ = @ledger.sign_out(desk, now)
@@ -154,6 +159,24 @@ fn NewScheduler.note(edit self, happening: Happening, now: Minute) {
 }
 
 fn NewScheduler.consider_booking(edit self, booking: Booking) {
+  // One that's taken is in the diary, without a word. One that's declined holds nothing.
+  claim last NewScheduler.can_honor(_, booking) returned is_taken
+    and if is_taken {
+      @diary.holds(booking) and @decisions == old @decisions
+    } else {
+      @diary == old @diary
+        and @waiting == old @waiting
+        and @has_told(old self, booking.patron, :booking_declined(booking))
+    }
+
+  // No booking is taken for a minute that another patron has been granted, or that's in a part.
+  claim before Diary.add(_, added) {
+    last Ledger.terminal(_, added.desk) returned terminal
+      and if terminal is :in_use(occupant) and added.span.starts < occupant.ends {
+        occupant.patron == added.patron and (old @desks)[added.desk].rest == 0
+      }
+  }
+
   patron = booking.patron
   if not @can_honor(booking) {
     @tell(patron, :booking_declined(booking))
@@ -167,7 +190,18 @@ fn NewScheduler.consider_booking(edit self, booking: Booking) {
 }
 
 fn NewScheduler.can_honor(self, booking: Booking) -> Bool {
+  // It's only declined for its desk or for the daily minutes, which have to cover all of it.
+  claim last Ledger.minutes_left(_, booking.patron) returned left
+    and last NewScheduler.kept_by(_, booking.patron) returned kept
+    and last Ledger.terminal(_, booking.desk) returned terminal
+    and result
+      == (terminal is not :out_of_order
+        and not @stands_in_way(terminal, booking)
+        and booking.span.ends - booking.span.starts + kept + @diary.reserved_for(booking.patron)
+          <= left)
+
   Booking { patron, desk, span, .. } = booking
+  is_covered = span.minutes() <= @allowance(patron) - @kept_by(patron)
   is_desk_available = match @ledger.terminal(desk) {
     :free => true
     :out_of_order => false
@@ -176,7 +210,14 @@ fn NewScheduler.can_honor(self, booking: Booking) -> Bool {
       occupant.ends <= span.starts or (occupant.patron == patron and @desks[desk].rest == 0)
   }
 
-  is_desk_available and span.minutes() <= @allowance(patron) - @kept_by(patron)
+  is_covered and is_desk_available
+}
+
+// Whether the booking would begin during another patron's session, or during anyone's part.
+spec fn NewScheduler.stands_in_way(self, terminal: Terminal, booking: Booking) -> Bool {
+  terminal is :in_use(occupant)
+    and booking.span.starts < occupant.ends
+    and (occupant.patron != booking.patron or @desks.get(booking.desk)?.rest != 0)
 }
 
 // Returns the minutes that a patron keeps, and that the records won't charge until they're granted.
