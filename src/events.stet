@@ -32,7 +32,7 @@ pub type Event =
   | keeps(minutes: Minute)
   | sent_to_back
   | turned_away
-  | booking_declined(Booking)
+  | booking_declined(starts: Minute)
   | booking_lapsed
   // These just happen.
   | arrived

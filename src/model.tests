@@ -99,7 +99,7 @@ fn Model.hear(edit self, happening: Happening) {
     :books(booking) => if @is_broken(booking.desk)
         or @is_in_the_way(booking)
         or @is_too_long(booking) {
-      @say(booking.patron, :booking_declined(booking))
+      @say(booking.patron, :booking_declined(booking.span.starts))
     } else {
       @bookings.push(booking)
     }

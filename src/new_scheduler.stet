@@ -166,7 +166,7 @@ fn NewScheduler.consider_booking(edit self, booking: Booking) {
     } else {
       @diary == old @diary
         and @waiting == old @waiting
-        and @has_told(old self, booking.patron, :booking_declined(booking))
+        and @has_told(old self, booking.patron, :booking_declined(booking.span.starts))
     }
 
   // No booking is taken for a minute that another patron has been granted, or that's in a part.
@@ -179,7 +179,7 @@ fn NewScheduler.consider_booking(edit self, booking: Booking) {
 
   patron = booking.patron
   if not @can_honor(booking) {
-    @tell(patron, :booking_declined(booking))
+    @tell(patron, :booking_declined(booking.span.starts))
     return
   }
 

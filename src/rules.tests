@@ -60,7 +60,7 @@ fn breaches(day: Day, stories: [Story]) -> Set<Breach> {
     Person { visits: visits.filter(visit => visit.patron == patron) }
   })
 
-  var referee = Referee { day, people, declined: declined_bookings(stories) }
+  var referee = Referee { day, people, declined: declined_bookings(day, stories) }
   for now in day.hours.starts..=day.hours.ends {
     for patron, story in stories {
       for entry in story.entries {
@@ -74,9 +74,12 @@ fn breaches(day: Day, stories: [Story]) -> Set<Breach> {
   referee.breaches
 }
 
-fn declined_bookings(stories: [Story]) -> List<Booking> {
-  stories.flat_map(story => story.entries).filter_map(entry => {
-    if entry.event is :booking_declined(booking) { booking } else { none }
+fn declined_bookings(day: Day, stories: [Story]) -> List<Booking> {
+  day.desks.flat_map(desk => desk.bookings).filter(booking => {
+    booking.made is some(at) and stories[booking.patron].entries.has(Entry {
+      at,
+      event: :booking_declined(booking.span.starts),
+    })
   })
 }
 
@@ -367,7 +370,10 @@ test "on those days, many bookings are taken and many are declined" {
     day => day.desks.flat_map(desk => desk.bookings).count(booking => booking.made is not none)
   )
   var declined = 0
-  for day in days { declined += declined_bookings(play_new(day).stories).size }
+  for day in days {
+    declined += declined_bookings(day, play_new(day).stories).size
+  }
+
   expect declined >= 30 and made - declined >= 30
 }
 
@@ -386,9 +392,12 @@ test "a booking changes nobody's day until it's made, or at all if it's declined
     expect entries_where(stories, entry => entry.at < made)
       == entries_where(unbooked, entry => entry.at < made)
 
-    if declined_bookings(stories).has(booking) {
-      expect entries_where(stories, entry => entry.event != :booking_declined(booking))
-        == unbooked.map(story => story.entries)
+    if declined_bookings(day, stories).has(booking) {
+      var others = copy stories
+      others[booking.patron].entries.retain(
+        entry => entry.event != :booking_declined(booking.span.starts)
+      )
+      expect others == unbooked
     }
 
     expect entries_where(play_old(day).stories, entry => entry.at < made)

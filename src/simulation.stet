@@ -1,7 +1,7 @@
 // Plays a day through a scheduler, a minute at a time. This module acts for the patrons and the
 // terminals, in the same way whichever scheduler it's given.
 import ./clock { Minute }
-import ./day { Booking, Day, DeskId, PatronId, Visit }
+import ./day { Day, DeskId, PatronId, Visit }
 import ./events { Decision, Event, Happening, Request, Scheduler }
 
 pub data Entry { at: Minute, event: Event }
@@ -20,7 +20,7 @@ type Place = waiting(since: Minute) | at_desk(DeskId)
 type Stay {
   patience: Int,
   work_left: Int,
-  booking: Booking?,  // the one that they came for
+  booked_from: Minute?,  // the start of the booking that they came for
   place: Place,
   is_told_to_wait: Bool = false,
 }
@@ -31,7 +31,7 @@ type Library {
   occupants: List<PatronId?>,  // by desk
   // A visit that's due while its patron is still here from an earlier one begins once they've left.
   due: List<Visit> = [],
-  declined: Set<Booking> = Set(),
+  declined: Set<(PatronId, Minute)> = Set(),  // bookings, by their patrons and their starts
 }
 
 // Returns each patron's story.
@@ -140,10 +140,11 @@ fn Library.arrive(edit self, day: Day, now: Minute) -> List<Happening> {
       continue
     }
 
-    is_declined = visit.booking is some(booked) and @declined.has(booked)
+    is_declined = visit.booking is some(booked) and @declined.has((patron, booked.span.starts))
     booking = if is_declined { none } else { visit.booking }
-    since = if booking is some(booked) { max(now, booked.span.starts) } else { now }
-    @stays[patron] = Stay { patience, work_left: needs, booking, place: :waiting(since) }
+    booked_from = booking?.span.starts
+    since = max(now, booked_from else now)
+    @stays[patron] = Stay { patience, work_left: needs, booked_from, place: :waiting(since) }
     @record(patron, now, :arrived)
     needs_accessible = day.patrons[patron].needs_accessible
     happenings.push(:arrives(Request { patron, needs_accessible, booking }))
@@ -169,11 +170,11 @@ fn Library.obey(edit self, decision: Decision, now: Minute) {
     }
     :leaves_for_booking => @wait_again(patron, now)
     :turned_away => @leave(patron)
-    :booking_declined(booking) => {
-      @declined.add(booking)
+    :booking_declined(starts) => {
+      @declined.add((patron, starts))
 
       // They may have come for it in this same minute, and now have no start to wait for.
-      if edit @stays[patron] is some(stay) and stay.booking == booking {
+      if edit @stays[patron] is some(stay) and stay.booked_from == starts {
         stay.place = :waiting(now)
       }
     }
