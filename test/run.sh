@@ -65,6 +65,18 @@ expect_line out '^  Granted minutes taken away +[1-9][0-9]* +0$'
 expect_line out '^  Sign-outs without the full warning +[1-9][0-9]* +0$'
 expect_line out '^  Moves to another desk +0 +[1-9][0-9]*$'
 
+# And in one whose bookings are all made a quarter of an hour ahead.
+"$PROGRAM" --desks 2000 --patrons 15000 --print-day | awk '
+  $1 == "booking" {
+    made = substr($4, 1, 2) * 60 + substr($4, 4, 2) - 15
+    $0 = sprintf("%s made %02d:%02d", $0, made / 60, made % 60)
+  }
+  { print }' > short_notice
+expect_exit 0 "$PROGRAM" short_notice
+expect_line out ' booking declined$'
+expect_line out '^  Granted minutes taken away +[1-9][0-9]* +0$'
+expect_line out '^  Sign-outs without the full warning +[1-9][0-9]* +0$'
+
 # A report that can't be written isn't passed off as complete.
 if [ -w /dev/full ]; then
   expect_exit 3 sh -c '"$0" day > /dev/full' "$PROGRAM"
