@@ -2,9 +2,9 @@
 
 ## Open questions
 - **Should a booking be declined if another patron has already been granted some of its minutes?**
-  Ben has desk 1 until 10:20, and at 09:55 Cy books it from 10:00. The ticket that added `made` would
-  take the booking, but then either Ben loses granted minutes (rule 1) or Cy's booking isn't honored
-  (rule 13). So it's declined, even if Ben could have been moved, or would have finished by then.
+  Ben has desk 1 until 10:20, and at 09:55 Cy books it from 10:00. The ticket that added `made`
+  would take the booking, but then either Ben loses granted minutes (rule 1) or Cy's booking isn't
+  honored (rule 13). So it's declined, even if Ben could be moved, or would have finished by then.
 - **What if those granted minutes are the patron's own?** Nothing is taken away for another patron,
   so the booking is taken, as the ticket says, and their session runs on to its end. Like any other,
   the booking lapses if they're still on that earlier visit after the hold. The exception is a part
@@ -126,7 +126,7 @@ Patrons, under both schedulers:
   the scheduler sent them away), or never if the library has closed by then.
 - Within a minute, patrons leave, then terminals are repaired or fail, then bookings are made, then
   patrons arrive, and then the scheduler decides. Of its decisions, a patron hears of a declined
-  booking first, and then of a lapsed one. Their own arrival or failed terminal is shown before those.
+  booking first, and then of a lapsed one. Their own arrival or failure is shown before those.
 
 The report:
 - Patrons are listed in the order in which their days part. If several part in the first such minute,

@@ -36,6 +36,7 @@ keep sessions, daily minutes and broken terminals in the older C module, legacy/
 | Someone is waiting | No session is extended, and an extension is called in at 2 minutes' notice | One session for each waiting patron is warned, and runs to its end |
 | They stop waiting | The warning stands | The session is extended |
 | A booking | Whoever is at the desk is signed out on the spot | Sessions stop short of it, and the desk is held for 10 minutes |
+| A booking that's made during the day | Like any other | Taken or declined in the minute that it's made |
 | Accessible desks | Given out like any other, and a patron who's waiting for one holds up the list | Given out last, and first to those who need them |
 | A terminal fails | Back of the list | Keeps the unused minutes, and goes first. They come in parts if a booking is in the way |
 | A desk stands empty | Nobody is moved | A patron is moved to it, to free an accessible desk or in place of a sign-out |
@@ -69,6 +70,7 @@ A day begins with its hours, and a name has to be declared before it's used. Nam
     patron Ada accessible                            # needs an accessible desk
     patron Ben
     booking Ben 1 10:00-10:45                        # with no visit, this would be a no-show
+    booking Ada 2 11:00-11:30 made 09:45             # without `made`, it's known from opening
     fault 2 09:20-09:40                              # desk 2 is out of order
     visit Ada 09:05 needs 50 waits 30                # minutes of work, and of patience
     visit Ben 10:03 needs 40 waits 10 booked 10:00
@@ -76,6 +78,22 @@ A day begins with its hours, and a name has to be declared before it's used. Nam
 A patron makes one visit at a time, so one that's due while they're still here begins once they've
 left. Being here from an earlier visit doesn't count as coming for a booking, which can lapse in the
 meantime.
+
+## Bookings made during the day
+A booking's `made` has to be within the hours and no later than its start, and a visit that says
+`booked` for it can't arrive before then. The new scheduler knows nothing of it until that minute,
+and hears of it after the minute's departures, repairs and failures, and before its arrivals. It
+declines the booking if:
+
+- the desk is out of order then,
+- the patron's daily minutes can't cover all of it on top of those that are used, granted, kept or
+  set aside, or
+- another patron has already been granted that desk past the booking's start, since granted minutes
+  are never taken away. The patron's own session only counts if it's a part of their kept minutes.
+
+Their day then shows "booking declined". The booking holds nothing and never lapses, and a visit for
+it is a walk-in's. A booking that's taken shows nothing, and is like any other from then on. The old
+scheduler only looks at a booking once it starts, so `made` makes no difference to it.
 
 ## What's proved
 The proofs are about the new scheduler and the report. They take the library's numbers from
@@ -114,9 +132,14 @@ These hold for each decision, given the facts that are put to it:
   which is proved after a failure or a part, and only tested for a booked desk that's out of order.
 - **Which desk.** Empty desks, and sessions that could make way, are sorted as NOTES.md says, apart
   from the last tie-break. None that's in the records is left out.
-- **Bookings.** No two overlap at a desk or for a patron, and all of them reach the diary. One only
-  leaves it when its patron is seated or moved, or hasn't come by the end of the hold. No
-  extension, walk-in's session, replacement or part runs into one that's in the diary.
+- **Bookings.** No two overlap at a desk or for a patron, and at opening the diary has just those
+  with no `made`. One only leaves it when its patron is seated or moved, or hasn't come by the end
+  of the hold. No extension, walk-in's session, replacement or part is granted that runs into one
+  that's in the diary.
+- **Bookings made during the day.** One that the scheduler hears of is declined just for the three
+  reasons above, given the count of the patron's kept minutes. Then the patron is told, and the
+  diary and the waiting list don't change. Otherwise it joins the diary, and nobody is told
+  anything. None is taken for a minute that another patron has been granted at that desk.
 - **The report.** A section is made for every patron whose day differs. They're sorted by the minute
   in which their days part, and all who part in the earliest are put in the first decision. That
   minute is the first difference, given stories that are in order of time.
@@ -127,10 +150,13 @@ These hold for each decision, given the facts that are put to it:
   ending each part when it's over, judging whether a desk is needed, turning patrons away, the
   reason that's given for a warning, the count of minutes that are set aside for bookings, and that
   a used booking stops holding its desk. So it's tests that show the rules to hold over a whole day.
-  An independent referee holds hundreds of days to rules 1 to 5 and 7 to 12 in NOTES.md, and on
+  An independent referee holds hundreds of days to rules 1 to 5 and 7 to 13 in NOTES.md, and on
   hundreds every decision is compared with a slow, plain scheduler's.
 - That a spare desk is of no use to anyone who's waiting, that every accessible desk is tried and a
   freed one goes to someone who needs it, and that a spare desk stays on offer until it's taken.
+- That a booking is heard of at the right point of the right minute, and changes nobody's day before
+  then (rule 14). So are the count of a patron's kept minutes, what a waiting walk-in has left to
+  spend once they've booked, and how a visit for a declined booking goes.
 - All of the C, including the old scheduler and the records of sessions and daily minutes.
 - The patrons' behavior, and reading, saving and inventing days.
 - The report's text, the counts of harm, and the summary and its totals.
