@@ -97,20 +97,25 @@ scheduler only looks at a booking once it starts, so `made` makes no difference 
 
 ## What's proved
 The proofs are about the new scheduler and the report. They take the library's numbers from
-src/terms.stet, and they don't rule out a panic.
+src/terms.stet, and they don't rule out a panic. Below, a *review* is the check that extends, warns
+or ends a session, and a *part* is as many of a patron's kept minutes as fit before a desk's next
+booking.
 
 This holds for every decision of every minute, whatever the C records answer:
 - A patron who needs an accessible desk is never given any other, even after a failure or a move.
 
-These hold for each decision, given the facts that are put to it:
+The rest are proved for one decision at a time, if it's given the right facts. That they hold over a
+whole day is only tested.
 - **Granted minutes.** Reviewing a session never shortens it or ends it early. Otherwise a session
   only ends when its own patron finishes, its own terminal fails, or it's a part whose time is up.
   One that's moved to free an accessible desk goes on, with the same end and the same warning.
 - **Warnings.** A review signs nobody out without the full warning, and a warning only counts if
-  the patron was told. Nobody leaves a desk at the end of a part without a whole warning there. A
-  session that's reviewed every minute ends on time.
-- **Staying.** A session in its last minutes is extended unless its desk is needed, or a booking,
-  the daily minutes or closing leave no room. The records and the patron are given the same times.
+  the patron was told. Any warning that they had before a failure or the end of a part counts too,
+  so the warning at a replacement can be as short as a minute. Nobody leaves a desk at the end of a
+  part without a whole warning there. A session that's reviewed every minute ends on time.
+- **Staying.** A session in its last five minutes is extended unless its desk is needed, or it would
+  reach a booking, the daily limit or closing within five minutes from now. The records and the
+  patron are given the same times.
 - **Failures.** A patron whose terminal fails keeps exactly the unused minutes, and one whose booked
   desk is out of order keeps exactly the rest of the booking. The replacement is exactly that long
   unless the library closes first, or it's a part.
@@ -120,26 +125,27 @@ These hold for each decision, given the facts that are put to it:
   everything, or else the first that gives a part.
 - **Moves.** A move is always to a desk that was found to be spare, and never runs into its next
   booking. An accessible desk that's tried is freed just when it would suit someone who's waiting
-  and needs it, its occupant can be moved, and a spare ordinary desk has room. A patron with five
-  minutes to spend is never signed out for a booking or for someone waiting if they can use one of
-  the spare desks on offer. They get the first, for the minutes given above. Several such patrons
-  are sorted as NOTES.md says.
+  and needs it, its occupant can be moved, and a spare ordinary desk has room. If the reason for a
+  sign-out would be "the desk is booked" or "someone is waiting", a patron with five minutes to
+  spend moves instead, to the first spare desk on offer that they can use. The minutes that they
+  get, and who chooses first, are as "Moves" says above.
 - **Whose turn it is.** Patrons join the list at the back, and keep their order when others leave.
   A desk that's offered goes to someone if it suits anyone: first the earliest who needs a
   replacement, then the earliest who needs an accessible desk, and then the earliest of the rest.
   No walk-in gets a desk while someone waits with kept minutes, unless that patron needs an
-  accessible desk and it isn't one. That takes the kept minutes to cover what's left of the warning,
-  which is proved after a failure or a part, and only tested for a booked desk that's out of order.
+  accessible desk and it isn't one. That last rule is only tested for minutes that are kept because
+  a booked desk was out of order.
 - **Which desk.** Empty desks, and sessions that could make way, are sorted as NOTES.md says, apart
   from the last tie-break. None that's in the records is left out.
-- **Bookings.** No two overlap at a desk or for a patron, and at opening the diary has just those
-  with no `made`. One only leaves it when its patron is seated or moved, or hasn't come by the end
-  of the hold. No extension, walk-in's session, replacement or part is granted that runs into one
-  that's in the diary.
+- **Bookings.** No two overlap at a desk or for a patron. At opening, the scheduler's diary has just
+  those with no `made`. One only leaves the diary when its patron is seated for it, finds the desk
+  out of order and keeps the rest, or hasn't come by the end of the hold. No extension, walk-in's
+  session, replacement or part runs into a booking that's in the diary. At an accessible desk that
+  a move has just freed, that's only tested.
 - **Bookings made during the day.** One that the scheduler hears of is declined just for the three
-  reasons above, given the count of the patron's kept minutes. Then the patron is told, and the
-  diary and the waiting list don't change. Otherwise it joins the diary, and nobody is told
-  anything. None is taken for a minute that another patron has been granted at that desk.
+  reasons above. Then the patron is told, and the diary and the waiting list don't change.
+  Otherwise it joins the diary, and nobody is told anything. None is taken for a minute that another
+  patron has been granted at that desk.
 - **The report.** A section is made for every patron whose day differs. They're sorted by the minute
   in which their days part, and all who part in the earliest are put in the first decision. That
   minute is the first difference, given stories that are in order of time.
@@ -147,16 +153,20 @@ These hold for each decision, given the facts that are put to it:
 ## What's only tested
 - How those decisions are put together into a minute and a day: the order of the steps, going
   through the sorted lists in order, giving those who keep minutes the first choice of empty desks,
-  ending each part when it's over, judging whether a desk is needed, turning patrons away, the
-  reason that's given for a warning, the count of minutes that are set aside for bookings, and that
-  a used booking stops holding its desk. So it's tests that show the rules to hold over a whole day.
-  An independent referee holds hundreds of days to rules 1 to 5 and 7 to 13 in NOTES.md, and on
+  ending each part when it's over, judging whether a desk is needed, and turning patrons away. An
+  independent referee holds hundreds of days to rules 1 to 5 and 7 to 13 in NOTES.md, and on
   hundreds every decision is compared with a slow, plain scheduler's.
+- The reason that's given for a warning or a sign-out, which decides who may move instead. A patron
+  who makes way for someone waiting, with exactly five daily minutes left, is told "daily limit",
+  and so isn't moved.
+- That a patron who comes for a booking gets the desk on time, and that a used booking stops holding
+  it.
+- The counts of a patron's kept and set-aside minutes, which can decide whether a booking is taken.
 - That a spare desk is of no use to anyone who's waiting, that every accessible desk is tried and a
   freed one goes to someone who needs it, and that a spare desk stays on offer until it's taken.
 - That a booking is heard of at the right point of the right minute, and changes nobody's day before
-  then (rule 14). So are the count of a patron's kept minutes, what a waiting walk-in has left to
-  spend once they've booked, and how a visit for a declined booking goes.
+  then (rule 14). So are what a waiting walk-in has left to spend once they've booked, and how a
+  visit for a declined booking goes.
 - All of the C, including the old scheduler and the records of sessions and daily minutes.
 - The patrons' behavior, and reading, saving and inventing days.
 - The report's text, the counts of harm, and the summary and its totals.
