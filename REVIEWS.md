@@ -90,3 +90,99 @@ Should an earlier warning count when closing cuts the kept minutes short?
 ### Also noticed
 A `#` starts a comment even in the middle of a word, and README.md doesn't say so. The line
 `desk Lab#1 accessible` is read, without complaint, as an ordinary desk named Lab.
+
+## 2027-01-07, of 6ec7eef
+**No bug found.** Four more cases are for the owner to decide. The program is the same as in the
+review above, so I looked where that one didn't.
+
+### What I tried
+- The report's figures and text, on 100,000 generated days. A separate checker worked out every
+  total, list of names, patron's section and its title, and who's in the first decision, from the
+  stories that a scratch build printed. All agreed. On 1,000 of the days I also ran the real build,
+  before and after `--print-day`, and got the same report.
+- Rules 3, 4 and 7 to 13 on those days, minute by minute, and that no desk stands empty while it
+  suits someone who's waiting. None was broken. The checker skipped 54 days, on which it couldn't
+  tell which of one patron's bookings had been declined.
+- On 25,000 of the days, declaring the patrons, bookings and faults in another order, which changed
+  nobody's day, and shifting the whole day's times, which changed only the times in the report.
+- A saved day cut short in 275 places. Names with joiners, accents or format signs, and names such
+  as `accessible` and `nobody`. Each was read as it stood or refused, but see "Also noticed".
+- The program run through a link, with no environment, with closed streams, and eight times at once.
+  With main.foreign missing, or the C's processes killed during a day, it fails and prints no report.
+- 100,000 desks (12 s), and 200,000 patrons at 40 desks (20 s).
+
+### For the owner to decide
+The numbers go on from the review above. The most harmful is first.
+
+**6. If I need an accessible desk, I can be sent home though a move would free one for me.**
+
+    hours 09:00-12:00
+    desk 1 accessible
+    desk 2 accessible
+    desk 3
+    patron Ada accessible
+    patron Ben
+    patron Cy
+    patron Dev
+    booking Cy 2 09:30-10:00
+    visit Dev 09:00 needs 10 waits 5
+    visit Ben 09:01 needs 90 waits 5
+    visit Ada 09:02 needs 60 waits 30
+    visit Cy 09:30 needs 30 waits 5 booked 09:30
+
+Ada is signed out for Cy's booking at 09:30, after 28 of her 60 minutes. Ben, who has no need of it,
+stays at accessible desk 1, and desk 3 is empty from 09:10 on. Under the old scheduler she finishes.
+Rule 12 only covers someone who's waiting, and rule 11 only a spare desk that she can use. Should an
+accessible desk also be freed for a patron who's about to be signed out?
+
+**7. A terminal that fails just as my time ends costs me my move.**
+
+    hours 09:00-12:00
+    desk 1
+    desk 2
+    patron Ada
+    patron Ben
+    booking Ben 1 09:30-10:00
+    fault 1 09:30-09:45
+    visit Ada 09:00 needs 60 waits 30
+
+Ada is warned of the booking, and at 09:30 is "signed out: no minutes were left", with 90 daily
+minutes to spend and desk 2 empty all day. With no fault, or with one from 09:29, she goes to desk 2
+and finishes, as she does under the old scheduler. The ticket on moves left other sign-outs as they
+were, but neither README.md nor NOTES.md mentions this one. Should she be moved, as in rule 11?
+
+**8. My booked desk can go to someone else if it's out of order for the booking's first minute.**
+
+    hours 09:00-12:00
+    desk 1
+    patron Ada
+    patron Ben
+    booking Ben 1 10:00-11:00
+    fault 1 09:45-10:01
+    visit Ada 09:25 needs 90 waits 30
+    visit Ben 10:00 needs 60 waits 10 booked 10:00
+
+Ben comes on time, and "keeps 60 minutes and goes first". At 10:01 the desk goes to Ada, a walk-in
+who kept 10 minutes when it failed. Ben gives up at 10:10, and she has it for the rest of his hour.
+If it's repaired at 10:00, he gets it. NOTES.md serves such patrons in the order of their failures,
+but rule 1 reads against this. Should a desk that's repaired during a booking go to its patron first?
+
+**9. A visit that never begins is missing from the report.**
+
+    hours 09:00-10:00
+    desk 1
+    patron Ada
+    patron Ben
+    visit Ada 09:00 needs 60 waits 5
+    visit Ben 09:31 needs 5 waits 2
+    visit Ada 09:50 needs 5 waits 5
+
+The report begins with "3 visits", and its four rows of visits add up to 3 under the old scheduler
+and 2 under the new, where Ada's first visit lasts until closing. NOTES.md says that the second then
+never begins, but nothing in the report does, so the two columns count different visits. It doesn't
+happen with seeds 1 to 300. Should such visits have a row?
+
+### Also noticed
+A no-break space, as in text pasted from a web page, is read as part of a name. With one before
+`accessible`, the line `desk 1 accessible` declares an ordinary desk, and there's no complaint unless
+a later line names desk 1.
