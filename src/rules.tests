@@ -13,6 +13,7 @@ import ./simulation { Entry, Story }
 type Breach =
   | minutes_taken
   | booking_not_honored
+  | booked_desk_given_away
   | short_warning
   | wrong_minutes_kept
   | replacement_passed_over
@@ -30,8 +31,9 @@ type Person {
   visits: List<Visit>,  // those to come, in order
   seat: Seat? = none,
   is_waiting: Bool = false,
-  booking: Booking? = none,  // one that they've come for in time, and are still owed
-  booked_until: Int = 0,     // if they were seated for a booking
+  booking: Booking? = none,       // one that they've come for in time, and are still owed
+  booked_until: Int = 0,          // if they were seated for a booking
+  minutes_from: Booking? = none,  // the last one whose minutes they were given on this visit
   kept: Int? = none,
   rest: Int = 0,           // the kept minutes that their session leaves out, if it's a part
   failed_at: Int = 0,      // when they last lost a terminal, or found their booked one out of order
@@ -45,6 +47,7 @@ type Referee {
   people: List<Person>,
   declined: List<Booking>,  // at any time in the day
   claimed: List<Booking> = [],
+  given_out: List<Size> = [],  // desks that anyone sat down at, this minute
   given_to_walk_ins: List<Size> = [],  // desks, this minute
   replacements: Map<Size, Int> = Map(),  // by desk, this minute: when its patron's terminal failed
   given_up_for_others: List<Size> = [],  // desks, this minute
@@ -52,6 +55,12 @@ type Referee {
   moved_to: List<Size> = [],  // desks, this minute
   made_way: List<Size> = [],  // patrons who were signed out for someone else, this minute
   breaches: Set<Breach> = Set(),
+}
+
+// Returns the desk of the booking whose minutes they have, for as long as that booking runs.
+fn Person.own_desk(self, now: Int) -> Size? {
+  booking = try @minutes_from
+  if now < booking.span.ends { booking.desk } else { none }
 }
 
 fn breaches(day: Day, stories: [Story]) -> Set<Breach> {
@@ -107,8 +116,10 @@ fn Referee.see(edit self, patron: Size, event: Event, now: Int) {
       }
     }
     :seated(seat) => {
+      @given_out.push(seat.desk)
       person.booked_until = person.booking?.span.ends else 0
       if person.booking is some(booked) {
+        person.minutes_from = booked
         is_as_booked = seat.desk == booked.desk and seat.until == booked.span.ends
         @demand(is_as_booked, :booking_not_honored)
       } else if person.kept is some(kept) {
@@ -118,7 +129,7 @@ fn Referee.see(edit self, patron: Size, event: Event, now: Int) {
           @demand(is_part and @next_booking(seat.desk, now) == seat.until, :wrong_minutes_kept)
         }
 
-        @replacements[seat.desk] = person.failed_at
+        if person.own_desk(now) != seat.desk { @replacements[seat.desk] = person.failed_at }
       } else {
         @given_to_walk_ins.push(seat.desk)
       }
@@ -158,6 +169,7 @@ fn Referee.see(edit self, patron: Size, event: Event, now: Int) {
       if person.booking.take() is some(booked) {
         @demand(@is_broken(booked.desk, now), :booking_not_honored)
         person.kept = booked.span.ends - now
+        person.minutes_from = booked
         person.failed_at = now
       }
 
@@ -227,6 +239,12 @@ fn Referee.end_minute(edit self, now: Int) {
   @demand(not @made_way.any(patron => @could_stay(patron, now)), :signed_out_beside_spare_desk)
 
   for patron, person in copy @people {
+    if person.is_waiting
+        and person.own_desk(now) is some(desk)
+        and @could_resume(patron, desk, now) {
+      @demand(not @given_out.has(desk) and not @moved_to.has(desk), :booked_desk_given_away)
+    }
+
     if person.seat is some(seat) {
       @demand(@suits(patron, seat.desk, now), :unsuitable_desk)
       @demand(now < seat.until <= @day.hours.ends, :overstay)
@@ -254,6 +272,7 @@ fn Referee.end_minute(edit self, now: Int) {
     }
   }
 
+  @given_out.clear()
   @given_to_walk_ins.clear()
   @replacements.clear()
   @given_up_for_others.clear()
@@ -280,6 +299,20 @@ fn Referee.could_stay(self, patron: Size, now: Int) -> Bool {
   @spare_minutes(patron, now) >= 5
     and now + 5 <= @day.hours.ends
     and @spare_desks(now).any(desk => @suits(patron, desk, now))
+}
+
+// Whether a patron who keeps minutes could have all of them at this desk, or a part.
+fn Referee.could_resume(self, patron: Size, desk: Size, now: Int) -> Bool {
+  until = @needs_until(patron, now) else return false
+  @suits(patron, desk, now) and not @runs_into_booking(Seat { desk, until }, now)
+}
+
+// Returns how long a desk has to be free if a patron who keeps minutes is to sit down then. It's
+// none if closing is too near for the rest of their warning.
+fn Referee.needs_until(self, patron: Size, at: Int) -> Int? {
+  person = @people[patron]
+  until = min(at + min(try person.kept, 15), @day.hours.ends)
+  if until - at >= max(5 - person.minutes_warned, 1) { until } else { none }
 }
 
 // Whether this desk's occupant could just as well be at an ordinary one that stands empty.
