@@ -34,6 +34,8 @@ wants to be rid of, so that there's something to compare.
 12. If I need an accessible desk, I'm never left waiting while a move could free one for me.
 13. Once my booking is taken, it's honored just like one that was known from opening.
 14. Until it's made, a booking changes nobody's day.
+15. While my booking runs and I'm waiting with its minutes, nobody else is given its desk if that
+    would suit me.
 
 ## Other rules
 The new scheduler:
@@ -49,7 +51,8 @@ The new scheduler:
 - Nobody is steered to one desk so that a later patron fits another. One who kept 10 minutes can take
   the only desk that would fit all of another's 28.
 - A patron whose terminal failed goes ahead even of someone who needs that accessible desk. Several
-  such patrons go in the order in which their terminals failed.
+  such patrons go in the order in which their terminals failed, apart from rule 15.
+- Minutes stay a booking's through extensions, replacements and moves, until their patron leaves.
 - A warning pauses with its session. If a terminal fails with 2 minutes left, the patron gets exactly
   2, is warned again on sitting down, and has had 5 warned minutes at a working terminal in all.
 - If kept minutes no longer fit before closing, the replacement runs until closing, so long as that
@@ -66,9 +69,10 @@ Kept minutes in parts, under the new scheduler:
 - A desk whose next booking comes too soon for all of them suits the patron for a part, if that
   booking is at least 15 minutes off. The part runs until the booking starts, and has the usual
   warning. A desk that would give a part counts as needed.
-- Before anyone else gets an empty desk, those who keep minutes are served in order. Each gets the
-  first empty desk, in the usual order, that fits all of their minutes (closing may cut them short),
-  or else the first that suits them for a part. A desk that someone is signed out of in that minute
+- Empty desks first go back to their own patrons under rule 15, even for a part when another desk
+  would fit everything. Then the others who keep minutes are served in order. Each gets the first
+  empty desk, in the usual order, that fits all of their minutes (closing may cut them short), or
+  else the first that suits them for a part. A desk that someone is signed out of in that minute
   isn't among them. It's offered afterward, by itself.
 - When a part ends, the patron "leaves the desk for a booking", and keeps exactly the rest. That
   isn't a sign-out. All then goes on as if their terminal had just failed, and the rest may come in

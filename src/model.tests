@@ -25,6 +25,7 @@ type Model {
   day: Day,
   bookings: List<Booking>,  // those that it knows of, and that haven't been used or lapsed
   minutes_used: List<Int>,  // by patron
+  used_bookings: List<Booking> = [],  // by patrons who haven't arrived again since
   now: Int = 0,
   line: List<Ticket> = [],
   sittings: List<Sitting> = [],
@@ -43,6 +44,14 @@ Model is Scheduler {
       if ticket.want is :any_desk and @spare_minutes(ticket.patron) < 5 {
         @line.retain(other => other != ticket)
         @say(ticket.patron, :turned_away)
+      }
+    }
+
+    for desk in 0..@day.desks.size {
+      if @line.any(
+        ticket => @is_own_desk(ticket, desk, now) and @sitting_for(ticket, desk, now) is not none
+      ) {
+        @seat_next(desk)
       }
     }
 
@@ -80,10 +89,13 @@ fn Model.say(edit self, patron: Size, event: Event) { @decisions.push(Decision {
 
 fn Model.hear(edit self, happening: Happening) {
   match happening {
-    :arrives(request) => if request.booking is some(booking) and @bookings.has(booking) {
-      @line.push(Ticket { patron: request.patron, want: :booked(booking) })
-    } else {
-      @line.push(Ticket { patron: request.patron, want: :any_desk })
+    :arrives(request) => {
+      @used_bookings.retain(booking => booking.patron != request.patron)
+      if request.booking is some(booking) and @bookings.has(booking) {
+        @line.push(Ticket { patron: request.patron, want: :booked(booking) })
+      } else {
+        @line.push(Ticket { patron: request.patron, want: :any_desk })
+      }
     }
     :finishes(desk) => @sittings.retain(sitting => sitting.desk != desk)
     :gives_up(patron) => @line.retain(ticket => ticket.patron != patron)
@@ -158,11 +170,23 @@ fn Model.check_bookings(edit self) {
     if ticket.want is :booked(booking)
         and @now >= booking.span.starts
         and @is_broken(booking.desk) {
-      @bookings.retain(other => other != booking)
+      @use_booking(booking)
       @line.retain(other => other != ticket)
       @owe(ticket.patron, booking.span.ends - @now, 0)
     }
   }
+}
+
+fn Model.use_booking(edit self, booking: Booking) {
+  @bookings.retain(other => other != booking)
+  @used_bookings.push(booking)
+}
+
+// Whether this patron has had a booking of the desk on this visit, and it's still running then.
+fn Model.is_own_desk(self, ticket: Ticket, desk: Size, at: Int) -> Bool {
+  @used_bookings.any(booking => {
+    (booking.patron, booking.desk) == (ticket.patron, desk) and at < booking.span.ends
+  })
 }
 
 fn Model.is_broken(self, desk: Size) -> Bool {
@@ -215,7 +239,9 @@ fn Model.whose_turn(self, line: [Ticket], desk: Size, at: Int) -> Size? {
   places = List.filled_by(line.size, place => place)
   places.filter(place => @sitting_for(line[place], desk, at) is not none).min_by(place => {
     Ticket { patron, want } = line[place]
-    rank = if want is :replacement(_, _) {
+    rank = if @is_own_desk(line[place], desk, at) {
+      0
+    } else if want is :replacement(_, _) {
       1
     } else if @day.patrons[patron].needs_accessible {
       2
@@ -247,7 +273,7 @@ fn Model.seat_next(edit self, desk: Size) {
 
 fn Model.seat(edit self, ticket: Ticket, sitting: Sitting) {
   @line.retain(other => other != ticket)
-  @bookings.retain(booking => ticket.want != :booked(booking))
+  if ticket.want is :booked(booking) { @use_booking(booking) }
   @sittings.push(sitting)
   @say(ticket.patron, :seated(Seat { desk: sitting.desk, until: sitting.ends }))
 }

@@ -17,6 +17,7 @@ type Desk {
   warned_at: Minute? = none,
   warned_earlier: Size = 0,
   rest: Size = 0,
+  booking: Booking? = none,
   booked_until: Minute? = none,  // the end of the booking that its patron was seated for
 }
 
@@ -365,7 +366,7 @@ fn NewScheduler.displace_booking(edit self, patron: PatronId, booking: Booking, 
   if now < booking.span.starts or @ledger.terminal(booking.desk) is not :out_of_order { return }
   @waiting.remove(patron)
   @diary.settle(booking)
-  @await_replacement(patron, Kept { minutes: booking.span.ends - now })
+  @await_replacement(patron, Kept { minutes: booking.span.ends - now, booking })
 }
 
 fn NewScheduler.await_replacement(edit self, patron: PatronId, kept: Kept) {
@@ -395,10 +396,18 @@ fn NewScheduler.fill_empty_desks(edit self, now: Minute) {
       and every each in openings { NewScheduler.fill(_, each) called }
   }
 
-  // Those who keep minutes choose first. The desk that one chooses goes to them, since anyone who's
-  // still ahead of them was suited by none.
+  // Booked desks go back to their own patrons before anyone chooses.
   var unfilled = @empty_desks(now)
   spec empty = unfilled
+  for waiter in @waiting.waiters.filter(waiter => waiter.is_displaced()) {
+    invariant every each in empty { unfilled.has(each) or NewScheduler.fill(_, each) called }
+
+    own = unfilled.find_where(opening => waiter.can_reclaim(opening)) else continue
+    @fill(unfilled.remove(own))
+  }
+
+  // The others who keep minutes choose next. The desk that one chooses goes to them, since anyone
+  // who's still ahead of them was suited by none.
   for waiter in @waiting.waiters.filter(waiter => waiter.is_displaced()) {
     invariant every each in empty { unfilled.has(each) or NewScheduler.fill(_, each) called }
 
@@ -501,19 +510,21 @@ spec fn NewScheduler.has_saved(self, desk: Int, session: Session) -> Bool {
     and @desks[desk].warned_at == session.warned_at
     and @desks[desk].warned_earlier == session.warned_earlier
     and @desks[desk].rest == session.rest
+    and @desks[desk].booking == session.booking
 }
 
 fn NewScheduler.session(self, desk: DeskId, occupant: Occupant) -> Session {
   claim result.ends == occupant.ends and @has_saved(desk, result)
 
-  Desk { warned_at, warned_earlier, rest, .. } = @desks[desk]
-  Session { ends: occupant.ends, warned_at, warned_earlier, rest }
+  Desk { warned_at, warned_earlier, rest, booking, .. } = @desks[desk]
+  Session { ends: occupant.ends, warned_at, warned_earlier, rest, booking }
 }
 
 fn NewScheduler.save_session(edit self, desk: DeskId, session: Session) {
   @desks[desk].warned_at = session.warned_at
   @desks[desk].warned_earlier = session.warned_earlier
   @desks[desk].rest = session.rest
+  @desks[desk].booking = session.booking
 }
 
 fn NewScheduler.limit(self, desk: DeskId, occupant: Occupant) -> Limit {
@@ -832,7 +843,7 @@ fn NewScheduler.review(edit self, due: Due, now: Minute, is_needed: Bool) -> Lea
       :carry_on => @decisions == old @decisions and @has_saved(due.desk, due.session)
       :extend => last Ledger.extend(_, due.desk, ends) returned _
         and @has_told(old self, due.patron, :extended(ends))
-        and @has_saved(due.desk, Session { ends })
+        and @has_saved(due.desk, Session { ends, booking: due.session.booking })
       :warn(reason) => @has_told(old self, due.patron, :warned(Notice {
         until: due.session.ends,
         reason,

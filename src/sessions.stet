@@ -1,6 +1,7 @@
 // The new rules for one session: when it's extended, warned and ended, and what's kept of it if its
 // terminal fails or it was only a part.
 import ./clock { Length, Minute }
+import ./day { Booking }
 import ./events { Reason }
 import ./terms
 
@@ -9,6 +10,7 @@ pub data Session {
   warned_at: Minute? = none,
   warned_earlier: Size = 0,  // minutes of warning that were had before this was a replacement
   rest: Size = 0,  // if this is only a part of the kept minutes, those that are still to come
+  booking: Booking? = none,  // the one that its minutes came from, even at another desk
 }
 
 // The time that a session can't be extended past, even if nobody is waiting.
@@ -17,7 +19,7 @@ pub data Limit { at: Minute, reason: Reason }
 pub type Verdict = carry_on | extend | warn(Reason) | sign_out(Reason)
 
 // What a patron holds on to while they wait for a replacement terminal.
-pub data Kept { minutes: Length, warned_earlier: Size = 0 }
+pub data Kept { minutes: Length, warned_earlier: Size = 0, booking: Booking? = none }
 
 // The minutes of warning that are owed at this desk. A part has a whole warning of its own.
 spec fn Session.warning_owed(self) -> Int {
@@ -38,14 +40,19 @@ pub spec fn Session.is_on_track(self, now: Int) -> Bool {
 }
 
 // Returns the session that runs from now until `ends`, unless that's too short for a full warning.
-pub fn Session.start(now: Minute, ends: Minute, warned_earlier: Size = 0) -> Session? {
+pub fn Session.start(
+  now: Minute,
+  ends: Minute,
+  warned_earlier: Size = 0,
+  booking: Booking? = none,
+) -> Session? {
   claim (result is not none) == (now < ends and ends - now + warned_earlier >= terms.warning)
   claim if result is some(session) {
-    session == Session { ends, warned_earlier } and session.is_on_track(now)
+    session == Session { ends, warned_earlier, booking } and session.is_on_track(now)
   }
 
   if now < ends and ends - now + warned_earlier >= terms.warning {
-    Session { ends, warned_earlier }
+    Session { ends, warned_earlier, booking }
   } else {
     none
   }
@@ -68,7 +75,7 @@ pub fn Session.review(edit self, now: Minute, limit: Limit, is_needed: Bool) -> 
   require @rest == 0 or now < @ends == limit.at
 
   // Granted minutes are never taken away, and nor is the rest that follows a part.
-  claim @ends >= old @ends and @rest == old @rest
+  claim @ends >= old @ends and @rest == old @rest and @booking == old @booking
   claim if result is :sign_out(_) { now == old @ends and @rest == 0 }
 
   // Nobody is signed out without the full warning, and a warning only counts if it was announced.
@@ -98,7 +105,7 @@ pub fn Session.review(edit self, now: Minute, limit: Limit, is_needed: Bool) -> 
   if not @is_due(now) { return :carry_on }
   has_room = @has_room(now, limit)
   if has_room and not is_needed {
-    self = Session { ends: min(@ends + terms.extension, limit.at) }
+    self = Session { ends: min(@ends + terms.extension, limit.at), booking: @booking }
     return :extend
   }
 
@@ -125,7 +132,10 @@ pub fn Session.is_part_over(self, now: Minute) -> Bool {
 pub fn Session.interrupt(self, now: Minute) -> Kept? {
   require now <= @ends
   claim (result is none) == (now == @ends and @rest == 0)
-  claim if result is some(kept) { kept.minutes == @ends - now + @rest }
+  claim if result is some(kept) {
+    kept.minutes == @ends - now + @rest and kept.booking == @booking
+  }
+
   claim if result is none and @is_on_track(now) { @has_had_full_warning(now) }
 
   // The warning pauses with the session, so what's kept is always enough to start another.
@@ -137,5 +147,5 @@ pub fn Session.interrupt(self, now: Minute) -> Kept? {
   unused = @ends - now + @rest
   if unused == 0 { return none }
   warned_here = if @warned_at is some(at) { now - at } else { 0 }
-  Kept { minutes: unused, warned_earlier: @warned_earlier + warned_here }
+  Kept { minutes: unused, warned_earlier: @warned_earlier + warned_here, booking: @booking }
 }

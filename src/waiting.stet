@@ -60,17 +60,17 @@ pub fn Waiter.offer(self, opening: Opening) -> Session? {
   gap = opening.free_until - now
   match @entitlement {
     :replacement(kept) => {
-      Kept { minutes, warned_earlier } = kept
+      Kept { minutes, warned_earlier, booking } = kept
       if not is_booked_later or minutes <= gap {
-        return Session.start(now, min(now + minutes, opening.closes), warned_earlier)
+        return Session.start(now, min(now + minutes, opening.closes), warned_earlier, booking)
       }
 
       if gap < terms.shortest_gap { return none }
-      Session { ends: opening.free_until, warned_earlier, rest: minutes - gap }
+      Session { ends: opening.free_until, warned_earlier, rest: minutes - gap, booking }
     }
     :booking(booking) => {
       if booking.desk != opening.desk or now < booking.span.starts { return none }
-      Session.start(now, booking.span.ends)
+      Session.start(now, booking.span.ends, booking: booking)
     }
     :walk_in(allowance) => {
       if is_booked_later and gap < terms.shortest_gap { return none }
@@ -87,6 +87,7 @@ pub spec fn Waiter.is_fair(self, opening: Opening, session: Session) -> Bool {
     and match @entitlement {
       :replacement(kept) => session.ends <= opening.free_until
         and session.warned_earlier == kept.warned_earlier
+        and session.booking == kept.booking
         and if session.rest == 0 {
           // They get exactly the minutes that they kept, unless the library closes first.
           session.ends == min(opening.at + kept.minutes, opening.closes)
@@ -98,10 +99,12 @@ pub spec fn Waiter.is_fair(self, opening: Opening, session: Session) -> Bool {
         }
       :booking(booking) => opening.desk == booking.desk
         and session.ends == booking.span.ends
+        and session.booking == booking
         and session.warned_earlier == 0
         and session.rest == 0
       :walk_in(allowance) => session.ends
           == min(opening.at + min(terms.first_session, allowance), opening.free_until)
+        and session.booking is none
         and session.warned_earlier == 0
         and session.rest == 0
     }
@@ -137,6 +140,22 @@ pub fn Waiter.is_displaced(self) -> Bool { @entitlement is :replacement(_) }
 // The claims have their own copy, so that a slip in the one above can't change them too.
 spec fn Waiter.is_owed_a_terminal(self) -> Bool { @entitlement is :replacement(_) }
 
+// Whether the desk suits a patron who keeps minutes from a booking of it that's still running.
+pub fn Waiter.can_reclaim(self, opening: Opening) -> Bool {
+  @entitlement is :replacement(kept)
+    and kept.booking is some(booking)
+    and booking.desk == opening.desk
+    and opening.at < booking.span.ends
+    and @offer(opening) is not none
+}
+
+pub spec fn Waiter.is_owed_this_desk(self, opening: Opening) -> Bool {
+  @entitlement is :replacement(kept)
+    and kept.booking?.desk == opening.desk
+    and (kept.booking?.span.ends else 0) > opening.at
+    and @offer(opening) is not none
+}
+
 // Whether this is a walk-in whose daily minutes don't leave time for the full warning.
 pub fn Waiter.is_spent(self) -> Bool {
   @entitlement is :walk_in(allowance) and allowance < terms.warning
@@ -150,9 +169,11 @@ pub fn WaitingList.new() -> WaitingList { WaitingList {} }
 pub fn WaitingList.join(edit self, waiter: Waiter) {
   claim @waiters == old @waiters + [waiter]
 
-  // If it's the turn of a patron whose terminal failed, no newcomer takes it from them.
+  // If it's the turn of a patron whose terminal failed, no newcomer takes it from them, but for one
+  // who has booked the desk.
   claim every opening: Opening {
     if (old self).find_next(opening) is some(chosen)
+        and not waiter.is_owed_this_desk(opening)
         and (old @waiters)[chosen].is_owed_a_terminal() {
       @find_next(opening) == chosen and @waiters[chosen] == (old @waiters)[chosen]
     }
@@ -207,8 +228,15 @@ pub fn WaitingList.find_next(self, opening: Opening) -> Size? {
     chosen < @waiters.size and @waiters[chosen].offer(opening) is not none
   }
 
-  // A patron whose terminal failed is only ever passed over for one whose terminal failed earlier.
+  // A booked desk goes to nobody else while its patron is waiting with the booking's minutes.
   claim if result is some(chosen) {
+    every waiter in @waiters {
+      if waiter.is_owed_this_desk(opening) { @waiters[chosen].is_owed_this_desk(opening) }
+    }
+  }
+
+  // Otherwise a patron whose terminal failed is only passed over for one whose failed earlier.
+  claim if result is some(chosen) and not @waiters[chosen].is_owed_this_desk(opening) {
     every place, waiter in @waiters {
       if waiter.is_owed_a_terminal() and waiter.offer(opening) is not none {
         @waiters[chosen].is_owed_a_terminal() and chosen <= place
@@ -246,7 +274,8 @@ pub fn WaitingList.find_next(self, opening: Opening) -> Size? {
     }
   }
 
-  @waiters.find_where(waiter => waiter.is_displaced() and waiter.offer(opening) is not none)
+  @waiters.find_where(waiter => waiter.can_reclaim(opening))
+    else @waiters.find_where(waiter => waiter.is_displaced() and waiter.offer(opening) is not none)
     else @waiters.find_where(
       waiter => waiter.needs_accessible and waiter.offer(opening) is not none
     )
