@@ -71,16 +71,41 @@ fn breaches(day: Day, stories: [Story]) -> Set<Breach> {
 
   var referee = Referee { day, people, declined: declined_bookings(day, stories) }
   for now in day.hours.starts..=day.hours.ends {
-    for patron, story in stories {
-      for entry in story.entries {
-        if entry.at == now { referee.see(patron, entry.event, now) }
-      }
-    }
+    events = stories.map(story => {
+      story.entries.filter_map(entry => if entry.at == now { entry.event } else { none })
+    })
 
+    referee.see_all(events, now, comes_first)
+    referee.see_bookings(now)
+    referee.see_all(events, now, event => not comes_first(event))
     referee.end_minute(now)
   }
 
   referee.breaches
+}
+
+// Patrons leave and terminals fail before the minute's bookings are made, or start.
+fn comes_first(event: Event) -> Bool { event is :finished | :gave_up | :terminal_failed }
+
+fn Referee.see_all(edit self, events: [List<Event>], now: Int, is_due: fn(Event) -> Bool) {
+  for patron, theirs in events {
+    for event in theirs {
+      if is_due(event) { @see(patron, event, now) }
+    }
+  }
+}
+
+fn Referee.see_bookings(edit self, now: Int) {
+  for booking in @day.desks.flat_map(desk => desk.bookings) {
+    if not @is_taken(booking, now) { continue }
+
+    // A patron who's at the desk, and not for a part, is owed the booking without asking.
+    edit person = @people[booking.patron]
+    if now == booking.span.starts and person.seat?.desk == booking.desk and person.rest == 0 {
+      person.booking = booking
+      @claimed.push(booking)
+    }
+  }
 }
 
 fn declined_bookings(day: Day, stories: [Story]) -> List<Booking> {
@@ -140,6 +165,7 @@ fn Referee.see(edit self, patron: Size, event: Event, now: Int) {
       edit seat = person.seat else panic("only a session can be extended")
       @demand(until > seat.until, :minutes_taken)
       @demand(person.rest == 0, :wrong_minutes_kept)
+      if person.booking is some(booked) { @demand(until == booked.span.ends, :booking_not_honored) }
       seat.until = until
       person = Person { ..person, warned_at: none, minutes_warned: 0 }
     }
@@ -213,7 +239,13 @@ fn Referee.see(edit self, patron: Size, event: Event, now: Int) {
       @moved_to.push(seat.desk)
       person.seat = seat
     }
-    :waits | :booking_declined(_) | :booking_lapsed | :sent_to_back => {}
+    :booking_lapsed => {
+      bookings = @day.patrons[patron].bookings
+      is_unclaimed =
+        bookings.any(booked => booked.span.starts + 10 == now and not @claimed.has(booked))
+      @demand(is_unclaimed, :booking_not_honored)
+    }
+    :waits | :booking_declined(_) | :sent_to_back => {}
   }
 
   @people[patron] = person
@@ -249,6 +281,16 @@ fn Referee.end_minute(edit self, now: Int) {
       @demand(@suits(patron, seat.desk, now), :unsuitable_desk)
       @demand(now < seat.until <= @day.hours.ends, :overstay)
       @demand(person.rest == 0 or not @runs_into_booking(seat, now), :booking_not_honored)
+      if person.booking is some(booked) {
+        @demand(seat.desk == booked.desk and seat.until >= booked.span.ends, :booking_not_honored)
+        @people[patron] = Person {
+          ..person,
+          booking: none,
+          booked_until: booked.span.ends,
+          minutes_from: booked,
+        }
+      }
+
       @demand(person.minutes_used < 120, :over_daily_limit)
       @people[patron].minutes_used += 1
       if person.warned_at is not none { @people[patron].minutes_warned += 1 }
