@@ -6,9 +6,8 @@
   would take the booking, but then either Ben loses granted minutes (rule 1) or Cy's booking isn't
   honored (rule 13). So it's declined, even if Ben could be moved, or would have finished by then.
 - **What if those granted minutes are the patron's own?** Nothing is taken away for another patron,
-  so the booking is taken, as the ticket says, and their session runs on to its end. Like any other,
-  the booking lapses if they're still on that earlier visit after the hold. The exception is a part
-  of their kept minutes, which may not run into anyone's booking (rule 9), so then it's declined.
+  so the booking is taken, as the ticket says. The exception is a part of their kept minutes, which
+  may not run into anyone's booking (rule 9), so then it's declined.
 
 ## Rules that must always hold
 The rules about desks and minutes bind the new scheduler. The old one has the habits that the library
@@ -36,6 +35,8 @@ wants to be rid of, so that there's something to compare.
 14. Until it's made, a booking changes nobody's day.
 15. While my booking runs and I'm waiting with its minutes, nobody else is given its desk if that
     would suit me.
+16. If I'm at my booked desk when the booking starts, and not for a part, I'm granted the whole
+    booking.
 
 ## Other rules
 The new scheduler:
@@ -95,7 +96,7 @@ Moves, under the new scheduler:
   desk that they can use. They get 10 minutes, or what their daily minutes and closing leave if
   that's at least 5, and the earlier warning no longer counts. Those who need an accessible desk
   choose first, then whoever has had the fewest minutes, then whoever left the first-declared desk.
-- That goes for a patron's own booking too, which may then lapse while they work at the other desk.
+- A patron may be moved off a desk that they've booked for later, and the booking may then lapse.
 - Moving a walk-in isn't giving them a desk, in the sense of rule 7. That only matters in the last
   four minutes, when a spare desk may be of no use to a patron who's waiting with kept minutes.
 
@@ -110,8 +111,10 @@ Bookings:
   bookings can't overlap, or add up to more than the daily minutes.
 - A patron who's early waits for the start, and that isn't counted as waiting. One who's late keeps
   the booking's end. After 10 minutes it lapses, and they're a walk-in.
-- Only a visit that says `booked` claims a booking. Under both schedulers, a booking can lapse while
-  its patron is still here from an earlier visit, whether at a desk or waiting.
+- Under the old scheduler, only a visit that says `booked` claims a booking. Under both, a booking
+  can lapse while its patron is still here from an earlier visit, waiting or at another desk.
+- Under the new, a patron whose terminal fails in the minute that their booking starts is no longer
+  at the desk, so rule 16 doesn't cover them.
 
 Bookings that are made during the day, under the new scheduler:
 - One is declined if its desk is out of order then, if the patron's daily minutes can't cover all of

@@ -73,6 +73,17 @@ pub fn Diary.free_until(self, desk: DeskId, closes: Minute) -> Minute {
 // Returns how many of a patron's daily minutes are set aside for their bookings.
 pub fn Diary.reserved_for(self, patron: PatronId) -> Int { @reserved[patron] }
 
+pub fn Diary.starting_at(self, now: Minute) -> List<Booking> {
+  var starting = List<Booking>()
+  for slots in @slots {
+    for Slot { booking, .. } in slots {
+      if booking.span.starts == now { starting.push(booking) }
+    }
+  }
+
+  starting
+}
+
 // Returns false if the booking has lapsed, or has already been used.
 pub fn Diary.check_in(edit self, booking: Booking) -> Bool {
   claim result == (old self).holds(booking)

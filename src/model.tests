@@ -37,6 +37,7 @@ Model is Scheduler {
   fn step(edit self, now: Minute, happenings: [Happening]) -> List<Decision> {
     @now = now
     for happening in happenings { @hear(happening) }
+    @stay_for_bookings()
     @finish_parts()
     @check_bookings()
 
@@ -145,6 +146,25 @@ fn Model.is_too_long(self, booking: Booking) -> Bool {
 fn Model.owe(edit self, patron: Size, minutes: Int, minutes_warned: Int) {
   @line.push(Ticket { patron, want: :replacement(minutes, minutes_warned) })
   @say(patron, :keeps(minutes))
+}
+
+fn Model.stay_for_bookings(edit self) {
+  for index, Sitting { patron, desk, ends, still_owed, .. } in copy @sittings {
+    for booking in copy @bookings {
+      if (booking.patron, booking.desk, booking.span.starts, still_owed)
+          != (patron, desk, @now, 0) {
+        continue
+      }
+
+      @use_booking(booking)
+      if ends < booking.span.ends {
+        @sittings[index] = Sitting { patron, desk, ends: booking.span.ends }
+        @say(patron, :extended(booking.span.ends))
+      }
+
+      @sittings[index].booking_ends = booking.span.ends
+    }
+  }
 }
 
 fn Model.finish_parts(edit self) {

@@ -81,7 +81,7 @@ pub NewScheduler is Scheduler {
 
     // There's no way around the functions whose claims keep the rules.
     claim never uses Ledger.sign_in except [NewScheduler.fill, NewScheduler.move_to]
-    claim never uses Ledger.extend except [NewScheduler.review]
+    claim never uses Ledger.extend except [NewScheduler.review, NewScheduler.seat_in_place]
     claim never uses Ledger.sign_out except [
       NewScheduler.note,
       NewScheduler.end_part,
@@ -91,6 +91,7 @@ pub NewScheduler is Scheduler {
     claim never uses Diary.add except [NewScheduler.consider_booking]
     claim never uses Diary.settle except [
       NewScheduler.fill,
+      NewScheduler.seat_in_place,
       NewScheduler.displace_booking,
       Diary.lapse,
     ]
@@ -102,6 +103,7 @@ pub NewScheduler is Scheduler {
     }
 
     for happening in happenings { @note(happening, now) }
+    for booking in @diary.starting_at(now) { @seat_in_place(booking) }
     for desk in 0..@desks.size { @end_part(desk, now) }
     @lapse_bookings(now)
     @turn_away_spent()
@@ -277,6 +279,24 @@ fn NewScheduler.displace(edit self, desk: DeskId, occupant: Occupant, now: Minut
     some(kept) => @await_replacement(occupant.patron, kept)
     none => @tell(occupant.patron, :signed_out(:out_of_order))
   }
+}
+
+// A patron who's at the desk when their booking of it starts has come for it, unless they're there
+// for a part. The records only charge them for the minutes that they hadn't been granted.
+fn NewScheduler.seat_in_place(edit self, booking: Booking) {
+  Booking { patron, desk, span, .. } = booking
+  :in_use(occupant) = @ledger.terminal(desk) else return
+  if occupant.patron != patron or @desks[desk].rest > 0 { return }
+
+  @diary.settle(booking)
+  if occupant.ends < span.ends {
+    @ledger.extend(desk, span.ends)
+    @save_session(desk, Session { ends: span.ends })
+    @tell(patron, :extended(span.ends))
+  }
+
+  @desks[desk].booking = booking
+  @desks[desk].booked_until = span.ends
 }
 
 // A patron whose part is over leaves the desk, and then fares as if its terminal had failed.

@@ -534,8 +534,8 @@ test "a desk that's given up in the same minute is spare, and a tie goes to the 
     "desk 1",
     "desk 2",
     "desk 3 accessible",
-    "booking Di 1 09:30-10:00",
-    "booking Ben 2 09:30-10:00",
+    "booking Ben 1 09:30-10:00",
+    "booking Di 2 09:30-10:00",
     "booking Ada 3 10:30-12:00",
     "visit Cy 09:00 needs 90 waits 5",
     "visit Ben 09:00 needs 90 waits 5",
@@ -563,20 +563,18 @@ test "the last spare desk goes to free an accessible one, and not to spare anyon
   expect played.of("Ben").last() == "09:30 signed out: the desk is booked"
 }
 
-test "a patron may move again and again, and even for their own booking, which then lapses" {
+test "a patron may move again and again" {
   played = play_new(morning([
     "desk 1",
     "desk 2",
-    "booking Ben 1 09:30-09:45",
+    "booking Di 1 09:30-09:45",
     "booking Cy 2 09:45-10:00",
     "visit Ben 09:00 needs 50 waits 5",
-    "visit Ben 09:30 needs 9 waits 5 booked 09:30",
   ]))
 
-  expect played.of("Ben", from: "09:30").first_items(6) == [
+  expect played.of("Ben", from: "09:30") == [
     "09:30 moves to desk 2 until 09:40",
     "09:35 extended until 09:45",
-    "09:40 booking lapses",
     "09:40 warned: ends 09:45, the desk is booked",
     "09:45 moves to desk 1 until 09:55",
     "09:50 finishes",
@@ -711,7 +709,11 @@ test "a booking that's made as it starts gets a desk that's given up in that min
 }
 
 test "a patron can book minutes that they've been granted themselves, and keeps their session" {
-  (needs, told) = each((25, "09:25 gets desk 1 until 10:00"), (35, "09:30 booking lapses"))
+  (needs, told) = each(
+    (15, "09:20 gets desk 1 until 10:00"),
+    (25, "09:25 gets desk 1 until 09:55"),
+    (35, "09:20 extended until 10:00"),
+  )
   played = play_new(morning([
     "desk 1",
     "booking Ben 1 09:20-10:00 made 09:10",
@@ -790,4 +792,93 @@ test "minutes are still a booking's after an extension" {
 
   expect played.of("Ben").has("09:25 extended until 09:40")
   expect played.of("Ben").has("09:29 gets desk 1 until 09:42")
+}
+
+test "a session that already runs to the end of its patron's booking is left alone" {
+  played = play_new(morning([
+    "desk 1",
+    "booking Ben 1 09:10-{each("09:25", "09:30")} made {each("09:05", "09:10")}",
+    "visit Ben 09:00 needs 200 waits 5",
+  ]))
+
+  expect played.of("Ben", from: "09:01").first() == "09:25 extended until 09:40"
+  expect played.of("Ben").last() == "11:00 signed out: daily limit"
+}
+
+test "a patron who stays for one booking after another is warned afresh for each" {
+  played = play_new(morning([
+    "desk 1",
+    "booking Ben 1 09:30-10:00",
+    "booking Ben 1 10:00-11:00",
+    "visit Ben 09:00 needs 200 waits 5",
+  ]))
+
+  expect played.of("Ben", from: "09:01") == [
+    "09:25 warned: ends 09:30, daily limit",
+    "09:30 extended until 10:00",
+    "09:55 warned: ends 10:00, daily limit",
+    "10:00 extended until 11:00",
+    "10:55 warned: ends 11:00, daily limit",
+    "11:00 signed out: daily limit",
+  ]
+}
+
+test "a patron who stays for a booking isn't moved before it ends" {
+  played = play_new(morning([
+    "desk 1 accessible",
+    "desk 2",
+    "fault 2 09:00-09:15",
+    "booking Ben 1 09:10-09:25 made 09:05",
+    "visit Ben 09:00 needs 90 waits 5",
+    "visit Ada 09:12 needs 9 waits 30",
+  ]))
+
+  expect played.of("Ben", from: "09:01").first() == "09:25 frees an accessible desk"
+}
+
+test "a patron who stays for a booking goes first for its desk after a failure" {
+  played = play_new(morning([
+    "desk 1",
+    "desk 2",
+    "booking Ben 1 09:10-{each("09:25", "10:00")} made 09:05",
+    "fault 2 09:11-12:00",
+    "fault 1 09:12-09:15",
+    "visit Ben 09:00 needs 90 waits 30",
+    "visit Cy 09:00 needs 90 waits 30",
+  ]))
+
+  expect played.of("Ben").any(line => line.starts_with("09:15 gets desk 1"))
+}
+
+test "a part ends for its patron's own booking too, which then lapses" {
+  played = play_new(morning([
+    "desk 1",
+    "fault 1 09:01-09:05",
+    "booking Ben 1 09:30-10:00",
+    "visit Ben 09:00 needs 90 waits 30",
+  ]))
+
+  expect played.of("Ben", from: "09:30").first_items(5) == [
+    "09:30 leaves the desk for a booking",
+    "09:30 keeps 4 minutes and goes first",
+    "09:30 waits",
+    "09:40 booking lapses",
+    "09:40 gets desk 1 until 09:44",
+  ]
+}
+
+test "a patron whose terminal fails as their booking starts hasn't come for it" {
+  played = play_new(morning([
+    "desk 1",
+    "booking Ben 1 09:20-10:00 made 09:10",
+    "fault 1 09:20-09:21",
+    "visit Ben 09:00 needs 90 waits 30",
+  ]))
+
+  expect played.of("Ben", from: "09:20").first_items(4) == [
+    "09:20 terminal fails",
+    "09:20 keeps 10 minutes and goes first",
+    "09:20 waits",
+    "09:30 booking lapses",
+  ]
 }
