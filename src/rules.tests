@@ -18,6 +18,7 @@ type Breach =
   | wrong_minutes_kept
   | replacement_passed_over
   | replacement_out_of_turn
+  | replacement_booked_out
   | needless_sign_out
   | signed_out_beside_spare_desk
   | desk_left_empty
@@ -96,16 +97,43 @@ fn Referee.see_all(edit self, events: [List<Event>], now: Int, is_due: fn(Event)
 }
 
 fn Referee.see_bookings(edit self, now: Int) {
-  for booking in @day.desks.flat_map(desk => desk.bookings) {
-    if not @is_taken(booking, now) { continue }
+  taken = @day.desks.flat_map(desk => desk.bookings).filter(booking => @is_taken(booking, now))
+  for booking in taken {
+    if booking.made != now { continue }
+    for patron in 0..@people.size {
+      @demand(not @is_shut_out_by(booking, patron, now), :replacement_booked_out)
+    }
+  }
 
-    // A patron who's at the desk, and not for a part, is owed the booking without asking.
+  // A patron who's at the desk, and not for a part, is owed the booking without asking.
+  for booking in taken {
     edit person = @people[booking.patron]
     if now == booking.span.starts and person.seat?.desk == booking.desk and person.rest == 0 {
       person.booking = booking
       @claimed.push(booking)
     }
   }
+}
+
+// Whether another patron's new booking is what keeps one who waits with kept minutes from having
+// its desk when that's next free.
+fn Referee.is_shut_out_by(self, booking: Booking, patron: Size, now: Int) -> Bool {
+  Person { is_waiting, kept, .. } = @people[patron]
+  if patron == booking.patron or not is_waiting or kept is none { return false }
+  seats = @people.filter_map(person => person.seat)
+  next_free = seats.first_where(seat => seat.desk == booking.desk)?.until else now
+  until = @needs_until(patron, next_free) else return false
+  in_the_way = @day.desks[booking.desk].bookings.filter(other => {
+    starts = other.span.starts
+    @is_taken(other, now)
+      and now - 10 <= starts < until
+      and next_free < other.span.ends
+      and (now <= starts or not @claimed.has(other))
+  })
+
+  @suits(patron, booking.desk, now)
+    and in_the_way.has(booking)
+    and in_the_way.all(other => other.made == now and other.patron != patron)
 }
 
 fn declined_bookings(day: Day, stories: [Story]) -> List<Booking> {
@@ -527,8 +555,8 @@ test "the new scheduler keeps every rule on invented days" (
 test "the referee catches each of the old scheduler's habits, and nothing else" {
   set_time_limit(120s)
   var found = Set<Breach>()
-  for seed in 0..150 {
-    day = rough_day(seed)
+  for seed in 0..170 {
+    day = if seed < 150 { rough_day(seed) } else { short_notice_day(seed, 5) }
     found.add_all(breaches(day, play_old(day).stories))
   }
 
