@@ -8,6 +8,11 @@
 - **What if those granted minutes are the patron's own?** Nothing is taken away for another patron,
   so the booking is taken, as the ticket says. The exception is a part of their kept minutes, which
   may not run into anyone's booking (rule 9), so then it's declined.
+- **Is a desk "next free" while it's still to be held for an earlier booking?** The ticket judges a
+  new booking for the present minute, or for the end of the desk's session, and so does the program.
+  A desk that's held at that time suits nobody, so the booking is taken. Ben waits with kept minutes
+  while desk 1 is held for Cy from 09:00, and at 09:05 Di books it from 09:15. Cy's booking lapses at
+  09:10, and but for Di's, Ben would then have had the desk. Rule 17 doesn't look that far ahead.
 
 ## Rules that must always hold
 The rules about desks and minutes bind the new scheduler. The old one has the habits that the library
@@ -37,6 +42,8 @@ wants to be rid of, so that there's something to compare.
     would suit me.
 16. If I'm at my booked desk when the booking starts, and not for a part, I'm granted the whole
     booking.
+17. Another patron's booking, made while I'm waiting with kept minutes, never stops its desk from
+    suiting me when it's next free. That's now if it's empty, and otherwise when its session ends.
 
 ## Other rules
 The new scheduler:
@@ -118,8 +125,11 @@ Bookings:
 
 Bookings that are made during the day, under the new scheduler:
 - One is declined if its desk is out of order then, if the patron's daily minutes can't cover all of
-  it on top of those used, granted, kept or set aside, or if it starts before the end of another
-  patron's session at that desk, or of anyone's part there. Otherwise it's taken.
+  it on top of those used, granted, kept or set aside, if it starts before the end of another
+  patron's session at that desk, or of anyone's part there, or if it would break rule 17. Otherwise
+  it's taken.
+- For rule 17, a booking that will be over when the desk's session ends is in nobody's way. A patron
+  whose part ends in that minute, or who then finds their booked desk out of order, isn't yet waiting.
 - One patron's bookings in the same minute go in order of their starts. Minutes are still set aside
   for a booking that lapses later in that minute.
 - A walk-in who books while they're waiting has that much less to spend, and is turned away if it

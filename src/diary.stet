@@ -70,6 +70,16 @@ pub fn Diary.free_until(self, desk: DeskId, closes: Minute) -> Minute {
   earliest
 }
 
+// The same for a later time, by which some of the bookings may be over.
+pub fn Diary.free_after(self, desk: DeskId, at: Minute, closes: Minute) -> Minute {
+  var earliest = closes
+  for Slot { booking, .. } in @slots[desk] {
+    if at < booking.span.ends { earliest = min(earliest, booking.span.starts) }
+  }
+
+  earliest
+}
+
 // Returns how many of a patron's daily minutes are set aside for their bookings.
 pub fn Diary.reserved_for(self, patron: PatronId) -> Int { @reserved[patron] }
 

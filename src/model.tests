@@ -111,7 +111,8 @@ fn Model.hear(edit self, happening: Happening) {
     :is_repaired(_) => {}
     :books(booking) => if @is_broken(booking.desk)
         or @is_in_the_way(booking)
-        or @is_too_long(booking) {
+        or @is_too_long(booking)
+        or @jumps_the_line(booking) {
       @say(booking.patron, :booking_declined(booking.span.starts))
     } else {
       @bookings.push(booking)
@@ -123,6 +124,19 @@ fn Model.is_in_the_way(self, booking: Booking) -> Bool {
   @sittings
     .filter(sitting => sitting.desk == booking.desk and booking.span.starts < sitting.ends)
     .any(sitting => sitting.patron != booking.patron or sitting.still_owed > 0)
+}
+
+fn Model.jumps_the_line(self, booking: Booking) -> Bool {
+  desk = booking.desk
+  at = @sittings.first_where(sitting => sitting.desk == desk)?.ends else @now
+  without = Model { ..self, bookings: @bookings.filter(other => at < other.span.ends) }
+  taken = Model { ..self, bookings: (@bookings + [booking]).filter(other => at < other.span.ends) }
+  @line.any(ticket => {
+    ticket.want is :replacement(_, _)
+      and ticket.patron != booking.patron
+      and without.sitting_for(ticket, desk, at) is not none
+      and taken.sitting_for(ticket, desk, at) is none
+  })
 }
 
 fn Model.is_too_long(self, booking: Booking) -> Bool {

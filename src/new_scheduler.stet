@@ -145,7 +145,7 @@ fn NewScheduler.note(edit self, happening: Happening, now: Minute) {
   }
 
   claim if succeeds and happening is :books(booking) {
-    NewScheduler.consider_booking(_, booking) called
+    NewScheduler.consider_booking(_, booking, now) called
   }
 
   match happening {
@@ -157,13 +157,13 @@ fn NewScheduler.note(edit self, happening: Happening, now: Minute) {
       @ledger.mark_out_of_order(desk)
     }
     :is_repaired(desk) => @ledger.mark_repaired(desk)
-    :books(booking) => @consider_booking(booking)
+    :books(booking) => @consider_booking(booking, now)
   }
 }
 
-fn NewScheduler.consider_booking(edit self, booking: Booking) {
+fn NewScheduler.consider_booking(edit self, booking: Booking, now: Minute) {
   // One that's taken is in the diary, without a word. One that's declined holds nothing.
-  claim last NewScheduler.can_honor(_, booking) returned is_taken
+  claim last NewScheduler.can_honor(_, booking, now) returned is_taken
     and if is_taken {
       @diary.holds(booking) and @decisions == old @decisions
     } else {
@@ -181,7 +181,7 @@ fn NewScheduler.consider_booking(edit self, booking: Booking) {
   }
 
   patron = booking.patron
-  if not @can_honor(booking) {
+  if not @can_honor(booking, now) {
     @tell(patron, :booking_declined(booking.span.starts))
     return
   }
@@ -192,28 +192,37 @@ fn NewScheduler.consider_booking(edit self, booking: Booking) {
   @waiting.set_allowance(patron, @allowance(patron))
 }
 
-fn NewScheduler.can_honor(self, booking: Booking) -> Bool {
-  // It's only declined for its desk or for the daily minutes, which have to cover all of it.
+fn NewScheduler.can_honor(self, booking: Booking, now: Minute) -> Bool {
+  // It's only declined for its desk, for someone who's waiting with kept minutes, or for the daily
+  // minutes, which have to cover all of it.
   claim last Ledger.minutes_left(_, booking.patron) returned left
     and last NewScheduler.kept_by(_, booking.patron) returned kept
     and last Ledger.terminal(_, booking.desk) returned terminal
     and result
       == (terminal is not :out_of_order
         and not @stands_in_way(terminal, booking)
+        and not @shuts_out(booking, if terminal is :in_use(occupant) { occupant.ends } else { now })
         and booking.span.ends - booking.span.starts + kept + @diary.reserved_for(booking.patron)
           <= left)
 
   Booking { patron, desk, span, .. } = booking
   is_covered = span.minutes() <= @allowance(patron) - @kept_by(patron)
   is_desk_available = match @ledger.terminal(desk) {
-    :free => true
+    :free => not @shuts_out(booking, now)
     :out_of_order => false
     // Granted minutes aren't taken away for another patron, and a part runs into nobody's booking.
-    :in_use(occupant) =>
-      occupant.ends <= span.starts or (occupant.patron == patron and @desks[desk].rest == 0)
+    :in_use(occupant) => (occupant.ends <= span.starts
+        or (occupant.patron == patron and @desks[desk].rest == 0))
+      and not @shuts_out(booking, occupant.ends)
   }
 
   is_covered and is_desk_available
+}
+
+// Whether the booking would cost a patron who keeps minutes its desk, when that's next free.
+fn NewScheduler.shuts_out(self, booking: Booking, next_free: Minute) -> Bool {
+  free_until = @diary.free_after(booking.desk, next_free, @closes)
+  @waiting.is_shut_out_by(booking, Opening { ..@opening(booking.desk, next_free), free_until })
 }
 
 // Whether the booking would begin during another patron's session, or during anyone's part.

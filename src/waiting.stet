@@ -287,6 +287,18 @@ pub fn WaitingList.has_need_for(self, opening: Opening) -> Bool {
   @waiters.any(waiter => waiter.needs_accessible and waiter.offer(opening) is not none)
 }
 
+// Whether the desk would suit another patron who keeps minutes, but not with this booking of it.
+pub fn WaitingList.is_shut_out_by(self, booking: Booking, opening: Opening) -> Bool {
+  if booking.span.ends <= opening.at { return false }
+  booked = Opening { ..opening, free_until: min(opening.free_until, booking.span.starts) }
+  @waiters.any(waiter => {
+    waiter.is_displaced()
+      and waiter.patron != booking.patron
+      and waiter.offer(opening) is not none
+      and waiter.offer(booked) is none
+  })
+}
+
 // Takes the patron whose turn it is off the list, and returns them with their session.
 pub fn WaitingList.take_next(edit self, opening: Opening) -> (Waiter, Session)? {
   claim match (old self).find_next(opening) {
