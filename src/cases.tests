@@ -2250,3 +2250,71 @@ test "a booking has to leave a waiting patron a part, after the desk's session" 
 
     """
 }
+
+test "a patron whose terminal fails just as their time ends moves to a spare desk" {
+  day = """
+    hours 09:00-12:00
+    desk 1
+    desk 2
+    patron Ada
+    patron Ben
+    booking Ben 1 09:30-10:00
+    fault 1 09:30-09:45
+    visit Ada 09:00 needs 60 waits 30
+    """
+
+  expect report_on(day) == """
+    Open 09:00-12:00: 2 desks (0 accessible), 2 patrons, 1 visit, 1 booking, 1 fault
+
+    The first decision that separates them, at 09:25
+    ================================================
+           old                   new
+      Ada  extended until 09:40  warned: ends 09:30, the desk is booked
+
+    Each patron whose day differs, from the minute that it does
+    ===========================================================
+
+    Ada: waits and works as long under both
+               old                           new
+      09:25    extended until 09:40          warned: ends 09:30, the desk is booked
+      09:30    terminal fails                terminal fails
+               sent to the back of the list  moves to desk 2 until 09:40
+               gets desk 2 until 10:00       -
+      09:35    -                             extended until 09:50
+      09:45    -                             extended until 10:00
+      09:55    extended until 10:10          extended until 10:10
+      10:00    finishes                      finishes
+      all day  waits 0, works 60 minutes     waits 0, works 60 minutes
+
+    Whose sessions end early
+    ========================
+    Signed out before the time that they'd been granted, by how many minutes:
+      old  nobody
+      new  nobody
+    Before their work was done:
+      old only  nobody
+      new only  nobody
+      both      nobody
+
+    Who waits longer, by how many minutes
+    =====================================
+      old  nobody
+      new  nobody
+
+    The whole day
+    =============
+                                             old  new
+      Minutes at a computer                   60   60
+      Minutes spent waiting                    0    0
+      Visits with the work done                1    1
+      Visits signed out before that            0    0
+      Visits that ended on the waiting list    0    0
+      Visits turned away at the daily limit    0    0
+      Granted minutes taken away               0    0
+      Sign-outs without the full warning       0    0
+      Places lost to a failed terminal         1    0
+      Minutes waited for an accessible desk    0    0
+      Moves to another desk                    0    1
+
+    """
+}
