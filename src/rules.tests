@@ -54,7 +54,7 @@ type Referee {
   given_up_for_others: List<Size> = [],  // desks, this minute
   freed: List<Size> = [],  // accessible desks, this minute
   moved_to: List<Size> = [],  // desks, this minute
-  made_way: List<Size> = [],  // patrons who were signed out for someone else, this minute
+  sent_home: List<Size> = [],  // patrons who were signed out this minute, and not at a limit
   breaches: Set<Breach> = Set(),
 }
 
@@ -230,6 +230,7 @@ fn Referee.see(edit self, patron: Size, event: Event, now: Int) {
       @demand(person.kept == minutes, :wrong_minutes_kept)
     }
     :signed_out(reason) => {
+      if reason is not :daily_limit | :closing { @sent_home.push(patron) }
       @demand(person.minutes_warned >= 5, :short_warning)
       if person.seat is some(seat) {
         @demand(now == seat.until, :minutes_taken)
@@ -250,8 +251,16 @@ fn Referee.see(edit self, patron: Size, event: Event, now: Int) {
       @freed.push(person.seat?.desk else panic("only someone who has a desk can free it"))
       @demand(not @day.patrons[patron].needs_accessible, :wrongful_move)
     }
+    :moved(seat) if person.seat is none => {
+      // Their terminal failed just as their time was up.
+      @demand(person.kept == 0 and person.failed_at == now, :wrongful_move)
+      @demand(now + 5 <= seat.until <= now + 10, :wrongful_move)
+      @demand(not @runs_into_booking(seat, now), :booking_not_honored)
+      @moved_to.push(seat.desk)
+      person = Person { ..person, seat, is_waiting: false, kept: none, minutes_warned: 0 }
+    }
     :moved(seat) => {
-      left = person.seat else panic("only someone who has a desk can move")
+      left = person.seat else panic("they have a desk")
       @demand(seat.until >= left.until, :minutes_taken)
       @demand(not @runs_into_booking(seat, now), :booking_not_honored)
       @demand(person.rest == 0 and now >= person.booked_until, :wrongful_move)
@@ -281,7 +290,6 @@ fn Referee.see(edit self, patron: Size, event: Event, now: Int) {
 
 // The reason that's given for a sign-out has to be true, or about to be.
 fn Referee.see_reason(edit self, reason: Reason, patron: Size, desk: Size, now: Int) {
-  if reason is :someone_waiting | :desk_booked { @made_way.push(patron) }
   match reason {
     :someone_waiting => @given_up_for_others.push(desk)
     :desk_booked => @demand(@is_booked(desk, now, 6), :needless_sign_out)
@@ -296,7 +304,7 @@ fn Referee.end_minute(edit self, now: Int) {
   @demand(Set.of(occupied).size == occupied.size, :unsuitable_desk)
   @demand(@given_up_for_others.all(desk => occupied.has(desk)), :needless_sign_out)
   @demand(@freed.all(desk => @is_used_for_need(desk)), :wrongful_move)
-  @demand(not @made_way.any(patron => @could_stay(patron, now)), :signed_out_beside_spare_desk)
+  @demand(not @sent_home.any(patron => @could_stay(patron, now)), :signed_out_beside_spare_desk)
 
   for patron, person in copy @people {
     if person.is_waiting
@@ -348,7 +356,7 @@ fn Referee.end_minute(edit self, now: Int) {
   @given_up_for_others.clear()
   @freed.clear()
   @moved_to.clear()
-  @made_way.clear()
+  @sent_home.clear()
 }
 
 fn Referee.occupant(self, desk: Size) -> Size? {
