@@ -33,8 +33,8 @@ wants to be rid of, so that there's something to compare.
    without the full warning.
 10. A move never shortens my granted minutes, runs into anyone's booking, or gives me a desk that
     someone who's waiting could have had.
-11. If I have five minutes left to spend, I'm never signed out for a booking or for someone waiting
-    while a spare desk that I can use stays empty.
+11. If I have five minutes left to spend, I'm never signed out for a booking, for someone waiting or
+    for a failed terminal while a spare desk that I can use stays empty.
 12. If I need an accessible desk, I'm never left waiting while a move could free one for me.
 13. Once my booking is taken, it's honored just like one that was known from opening.
 14. Until it's made, a booking changes nobody's day.
@@ -99,10 +99,11 @@ Moves, under the new scheduler:
   warning, and the freed desk is offered at once, by itself.
 - Nobody is moved during a part, or before the end of the booking that they were seated for. A whole
   replacement can be moved, even one for a booking, or the last of the minutes that came in parts.
-- Then a patron who'd be signed out for a booking or for someone waiting moves to the first spare
-  desk that they can use. They get 10 minutes, or what their daily minutes and closing leave if
-  that's at least 5, and the earlier warning no longer counts. Those who need an accessible desk
-  choose first, then whoever has had the fewest minutes, then whoever left the first-declared desk.
+- Then a patron who'd be signed out for a booking, for someone waiting, or because their terminal
+  failed just as their time ended, moves to the first spare desk that they can use. They get 10
+  minutes, or what their daily minutes and closing leave if that's at least 5, and the earlier
+  warning no longer counts. Those who need an accessible desk choose first, then whoever has had the
+  fewest minutes, then whoever left the first-declared desk.
 - A patron may be moved off a desk that they've booked for later, and the booking may then lapse.
 - Moving a walk-in isn't giving them a desk, in the sense of rule 7. That only matters in the last
   four minutes, when a spare desk may be of no use to a patron who's waiting with kept minutes.

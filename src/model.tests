@@ -101,9 +101,10 @@ fn Model.hear(edit self, happening: Happening) {
     :finishes(desk) => @sittings.retain(sitting => sitting.desk != desk)
     :gives_up(patron) => @line.retain(ticket => ticket.patron != patron)
     :breaks(desk) => if @sittings.find_where(sitting => sitting.desk == desk) is some(index) {
-      Sitting { patron, ends, minutes_warned, still_owed, .. } = @sittings.remove(index)
+      sitting = @sittings.remove(index)
+      Sitting { patron, ends, minutes_warned, still_owed, .. } = sitting
       if ends == @now and still_owed == 0 {
-        @say(patron, :signed_out(:out_of_order))
+        @out_of_time.push((sitting, :out_of_order))
       } else {
         @owe(patron, ends - @now + still_owed, minutes_warned)
       }
@@ -345,7 +346,9 @@ fn Model.move_or_send_home(edit self) {
     desks = @spare_desks()
       .filter(desk => @day.desks[desk].is_accessible or not @day.patrons[patron].needs_accessible)
 
-    if reason is :desk_booked | :someone_waiting and minutes >= 5 and not desks.is_empty() {
+    if reason is :desk_booked | :someone_waiting | :out_of_order
+        and minutes >= 5
+        and not desks.is_empty() {
       @sittings.push(Sitting { patron, desk: desks[0], ends: @now + minutes })
       @say(patron, :moved(Seat { desk: desks[0], until: @now + minutes }))
     } else {

@@ -61,7 +61,7 @@ pub fn in_order_of_choice(leavers: [Leaver]) -> List<Leaver> {
 }
 
 pub spec fn Leaver.could_stay_at(self, opening: Opening) -> Bool {
-  @reason is :desk_booked | :someone_waiting
+  @reason is :desk_booked | :someone_waiting | :out_of_order
     and (opening.is_accessible or not @needs_accessible)
     and @allowance >= terms.warning
     and opening.at + terms.warning <= opening.closes
@@ -98,7 +98,7 @@ pub fn Leaver.choose(self, spare: [Opening]) -> (Size, Session)? {
     session.ends <= spare[chosen].free_until and session.is_on_track(spare[chosen].at)
   }
 
-  if @reason is not :desk_booked | :someone_waiting { return none }
+  if @reason is :daily_limit | :closing { return none }
   chosen = try spare.find_where(opening => opening.is_accessible or not @needs_accessible)
   Opening { at, closes, .. } = spare[chosen]
   (chosen, try Session.start(at, min(at + min(terms.extension, @allowance), closes)))

@@ -29,6 +29,8 @@ pub type NewScheduler {
   diary: Diary,
   waiting: WaitingList,
   decisions: List<Decision> = [],  // this minute's, so far
+  // this minute's patrons whose terminals failed just as their time was up
+  stranded: List<(PatronId, DeskId)> = [],
 }
   // A patron's need for an accessible desk follows them, however they come to be on the list.
   claim every waiter in @waiting.waiters {
@@ -286,7 +288,7 @@ fn NewScheduler.displace(edit self, desk: DeskId, occupant: Occupant, now: Minut
   _ = @ledger.sign_out(desk, now)
   match @session(desk, occupant).interrupt(now) {
     some(kept) => @await_replacement(occupant.patron, kept)
-    none => @tell(occupant.patron, :signed_out(:out_of_order))
+    none => @stranded.push((occupant.patron, desk))
   }
 }
 
@@ -645,7 +647,7 @@ spec fn NewScheduler.knows_desks(self, openings: [Opening]) -> Bool {
 }
 
 // Each desk that's given up is filled at once, before the next session is judged to be needed.
-// Returns the patrons who gave them up, and who have yet to be told.
+// Returns the patrons who gave them up or were stranded, and who have yet to be told.
 fn NewScheduler.review_ending(edit self, now: Minute) -> List<Leaver> {
   // A desk that's given up is offered with the diary's next booking, as an empty one is.
   claim before NewScheduler.fill(_, offered) {
@@ -659,6 +661,10 @@ fn NewScheduler.review_ending(edit self, now: Minute) -> List<Leaver> {
   claim if succeeds { @knows_needs(result) }
 
   var leavers = List<Leaver>()
+  for (patron, desk) in replace(edit @stranded, []) {
+    leavers.push(@leaver(patron, desk, :out_of_order))
+  }
+
   for due in @due_sessions(now) {
     if due.session.ends > now { break }
     opening = @opening(due.desk, now)
@@ -897,7 +903,7 @@ fn NewScheduler.review(edit self, due: Due, now: Minute, is_needed: Bool) -> Lea
     :warn(reason) => @tell(due.patron, :warned(Notice { until: session.ends, reason }))
     :sign_out(reason) => {
       _ = @ledger.sign_out(due.desk, now)
-      return @leaver(due, reason)
+      return @leaver(due.patron, due.desk, reason)
     }
   }
 
@@ -905,15 +911,15 @@ fn NewScheduler.review(edit self, due: Due, now: Minute, is_needed: Bool) -> Lea
   none
 }
 
-fn NewScheduler.leaver(self, due: Due, reason: Reason) -> Leaver {
+fn NewScheduler.leaver(self, patron: PatronId, desk: DeskId, reason: Reason) -> Leaver {
   // A move can't spend the minutes that are set aside for their bookings.
-  claim last Ledger.minutes_left(_, due.patron) returned left
-    and result.allowance == left - @diary.reserved_for(due.patron)
+  claim last Ledger.minutes_left(_, patron) returned left
+    and result.allowance == left - @diary.reserved_for(patron)
 
-  claim (result.patron, result.desk, result.reason) == (due.patron, due.desk, reason)
-  claim result.minutes_left == due.minutes_left and @knows_need(result)
+  claim (result.patron, result.desk, result.reason) == (patron, desk, reason)
+  claim Ledger.minutes_left(_, patron) returned result.minutes_left and @knows_need(result)
 
-  Due { patron, desk, minutes_left, .. } = due
+  minutes_left = @ledger.minutes_left(patron)
   needs_accessible = @needs_accessible[patron]
   Leaver { patron, needs_accessible, desk, reason, minutes_left, allowance: @allowance(patron) }
 }

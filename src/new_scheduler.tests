@@ -945,3 +945,42 @@ test "a desk that's being held suits nobody, so a booking for afterward is taken
 
   expect played.of("Di") == ["09:25 booking lapses"]
 }
+
+test "a move after a failure is on the usual terms, with that minute's bookings and lapses" {
+  (line, outcome) = each(
+    ("booking Ben 2 10:35-12:00 made 09:30", "moves to desk 2 until 09:35"),
+    ("booking Ben 2 10:34-12:00 made 09:30", "signed out: no minutes were left"),
+    ("booking Ben 2 09:20-10:50", "moves to desk 2 until 09:40"),
+    ("visit Di 09:30 needs 9 waits 5", "signed out: no minutes were left"),
+  )
+
+  played = play_new(morning([
+    "desk 1",
+    "desk 2",
+    "booking Cy 1 09:30-10:00",
+    "fault 1 09:30-09:45",
+    line,
+    "visit Ben 09:00 needs 90 waits 5",
+  ]))
+
+  expect played.of("Ben").has("09:30 terminal fails")
+  expect played.of("Ben").has("09:30 {outcome}")
+}
+
+test "a patron whose terminal fails as their time ends takes their usual turn for a spare desk" {
+  (failing, bens_last) = each((1, "no minutes were left"), (2, "the desk is booked"))
+  played = play_new(morning([
+    "desk 1",
+    "desk 2",
+    "desk 3",
+    "booking Di 1 09:30-10:00",
+    "booking Ben 2 09:30-10:00",
+    "fault {failing} 09:30-09:45",
+    "visit Ben 09:00 needs 90 waits 5",
+    "visit Cy 09:01 needs 90 waits 5",
+    "fault 3 09:00-09:05",
+  ]))
+
+  expect played.of("Cy").has("09:30 moves to desk 3 until 09:40")
+  expect played.of("Ben").has("09:30 signed out: {bens_last}")
+}

@@ -102,7 +102,7 @@ fn expect_story_fits(story: Story, take visits: List<Visit>, closes: Minute) {
         worked = 0
         visit = next
       }
-      :seated(_) => is_seated = true
+      :seated(_) | :moved(_) => is_seated = true
       :terminal_failed | :leaves_for_booking => {
         is_seated = false
         since = at

@@ -170,7 +170,7 @@ fn left_work_undone(day: Day, patron: Size, story: Story) -> Bool {
     if is_seated { minutes[minutes.size - 1] += at - latest }
     latest = at
     if event is :arrived { minutes.push(0) }
-    if event is :seated(_) { is_seated = true }
+    if event is :seated(_) | :moved(_) { is_seated = true }
     if event is :terminal_failed | :leaves_for_booking | :signed_out(_) | :finished {
       is_seated = false
     }
