@@ -2318,3 +2318,67 @@ test "a patron whose terminal fails just as their time ends moves to a spare des
 
     """
 }
+
+test "a patron who makes way with exactly five daily minutes left moves to a spare desk" {
+  day = """
+    hours 09:00-13:00
+    desk 1 accessible
+    desk 2
+    patron Ada accessible
+    patron Ben
+    booking Ben 1 09:00-10:55
+    visit Ben 09:00 needs 120 waits 10 booked 09:00
+    visit Ada 10:45 needs 20 waits 30
+    """
+
+  expect report_on(day) == """
+    Open 09:00-13:00: 2 desks (1 accessible), 2 patrons, 2 visits, 1 booking, 0 faults
+
+    The first decision that separates them, at 10:55
+    ================================================
+           old                             new
+      Ben  signed out: someone is waiting  moves to desk 2 until 11:00
+           -                               warned: ends 11:00, daily limit
+
+    Each patron whose day differs, from the minute that it does
+    ===========================================================
+
+    Ben: works 5 minutes more under the new
+               old                             new
+      10:55    signed out: someone is waiting  moves to desk 2 until 11:00
+               -                               warned: ends 11:00, daily limit
+      11:00    -                               finishes
+      all day  waits 0, works 115 minutes      waits 0, works 120 minutes
+
+    Whose sessions end early
+    ========================
+    Signed out before the time that they'd been granted, by how many minutes:
+      old  nobody
+      new  nobody
+    Before their work was done:
+      old only  Ben
+      new only  nobody
+      both      nobody
+
+    Who waits longer, by how many minutes
+    =====================================
+      old  nobody
+      new  nobody
+
+    The whole day
+    =============
+                                             old  new
+      Minutes at a computer                  135  140
+      Minutes spent waiting                   10   10
+      Visits with the work done                1    2
+      Visits signed out before that            1    0
+      Visits that ended on the waiting list    0    0
+      Visits turned away at the daily limit    0    0
+      Granted minutes taken away               0    0
+      Sign-outs without the full warning       0    0
+      Places lost to a failed terminal         0    0
+      Minutes waited for an accessible desk   10   10
+      Moves to another desk                    0    1
+
+    """
+}
