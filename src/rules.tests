@@ -20,6 +20,7 @@ type Breach =
   | replacement_out_of_turn
   | replacement_booked_out
   | needless_sign_out
+  | wrong_reason
   | signed_out_beside_spare_desk
   | desk_left_empty
   | accessible_desk_not_freed
@@ -54,7 +55,8 @@ type Referee {
   given_up_for_others: List<Size> = [],  // desks, this minute
   freed: List<Size> = [],  // accessible desks, this minute
   moved_to: List<Size> = [],  // desks, this minute
-  sent_home: List<Size> = [],  // patrons who were signed out this minute, and not at a limit
+  sent_home: List<Size> = [],  // patrons, this minute, apart from those at the desks below
+  left_before_limit: List<Size> = [],  // desks, this minute: for a limit that's five minutes off
   breaches: Set<Breach> = Set(),
 }
 
@@ -230,7 +232,12 @@ fn Referee.see(edit self, patron: Size, event: Event, now: Int) {
       @demand(person.kept == minutes, :wrong_minutes_kept)
     }
     :signed_out(reason) => {
-      if reason is not :daily_limit | :closing { @sent_home.push(patron) }
+      if person.seat is some(seat) and @minutes_to_limit(reason, patron, now) == 5 {
+        @left_before_limit.push(seat.desk)
+      } else {
+        @sent_home.push(patron)
+      }
+
       @demand(person.minutes_warned >= 5, :short_warning)
       if person.seat is some(seat) {
         @demand(now == seat.until, :minutes_taken)
@@ -288,6 +295,14 @@ fn Referee.see(edit self, patron: Size, event: Event, now: Int) {
   @people[patron] = person
 }
 
+fn Referee.minutes_to_limit(self, reason: Reason, patron: Size, now: Int) -> Int? {
+  match reason {
+    :daily_limit => @spare_minutes(patron, now)
+    :closing => @day.hours.ends - now
+    else => none
+  }
+}
+
 // The reason that's given for a sign-out has to be true, or about to be.
 fn Referee.see_reason(edit self, reason: Reason, patron: Size, desk: Size, now: Int) {
   match reason {
@@ -303,6 +318,9 @@ fn Referee.end_minute(edit self, now: Int) {
   occupied = @people.filter_map(person => person.seat?.desk)
   @demand(Set.of(occupied).size == occupied.size, :unsuitable_desk)
   @demand(@given_up_for_others.all(desk => occupied.has(desk)), :needless_sign_out)
+
+  // Rule 4 lets a warning stand for a limit that's five minutes off, if nobody wants the desk.
+  @demand(not @left_before_limit.any(desk => @given_out.has(desk)), :wrong_reason)
   @demand(@freed.all(desk => @is_used_for_need(desk)), :wrongful_move)
   @demand(not @sent_home.any(patron => @could_stay(patron, now)), :signed_out_beside_spare_desk)
 
@@ -357,6 +375,7 @@ fn Referee.end_minute(edit self, now: Int) {
   @freed.clear()
   @moved_to.clear()
   @sent_home.clear()
+  @left_before_limit.clear()
 }
 
 fn Referee.occupant(self, desk: Size) -> Size? {
@@ -547,6 +566,21 @@ test "the new scheduler keeps every rule for a walk-in who has booked most of th
   expect_rules_kept(day)
 }
 
+test "the new scheduler keeps every rule for a patron who makes way near a limit" {
+  set_time_limit(120s)
+  (starts, ends) = each(("09:00", "10"), ("10:30", "11"))
+  day = morning([
+    "desk 1 accessible",
+    "desk 2",
+    "booking Ben 1 {starts}-{ends}:{each(53..58)}",
+    "fault {each(1, 2)} {ends}:{each(54..57)}-{ends}:59",
+    "visit Ben {starts} needs 120 waits 10 booked {starts}",
+    "visit Ada {ends}:45 needs 20 waits {each(10, 30)}",
+  ])
+
+  expect_rules_kept(day)
+}
+
 type Desks = Int where 1 <= it <= 6
 type Patrons = Int where 1 <= it <= 50
 
@@ -569,7 +603,13 @@ test "the referee catches each of the old scheduler's habits, and nothing else" 
   }
 
   // Patrons whose terminals fail go to the back of its list, and so keep their own order. It
-  // never moves anyone.
-  expect Breach.all.filter(breach => not found.has(breach))
-    == [:replacement_out_of_turn, :wrongful_move, :unsuitable_desk, :overstay, :over_daily_limit]
+  // never moves anyone, or blames a limit that's still five minutes off.
+  expect Breach.all.filter(breach => not found.has(breach)) == [
+    :replacement_out_of_turn,
+    :wrong_reason,
+    :wrongful_move,
+    :unsuitable_desk,
+    :overstay,
+    :over_daily_limit,
+  ]
 }

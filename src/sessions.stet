@@ -95,6 +95,11 @@ pub fn Session.review(edit self, now: Minute, limit: Limit, is_needed: Bool) -> 
     is_needed or limit.at <= old @ends or limit.at <= now + terms.warning
   }
 
+  // One who makes way is only told of the daily limit or closing if it's too near for a move.
+  claim if is_needed and result is :sign_out(:daily_limit | :closing) {
+    limit.at < now + terms.warning
+  }
+
   // Otherwise they get ten more minutes, or as many as there's room for.
   claim (result is :extend)
     == (old @ends <= now + terms.warning
