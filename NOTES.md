@@ -50,6 +50,8 @@ The new scheduler:
 - A session is looked at every minute of its last five. An extension has to leave more than five
   minutes, so a warning that's no longer needed still stands if a limit is that close. One who was
   warned for 11:55 is signed out then, though nobody is waiting any more and closing is at 12:00.
+- If someone who's waiting needs the desk when a session ends, a daily limit or closing that's a full
+  five minutes off isn't the reason. "Someone is waiting" is, though a warning may have named the limit.
 - Nobody stays past the daily minutes, even if the desk isn't needed.
 - The session that makes way for a waiting patron is the soonest to end. Ties go to one that has to
   end anyway, then to an ordinary desk, and then to whoever has had the most minutes that day.

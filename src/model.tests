@@ -396,7 +396,8 @@ fn Model.judge(edit self, sitting: Sitting, is_needed: Bool) {
     @sittings.push(Sitting { patron, desk, ends: min(ends + 10, latest), booking_ends })
     @say(patron, :extended(min(ends + 10, latest)))
   } else if ends == @now {
-    @out_of_time.push((sitting, reason))
+    makes_way = is_needed and obstacle != :desk_booked and latest == @now + 5
+    @out_of_time.push((sitting, if makes_way { :someone_waiting } else { reason }))
   } else {
     @sittings.push(Sitting { ..sitting, is_warned: true })
     if not sitting.is_warned { @say(patron, :warned(Notice { until: ends, reason })) }

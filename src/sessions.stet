@@ -121,7 +121,11 @@ pub fn Session.review(edit self, now: Minute, limit: Limit, is_needed: Bool) -> 
   }
 
   is_fully_warned = now - warned_at + @warned_earlier >= terms.warning
-  if now == @ends and is_fully_warned { :sign_out(reason) } else { :carry_on }
+  if now < @ends or not is_fully_warned { return :carry_on }
+
+  // These limits leave just enough time for a session at another desk.
+  could_move = limit.reason is :daily_limit | :closing and limit.at - now >= terms.warning
+  :sign_out(if is_needed and could_move { :someone_waiting } else { reason })
 }
 
 // Whether this is a part, and it's time for its patron to leave the desk.

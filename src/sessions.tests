@@ -26,6 +26,21 @@ test "a warning is withdrawn if the need passes, even at the last moment" {
   expect session == Session { ends: 640 }
 }
 
+test "one who makes way is told of the daily limit or closing only if it's under five minutes off" {
+  reason = each(Reason.daily_limit, Reason.closing)
+  limit = Limit { at: 635, reason }
+  var session = Session { ends: 630, warned_at: 625 }
+  expect session.review(630, limit, true) == :sign_out(:someone_waiting)
+  expect session.review(630, limit, false) == :sign_out(reason)
+  expect session.review(630, Limit { at: 634, reason }, true) == :sign_out(reason)
+  expect session.review(630, Limit { at: 635, reason: :desk_booked }, true)
+    == :sign_out(:desk_booked)
+
+  // A warning names a limit that's five minutes off, whoever is waiting.
+  var unwarned = Session { ends: 633, warned_earlier: 2 }
+  expect unwarned.review(630, limit, true) == :warn(reason)
+}
+
 test "a failure pauses the warning" {
   kept = Session { ends: 630, warned_at: 625 }.interrupt(628)
   expect kept == Kept { minutes: 2, warned_earlier: 3 }
