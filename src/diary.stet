@@ -72,6 +72,14 @@ pub fn Diary.free_until(self, desk: DeskId, closes: Minute) -> Minute {
 
 // The same for a later time, by which some of the bookings may be over.
 pub fn Diary.free_after(self, desk: DeskId, at: Minute, closes: Minute) -> Minute {
+  claim result <= closes and every slot in @slots[desk] {
+    slot.booking.span.ends <= at or result <= slot.booking.span.starts
+  }
+
+  claim result == closes or any slot in @slots[desk] {
+    at < slot.booking.span.ends and result == slot.booking.span.starts
+  }
+
   var earliest = closes
   for Slot { booking, .. } in @slots[desk] {
     if at < booking.span.ends { earliest = min(earliest, booking.span.starts) }
@@ -84,8 +92,19 @@ pub fn Diary.free_after(self, desk: DeskId, at: Minute, closes: Minute) -> Minut
 pub fn Diary.reserved_for(self, patron: PatronId) -> Int { @reserved[patron] }
 
 pub fn Diary.starting_at(self, now: Minute) -> List<Booking> {
+  claim every booking in result { booking.span.starts == now }
+  claim every booking: Booking {
+    if @holds(booking) and booking.span.starts == now { result.has(booking) }
+  }
+
   var starting = List<Booking>()
-  for slots in @slots {
+  for desk, slots in @slots {
+    invariant every done in @slots[..desk] {
+      every slot in done {
+        slot.booking.span.starts != now or starting.has(slot.booking)
+      }
+    }
+
     for Slot { booking, .. } in slots {
       if booking.span.starts == now { starting.push(booking) }
     }

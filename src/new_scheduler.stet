@@ -98,6 +98,12 @@ pub NewScheduler is Scheduler {
       Diary.lapse,
     ]
 
+    // No booking starts without a look at who's at its desk.
+    claim if succeeds {
+      last Diary.starting_at(_, now) returned starting
+        and every booking in starting { NewScheduler.seat_in_place(_, booking) called }
+    }
+
     // Nobody whose session has ended is forgotten.
     claim if succeeds {
       last NewScheduler.review_ending returned ended
@@ -272,7 +278,14 @@ fn NewScheduler.allowance(self, patron: PatronId) -> Minute {
 
 fn NewScheduler.displace(edit self, desk: DeskId, occupant: Occupant, now: Minute) {
   claim before NewScheduler.await_replacement(_, patron, kept) {
-    patron == occupant.patron and kept.minutes == occupant.ends - now + (old @desks)[desk].rest
+    patron == occupant.patron
+      and kept.minutes == occupant.ends - now + (old @desks)[desk].rest
+      and kept.booking == (old @desks)[desk].booking
+  }
+
+  // With nothing to keep, they aren't sent home before they've had the chance to move.
+  claim if succeeds and now == occupant.ends and (old @desks)[desk].rest == 0 {
+    @stranded == old @stranded + [(occupant.patron, desk)] and @decisions == old @decisions
   }
 
   claim if succeeds and (now < occupant.ends or (old @desks)[desk].rest > 0) {
@@ -295,6 +308,41 @@ fn NewScheduler.displace(edit self, desk: DeskId, occupant: Occupant, now: Minut
 // A patron who's at the desk when their booking of it starts has come for it, unless they're there
 // for a part. The records only charge them for the minutes that they hadn't been granted.
 fn NewScheduler.seat_in_place(edit self, booking: Booking) {
+  // The booking is used just when they're there, and otherwise nothing happens.
+  claim if succeeds {
+    last Ledger.terminal(_, booking.desk) returned terminal
+      and (Diary.settle called)
+        == (terminal is :in_use(occupant)
+          and occupant.patron == booking.patron
+          and (old @desks)[booking.desk].rest == 0)
+  }
+
+  claim if succeeds {
+    Diary.settle called
+      or (Ledger.extend never called and @desks == old @desks and @decisions == old @decisions)
+  }
+
+  // They're granted all of it, and count as seated for it.
+  claim if succeeds {
+    Diary.settle never called
+      or (last Ledger.terminal(_, booking.desk) returned :in_use(occupant)
+        and @desks[booking.desk].booked_until == booking.span.ends
+        and @desks[booking.desk].booking == booking
+        and if occupant.ends < booking.span.ends {
+          Ledger.extend called
+            and @has_told(old self, booking.patron, :extended(booking.span.ends))
+            and @has_saved(booking.desk, Session { ends: booking.span.ends, booking })
+        } else {
+          Ledger.extend never called and @decisions == old @decisions
+        })
+  }
+
+  claim before Ledger.extend(_, extended, ends) {
+    (extended, ends) == (booking.desk, booking.span.ends)
+  }
+
+  claim before Diary.settle(_, settled) { settled == booking }
+
   Booking { patron, desk, span, .. } = booking
   :in_use(occupant) = @ledger.terminal(desk) else return
   if occupant.patron != patron or @desks[desk].rest > 0 { return }
@@ -381,7 +429,10 @@ fn NewScheduler.displace_bookings(edit self, now: Minute) {
 fn NewScheduler.displace_booking(edit self, patron: PatronId, booking: Booking, now: Minute) {
   // They keep exactly the rest of the booking, if it has begun and its desk is out of order.
   claim before NewScheduler.await_replacement(_, displaced, kept) {
-    displaced == patron and kept.minutes == booking.span.ends - now and kept.warned_earlier == 0
+    displaced == patron
+      and kept.minutes == booking.span.ends - now
+      and kept.warned_earlier == 0
+      and kept.booking == booking
   }
 
   claim if succeeds {
@@ -446,7 +497,13 @@ fn NewScheduler.fill_empty_desks(edit self, now: Minute) {
     @fill(unfilled.remove(chosen))
   }
 
-  for opening in unfilled { @fill(opening) }
+  for place, opening in unfilled {
+    invariant every each in empty {
+      unfilled[place..].has(each) or NewScheduler.fill(_, each) called
+    }
+
+    @fill(opening)
+  }
 }
 
 // Accessible desks go last, to keep them for those who need them. Of the others, those that are
@@ -656,6 +713,14 @@ fn NewScheduler.review_ending(edit self, now: Minute) -> List<Leaver> {
 
   claim if succeeds {
     every NewScheduler.review returned ended { ended is none or result.any(each => each == ended) }
+  }
+
+  claim if succeeds {
+    every (patron, desk) in old @stranded {
+      any each in result {
+        (each.patron, each.desk, each.reason) == (patron, desk, :out_of_order)
+      }
+    }
   }
 
   claim if succeeds { @knows_needs(result) }

@@ -149,7 +149,8 @@ pub fn Waiter.can_reclaim(self, opening: Opening) -> Bool {
     and @offer(opening) is not none
 }
 
-pub spec fn Waiter.is_owed_this_desk(self, opening: Opening) -> Bool {
+// The claims' own copy.
+spec fn Waiter.is_owed_this_desk(self, opening: Opening) -> Bool {
   @entitlement is :replacement(kept)
     and kept.booking?.desk == opening.desk
     and (kept.booking?.span.ends else 0) > opening.at
@@ -289,6 +290,17 @@ pub fn WaitingList.has_need_for(self, opening: Opening) -> Bool {
 
 // Whether the desk would suit another patron who keeps minutes, but not with this booking of it.
 pub fn WaitingList.is_shut_out_by(self, booking: Booking, opening: Opening) -> Bool {
+  // A booking has to leave each of them time for all of their kept minutes, or for a part.
+  claim if booking.span.starts < opening.closes {
+    result == any waiter in @waiters {
+      waiter.entitlement is :replacement(kept)
+        and waiter.patron != booking.patron
+        and waiter.offer(opening) is not none
+        and opening.at < booking.span.ends
+        and booking.span.starts < opening.at + min(kept.minutes, terms.shortest_gap)
+    }
+  }
+
   if booking.span.ends <= opening.at { return false }
   booked = Opening { ..opening, free_until: min(opening.free_until, booking.span.starts) }
   @waiters.any(waiter => {
