@@ -4,7 +4,7 @@
 import ./clock { Minute }
 import ./day { Booking, Day, DeskId, PatronId }
 import ./diary { Diary }
-import ./events { Decision, Event, Happening, Notice, Reason, Request, Scheduler, Seat }
+import ./events { Decision, Event, Happening, Notice, Reason, Request, Scheduler, Seat, seat_of }
 import ./moves { Leaver }
 import ./records { Ledger, Occupant, Terminal }
 import ./sessions { Kept, Limit, Session }
@@ -17,8 +17,9 @@ type Desk {
   warned_at: Minute? = none,
   warned_earlier: Size = 0,
   rest: Size = 0,
-  booking: Booking? = none,
-  booked_until: Minute? = none,  // the end of the booking that its patron was seated for
+  booked: Seat? = none,
+  // the end of the booking that its patron was seated for, and so none for a replacement
+  booked_until: Minute? = none,
 }
 
 pub type NewScheduler {
@@ -280,7 +281,7 @@ fn NewScheduler.displace(edit self, desk: DeskId, occupant: Occupant, now: Minut
   claim before NewScheduler.await_replacement(_, patron, kept) {
     patron == occupant.patron
       and kept.minutes == occupant.ends - now + (old @desks)[desk].rest
-      and kept.booking == (old @desks)[desk].booking
+      and kept.booked == (old @desks)[desk].booked
   }
 
   // With nothing to keep, they aren't sent home before they've had the chance to move.
@@ -327,11 +328,14 @@ fn NewScheduler.seat_in_place(edit self, booking: Booking) {
     Diary.settle never called
       or (last Ledger.terminal(_, booking.desk) returned :in_use(occupant)
         and @desks[booking.desk].booked_until == booking.span.ends
-        and @desks[booking.desk].booking == booking
+        and @desks[booking.desk].booked == seat_of(booking)
         and if occupant.ends < booking.span.ends {
           Ledger.extend called
             and @has_told(old self, booking.patron, :extended(booking.span.ends))
-            and @has_saved(booking.desk, Session { ends: booking.span.ends, booking })
+            and @has_saved(booking.desk, Session {
+              ends: booking.span.ends,
+              booked: seat_of(booking),
+            })
         } else {
           Ledger.extend never called and @decisions == old @decisions
         })
@@ -354,7 +358,7 @@ fn NewScheduler.seat_in_place(edit self, booking: Booking) {
     @tell(patron, :extended(span.ends))
   }
 
-  @desks[desk].booking = booking
+  @desks[desk].booked = seat_of(booking)
   @desks[desk].booked_until = span.ends
 }
 
@@ -432,7 +436,7 @@ fn NewScheduler.displace_booking(edit self, patron: PatronId, booking: Booking, 
     displaced == patron
       and kept.minutes == booking.span.ends - now
       and kept.warned_earlier == 0
-      and kept.booking == booking
+      and kept.booked == seat_of(booking)
   }
 
   claim if succeeds {
@@ -448,7 +452,7 @@ fn NewScheduler.displace_booking(edit self, patron: PatronId, booking: Booking, 
   if now < booking.span.starts or @ledger.terminal(booking.desk) is not :out_of_order { return }
   @waiting.remove(patron)
   @diary.settle(booking)
-  @await_replacement(patron, Kept { minutes: booking.span.ends - now, booking })
+  @await_replacement(patron, Kept { minutes: booking.span.ends - now, booked: seat_of(booking) })
 }
 
 fn NewScheduler.await_replacement(edit self, patron: PatronId, kept: Kept) {
@@ -598,21 +602,21 @@ spec fn NewScheduler.has_saved(self, desk: Int, session: Session) -> Bool {
     and @desks[desk].warned_at == session.warned_at
     and @desks[desk].warned_earlier == session.warned_earlier
     and @desks[desk].rest == session.rest
-    and @desks[desk].booking == session.booking
+    and @desks[desk].booked == session.booked
 }
 
 fn NewScheduler.session(self, desk: DeskId, occupant: Occupant) -> Session {
   claim result.ends == occupant.ends and @has_saved(desk, result)
 
-  Desk { warned_at, warned_earlier, rest, booking, .. } = @desks[desk]
-  Session { ends: occupant.ends, warned_at, warned_earlier, rest, booking }
+  Desk { warned_at, warned_earlier, rest, booked, .. } = @desks[desk]
+  Session { ends: occupant.ends, warned_at, warned_earlier, rest, booked }
 }
 
 fn NewScheduler.save_session(edit self, desk: DeskId, session: Session) {
   @desks[desk].warned_at = session.warned_at
   @desks[desk].warned_earlier = session.warned_earlier
   @desks[desk].rest = session.rest
-  @desks[desk].booking = session.booking
+  @desks[desk].booked = session.booked
 }
 
 fn NewScheduler.limit(self, desk: DeskId, occupant: Occupant) -> Limit {
@@ -943,7 +947,7 @@ fn NewScheduler.review(edit self, due: Due, now: Minute, is_needed: Bool) -> Lea
       :carry_on => @decisions == old @decisions and @has_saved(due.desk, due.session)
       :extend => last Ledger.extend(_, due.desk, ends) returned _
         and @has_told(old self, due.patron, :extended(ends))
-        and @has_saved(due.desk, Session { ends, booking: due.session.booking })
+        and @has_saved(due.desk, Session { ends, booked: due.session.booked })
       :warn(reason) => @has_told(old self, due.patron, :warned(Notice {
         until: due.session.ends,
         reason,

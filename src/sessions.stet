@@ -1,8 +1,7 @@
 // The new rules for one session: when it's extended, warned and ended, and what's kept of it if its
 // terminal fails or it was only a part.
 import ./clock { Length, Minute }
-import ./day { Booking }
-import ./events { Reason }
+import ./events { Reason, Seat }
 import ./terms
 
 pub data Session {
@@ -10,7 +9,7 @@ pub data Session {
   warned_at: Minute? = none,
   warned_earlier: Size = 0,  // minutes of warning that were had before this was a replacement
   rest: Size = 0,  // if this is only a part of the kept minutes, those that are still to come
-  booking: Booking? = none,  // the one that its minutes came from, even at another desk
+  booked: Seat? = none,  // the booking that its minutes came from, which may be of another desk
 }
 
 // The time that a session can't be extended past, even if nobody is waiting.
@@ -19,7 +18,7 @@ pub data Limit { at: Minute, reason: Reason }
 pub type Verdict = carry_on | extend | warn(Reason) | sign_out(Reason)
 
 // What a patron holds on to while they wait for a replacement terminal.
-pub data Kept { minutes: Length, warned_earlier: Size = 0, booking: Booking? = none }
+pub data Kept { minutes: Length, warned_earlier: Size = 0, booked: Seat? = none }
 
 // The minutes of warning that are owed at this desk. A part has a whole warning of its own.
 spec fn Session.warning_owed(self) -> Int {
@@ -44,15 +43,15 @@ pub fn Session.start(
   now: Minute,
   ends: Minute,
   warned_earlier: Size = 0,
-  booking: Booking? = none,
+  booked: Seat? = none,
 ) -> Session? {
   claim (result is not none) == (now < ends and ends - now + warned_earlier >= terms.warning)
   claim if result is some(session) {
-    session == Session { ends, warned_earlier, booking } and session.is_on_track(now)
+    session == Session { ends, warned_earlier, booked } and session.is_on_track(now)
   }
 
   if now < ends and ends - now + warned_earlier >= terms.warning {
-    Session { ends, warned_earlier, booking }
+    Session { ends, warned_earlier, booked }
   } else {
     none
   }
@@ -75,7 +74,7 @@ pub fn Session.review(edit self, now: Minute, limit: Limit, is_needed: Bool) -> 
   require @rest == 0 or now < @ends == limit.at
 
   // Granted minutes are never taken away, and nor is the rest that follows a part.
-  claim @ends >= old @ends and @rest == old @rest and @booking == old @booking
+  claim @ends >= old @ends and @rest == old @rest and @booked == old @booked
   claim if result is :sign_out(_) { now == old @ends and @rest == 0 }
 
   // Nobody is signed out without the full warning, and a warning only counts if it was announced.
@@ -110,7 +109,7 @@ pub fn Session.review(edit self, now: Minute, limit: Limit, is_needed: Bool) -> 
   if not @is_due(now) { return :carry_on }
   has_room = @has_room(now, limit)
   if has_room and not is_needed {
-    self = Session { ends: min(@ends + terms.extension, limit.at), booking: @booking }
+    self = Session { ends: min(@ends + terms.extension, limit.at), booked: @booked }
     return :extend
   }
 
@@ -142,7 +141,7 @@ pub fn Session.interrupt(self, now: Minute) -> Kept? {
   require now <= @ends
   claim (result is none) == (now == @ends and @rest == 0)
   claim if result is some(kept) {
-    kept.minutes == @ends - now + @rest and kept.booking == @booking
+    kept.minutes == @ends - now + @rest and kept.booked == @booked
   }
 
   claim if result is none and @is_on_track(now) { @has_had_full_warning(now) }
@@ -156,5 +155,5 @@ pub fn Session.interrupt(self, now: Minute) -> Kept? {
   unused = @ends - now + @rest
   if unused == 0 { return none }
   warned_here = if @warned_at is some(at) { now - at } else { 0 }
-  Kept { minutes: unused, warned_earlier: @warned_earlier + warned_here, booking: @booking }
+  Kept { minutes: unused, warned_earlier: @warned_earlier + warned_here, booked: @booked }
 }

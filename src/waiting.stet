@@ -1,6 +1,7 @@
 // The new waiting list: what each patron could be offered at a desk, and whose turn it is.
 import ./clock { Minute }
 import ./day { Booking, DeskId, PatronId }
+import ./events { seat_of }
 import ./sessions { Kept, Session }
 import ./terms
 
@@ -60,17 +61,17 @@ pub fn Waiter.offer(self, opening: Opening) -> Session? {
   gap = opening.free_until - now
   match @entitlement {
     :replacement(kept) => {
-      Kept { minutes, warned_earlier, booking } = kept
+      Kept { minutes, warned_earlier, booked } = kept
       if not is_booked_later or minutes <= gap {
-        return Session.start(now, min(now + minutes, opening.closes), warned_earlier, booking)
+        return Session.start(now, min(now + minutes, opening.closes), warned_earlier, booked)
       }
 
       if gap < terms.shortest_gap { return none }
-      Session { ends: opening.free_until, warned_earlier, rest: minutes - gap, booking }
+      Session { ends: opening.free_until, warned_earlier, rest: minutes - gap, booked }
     }
     :booking(booking) => {
       if booking.desk != opening.desk or now < booking.span.starts { return none }
-      Session.start(now, booking.span.ends, booking: booking)
+      Session.start(now, booking.span.ends, booked: seat_of(booking))
     }
     :walk_in(allowance) => {
       if is_booked_later and gap < terms.shortest_gap { return none }
@@ -87,7 +88,7 @@ pub spec fn Waiter.is_fair(self, opening: Opening, session: Session) -> Bool {
     and match @entitlement {
       :replacement(kept) => session.ends <= opening.free_until
         and session.warned_earlier == kept.warned_earlier
-        and session.booking == kept.booking
+        and session.booked == kept.booked
         and if session.rest == 0 {
           // They get exactly the minutes that they kept, unless the library closes first.
           session.ends == min(opening.at + kept.minutes, opening.closes)
@@ -99,12 +100,12 @@ pub spec fn Waiter.is_fair(self, opening: Opening, session: Session) -> Bool {
         }
       :booking(booking) => opening.desk == booking.desk
         and session.ends == booking.span.ends
-        and session.booking == booking
+        and session.booked == seat_of(booking)
         and session.warned_earlier == 0
         and session.rest == 0
       :walk_in(allowance) => session.ends
           == min(opening.at + min(terms.first_session, allowance), opening.free_until)
-        and session.booking is none
+        and session.booked is none
         and session.warned_earlier == 0
         and session.rest == 0
     }
@@ -143,17 +144,17 @@ spec fn Waiter.is_owed_a_terminal(self) -> Bool { @entitlement is :replacement(_
 // Whether the desk suits a patron who keeps minutes from a booking of it that's still running.
 pub fn Waiter.can_reclaim(self, opening: Opening) -> Bool {
   @entitlement is :replacement(kept)
-    and kept.booking is some(booking)
-    and booking.desk == opening.desk
-    and opening.at < booking.span.ends
+    and kept.booked is some(booked)
+    and booked.desk == opening.desk
+    and opening.at < booked.until
     and @offer(opening) is not none
 }
 
 // The claims' own copy.
 spec fn Waiter.is_owed_this_desk(self, opening: Opening) -> Bool {
   @entitlement is :replacement(kept)
-    and kept.booking?.desk == opening.desk
-    and (kept.booking?.span.ends else 0) > opening.at
+    and kept.booked?.desk == opening.desk
+    and (kept.booked?.until else 0) > opening.at
     and @offer(opening) is not none
 }
 
@@ -275,11 +276,13 @@ pub fn WaitingList.find_next(self, opening: Opening) -> Size? {
     }
   }
 
-  @waiters.find_where(waiter => waiter.can_reclaim(opening))
-    else @waiters.find_where(waiter => waiter.is_displaced() and waiter.offer(opening) is not none)
-    else @waiters.find_where(
-      waiter => waiter.needs_accessible and waiter.offer(opening) is not none
-    )
+  displaced =
+    @waiters.find_where(waiter => waiter.is_displaced() and waiter.offer(opening) is not none)
+  if displaced is some(earliest) {
+    return @waiters.find_where(waiter => waiter.can_reclaim(opening)) else earliest
+  }
+
+  @waiters.find_where(waiter => waiter.needs_accessible and waiter.offer(opening) is not none)
     else @waiters.find_where(waiter => waiter.offer(opening) is not none)
 }
 
