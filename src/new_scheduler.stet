@@ -230,6 +230,12 @@ fn NewScheduler.can_honor(self, booking: Booking, now: Minute) -> Bool {
 
 // Whether the booking would cost a patron who keeps minutes its desk, when that's next free.
 fn NewScheduler.shuts_out(self, booking: Booking, next_free: Minute) -> Bool {
+  claim last Diary.free_after(_, booking.desk, next_free, @closes) returned until
+    and last WaitingList.is_shut_out_by(_, booking, judged) returned result
+    and (judged.desk, judged.at, judged.free_until, judged.closes)
+      == (booking.desk, next_free, until, @closes)
+    and judged.is_accessible == @is_accessible(booking.desk)
+
   free_until = @diary.free_after(booking.desk, next_free, @closes)
   @waiting.is_shut_out_by(booking, Opening { ..@opening(booking.desk, next_free), free_until })
 }
