@@ -1,18 +1,15 @@
 # Notes
 
 ## Open questions
-- **Should a booking be declined if another patron has already been granted some of its minutes?**
-  Ben has desk 1 until 10:20, and at 09:55 Cy books it from 10:00. The ticket that added `made`
-  would take the booking, but then either Ben loses granted minutes (rule 1) or Cy's booking isn't
-  honored (rule 13). So it's declined, even if Ben could be moved, or would have finished by then.
-- **What if those granted minutes are the patron's own?** Nothing is taken away for another patron,
-  so the booking is taken, as the ticket says. The exception is a part of their kept minutes, which
-  may not run into anyone's booking (rule 9), so then it's declined.
 - **Is a desk "next free" while it's still to be held for an earlier booking?** The ticket judges a
   new booking for the present minute, or for the end of the desk's session, and so does the program.
   A desk that's held at that time suits nobody, so the booking is taken. Ben waits with kept minutes
-  while desk 1 is held for Cy from 09:00, and at 09:05 Di books it from 09:15. Cy's booking lapses at
-  09:10, and but for Di's, Ben would then have had the desk. Rule 17 doesn't look that far ahead.
+  while desk 1 is held for Cy from 09:00, and at 09:05 Di books it from 09:15. Cy's booking lapses
+  at 09:10, and but for Di's, Ben would then have had the desk. Rule 17 doesn't look that far ahead.
+- **Should minutes that I've been granted, and then book as well, count twice before the start?**
+  They're charged once, but until the booking starts they count as both granted and set aside. So
+  Ben, who has desk 1 from 09:00 until 09:30, is declined 09:15-11:00, though it would make just 120.
+  The ticket doesn't change when the daily minutes cover a booking, so that stands.
 
 ## Rules that must always hold
 The rules about desks and minutes bind the new scheduler. The old one has the habits that the library
@@ -50,8 +47,9 @@ The new scheduler:
 - A session is looked at every minute of its last five. An extension has to leave more than five
   minutes, so a warning that's no longer needed still stands if a limit is that close. One who was
   warned for 11:55 is signed out then, though nobody is waiting any more and closing is at 12:00.
-- If someone who's waiting needs the desk when a session ends, a daily limit or closing that's a full
-  five minutes off isn't the reason. "Someone is waiting" is, though a warning may have named the limit.
+- If someone who's waiting needs the desk when a session ends, a daily limit or closing that's a
+  full five minutes off isn't the reason. "Someone is waiting" is, though a warning may have named
+  the limit.
 - Nobody stays past the daily minutes, even if the desk isn't needed.
 - The session that makes way for a waiting patron is the soonest to end. Ties go to one that has to
   end anyway, then to an ordinary desk, and then to whoever has had the most minutes that day.
@@ -132,7 +130,8 @@ Bookings that are made during the day, under the new scheduler:
   patron's session at that desk, or of anyone's part there, or if it would break rule 17. Otherwise
   it's taken.
 - For rule 17, a booking that will be over when the desk's session ends is in nobody's way. A patron
-  whose part ends in that minute, or who then finds their booked desk out of order, isn't yet waiting.
+  whose part ends in that minute, or who then finds their booked desk out of order, isn't yet
+  waiting.
 - One patron's bookings in the same minute go in order of their starts. Minutes are still set aside
   for a booking that lapses later in that minute.
 - A walk-in who books while they're waiting has that much less to spend, and is turned away if it

@@ -186,3 +186,7 @@ happen with seeds 1 to 300. Should such visits have a row?
 A no-break space, as in text pasted from a web page, is read as part of a name. With one before
 `accessible`, the line `desk 1 accessible` declares an ordinary desk, and there's no complaint unless
 a later line names desk 1.
+
+## What the owner decided
+Findings 1, 2, 3, 7 and 8 are fixed, and so is the second half of 5. Findings 4, 6 and 9 stand, as
+does the first half of 5, and README.md gives them under "Limits".

@@ -91,3 +91,10 @@ test "a damaged day is read or refused, without a panic" (position: u16, new_byt
   if new_byte is some(byte) { input[index] = byte } else { input.truncate(index) }
   _ = parse(input.utf8_lossy()) catch _ { return }
 }
+
+test "a comment can start inside a word, and a no-break space doesn't separate words" {
+  (line, name) =
+    each(("desk Lab#1 accessible", "Lab"), ("desk 1\u{a0}accessible", "1\u{a0}accessible"))
+  desks = parse("hours 09:00-10:00\n{line}").desks
+  expect desks.map(desk => (desk.name, desk.is_accessible)) == [(name, false)]
+}
