@@ -41,6 +41,10 @@ keep sessions, daily minutes and broken terminals in the older C module, legacy/
 | A terminal fails | Back of the list | Keeps the unused minutes, and goes first. They come in parts if a booking is in the way. A booked desk goes back to its own patron first |
 | A desk stands empty | Nobody is moved | A patron is moved to it, to free an accessible desk or in place of a sign-out |
 
+A patron whose terminal fails *keeps* the minutes that they hadn't used. If a desk's next booking
+comes too soon for all of those, but is at least 15 minutes off, they can have the desk until then
+as a *part*. They get the usual warning, "leave the desk for a booking", and keep exactly the rest.
+
 ## Moves
 Once everyone who's waiting has been offered the empty desks, the new scheduler moves people to
 those that are left, as staff would. A desk is *spare* if it's working and empty, isn't being held,
@@ -126,6 +130,14 @@ The library has chosen to live with these.
   signed out while someone who doesn't need one stays at another, and an ordinary desk is empty.
 - **A visit that never begins is in none of the report's rows.** That happens if its patron's
   earlier visit lasts until closing, so the old and new columns can count different visits.
+- **A desk that's being held suits nobody, so a booking for afterward is taken.** Say that Ben waits
+  with kept minutes while desk 1 is held for Cy from 09:00, and at 09:05 Di books it from 09:15. If
+  Cy's booking lapses at 09:10, Di's now keeps the desk from Ben.
+- **Minutes that are granted and then booked count twice until the booking starts,** though they're
+  only charged once. So a patron who has a desk from 09:00 until 09:30 is declined 09:15-11:00,
+  which would make just 120.
+- **A patron whose terminal fails in the minute that their booking of it starts hasn't come for
+  it.** They keep the unused minutes of their session, and the booking can lapse.
 
 ## What's proved
 The proofs are about the new scheduler and the report. They take the library's numbers from
@@ -192,7 +204,7 @@ whole day is only tested.
   through the sorted lists in order, giving booked desks back to their patrons and then those who
   keep minutes the first choice of empty desks, ending each part when it's over, judging whether a
   desk is needed, and turning patrons away. An independent referee holds hundreds of days to rules 1
-  to 5, 7 to 13 and 15 to 17 in NOTES.md, and on hundreds every decision is compared with a slow,
+  to 5, 7, 8, 10 and 11 in NOTES.md, and on hundreds every decision is compared with a slow,
   plain scheduler's.
 - Which reason is given for a warning, and otherwise for a sign-out, which decides who may move
   instead.
@@ -203,7 +215,7 @@ whole day is only tested.
 - That a spare desk is of no use to anyone who's waiting, that every accessible desk is tried and a
   freed one goes to someone who needs it, and that a spare desk stays on offer until it's taken.
 - That a booking is heard of at the right point of the right minute, and changes nobody's day before
-  then (rule 14). So are what a waiting walk-in has left to spend once they've booked, and how a
+  then (rule 9). So are what a waiting walk-in has left to spend once they've booked, and how a
   visit for a declined booking goes.
 - All of the C, including the old scheduler and the records of sessions and daily minutes.
 - The patrons' behavior, and reading, saving and inventing days.
