@@ -2382,3 +2382,406 @@ test "a patron who makes way with exactly five daily minutes left moves to a spa
 
     """
 }
+
+test "when nobody competes, the schedulers make the same decisions all day" {
+  day = """
+    # Nobody competes, so the schedulers agree.
+    hours 09:00-12:00
+    desk 1
+    desk 2 accessible
+    patron Ada accessible
+    patron Ben
+    booking Ada 2 10:00-10:30
+    visit Ben 09:00 needs 50 waits 5
+    visit Ada 09:55 needs 20 waits 5 booked 10:00
+    """
+
+  expect report_on(day) == """
+    Open 09:00-12:00: 2 desks (1 accessible), 2 patrons, 2 visits, 1 booking, 0 faults
+
+    The two schedulers make the same decisions all day.
+
+    Whose sessions end early
+    ========================
+    Signed out before the time that they'd been granted, by how many minutes:
+      old  nobody
+      new  nobody
+    Before their work was done:
+      old only  nobody
+      new only  nobody
+      both      nobody
+
+    Who waits longer, by how many minutes
+    =====================================
+      old  nobody
+      new  nobody
+
+    The whole day
+    =============
+                                             old  new
+      Minutes at a computer                   70   70
+      Minutes spent waiting                    0    0
+      Visits with the work done                2    2
+      Visits signed out before that            0    0
+      Visits that ended on the waiting list    0    0
+      Visits turned away at the daily limit    0    0
+      Granted minutes taken away               0    0
+      Sign-outs without the full warning       0    0
+      Places lost to a failed terminal         0    0
+      Minutes waited for an accessible desk    0    0
+      Moves to another desk                    0    0
+
+    """
+}
+
+test "a day can end at midnight, and a visit that never begins is in none of the totals" {
+  day = """
+    # The library closes at midnight. Ben's second visit never begins.
+    hours 23:00-24:00
+    desk 1
+    desk 2
+    patron Ben
+    patron Cy
+    visit Ben 23:20 needs 60 waits 5
+    visit Ben 23:50 needs 5 waits 5
+    visit Cy 23:57 needs 9 waits 30
+    """
+
+  expect report_on(day) == """
+    Open 23:00-24:00: 2 desks (0 accessible), 2 patrons, 3 visits, 0 bookings, 0 faults
+
+    The first decision that separates them, at 23:57
+    ================================================
+          old                      new
+      Cy  arrives                  arrives
+          gets desk 2 until 24:00  waits
+
+    Each patron whose day differs, from the minute that it does
+    ===========================================================
+
+    Cy: waits 3 minutes more and works 3 minutes less under the new
+               old                       new
+      23:57    arrives                   arrives
+               gets desk 2 until 24:00   waits
+      24:00    signed out: closing time  still waiting at closing
+      all day  waits 0, works 3 minutes  waits 3, works 0 minutes
+
+    Whose sessions end early
+    ========================
+    Signed out before the time that they'd been granted, by how many minutes:
+      old  nobody
+      new  nobody
+    Before their work was done:
+      old only  Cy
+      new only  nobody
+      both      Ben
+
+    Who waits longer, by how many minutes
+    =====================================
+      old  nobody
+      new  Cy 3
+
+    The whole day
+    =============
+                                             old  new
+      Minutes at a computer                   43   40
+      Minutes spent waiting                    0    3
+      Visits with the work done                0    0
+      Visits signed out before that            2    1
+      Visits that ended on the waiting list    0    1
+      Visits turned away at the daily limit    0    0
+      Granted minutes taken away               0    0
+      Sign-outs without the full warning       1    0
+      Places lost to a failed terminal         0    0
+      Minutes waited for an accessible desk    0    0
+      Moves to another desk                    0    0
+
+    """
+}
+
+test "a patron who has booked all of their minutes for later is turned away now" {
+  day = """
+    # Ben has booked all of his minutes for later, and walks in now.
+    hours 09:00-13:00
+    desk 1
+    patron Ben
+    booking Ben 1 10:00-12:00
+    visit Ben 09:00 needs 20 waits 10
+    visit Ben 10:00 needs 110 waits 10 booked 10:00
+    """
+
+  expect report_on(day) == """
+    Open 09:00-13:00: 1 desk (0 accessible), 1 patron, 2 visits, 1 booking, 0 faults
+
+    The first decision that separates them, at 09:00
+    ================================================
+           old                      new
+      Ben  arrives                  arrives
+           gets desk 1 until 09:30  turned away: daily minutes used up
+
+    Each patron whose day differs, from the minute that it does
+    ===========================================================
+
+    Ben: works 10 minutes less under the new
+               old                              new
+      09:00    arrives                          arrives
+               gets desk 1 until 09:30          turned away: daily minutes used up
+      09:20    finishes                         -
+      10:00    arrives                          arrives
+               gets desk 1 until 11:40          gets desk 1 until 12:00
+      11:35    warned: ends 11:40, daily limit  -
+      11:40    signed out: daily limit          -
+      11:50    -                                finishes
+      all day  waits 0, works 120 minutes       waits 0, works 110 minutes
+
+    Whose sessions end early
+    ========================
+    Signed out before the time that they'd been granted, by how many minutes:
+      old  nobody
+      new  nobody
+    Before their work was done:
+      old only  Ben
+      new only  nobody
+      both      nobody
+
+    Who waits longer, by how many minutes
+    =====================================
+      old  nobody
+      new  nobody
+
+    The whole day
+    =============
+                                             old  new
+      Minutes at a computer                  120  110
+      Minutes spent waiting                    0    0
+      Visits with the work done                1    1
+      Visits signed out before that            1    0
+      Visits that ended on the waiting list    0    0
+      Visits turned away at the daily limit    0    1
+      Granted minutes taken away               0    0
+      Sign-outs without the full warning       0    0
+      Places lost to a failed terminal         0    0
+      Minutes waited for an accessible desk    0    0
+      Moves to another desk                    0    0
+
+    """
+}
+
+test "a booking for after a hold is taken, though it keeps the desk from a patron with kept minutes" {
+  day = """
+    # Desk 1 is being held when Di books it, so her booking is taken.
+    hours 09:00-12:00
+    desk 1
+    desk 2
+    patron Ben
+    patron Cy
+    patron Di
+    booking Cy 1 09:00-09:15
+    booking Di 1 09:15-10:00 made 09:05
+    fault 2 09:02-12:00
+    visit Ben 09:00 needs 20 waits 60
+    visit Di 09:15 needs 20 waits 5 booked 09:15
+    """
+
+  expect report_on(day) == """
+    Open 09:00-12:00: 2 desks (0 accessible), 3 patrons, 2 visits, 2 bookings, 1 fault
+
+    The first decision that separates them, at 09:00
+    ================================================
+           old                      new
+      Ben  arrives                  arrives
+           gets desk 1 until 09:30  gets desk 2 until 09:30
+
+    Each patron whose day differs, from the minute that it does
+    ===========================================================
+
+    Ben: waits 33 minutes more and works 5 minutes more under the new
+               old                             new
+      09:00    arrives                         arrives
+               gets desk 1 until 09:30         gets desk 2 until 09:30
+      09:02    -                               terminal fails
+               -                               keeps 28 minutes and goes first
+               -                               waits
+      09:15    signed out: the desk is booked  -
+      09:35    -                               gets desk 1 until 10:03
+      09:53    -                               finishes
+      all day  waits 0, works 15 minutes       waits 33, works 20 minutes
+
+    Whose sessions end early
+    ========================
+    Signed out before the time that they'd been granted, by how many minutes:
+      old  Ben 15
+      new  nobody
+    Before their work was done:
+      old only  Ben
+      new only  nobody
+      both      nobody
+
+    Who waits longer, by how many minutes
+    =====================================
+      old  nobody
+      new  Ben 33
+
+    The whole day
+    =============
+                                             old  new
+      Minutes at a computer                   35   40
+      Minutes spent waiting                    0   33
+      Visits with the work done                1    2
+      Visits signed out before that            1    0
+      Visits that ended on the waiting list    0    0
+      Visits turned away at the daily limit    0    0
+      Granted minutes taken away              15    0
+      Sign-outs without the full warning       1    0
+      Places lost to a failed terminal         0    0
+      Minutes waited for an accessible desk    0    0
+      Moves to another desk                    0    0
+
+    """
+}
+
+test "minutes that are granted and then booked count twice until the booking starts" {
+  day = """
+    # Until the start, 09:15-09:30 counts as both granted and set aside.
+    hours 09:00-12:00
+    desk 1
+    desk 2
+    patron Ben
+    patron Cy
+    booking Ben 1 09:15-10:45 made 09:05
+    booking Cy 2 09:15-10:46 made 09:05
+    visit Ben 09:00 needs 40 waits 5
+    visit Cy 09:00 needs 40 waits 5
+    """
+
+  expect report_on(day) == """
+    Open 09:00-12:00: 2 desks (0 accessible), 2 patrons, 2 visits, 2 bookings, 0 faults
+
+    The first decision that separates them, at 09:05
+    ================================================
+          old                         new
+      Cy  keeps the desk until 09:30  booking declined
+
+    Each patron whose day differs, from the minute that it does
+    ===========================================================
+
+    Cy: waits and works as long under both
+               old                        new
+      09:05    -                          booking declined
+      09:25    booking lapses             extended until 09:40
+               extended until 09:40       -
+      09:35    extended until 09:50       extended until 09:50
+      09:40    finishes                   finishes
+      all day  waits 0, works 40 minutes  waits 0, works 40 minutes
+
+    Ben: waits and works as long under both
+               old                        new
+      09:15    -                          extended until 10:45
+      09:25    booking lapses             -
+               extended until 09:40       -
+      09:35    extended until 09:50       -
+      09:40    finishes                   finishes
+      all day  waits 0, works 40 minutes  waits 0, works 40 minutes
+
+    Whose sessions end early
+    ========================
+    Signed out before the time that they'd been granted, by how many minutes:
+      old  nobody
+      new  nobody
+    Before their work was done:
+      old only  nobody
+      new only  nobody
+      both      nobody
+
+    Who waits longer, by how many minutes
+    =====================================
+      old  nobody
+      new  nobody
+
+    The whole day
+    =============
+                                             old  new
+      Minutes at a computer                   80   80
+      Minutes spent waiting                    0    0
+      Visits with the work done                2    2
+      Visits signed out before that            0    0
+      Visits that ended on the waiting list    0    0
+      Visits turned away at the daily limit    0    0
+      Granted minutes taken away               0    0
+      Sign-outs without the full warning       0    0
+      Places lost to a failed terminal         0    0
+      Minutes waited for an accessible desk    0    0
+      Moves to another desk                    0    0
+
+    """
+}
+
+test "a booking lapses if its patron's terminal fails just as it starts" {
+  day = """
+    # Ben's terminal fails as his booking starts, so he hasn't come for it.
+    hours 09:00-12:00
+    desk 1
+    patron Ben
+    booking Ben 1 09:20-10:00 made 09:10
+    fault 1 09:20-09:21
+    visit Ben 09:00 needs 35 waits 30
+    """
+
+  expect report_on(day) == """
+    Open 09:00-12:00: 1 desk (0 accessible), 1 patron, 1 visit, 1 booking, 1 fault
+
+    The first decision that separates them, at 09:20
+    ================================================
+           old                           new
+      Ben  terminal fails                terminal fails
+           sent to the back of the list  keeps 10 minutes and goes first
+           waits                         waits
+
+    Each patron whose day differs, from the minute that it does
+    ===========================================================
+
+    Ben: waits 9 minutes more under the new
+               old                           new
+      09:20    terminal fails                terminal fails
+               sent to the back of the list  keeps 10 minutes and goes first
+               waits                         waits
+      09:21    gets desk 1 until 09:51       -
+      09:30    booking lapses                booking lapses
+               -                             gets desk 1 until 09:40
+      09:35    -                             extended until 09:50
+      09:36    finishes                      -
+      09:45    -                             finishes
+      all day  waits 1, works 35 minutes     waits 10, works 35 minutes
+
+    Whose sessions end early
+    ========================
+    Signed out before the time that they'd been granted, by how many minutes:
+      old  nobody
+      new  nobody
+    Before their work was done:
+      old only  nobody
+      new only  nobody
+      both      nobody
+
+    Who waits longer, by how many minutes
+    =====================================
+      old  nobody
+      new  Ben 9
+
+    The whole day
+    =============
+                                             old  new
+      Minutes at a computer                   35   35
+      Minutes spent waiting                    1   10
+      Visits with the work done                1    1
+      Visits signed out before that            0    0
+      Visits that ended on the waiting list    0    0
+      Visits turned away at the daily limit    0    0
+      Granted minutes taken away               0    0
+      Sign-outs without the full warning       0    0
+      Places lost to a failed terminal         1    0
+      Minutes waited for an accessible desk    0    0
+      Moves to another desk                    0    0
+
+    """
+}

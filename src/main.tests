@@ -68,6 +68,34 @@ test "the options choose the invented day" with scenarios {
   })
 }
 
+test "a seed always invents the same day" with scenarios {
+  day = """
+    hours 09:00-17:00
+    desk 1
+    desk 2 accessible
+    patron Ada
+    patron Ben
+    patron Carmen
+    patron Dev
+    patron Esi
+    patron Farid
+    booking Carmen 1 13:30-14:00
+    fault 2 14:37-16:06
+    visit Ada 12:06 needs 25 waits 36
+    visit Ben 11:44 needs 13 waits 33
+    visit Carmen 13:22 needs 35 waits 45 booked 13:30
+    visit Dev 15:53 needs 120 waits 17
+    visit Esi 15:44 needs 102 waits 32
+    visit Farid 15:19 needs 24 waits 38
+
+    """
+
+  with_tool(() => {
+    expect run_command("--seed 7 --desks 2 --patrons 6 --print-day")
+      == CommandResult { stdout: day }
+  })
+}
+
 test "options that make no sense are refused" with scenarios {
   with_tool(() => {
     (arguments, complaint) = each(
