@@ -1,0 +1,152 @@
+// Puts patrons on the waiting list, and gives them the desks that are empty.
+part of new_scheduler
+
+fn NewScheduler.admit(edit self, request: Request) {
+  // A patron who comes for a booking that's still held joins the list for it.
+  claim if request.booking is some(booking) and (old @diary).holds(booking) {
+    @waiting.waiters.last() is some(joined)
+      and (joined.patron, joined.entitlement) == (request.patron, :booking(booking))
+  }
+
+  patron = request.patron
+  var entitlement = Entitlement.walk_in(@allowance(patron))
+  if request.booking is some(booking) and @diary.check_in(booking) {
+    entitlement = :booking(booking)
+  }
+
+  @add_to_list(patron, entitlement)
+}
+
+fn NewScheduler.add_to_list(edit self, patron: PatronId, entitlement: Entitlement) {
+  @waiting.join(Waiter { patron, needs_accessible: @needs_accessible[patron], entitlement })
+}
+
+// Sends home the walk-ins who have too few daily minutes for any session. That isn't known when
+// they arrive, since a booking of theirs may be about to lapse.
+fn NewScheduler.turn_away_spent(edit self) {
+  for waiter in @waiting.waiters.filter(waiter => waiter.is_spent()) {
+    @waiting.remove(waiter.patron)
+    @tell(waiter.patron, :turned_away)
+  }
+}
+
+fn NewScheduler.fill_empty_desks(edit self, now: Minute) {
+  claim if succeeds {
+    last NewScheduler.empty_desks(_, now) returned openings
+      and every each in openings { NewScheduler.fill(_, each) called }
+  }
+
+  // Booked desks go back to their own patrons before anyone chooses.
+  var unfilled = @empty_desks(now)
+  spec empty = unfilled
+  for waiter in @waiting.waiters.filter(waiter => waiter.is_displaced()) {
+    invariant every each in empty { unfilled.has(each) or NewScheduler.fill(_, each) called }
+
+    own = unfilled.find_where(opening => waiter.can_reclaim(opening)) else continue
+    @fill(unfilled.remove(own))
+  }
+
+  // The others who keep minutes choose next. The desk that one chooses goes to them, since anyone
+  // who's still ahead of them was suited by none.
+  for waiter in @waiting.waiters.filter(waiter => waiter.is_displaced()) {
+    invariant every each in empty { unfilled.has(each) or NewScheduler.fill(_, each) called }
+
+    chosen = waiter.choose(unfilled) else continue
+    @fill(unfilled.remove(chosen))
+  }
+
+  for place, opening in unfilled {
+    invariant every each in empty {
+      unfilled[place..].has(each) or NewScheduler.fill(_, each) called
+    }
+
+    @fill(opening)
+  }
+}
+
+fn NewScheduler.fill(edit self, opening: Opening) {
+  proved require opening.is_accessible == @is_accessible(opening.desk)
+
+  claim before Ledger.sign_in(_, desk, patron, at, ends) {
+    last WaitingList.take_next(_, offered) returned some((waiter, session))
+      and offered == opening
+      and (desk, patron, at, ends) == (opening.desk, waiter.patron, opening.at, session.ends)
+  }
+
+  claim before Diary.settle(_, booking) {
+    last WaitingList.take_next returned some((waiter, _))
+      and waiter.entitlement == :booking(booking)
+  }
+
+  // The patron is told of that same session, and the desk's warning and rest are theirs and not
+  // the last one's.
+  claim if succeeds {
+    WaitingList.take_next returned none
+      or (last WaitingList.take_next returned some((waiter, session))
+        and Ledger.sign_in called
+        and @has_saved(opening.desk, session)
+        and @has_told(old self, waiter.patron, :seated(Seat {
+          desk: opening.desk,
+          until: session.ends,
+        })))
+  }
+
+  // The desk is marked as booked for just as long as this patron has booked it.
+  claim if succeeds {
+    WaitingList.take_next returned none
+      or (last WaitingList.take_next returned some((waiter, _))
+        and @desks[opening.desk].booked_until
+          == if waiter.entitlement is :booking(booking) { some(booking.span.ends) } else { none })
+  }
+
+  (waiter, session) = @waiting.take_next(opening) else return
+  @desks[opening.desk].booked_until = none
+  if waiter.entitlement is :booking(booking) {
+    @diary.settle(booking)
+    @desks[opening.desk].booked_until = booking.span.ends
+  }
+
+  @ledger.sign_in(opening.desk, waiter.patron, opening.at, session.ends)
+  @save_session(opening.desk, session)
+  @tell(waiter.patron, :seated(Seat { desk: opening.desk, until: session.ends }))
+}
+
+// Returns the working desks that are empty, in the order in which they're offered.
+fn NewScheduler.empty_desks(self, now: Minute) -> List<Opening> {
+  claim every later in 0..result.size {
+    every earlier in 0..later { not is_offered_before(result[later], result[earlier]) }
+  }
+
+  claim every opening in result {
+    (opening.at, opening.closes) == (now, @closes)
+      and opening.is_accessible == @is_accessible(opening.desk)
+      and opening.free_until == @diary.free_until(opening.desk, @closes)
+  }
+
+  claim last Ledger.terminals returned recorded and every desk, terminal in recorded {
+    (terminal is :free) == any opening in result { opening.desk == desk }
+  }
+
+  var openings = List<Opening>()
+  for desk, terminal in @ledger.terminals() {
+    invariant every opening in openings { opening.at == now and opening.desk < desk }
+
+    if terminal is :free { openings.push(@opening(desk, now)) }
+  }
+
+  sort_for_offering(edit openings)
+  openings
+}
+
+// Accessible desks go last, to keep them for those who need them. Of the others, those that are
+// about to be booked go last.
+spec fn is_offered_before(first: Opening, second: Opening) -> Bool {
+  if first.is_accessible != second.is_accessible { return second.is_accessible }
+  first.free_until > second.free_until and second.free_until < second.at + terms.first_session
+}
+
+fn sort_for_offering(edit openings: List<Opening>) {
+  openings.sort_by(opening => {
+    (opening.is_accessible, -min(opening.free_until - opening.at, terms.first_session))
+  })
+}
