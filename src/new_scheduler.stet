@@ -26,6 +26,10 @@ type Desk {
   booked_until: Minute? = none,
 }
 
+// A session that has just ended. Its patron hasn't been signed out yet, since they may move
+// instead.
+type Ending { patron: PatronId, desk: DeskId, reason: Reason }
+
 pub type NewScheduler {
   ledger: Ledger,
   closes: Minute,
@@ -34,8 +38,7 @@ pub type NewScheduler {
   diary: Diary,
   waiting: WaitingList,
   decisions: List<Decision> = [],  // this minute's, so far
-  // this minute's patrons whose terminals failed just as their time was up
-  stranded: List<(PatronId, DeskId)> = [],
+  endings: List<Ending> = [],      // this minute's, until the moves are made
 }
   // A patron's need for an accessible desk follows them, however they come to be on the list.
   claim every waiter in @waiting.waiters {
@@ -108,8 +111,9 @@ pub NewScheduler is Scheduler {
 
     // Nobody whose session has ended is forgotten.
     claim if succeeds {
-      last NewScheduler.review_ending returned ended
-        and NewScheduler.make_moves(_, ended, now) called
+      last NewScheduler.take_leavers returned leavers
+        and NewScheduler.make_moves(_, leavers, now) called
+        and every NewScheduler.defer_sign_out(_, ending) returned _ { is_among(ending, leavers) }
     }
 
     for happening in happenings { @note(happening, now) }
@@ -123,7 +127,8 @@ pub NewScheduler is Scheduler {
     // one. Moves only take the desks that are left. Warnings come last, since a session that starts
     // now may be short enough to need one.
     @fill_empty_desks(now)
-    leavers = @review_ending(now)
+    @review_ending(now)
+    leavers = @take_leavers()
     @make_moves(leavers, now)
     @review_upcoming(now)
     replace(edit @decisions, [])
@@ -140,6 +145,9 @@ fn NewScheduler.tell(edit self, patron: PatronId, event: Event) {
 
   @decisions.push(Decision { patron, event })
 }
+
+// Every session that ends with nothing to keep comes through here, on its way to `make_moves`.
+fn NewScheduler.defer_sign_out(edit self, ending: Ending) { @endings.push(ending) }
 
 fn NewScheduler.note(edit self, happening: Happening, now: Minute) {
   // A session only ends here if its own patron finishes or its own terminal fails.

@@ -11,7 +11,9 @@ fn NewScheduler.displace(edit self, desk: DeskId, occupant: Occupant, now: Minut
 
   // With nothing to keep, they aren't sent home before they've had the chance to move.
   claim if succeeds and now == occupant.ends and (old @desks)[desk].rest == 0 {
-    @stranded == old @stranded + [(occupant.patron, desk)] and @decisions == old @decisions
+    last NewScheduler.defer_sign_out(_, ending) returned _
+      and ending == Ending { patron: occupant.patron, desk, reason: :out_of_order }
+      and @decisions == old @decisions
   }
 
   claim if succeeds and (now < occupant.ends or (old @desks)[desk].rest > 0) {
@@ -27,7 +29,7 @@ fn NewScheduler.displace(edit self, desk: DeskId, occupant: Occupant, now: Minut
   _ = @ledger.sign_out(desk, now)
   match @session(desk, occupant).interrupt(now) {
     some(kept) => @await_replacement(occupant.patron, kept)
-    none => @stranded.push((occupant.patron, desk))
+    none => @defer_sign_out(Ending { patron: occupant.patron, desk, reason: :out_of_order })
   }
 }
 

@@ -1,6 +1,37 @@
 // Moves patrons to spare desks, to free an accessible one or in place of a sign-out.
 part of new_scheduler
 
+// Returns the patrons whose sessions have ended this minute. What they have left to spend is only
+// looked up now, since a booking of theirs may have been made or have lapsed in the meantime.
+fn NewScheduler.take_leavers(edit self) -> List<Leaver> {
+  claim every ending in old @endings { is_among(ending, result) }
+  claim @knows_needs(result)
+
+  var leavers = List<Leaver>()
+  for ending in replace(edit @endings, []) { leavers.push(@leaver(ending)) }
+  leavers
+}
+
+spec fn is_among(ending: Ending, leavers: [Leaver]) -> Bool {
+  any leaver in leavers {
+    (leaver.patron, leaver.desk, leaver.reason) == (ending.patron, ending.desk, ending.reason)
+  }
+}
+
+fn NewScheduler.leaver(self, ending: Ending) -> Leaver {
+  // A move can't spend the minutes that are set aside for their bookings.
+  claim last Ledger.minutes_left(_, ending.patron) returned left
+    and result.allowance == left - @diary.reserved_for(ending.patron)
+
+  claim (result.patron, result.desk, result.reason) == (ending.patron, ending.desk, ending.reason)
+  claim Ledger.minutes_left(_, ending.patron) returned result.minutes_left and @knows_need(result)
+
+  Ending { patron, desk, reason } = ending
+  minutes_left = @ledger.minutes_left(patron)
+  needs_accessible = @needs_accessible[patron]
+  Leaver { patron, needs_accessible, desk, reason, minutes_left, allowance: @allowance(patron) }
+}
+
 fn NewScheduler.make_moves(edit self, leavers: [Leaver], now: Minute) {
   proved require @knows_needs(leavers)
 
@@ -125,19 +156,6 @@ spec fn NewScheduler.can_be_moved(self, patron: Int, from: Opening) -> Bool {
     and @desks.get(from.desk) is some(desk)
     and desk.rest == 0
     and (desk.booked_until else 0) <= from.at
-}
-
-fn NewScheduler.leaver(self, patron: PatronId, desk: DeskId, reason: Reason) -> Leaver {
-  // A move can't spend the minutes that are set aside for their bookings.
-  claim last Ledger.minutes_left(_, patron) returned left
-    and result.allowance == left - @diary.reserved_for(patron)
-
-  claim (result.patron, result.desk, result.reason) == (patron, desk, reason)
-  claim Ledger.minutes_left(_, patron) returned result.minutes_left and @knows_need(result)
-
-  minutes_left = @ledger.minutes_left(patron)
-  needs_accessible = @needs_accessible[patron]
-  Leaver { patron, needs_accessible, desk, reason, minutes_left, allowance: @allowance(patron) }
 }
 
 fn NewScheduler.move_or_sign_out(edit self, leaver: Leaver, edit spare: List<Opening>) {

@@ -5,41 +5,18 @@ part of new_scheduler
 type Due { desk: DeskId, patron: PatronId, session: Session, limit: Limit, minutes_left: Minute }
 
 // Each desk that's given up is filled at once, before the next session is judged to be needed.
-// Returns the patrons who gave them up or were stranded, and who have yet to be told.
-fn NewScheduler.review_ending(edit self, now: Minute) -> List<Leaver> {
+fn NewScheduler.review_ending(edit self, now: Minute) {
   // A desk that's given up is offered with the diary's next booking, as an empty one is.
   claim before NewScheduler.fill(_, offered) {
     last NewScheduler.opening(_, offered.desk, now) returned found and found == offered
   }
 
-  claim if succeeds {
-    every NewScheduler.review returned ended { ended is none or result.any(each => each == ended) }
-  }
-
-  claim if succeeds {
-    every (patron, desk) in old @stranded {
-      any each in result {
-        (each.patron, each.desk, each.reason) == (patron, desk, :out_of_order)
-      }
-    }
-  }
-
-  claim if succeeds { @knows_needs(result) }
-
-  var leavers = List<Leaver>()
-  for (patron, desk) in replace(edit @stranded, []) {
-    leavers.push(@leaver(patron, desk, :out_of_order))
-  }
-
   for due in @due_sessions(now) {
     if due.session.ends > now { break }
     opening = @opening(due.desk, now)
-    leaver = @review(due, now, @waiting.find_next(opening) is not none) else continue
-    leavers.push(leaver)
-    @fill(opening)
+    has_ended = @review(due, now, @waiting.find_next(opening) is not none)
+    if has_ended { @fill(opening) }
   }
-
-  leavers
 }
 
 // Each waiting patron is matched with one desk that's coming free, so only that session is warned.
@@ -52,12 +29,13 @@ fn NewScheduler.review_upcoming(edit self, now: Minute) {
   var unmatched = copy @waiting
   for due in @due_sessions(now) {
     is_needed = unmatched.take_next(@opening(due.desk, due.session.ends)) is not none
-    if @review(due, now, is_needed) is not none { panic("a session that ends now was overlooked") }
+    has_ended = @review(due, now, is_needed)
+    if has_ended { panic("a session that ends now was overlooked") }
   }
 }
 
-// Returns the patron if their session has ended. They aren't told yet, since they may move instead.
-fn NewScheduler.review(edit self, due: Due, now: Minute, is_needed: Bool) -> Leaver? {
+// Returns whether the session has ended.
+fn NewScheduler.review(edit self, due: Due, now: Minute, is_needed: Bool) -> Bool {
   claim before Ledger.sign_out(_, desk, at) {
     desk == due.desk and at == due.session.ends and due.session.has_had_full_warning(at)
   }
@@ -79,13 +57,14 @@ fn NewScheduler.review(edit self, due: Due, now: Minute, is_needed: Bool) -> Lea
       })) and @has_saved(due.desk, Session { ..due.session, warned_at: now })
       :sign_out(reason) => Ledger.sign_out called
         and @decisions == old @decisions
-        and result is some(leaver)
-        and (leaver.patron, leaver.desk, leaver.reason) == (due.patron, due.desk, reason)
+        and result
+        and last NewScheduler.defer_sign_out(_, ending) returned _
+        and ending == Ending { patron: due.patron, desk: due.desk, reason }
     }
   }
 
-  claim if succeeds and result is some(leaver) { @knows_need(leaver) }
-  claim if succeeds { result is none or Session.review returned :sign_out(_) }
+  claim if succeeds { result == (Session.review returned :sign_out(_)) }
+  claim if succeeds { result == (NewScheduler.defer_sign_out called) }
 
   var session = due.session
   match session.review(now, due.limit, is_needed) {
@@ -97,12 +76,13 @@ fn NewScheduler.review(edit self, due: Due, now: Minute, is_needed: Bool) -> Lea
     :warn(reason) => @tell(due.patron, :warned(Notice { until: session.ends, reason }))
     :sign_out(reason) => {
       _ = @ledger.sign_out(due.desk, now)
-      return @leaver(due.patron, due.desk, reason)
+      @defer_sign_out(Ending { patron: due.patron, desk: due.desk, reason })
+      return true
     }
   }
 
   @save_session(due.desk, session)
-  none
+  false
 }
 
 // Returns the sessions that are near their ends, in the order in which they should make way.
