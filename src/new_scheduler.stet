@@ -13,7 +13,7 @@ import ./moves { Leaver }
 import ./records { Ledger, Occupant, Terminal }
 import ./sessions { Kept, Limit, Session }
 import ./terms
-import ./waiting { Entitlement, Opening, Waiter, WaitingList }
+import ./waiting { Entitlement, Opening, Round, Waiter, WaitingList }
 
 // What the C records don't hold. All but the first field are about the desk's latest session.
 type Desk {
@@ -65,6 +65,11 @@ spec fn NewScheduler.is_accessible(self, desk: Int) -> Bool {
   0 <= desk < @desks.size and @desks[desk].is_accessible
 }
 
+// Whether these openings are all right about which desks are accessible.
+spec fn NewScheduler.knows_desks(self, openings: [Opening]) -> Bool {
+  every opening in openings { opening.is_accessible == @is_accessible(opening.desk) }
+}
+
 pub fn NewScheduler.new(day: Day) -> NewScheduler {
   claim result.needs_accessible == day.patrons.map(patron => patron.needs_accessible)
   claim result.desks.size == day.desks.size
@@ -87,7 +92,7 @@ pub NewScheduler is Scheduler {
     }
 
     // There's no way around the functions whose claims keep the rules.
-    claim never uses Ledger.sign_in except [NewScheduler.fill, NewScheduler.move_to]
+    claim never uses Ledger.sign_in except [NewScheduler.seat, NewScheduler.move_to]
     claim never uses Ledger.extend except [NewScheduler.review, NewScheduler.seat_in_place]
     claim never uses Ledger.sign_out except [
       NewScheduler.note,
@@ -97,7 +102,7 @@ pub NewScheduler is Scheduler {
     ]
     claim never uses Diary.add except [NewScheduler.consider_booking]
     claim never uses Diary.settle except [
-      NewScheduler.fill,
+      NewScheduler.seat,
       NewScheduler.seat_in_place,
       NewScheduler.displace_booking,
       Diary.lapse,

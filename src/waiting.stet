@@ -113,7 +113,7 @@ pub spec fn Waiter.is_fair(self, opening: Opening, session: Session) -> Bool {
 
 // Returns the position of the first desk that fits all of a patron's kept minutes, or else of the
 // first that suits them for a part.
-pub fn Waiter.choose(self, openings: [Opening]) -> Size? {
+fn Waiter.choose(self, openings: [Opening]) -> Size? {
   claim (result is none) == every opening in openings { @offer(opening) is none }
   claim if result is some(chosen) {
     chosen < openings.size and @offer(openings[chosen]) is not none
@@ -136,13 +136,13 @@ pub fn Waiter.choose(self, openings: [Opening]) -> Size? {
     else openings.find_where(opening => @offer(opening) is not none)
 }
 
-pub fn Waiter.is_displaced(self) -> Bool { @entitlement is :replacement(_) }
+fn Waiter.is_displaced(self) -> Bool { @entitlement is :replacement(_) }
 
 // The claims have their own copy, so that a slip in the one above can't change them too.
 spec fn Waiter.is_owed_a_terminal(self) -> Bool { @entitlement is :replacement(_) }
 
 // Whether the desk suits a patron who keeps minutes from a booking of it that's still running.
-pub fn Waiter.can_reclaim(self, opening: Opening) -> Bool {
+fn Waiter.can_reclaim(self, opening: Opening) -> Bool {
   @entitlement is :replacement(kept)
     and kept.booked is some(booked)
     and booked.desk == opening.desk
@@ -156,6 +156,19 @@ spec fn Waiter.is_owed_this_desk(self, opening: Opening) -> Bool {
     and kept.booked?.desk == opening.desk
     and (kept.booked?.until else 0) > opening.at
     and @offer(opening) is not none
+}
+
+// Those who keep minutes have the first pick of the empty desks, in two rounds. Booked desks go
+// back to their own patrons before anyone chooses among the rest.
+pub type Round = own_desk | any_desk
+
+// Returns the position of the desk that this patron takes in a round.
+pub fn Waiter.pick(self, round: Round, openings: [Opening]) -> Size? {
+  if not @is_displaced() { return none }
+  match round {
+    :own_desk => openings.find_where(opening => @can_reclaim(opening))
+    :any_desk => @choose(openings)
+  }
 }
 
 // Whether this is a walk-in whose daily minutes don't leave time for the full warning.
@@ -286,6 +299,13 @@ pub fn WaitingList.find_next(self, opening: Opening) -> Size? {
     else @waiters.find_where(waiter => waiter.offer(opening) is not none)
 }
 
+// Whether none of these desks is owed to a patron who's waiting with minutes from a booking of it.
+pub spec fn WaitingList.has_no_owner_for(self, openings: [Opening]) -> Bool {
+  every waiter in @waiters {
+    every opening in openings { not waiter.is_owed_this_desk(opening) }
+  }
+}
+
 // Whether the desk would suit someone who's waiting and needs an accessible one.
 pub fn WaitingList.has_need_for(self, opening: Opening) -> Bool {
   @waiters.any(waiter => waiter.needs_accessible and waiter.offer(opening) is not none)
@@ -324,6 +344,14 @@ pub fn WaitingList.take_next(edit self, opening: Opening) -> (Waiter, Session)? 
       and @waiters == (old @waiters)[..chosen] + (old @waiters)[chosen + 1..]
   }
 
-  waiter = @waiters.remove(try @find_next(opening))
+  @take_at(try @find_next(opening), opening)
+}
+
+// The same, for a caller who already knows whose turn it is.
+pub fn WaitingList.take_at(edit self, place: Size, opening: Opening) -> (Waiter, Session) {
+  claim result.0 == (old @waiters)[place] and result.0.is_fair(opening, result.1)
+  claim @waiters == (old @waiters)[..place] + (old @waiters)[place + 1..]
+
+  waiter = @waiters.remove(place)
   (waiter, waiter.offer(opening) else panic("the desk suits whoever was found for it"))
 }

@@ -212,8 +212,3 @@ spec fn NewScheduler.knows_need(self, leaver: Leaver) -> Bool {
   leaver.patron < @needs_accessible.size
     and @needs_accessible[leaver.patron] == leaver.needs_accessible
 }
-
-// Whether these openings are all right about which desks are accessible.
-spec fn NewScheduler.knows_desks(self, openings: [Opening]) -> Bool {
-  every opening in openings { opening.is_accessible == @is_accessible(opening.desk) }
-}

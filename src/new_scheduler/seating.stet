@@ -33,73 +33,88 @@ fn NewScheduler.turn_away_spent(edit self) {
 fn NewScheduler.fill_empty_desks(edit self, now: Minute) {
   claim if succeeds {
     last NewScheduler.empty_desks(_, now) returned openings
-      and every each in openings { NewScheduler.fill(_, each) called }
+      and every each in openings { was_offered(each) }
   }
 
-  // Booked desks go back to their own patrons before anyone chooses.
   var unfilled = @empty_desks(now)
-  spec empty = unfilled
-  for waiter in @waiting.waiters.filter(waiter => waiter.is_displaced()) {
-    invariant every each in empty { unfilled.has(each) or NewScheduler.fill(_, each) called }
+  @seat_replacements(:own_desk, edit unfilled)
+  @seat_replacements(:any_desk, edit unfilled)
+  for opening in unfilled { @fill(opening) }
+}
 
-    own = unfilled.find_where(opening => waiter.can_reclaim(opening)) else continue
-    @fill(unfilled.remove(own))
+spec fn was_offered(opening: Opening) -> Bool {
+  NewScheduler.fill(_, opening) called or NewScheduler.seat(_, _, opening) called
+}
+
+// Goes down the list, and seats each patron who keeps minutes at the desk that they pick.
+fn NewScheduler.seat_replacements(edit self, round: Round, edit unfilled: List<Opening>) {
+  proved require @knows_desks(unfilled)
+  proved require round is :own_desk or @waiting.has_no_owner_for(unfilled)
+
+  claim every each in unfilled { (old unfilled).has(each) }
+  claim if succeeds {
+    every each in old unfilled { unfilled.has(each) or NewScheduler.seat(_, _, each) called }
   }
 
-  // The others who keep minutes choose next. The desk that one chooses goes to them, since anyone
-  // who's still ahead of them was suited by none.
-  for waiter in @waiting.waiters.filter(waiter => waiter.is_displaced()) {
-    invariant every each in empty { unfilled.has(each) or NewScheduler.fill(_, each) called }
+  claim if succeeds { @waiting.has_no_owner_for(unfilled) }
 
-    chosen = waiter.choose(unfilled) else continue
-    @fill(unfilled.remove(chosen))
-  }
-
-  for place, opening in unfilled {
-    invariant every each in empty {
-      unfilled[place..].has(each) or NewScheduler.fill(_, each) called
+  var place = 0
+  while place < @waiting.waiters.size {
+    match @waiting.waiters[place].pick(round, unfilled) {
+      some(chosen) => @seat(place, unfilled.remove(chosen))  // The next one moves up to this place.
+      none => place += 1
     }
-
-    @fill(opening)
   }
 }
 
+// Offers a desk to the whole list.
 fn NewScheduler.fill(edit self, opening: Opening) {
   proved require opening.is_accessible == @is_accessible(opening.desk)
 
+  claim if succeeds and (old @waiting).find_next(opening) is some(place) {
+    NewScheduler.seat(_, place, opening) called
+  }
+
+  if @waiting.find_next(opening) is some(place) { @seat(place, opening) }
+}
+
+// Gives a desk to the patron who's at this place on the list.
+fn NewScheduler.seat(edit self, place: Size, opening: Opening) {
+  proved require opening.is_accessible == @is_accessible(opening.desk)
+
+  // However they came by the desk, nobody is seated out of turn.
+  proved require @waiting.find_next(opening) == place
+
   claim before Ledger.sign_in(_, desk, patron, at, ends) {
-    last WaitingList.take_next(_, offered) returned some((waiter, session))
+    last WaitingList.take_at(_, place, offered) returned (waiter, session)
       and offered == opening
       and (desk, patron, at, ends) == (opening.desk, waiter.patron, opening.at, session.ends)
   }
 
   claim before Diary.settle(_, booking) {
-    last WaitingList.take_next returned some((waiter, _))
-      and waiter.entitlement == :booking(booking)
+    last WaitingList.take_at returned (waiter, _) and waiter.entitlement == :booking(booking)
   }
 
   // The patron is told of that same session, and the desk's warning and rest are theirs and not
   // the last one's.
   claim if succeeds {
-    WaitingList.take_next returned none
-      or (last WaitingList.take_next returned some((waiter, session))
-        and Ledger.sign_in called
-        and @has_saved(opening.desk, session)
-        and @has_told(old self, waiter.patron, :seated(Seat {
-          desk: opening.desk,
-          until: session.ends,
-        })))
+    last WaitingList.take_at returned (waiter, session)
+      and Ledger.sign_in called
+      and @has_saved(opening.desk, session)
+      and @has_told(old self, waiter.patron, :seated(Seat {
+        desk: opening.desk,
+        until: session.ends,
+      }))
   }
 
   // The desk is marked as booked for just as long as this patron has booked it.
   claim if succeeds {
-    WaitingList.take_next returned none
-      or (last WaitingList.take_next returned some((waiter, _))
-        and @desks[opening.desk].booked_until
-          == if waiter.entitlement is :booking(booking) { some(booking.span.ends) } else { none })
+    last WaitingList.take_at returned (waiter, _)
+      and @desks[opening.desk].booked_until
+        == if waiter.entitlement is :booking(booking) { some(booking.span.ends) } else { none }
   }
 
-  (waiter, session) = @waiting.take_next(opening) else return
+  (waiter, session) = @waiting.take_at(place, opening)
   @desks[opening.desk].booked_until = none
   if waiter.entitlement is :booking(booking) {
     @diary.settle(booking)
