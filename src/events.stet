@@ -20,12 +20,6 @@ pub type Reason = someone_waiting | desk_booked | daily_limit | closing | out_of
 pub data Seat { desk: DeskId, until: Minute }
 pub data Notice { until: Minute, reason: Reason }
 
-pub fn seat_of(booking: Booking) -> Seat {
-  claim (result.desk, result.until) == (booking.desk, booking.span.ends)
-
-  Seat { desk: booking.desk, until: booking.span.ends }
-}
-
 pub type Event =
   // A scheduler decides these.
   | seated(Seat)

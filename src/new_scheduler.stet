@@ -8,22 +8,17 @@ part new_scheduler/reviews, new_scheduler/moving
 import ./clock { Minute }
 import ./day { Booking, Day, DeskId, PatronId }
 import ./diary { Diary }
-import ./events { Decision, Event, Happening, Notice, Reason, Request, Scheduler, Seat, seat_of }
+import ./events { Decision, Event, Happening, Notice, Reason, Request, Scheduler, Seat }
 import ./moves { Leaver }
 import ./records { Ledger, Occupant, Terminal }
-import ./sessions { Kept, Limit, Session }
+import ./sessions { BookedDesk, Kept, Limit, Session }
 import ./terms
 import ./waiting { Entitlement, Opening, Round, Waiter, WaitingList }
 
-// What the C records don't hold. All but the first field are about the desk's latest session.
+// What the C records don't hold.
 type Desk {
   is_accessible: Bool,
-  warned_at: Minute? = none,
-  warned_earlier: Size = 0,
-  rest: Size = 0,
-  booked: Seat? = none,
-  // the end of the booking that its patron was seated for, and so none for a replacement
-  booked_until: Minute? = none,
+  latest: Session = Session { ends: 0 },  // which is over unless the records have someone here
 }
 
 // A session that has just ended. Its patron hasn't been signed out yet, since they may move
@@ -198,24 +193,14 @@ fn NewScheduler.opening(self, desk: DeskId, at: Minute) -> Opening {
   Opening { desk, is_accessible: @desks[desk].is_accessible, at, free_until, closes: @closes }
 }
 
+// Whether this is the desk's session, apart from its end, which is for the records to say.
 spec fn NewScheduler.has_saved(self, desk: Int, session: Session) -> Bool {
-  0 <= desk < @desks.size
-    and @desks[desk].warned_at == session.warned_at
-    and @desks[desk].warned_earlier == session.warned_earlier
-    and @desks[desk].rest == session.rest
-    and @desks[desk].booked == session.booked
+  0 <= desk < @desks.size and Session { ..@desks[desk].latest, ends: session.ends } == session
 }
 
+// Returns the session of a desk's occupant. The records have the last word on when it ends.
 fn NewScheduler.session(self, desk: DeskId, occupant: Occupant) -> Session {
   claim result.ends == occupant.ends and @has_saved(desk, result)
 
-  Desk { warned_at, warned_earlier, rest, booked, .. } = @desks[desk]
-  Session { ends: occupant.ends, warned_at, warned_earlier, rest, booked }
-}
-
-fn NewScheduler.save_session(edit self, desk: DeskId, session: Session) {
-  @desks[desk].warned_at = session.warned_at
-  @desks[desk].warned_earlier = session.warned_earlier
-  @desks[desk].rest = session.rest
-  @desks[desk].booked = session.booked
+  Session { ..@desks[desk].latest, ends: occupant.ends }
 }

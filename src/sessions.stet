@@ -1,15 +1,27 @@
 // The new rules for one session: when it's extended, warned and ended, and what's kept of it if its
 // terminal fails or it was only a part.
 import ./clock { Length, Minute }
-import ./events { Reason, Seat }
+import ./day { Booking, DeskId }
+import ./events { Reason }
 import ./terms
+
+// The booking that a patron's minutes came from. It isn't the whole Booking, since it's part of
+// every entry on the waiting list, and a crowded day is slower if those are larger.
+pub data BookedDesk { desk: DeskId, until: Minute }
+
+pub fn BookedDesk.from(booking: Booking) -> BookedDesk {
+  claim (result.desk, result.until) == (booking.desk, booking.span.ends)
+
+  BookedDesk { desk: booking.desk, until: booking.span.ends }
+}
 
 pub data Session {
   ends: Minute,
   warned_at: Minute? = none,
   warned_earlier: Size = 0,  // minutes of warning that were had before this was a replacement
   rest: Size = 0,  // if this is only a part of the kept minutes, those that are still to come
-  booked: Seat? = none,  // the booking that its minutes came from, which may be of another desk
+  booked: BookedDesk? = none,  // which may be another desk, after a failure or a move
+  is_seated_for_booking: Bool = false,  // and not just for minutes that were kept from it
 }
 
 // The time that a session can't be extended past, even if nobody is waiting.
@@ -18,7 +30,7 @@ pub data Limit { at: Minute, reason: Reason }
 pub type Verdict = carry_on | extend | warn(Reason) | sign_out(Reason)
 
 // What a patron holds on to while they wait for a replacement terminal.
-pub data Kept { minutes: Length, warned_earlier: Size = 0, booked: Seat? = none }
+pub data Kept { minutes: Length, warned_earlier: Size = 0, booked: BookedDesk? = none }
 
 // The minutes of warning that are owed at this desk. A part has a whole warning of its own.
 spec fn Session.warning_owed(self) -> Int {
@@ -43,7 +55,7 @@ pub fn Session.start(
   now: Minute,
   ends: Minute,
   warned_earlier: Size = 0,
-  booked: Seat? = none,
+  booked: BookedDesk? = none,
 ) -> Session? {
   claim (result is not none) == (now < ends and ends - now + warned_earlier >= terms.warning)
   claim if result is some(session) {
@@ -55,6 +67,16 @@ pub fn Session.start(
   } else {
     none
   }
+}
+
+// Returns the session of a patron who has come for a booking, and is at its desk.
+pub fn Session.for_booking(self, booking: Booking) -> Session {
+  Session { ..self, booked: BookedDesk.from(booking), is_seated_for_booking: true }
+}
+
+// Whether its patron was seated for a booking that's still running.
+pub fn Session.is_in_booking(self, now: Minute) -> Bool {
+  @is_seated_for_booking and @booked is some(booked) and now < booked.until
 }
 
 // Whether the session is near enough to its end for `review` to do anything.
@@ -75,6 +97,7 @@ pub fn Session.review(edit self, now: Minute, limit: Limit, is_needed: Bool) -> 
 
   // Granted minutes are never taken away, and nor is the rest that follows a part.
   claim @ends >= old @ends and @rest == old @rest and @booked == old @booked
+  claim @is_seated_for_booking == old @is_seated_for_booking
   claim if result is :sign_out(_) { now == old @ends and @rest == 0 }
 
   // Nobody is signed out without the full warning, and a warning only counts if it was announced.
@@ -109,7 +132,9 @@ pub fn Session.review(edit self, now: Minute, limit: Limit, is_needed: Bool) -> 
   if not @is_due(now) { return :carry_on }
   has_room = @has_room(now, limit)
   if has_room and not is_needed {
-    self = Session { ends: min(@ends + terms.extension, limit.at), booked: @booked }
+    @ends = min(@ends + terms.extension, limit.at)
+    @warned_at = none
+    @warned_earlier = 0
     return :extend
   }
 

@@ -1,3 +1,5 @@
+import ./clock { Span }
+
 const closing = Limit { at: 1000, reason: :closing }
 
 test "ten more minutes are granted five minutes before the end" {
@@ -39,6 +41,17 @@ test "one who makes way is told of the daily limit or closing only if it's under
   // A warning names a limit that's five minutes off, whoever is waiting.
   var unwarned = Session { ends: 633, warned_earlier: 2 }
   expect unwarned.review(630, limit, true) == :warn(reason)
+}
+
+test "a patron is in their booking until its end, through an extension but not a failure" {
+  booking = Booking { patron: 0, desk: 0, span: Span { starts: 600, ends: 630 } }
+  var session = Session { ends: 630 }.for_booking(booking)
+  expect session.review(625, closing, false) == :extend
+  expect session.is_in_booking(629) and not session.is_in_booking(630)
+
+  kept = session.interrupt(626) else panic("there are minutes to keep")
+  expect kept.booked == BookedDesk { desk: 0, until: 630 }
+  expect Session.start(627, 641, booked: kept.booked)?.is_in_booking(627) == false
 }
 
 test "a failure pauses the warning" {

@@ -1,8 +1,7 @@
 // The new waiting list: what each patron could be offered at a desk, and whose turn it is.
 import ./clock { Minute }
 import ./day { Booking, DeskId, PatronId }
-import ./events { seat_of }
-import ./sessions { Kept, Session }
+import ./sessions { BookedDesk, Kept, Session }
 import ./terms
 
 pub type Entitlement =
@@ -71,7 +70,7 @@ pub fn Waiter.offer(self, opening: Opening) -> Session? {
     }
     :booking(booking) => {
       if booking.desk != opening.desk or now < booking.span.starts { return none }
-      Session.start(now, booking.span.ends, booked: seat_of(booking))
+      (try Session.start(now, booking.span.ends)).for_booking(booking)
     }
     :walk_in(allowance) => {
       if is_booked_later and gap < terms.shortest_gap { return none }
@@ -84,6 +83,7 @@ pub fn Waiter.offer(self, opening: Opening) -> Session? {
 pub spec fn Waiter.is_fair(self, opening: Opening, session: Session) -> Bool {
   session.is_on_track(opening.at)
     and session.warned_at is none
+    and session.is_seated_for_booking == (@entitlement is :booking(_))
     and (opening.is_accessible or not @needs_accessible)
     and match @entitlement {
       :replacement(kept) => session.ends <= opening.free_until
@@ -100,7 +100,7 @@ pub spec fn Waiter.is_fair(self, opening: Opening, session: Session) -> Bool {
         }
       :booking(booking) => opening.desk == booking.desk
         and session.ends == booking.span.ends
-        and session.booked == seat_of(booking)
+        and session.booked == BookedDesk.from(booking)
         and session.warned_earlier == 0
         and session.rest == 0
       :walk_in(allowance) => session.ends

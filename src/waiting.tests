@@ -1,5 +1,4 @@
 import ./clock { Length, Span }
-import ./events { Seat }
 
 fn desk(free_until: Minute = 1000, is_accessible: Bool = false) -> Opening {
   Opening { desk: 0, is_accessible, at: 600, free_until, closes: 1000 }
@@ -53,7 +52,7 @@ test "the first desk that fits all of the kept minutes is chosen, or else the fi
 
 test "only those who keep minutes pick a desk, and at first only the one that they booked" {
   desks = [desk(), Opening { ..desk(), desk: 1 }]
-  kept = Kept { minutes: 20, booked: Seat { desk: 1, until: 620 } }
+  kept = Kept { minutes: 20, booked: BookedDesk { desk: 1, until: 620 } }
   booked = Waiter { ..walk_in(0), entitlement: :replacement(kept) }
   expect booked.pick(:own_desk, desks) == 1
   expect displaced(0, 20).pick(:own_desk, desks) is none

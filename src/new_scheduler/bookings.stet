@@ -17,7 +17,7 @@ fn NewScheduler.consider_booking(edit self, booking: Booking, now: Minute) {
   claim before Diary.add(_, added) {
     last Ledger.terminal(_, added.desk) returned terminal
       and if terminal is :in_use(occupant) and added.span.starts < occupant.ends {
-        occupant.patron == added.patron and (old @desks)[added.desk].rest == 0
+        occupant.patron == added.patron and (old @desks)[added.desk].latest.rest == 0
       }
   }
 
@@ -53,7 +53,7 @@ fn NewScheduler.can_honor(self, booking: Booking, now: Minute) -> Bool {
     :out_of_order => false
     // Granted minutes aren't taken away for another patron, and a part runs into nobody's booking.
     :in_use(occupant) => (occupant.ends <= span.starts
-        or (occupant.patron == patron and @desks[desk].rest == 0))
+        or (occupant.patron == patron and @desks[desk].latest.rest == 0))
       and not @shuts_out(booking, occupant.ends)
   }
 
@@ -64,7 +64,7 @@ fn NewScheduler.can_honor(self, booking: Booking, now: Minute) -> Bool {
 spec fn NewScheduler.stands_in_way(self, terminal: Terminal, booking: Booking) -> Bool {
   terminal is :in_use(occupant)
     and booking.span.starts < occupant.ends
-    and (occupant.patron != booking.patron or @desks.get(booking.desk)?.rest != 0)
+    and (occupant.patron != booking.patron or @desks.get(booking.desk)?.latest.rest != 0)
 }
 
 // Whether the booking would cost a patron who keeps minutes its desk, when that's next free.
@@ -82,8 +82,9 @@ fn NewScheduler.shuts_out(self, booking: Booking, next_free: Minute) -> Bool {
 // Returns the minutes that a patron keeps, and that the records won't charge until they're granted.
 fn NewScheduler.kept_by(self, patron: PatronId) -> Int {
   for id, desk in @desks {
-    if desk.rest > 0 and @ledger.terminal(id) is :in_use(occupant) and occupant.patron == patron {
-      return desk.rest
+    rest = desk.latest.rest
+    if rest > 0 and @ledger.terminal(id) is :in_use(occupant) and occupant.patron == patron {
+      return rest
     }
   }
 
@@ -99,7 +100,7 @@ fn NewScheduler.seat_in_place(edit self, booking: Booking) {
       and (Diary.settle called)
         == (terminal is :in_use(occupant)
           and occupant.patron == booking.patron
-          and (old @desks)[booking.desk].rest == 0)
+          and (old @desks)[booking.desk].latest.rest == 0)
   }
 
   claim if succeeds {
@@ -111,14 +112,15 @@ fn NewScheduler.seat_in_place(edit self, booking: Booking) {
   claim if succeeds {
     Diary.settle never called
       or (last Ledger.terminal(_, booking.desk) returned :in_use(occupant)
-        and @desks[booking.desk].booked_until == booking.span.ends
-        and @desks[booking.desk].booked == seat_of(booking)
+        and @desks[booking.desk].latest.is_seated_for_booking
+        and @desks[booking.desk].latest.booked == BookedDesk.from(booking)
         and if occupant.ends < booking.span.ends {
           Ledger.extend called
             and @has_told(old self, booking.patron, :extended(booking.span.ends))
             and @has_saved(booking.desk, Session {
               ends: booking.span.ends,
-              booked: seat_of(booking),
+              booked: BookedDesk.from(booking),
+              is_seated_for_booking: true,
             })
         } else {
           Ledger.extend never called and @decisions == old @decisions
@@ -133,17 +135,17 @@ fn NewScheduler.seat_in_place(edit self, booking: Booking) {
 
   Booking { patron, desk, span, .. } = booking
   :in_use(occupant) = @ledger.terminal(desk) else return
-  if occupant.patron != patron or @desks[desk].rest > 0 { return }
+  var session = @session(desk, occupant)
+  if occupant.patron != patron or session.rest > 0 { return }
 
   @diary.settle(booking)
-  if occupant.ends < span.ends {
+  if session.ends < span.ends {
     @ledger.extend(desk, span.ends)
-    @save_session(desk, Session { ends: span.ends })
+    session = Session { ends: span.ends }
     @tell(patron, :extended(span.ends))
   }
 
-  @desks[desk].booked = seat_of(booking)
-  @desks[desk].booked_until = span.ends
+  @desks[desk].latest = session.for_booking(booking)
 }
 
 fn NewScheduler.lapse_bookings(edit self, now: Minute) {

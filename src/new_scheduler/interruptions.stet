@@ -5,25 +5,27 @@ part of new_scheduler
 fn NewScheduler.displace(edit self, desk: DeskId, occupant: Occupant, now: Minute) {
   claim before NewScheduler.await_replacement(_, patron, kept) {
     patron == occupant.patron
-      and kept.minutes == occupant.ends - now + (old @desks)[desk].rest
-      and kept.booked == (old @desks)[desk].booked
+      and kept.minutes == occupant.ends - now + (old @desks)[desk].latest.rest
+      and kept.booked == (old @desks)[desk].latest.booked
   }
 
   // With nothing to keep, they aren't sent home before they've had the chance to move.
-  claim if succeeds and now == occupant.ends and (old @desks)[desk].rest == 0 {
+  claim if succeeds and now == occupant.ends and (old @desks)[desk].latest.rest == 0 {
     last NewScheduler.defer_sign_out(_, ending) returned _
       and ending == Ending { patron: occupant.patron, desk, reason: :out_of_order }
       and @decisions == old @decisions
   }
 
-  claim if succeeds and (now < occupant.ends or (old @desks)[desk].rest > 0) {
+  claim if succeeds and (now < occupant.ends or (old @desks)[desk].latest.rest > 0) {
     NewScheduler.await_replacement called
   }
 
   // The warning that they've had so far goes with them, and no more than that.
   claim before NewScheduler.await_replacement(_, _, kept) {
     kept.warned_earlier
-      == (old @desks)[desk].warned_earlier + now - ((old @desks)[desk].warned_at else now)
+      == (old @desks)[desk].latest.warned_earlier
+        + now
+        - ((old @desks)[desk].latest.warned_at else now)
   }
 
   _ = @ledger.sign_out(desk, now)
@@ -40,8 +42,8 @@ fn NewScheduler.end_part(edit self, desk: DeskId, now: Minute) {
     (ended, at) == (desk, now)
       and last Ledger.terminal(_, desk) returned :in_use(occupant)
       and occupant.ends == now
-      and (old @desks)[desk].rest > 0
-      and (old @desks)[desk].warned_at is some(warned_at)
+      and (old @desks)[desk].latest.rest > 0
+      and (old @desks)[desk].latest.warned_at is some(warned_at)
       and now - warned_at >= terms.warning
   }
 
@@ -50,10 +52,10 @@ fn NewScheduler.end_part(edit self, desk: DeskId, now: Minute) {
     Ledger.sign_out never called
       or (last Ledger.terminal(_, desk) returned :in_use(occupant)
         and last NewScheduler.await_replacement(_, occupant.patron, kept) returned _
-        and kept.minutes == (old @desks)[desk].rest)
+        and kept.minutes == (old @desks)[desk].latest.rest)
   }
 
-  if @desks[desk].rest == 0 { return }
+  if @desks[desk].latest.rest == 0 { return }
   :in_use(occupant) = @ledger.terminal(desk) else return
   if not @session(desk, occupant).is_part_over(now) { return }
   @tell(occupant.patron, :leaves_for_booking)
@@ -89,7 +91,7 @@ fn NewScheduler.displace_booking(edit self, patron: PatronId, booking: Booking, 
     displaced == patron
       and kept.minutes == booking.span.ends - now
       and kept.warned_earlier == 0
-      and kept.booked == seat_of(booking)
+      and kept.booked == BookedDesk.from(booking)
   }
 
   claim if succeeds {
@@ -105,7 +107,10 @@ fn NewScheduler.displace_booking(edit self, patron: PatronId, booking: Booking, 
   if now < booking.span.starts or @ledger.terminal(booking.desk) is not :out_of_order { return }
   @waiting.remove(patron)
   @diary.settle(booking)
-  @await_replacement(patron, Kept { minutes: booking.span.ends - now, booked: seat_of(booking) })
+  @await_replacement(patron, Kept {
+    minutes: booking.span.ends - now,
+    booked: BookedDesk.from(booking),
+  })
 }
 
 fn NewScheduler.await_replacement(edit self, patron: PatronId, kept: Kept) {

@@ -135,8 +135,7 @@ fn NewScheduler.free_desk(edit self, opening: Opening, edit spare: List<Opening>
   if spare.is_empty() or not @waiting.has_need_for(opening) { return }
   :in_use(occupant) = @ledger.terminal(desk) else return
   session = @session(desk, occupant)
-  if @needs_accessible[occupant.patron] or session.rest > 0 { return }
-  if @desks[desk].booked_until is some(ends) and now < ends { return }
+  if @needs_accessible[occupant.patron] or session.rest > 0 or session.is_in_booking(now) { return }
   chosen = moves.find_room(session, spare) else return
 
   _ = @ledger.sign_out(desk, now)
@@ -154,8 +153,13 @@ spec fn NewScheduler.is_wanted(self, opening: Opening) -> Bool {
 spec fn NewScheduler.can_be_moved(self, patron: Int, from: Opening) -> Bool {
   @needs_accessible.get(patron) == false
     and @desks.get(from.desk) is some(desk)
-    and desk.rest == 0
-    and (desk.booked_until else 0) <= from.at
+    and desk.latest.rest == 0
+    and not is_pinned(desk.latest, from.at)
+}
+
+// The claims' own copy of `Session.is_in_booking`.
+spec fn is_pinned(session: Session, now: Int) -> Bool {
+  session.is_seated_for_booking and (session.booked?.until else 0) > now
 }
 
 fn NewScheduler.move_or_sign_out(edit self, leaver: Leaver, edit spare: List<Opening>) {
@@ -187,6 +191,9 @@ fn NewScheduler.move_to(edit self, opening: Opening, patron: PatronId, session: 
   // No move runs into a booking.
   proved require session.ends <= opening.free_until
 
+  // No booking keeps them from being moved again.
+  proved require not is_pinned(session, opening.at)
+
   claim before Ledger.sign_in(_, desk, moved, at, ends) {
     (desk, moved, at, ends) == (opening.desk, patron, opening.at, session.ends)
   }
@@ -194,13 +201,11 @@ fn NewScheduler.move_to(edit self, opening: Opening, patron: PatronId, session: 
   claim if succeeds {
     Ledger.sign_in called
       and @has_saved(opening.desk, session)
-      and @desks[opening.desk].booked_until is none
       and @has_told(old self, patron, :moved(Seat { desk: opening.desk, until: session.ends }))
   }
 
   @ledger.sign_in(opening.desk, patron, opening.at, session.ends)
-  @save_session(opening.desk, session)
-  @desks[opening.desk].booked_until = none
+  @desks[opening.desk].latest = session
   @tell(patron, :moved(Seat { desk: opening.desk, until: session.ends }))
 }
 

@@ -50,7 +50,11 @@ fn NewScheduler.review(edit self, due: Due, now: Minute, is_needed: Bool) -> Boo
       :carry_on => @decisions == old @decisions and @has_saved(due.desk, due.session)
       :extend => last Ledger.extend(_, due.desk, ends) returned _
         and @has_told(old self, due.patron, :extended(ends))
-        and @has_saved(due.desk, Session { ends, booked: due.session.booked })
+        and @has_saved(due.desk, Session {
+          ends,
+          booked: due.session.booked,
+          is_seated_for_booking: due.session.is_seated_for_booking,
+        })
       :warn(reason) => @has_told(old self, due.patron, :warned(Notice {
         until: due.session.ends,
         reason,
@@ -81,7 +85,7 @@ fn NewScheduler.review(edit self, due: Due, now: Minute, is_needed: Bool) -> Boo
     }
   }
 
-  @save_session(due.desk, session)
+  @desks[due.desk].latest = session
   false
 }
 

@@ -110,19 +110,18 @@ fn NewScheduler.seat(edit self, place: Size, opening: Opening) {
   // The desk is marked as booked for just as long as this patron has booked it.
   claim if succeeds {
     last WaitingList.take_at returned (waiter, _)
-      and @desks[opening.desk].booked_until
-        == if waiter.entitlement is :booking(booking) { some(booking.span.ends) } else { none }
+      and if waiter.entitlement is :booking(booking) {
+        @desks[opening.desk].latest.is_seated_for_booking
+          and @desks[opening.desk].latest.booked?.until == booking.span.ends
+      } else {
+        not @desks[opening.desk].latest.is_seated_for_booking
+      }
   }
 
   (waiter, session) = @waiting.take_at(place, opening)
-  @desks[opening.desk].booked_until = none
-  if waiter.entitlement is :booking(booking) {
-    @diary.settle(booking)
-    @desks[opening.desk].booked_until = booking.span.ends
-  }
-
+  if waiter.entitlement is :booking(booking) { @diary.settle(booking) }
   @ledger.sign_in(opening.desk, waiter.patron, opening.at, session.ends)
-  @save_session(opening.desk, session)
+  @desks[opening.desk].latest = session
   @tell(waiter.patron, :seated(Seat { desk: opening.desk, until: session.ends }))
 }
 
