@@ -17,6 +17,9 @@ pub type Happening =
 // Why a session has to end.
 pub type Reason = someone_waiting | desk_booked | daily_limit | closing | out_of_order
 
+// Whether moving to another desk would be of no help.
+pub fn Reason.holds_at_every_desk(self) -> Bool { self is :daily_limit | :closing }
+
 pub data Seat { desk: DeskId, until: Minute }
 pub data Notice { until: Minute, reason: Reason }
 

@@ -98,7 +98,7 @@ pub fn Leaver.choose(self, spare: [Opening]) -> (Size, Session)? {
     session.ends <= spare[chosen].free_until and session.is_on_track(spare[chosen].at)
   }
 
-  if @reason is :daily_limit | :closing { return none }
+  if @reason.holds_at_every_desk() { return none }
   chosen = try spare.find_where(opening => opening.is_accessible or not @needs_accessible)
   Opening { at, closes, .. } = spare[chosen]
   (chosen, try Session.start(at, min(at + min(terms.extension, @allowance), closes)))

@@ -62,11 +62,12 @@ pub fn Session.start(
     session == Session { ends, warned_earlier, booked } and session.is_on_track(now)
   }
 
-  if now < ends and ends - now + warned_earlier >= terms.warning {
-    Session { ends, warned_earlier, booked }
-  } else {
-    none
-  }
+  if not is_long_enough(now, ends, warned_earlier) { return none }
+  Session { ends, warned_earlier, booked }
+}
+
+fn is_long_enough(now: Minute, ends: Minute, warned_earlier: Size = 0) -> Bool {
+  now < ends and ends - now + warned_earlier >= terms.warning
 }
 
 // Returns the session of a patron who has come for a booking, and is at its desk.
@@ -138,18 +139,21 @@ pub fn Session.review(edit self, now: Minute, limit: Limit, is_needed: Bool) -> 
     return :extend
   }
 
-  reason = if has_room { Reason.someone_waiting } else { limit.reason }
   warned_at = @warned_at else {
     @warned_at = now
-    return :warn(reason)
+    return :warn(if has_room { :someone_waiting } else { limit.reason })
   }
 
   is_fully_warned = now - warned_at + @warned_earlier >= terms.warning
   if now < @ends or not is_fully_warned { return :carry_on }
+  :sign_out(if is_needed and @could_go_on(now, limit) { :someone_waiting } else { limit.reason })
+}
 
-  // These limits leave just enough time for a session at another desk.
-  could_move = limit.reason is :daily_limit | :closing and limit.at - now >= terms.warning
-  :sign_out(if is_needed and could_move { :someone_waiting } else { reason })
+// Whether the limit leaves time for more, once this session is over. One that holds at every desk
+// only has to leave enough for a new session, since the patron may move.
+fn Session.could_go_on(self, now: Minute, limit: Limit) -> Bool {
+  if limit.reason.holds_at_every_desk() { return is_long_enough(now, limit.at) }
+  @has_room(now, limit)
 }
 
 // Whether this is a part, and it's time for its patron to leave the desk.
