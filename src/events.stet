@@ -15,7 +15,12 @@ pub type Happening =
   | books(Booking)
 
 // Why a session has to end.
-pub type Reason = someone_waiting | desk_booked | daily_limit | closing | out_of_order
+pub type Reason =
+  | someone_waiting
+  | desk_booked
+  | daily_limit
+  | closing
+  | nothing_to_keep  // its terminal failed just as its time was up
 
 // Whether moving to another desk would be of no help.
 pub fn Reason.holds_at_every_desk(self) -> Bool { self is :daily_limit | :closing }

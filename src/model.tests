@@ -104,7 +104,7 @@ fn Model.hear(edit self, happening: Happening) {
       sitting = @sittings.remove(index)
       Sitting { patron, ends, minutes_warned, still_owed, .. } = sitting
       if ends == @now and still_owed == 0 {
-        @out_of_time.push((sitting, :out_of_order))
+        @out_of_time.push((sitting, :nothing_to_keep))
       } else {
         @owe(patron, ends - @now + still_owed, minutes_warned)
       }
@@ -346,7 +346,7 @@ fn Model.move_or_send_home(edit self) {
     desks = @spare_desks()
       .filter(desk => @day.desks[desk].is_accessible or not @day.patrons[patron].needs_accessible)
 
-    if reason is :desk_booked | :someone_waiting | :out_of_order
+    if reason is :desk_booked | :someone_waiting | :nothing_to_keep
         and minutes >= 5
         and not desks.is_empty() {
       @sittings.push(Sitting { patron, desk: desks[0], ends: @now + minutes })

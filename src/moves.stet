@@ -61,7 +61,7 @@ pub fn in_order_of_choice(leavers: [Leaver]) -> List<Leaver> {
 }
 
 pub spec fn Leaver.could_stay_at(self, opening: Opening) -> Bool {
-  @reason is :desk_booked | :someone_waiting | :out_of_order
+  @reason is :desk_booked | :someone_waiting | :nothing_to_keep
     and (opening.is_accessible or not @needs_accessible)
     and @allowance >= terms.warning
     and opening.at + terms.warning <= opening.closes

@@ -99,7 +99,7 @@ pub NewScheduler is Scheduler {
     claim never uses Diary.settle except [
       NewScheduler.seat,
       NewScheduler.seat_in_place,
-      NewScheduler.displace_booking,
+      NewScheduler.replace_if_broken,
       Diary.lapse,
     ]
 
@@ -121,7 +121,7 @@ pub NewScheduler is Scheduler {
     for desk in 0..@desks.size { @end_part(desk, now) }
     @lapse_bookings(now)
     @turn_away_spent()
-    @displace_bookings(now)
+    @replace_broken_bookings(now)
 
     // Empty desks are filled first, so that nobody is signed out for a patron who could have had
     // one. Moves only take the desks that are left. Warnings come last, since a session that starts
@@ -155,11 +155,11 @@ fn NewScheduler.note(edit self, happening: Happening, now: Minute) {
     at == now and (happening == :finishes(ended) or happening == :breaks(ended))
   }
 
-  // Whoever the records have at a terminal that fails is displaced.
+  // The session of whoever the records have at a terminal that fails is interrupted.
   claim if succeeds and happening is :breaks(desk) {
     Ledger.terminal(_, desk) returned :free | :out_of_order
       or (last Ledger.terminal(_, desk) returned :in_use(occupant)
-        and NewScheduler.displace(_, desk, occupant, now) called)
+        and NewScheduler.interrupt_session(_, desk, occupant, now) called)
   }
 
   claim if succeeds and happening is :books(booking) {
@@ -171,7 +171,7 @@ fn NewScheduler.note(edit self, happening: Happening, now: Minute) {
     :finishes(desk) => _ = @ledger.sign_out(desk, now)
     :gives_up(patron) => @waiting.remove(patron)
     :breaks(desk) => {
-      if @ledger.terminal(desk) is :in_use(occupant) { @displace(desk, occupant, now) }
+      if @ledger.terminal(desk) is :in_use(occupant) { @interrupt_session(desk, occupant, now) }
       @ledger.mark_out_of_order(desk)
     }
     :is_repaired(desk) => @ledger.mark_repaired(desk)

@@ -310,7 +310,7 @@ fn Referee.see_reason(edit self, reason: Reason, patron: Size, desk: Size, now: 
     :desk_booked => @demand(@is_booked(desk, now, 6), :needless_sign_out)
     :daily_limit => @demand(@spare_minutes(patron, now) <= 5, :needless_sign_out)
     :closing => @demand(now + 5 >= @day.hours.ends, :needless_sign_out)
-    :out_of_order => @demand(false, :needless_sign_out)
+    :nothing_to_keep => @demand(false, :needless_sign_out)
   }
 }
 

@@ -29,7 +29,7 @@ pub data Limit { at: Minute, reason: Reason }
 
 pub type Verdict = carry_on | extend | warn(Reason) | sign_out(Reason)
 
-// What a patron holds on to while they wait for a replacement terminal.
+// What a patron holds on to while they wait for a replacement desk.
 pub data Kept { minutes: Length, warned_earlier: Size = 0, booked: BookedDesk? = none }
 
 // The minutes of warning that are owed at this desk. A part has a whole warning of its own.

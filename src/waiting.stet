@@ -5,7 +5,7 @@ import ./sessions { BookedDesk, Kept, Session }
 import ./terms
 
 pub type Entitlement =
-  | replacement(Kept)
+  | replacement(Kept)  // after a failure or a part, or for a booked desk that's out of order
   | booking(Booking)
   | walk_in(allowance: Minute)  // the daily minutes that they have to spend
 
@@ -136,7 +136,7 @@ fn Waiter.choose(self, openings: [Opening]) -> Size? {
     else openings.find_where(opening => @offer(opening) is not none)
 }
 
-fn Waiter.is_displaced(self) -> Bool { @entitlement is :replacement(_) }
+fn Waiter.keeps_minutes(self) -> Bool { @entitlement is :replacement(_) }
 
 // The claims have their own copy, so that a slip in the one above can't change them too.
 spec fn Waiter.is_owed_a_terminal(self) -> Bool { @entitlement is :replacement(_) }
@@ -164,7 +164,7 @@ pub type Round = own_desk | any_desk
 
 // Returns the position of the desk that this patron takes in a round.
 pub fn Waiter.pick(self, round: Round, openings: [Opening]) -> Size? {
-  if not @is_displaced() { return none }
+  if not @keeps_minutes() { return none }
   match round {
     :own_desk => openings.find_where(opening => @can_reclaim(opening))
     :any_desk => @choose(openings)
@@ -184,7 +184,7 @@ pub fn WaitingList.new() -> WaitingList { WaitingList {} }
 pub fn WaitingList.join(edit self, waiter: Waiter) {
   claim @waiters == old @waiters + [waiter]
 
-  // If it's the turn of a patron whose terminal failed, no newcomer takes it from them, but for one
+  // If it's the turn of a patron who keeps minutes, no newcomer takes it from them, but for one
   // who has booked the desk.
   claim every opening: Opening {
     if (old self).find_next(opening) is some(chosen)
@@ -250,7 +250,8 @@ pub fn WaitingList.find_next(self, opening: Opening) -> Size? {
     }
   }
 
-  // Otherwise a patron whose terminal failed is only passed over for one whose failed earlier.
+  // Otherwise a patron who keeps minutes is only passed over for one who has kept theirs for
+  // longer.
   claim if result is some(chosen) and not @waiters[chosen].is_owed_this_desk(opening) {
     every place, waiter in @waiters {
       if waiter.is_owed_a_terminal() and waiter.offer(opening) is not none {
@@ -270,7 +271,7 @@ pub fn WaitingList.find_next(self, opening: Opening) -> Size? {
     }
   }
 
-  // Anyone else is only passed over for someone with a failed terminal or a need for this desk.
+  // Anyone else is only passed over for someone who keeps minutes or needs this desk.
   claim if result is some(chosen) {
     every place, waiter in @waiters {
       if place < chosen and waiter.offer(opening) is not none {
@@ -280,7 +281,7 @@ pub fn WaitingList.find_next(self, opening: Opening) -> Size? {
     }
   }
 
-  // Failed terminals aside, an accessible desk goes to someone who needs one.
+  // Kept minutes aside, an accessible desk goes to someone who needs one.
   claim if result is some(chosen) and not @waiters[chosen].is_owed_a_terminal() {
     every waiter in @waiters {
       if waiter.needs_accessible and waiter.offer(opening) is not none {
@@ -289,9 +290,9 @@ pub fn WaitingList.find_next(self, opening: Opening) -> Size? {
     }
   }
 
-  displaced =
-    @waiters.find_where(waiter => waiter.is_displaced() and waiter.offer(opening) is not none)
-  if displaced is some(earliest) {
+  keeper =
+    @waiters.find_where(waiter => waiter.keeps_minutes() and waiter.offer(opening) is not none)
+  if keeper is some(earliest) {
     return @waiters.find_where(waiter => waiter.can_reclaim(opening)) else earliest
   }
 
@@ -327,7 +328,7 @@ pub fn WaitingList.is_shut_out_by(self, booking: Booking, opening: Opening) -> B
   if booking.span.ends <= opening.at { return false }
   booked = Opening { ..opening, free_until: min(opening.free_until, booking.span.starts) }
   @waiters.any(waiter => {
-    waiter.is_displaced()
+    waiter.keeps_minutes()
       and waiter.patron != booking.patron
       and waiter.offer(opening) is not none
       and waiter.offer(booked) is none

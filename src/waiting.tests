@@ -8,7 +8,7 @@ fn walk_in(patron: PatronId, needs_accessible: Bool = false, allowance: Minute =
   Waiter { patron, needs_accessible, entitlement: :walk_in(allowance) }
 }
 
-fn displaced(patron: PatronId, minutes: Length) -> Waiter {
+fn keeper(patron: PatronId, minutes: Length) -> Waiter {
   Waiter { patron, needs_accessible: false, entitlement: :replacement(Kept { minutes }) }
 }
 
@@ -31,23 +31,23 @@ test "a walk-in gets half an hour, or what there's room for" {
 }
 
 test "a replacement is whole if it fits before the next booking, and stops at closing" {
-  expect displaced(0, 47).offer(desk(free_until: 647)) == Session { ends: 647 }
-  expect displaced(0, 9).offer(desk(free_until: 609)) == Session { ends: 609 }
-  expect displaced(0, 47).offer(Opening { ..desk(), at: 980 }) == Session { ends: 1000 }
+  expect keeper(0, 47).offer(desk(free_until: 647)) == Session { ends: 647 }
+  expect keeper(0, 9).offer(desk(free_until: 609)) == Session { ends: 609 }
+  expect keeper(0, 47).offer(Opening { ..desk(), at: 980 }) == Session { ends: 1000 }
 }
 
 test "otherwise it's a part, if the booking is at least 15 minutes off" {
-  expect displaced(0, 47).offer(desk(free_until: 646)) == Session { ends: 646, rest: 1 }
-  expect displaced(0, 47).offer(desk(free_until: 615)) == Session { ends: 615, rest: 32 }
-  expect displaced(0, 47).offer(desk(free_until: each(614, 600, 595))) is none
+  expect keeper(0, 47).offer(desk(free_until: 646)) == Session { ends: 646, rest: 1 }
+  expect keeper(0, 47).offer(desk(free_until: 615)) == Session { ends: 615, rest: 32 }
+  expect keeper(0, 47).offer(desk(free_until: each(614, 600, 595))) is none
 }
 
 test "the first desk that fits all of the kept minutes is chosen, or else the first for a part" {
   desks = [desk(free_until: 610), desk(free_until: 620), desk(free_until: 640), desk(), desk()]
-  expect displaced(0, 40).choose(desks) == 2
-  expect displaced(0, 500).choose(desks) == 3
-  expect displaced(0, 47).choose(desks[..3]) == 1
-  expect displaced(0, 47).choose(desks[..each(0, 1)]) is none
+  expect keeper(0, 40).choose(desks) == 2
+  expect keeper(0, 500).choose(desks) == 3
+  expect keeper(0, 47).choose(desks[..3]) == 1
+  expect keeper(0, 47).choose(desks[..each(0, 1)]) is none
 }
 
 test "only those who keep minutes pick a desk, and at first only the one that they booked" {
@@ -55,8 +55,8 @@ test "only those who keep minutes pick a desk, and at first only the one that th
   kept = Kept { minutes: 20, booked: BookedDesk { desk: 1, until: 620 } }
   booked = Waiter { ..walk_in(0), entitlement: :replacement(kept) }
   expect booked.pick(:own_desk, desks) == 1
-  expect displaced(0, 20).pick(:own_desk, desks) is none
-  expect displaced(0, 20).pick(:any_desk, desks) == 0
+  expect keeper(0, 20).pick(:own_desk, desks) is none
+  expect keeper(0, 20).pick(:any_desk, desks) == 0
   expect walk_in(0).pick(each(Round.all), desks) is none
 }
 
@@ -69,8 +69,8 @@ test "a booking is for its own desk, from its start to its end" {
   expect waiter.offer(Opening { ..desk(), desk: 1 }) is none
 }
 
-test "failed terminals go first, then a need for the accessible desk, then the earliest" {
-  waiters = [walk_in(0), walk_in(1, true), displaced(2, 40), walk_in(3), displaced(4, 10)]
+test "kept minutes go first, then a need for the accessible desk, then the earliest" {
+  waiters = [walk_in(0), walk_in(1, true), keeper(2, 40), walk_in(3), keeper(4, 10)]
   expect order(copy waiters, desk(is_accessible: true)) == [2, 4, 1, 0, 3]
   expect order(copy waiters, desk()) == [2, 4, 0, 3]
   expect order(copy waiters, desk(free_until: 620)) == [2, 4, 0, 3]
@@ -80,7 +80,7 @@ test "failed terminals go first, then a need for the accessible desk, then the e
 test "when a patron leaves, the rest keep their places" {
   leaver = each(0..4)
   var list = WaitingList.new()
-  for patron in 0..4 { list.join(displaced(patron, 10)) }
+  for patron in 0..4 { list.join(keeper(patron, 10)) }
   list.remove(leaver)
   expect list.waiters.map(waiter => waiter.patron) == [0, 1, 2, 3].filter(other => other != leaver)
 }

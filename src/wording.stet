@@ -31,7 +31,7 @@ table explain(reason: Reason) -> Str {
   :desk_booked     => "the desk is booked"
   :daily_limit     => "daily limit"
   :closing         => "closing time"
-  :out_of_order    => "no minutes were left"
+  :nothing_to_keep => "no minutes were left"
 }
 
 pub fn minutes(count: Int) -> Text { count.with_noun("minute", "minutes") }

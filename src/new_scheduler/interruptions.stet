@@ -2,7 +2,8 @@
 // desk is out of order.
 part of new_scheduler
 
-fn NewScheduler.displace(edit self, desk: DeskId, occupant: Occupant, now: Minute) {
+// Takes a patron off a desk whose terminal has failed, or at which their part is over.
+fn NewScheduler.interrupt_session(edit self, desk: DeskId, occupant: Occupant, now: Minute) {
   claim before NewScheduler.await_replacement(_, patron, kept) {
     patron == occupant.patron
       and kept.minutes == occupant.ends - now + (old @desks)[desk].latest.rest
@@ -12,7 +13,7 @@ fn NewScheduler.displace(edit self, desk: DeskId, occupant: Occupant, now: Minut
   // With nothing to keep, they aren't sent home before they've had the chance to move.
   claim if succeeds and now == occupant.ends and (old @desks)[desk].latest.rest == 0 {
     last NewScheduler.defer_sign_out(_, ending) returned _
-      and ending == Ending { patron: occupant.patron, desk, reason: :out_of_order }
+      and ending == Ending { patron: occupant.patron, desk, reason: :nothing_to_keep }
       and @decisions == old @decisions
   }
 
@@ -31,7 +32,7 @@ fn NewScheduler.displace(edit self, desk: DeskId, occupant: Occupant, now: Minut
   _ = @ledger.sign_out(desk, now)
   match @session(desk, occupant).interrupt(now) {
     some(kept) => @await_replacement(occupant.patron, kept)
-    none => @defer_sign_out(Ending { patron: occupant.patron, desk, reason: :out_of_order })
+    none => @defer_sign_out(Ending { patron: occupant.patron, desk, reason: :nothing_to_keep })
   }
 }
 
@@ -59,15 +60,15 @@ fn NewScheduler.end_part(edit self, desk: DeskId, now: Minute) {
   :in_use(occupant) = @ledger.terminal(desk) else return
   if not @session(desk, occupant).is_part_over(now) { return }
   @tell(occupant.patron, :leaves_for_booking)
-  @displace(desk, occupant, now)
+  @interrupt_session(desk, occupant, now)
 }
 
 // A patron who finds their booked desk out of order is treated as if it had failed under them.
-fn NewScheduler.displace_bookings(edit self, now: Minute) {
+fn NewScheduler.replace_broken_bookings(edit self, now: Minute) {
   claim if succeeds {
     every waiter in old @waiting.waiters {
       if waiter.entitlement is :booking(booking) {
-        NewScheduler.displace_booking(_, waiter.patron, booking, now) called
+        NewScheduler.replace_if_broken(_, waiter.patron, booking, now) called
       }
     }
   }
@@ -76,19 +77,19 @@ fn NewScheduler.displace_bookings(edit self, now: Minute) {
   for place, waiter in booked {
     invariant every done in booked[..place] {
       if done.entitlement is :booking(theirs) {
-        NewScheduler.displace_booking(_, done.patron, theirs, now) called
+        NewScheduler.replace_if_broken(_, done.patron, theirs, now) called
       }
     }
 
     :booking(booking) = waiter.entitlement else continue
-    @displace_booking(waiter.patron, booking, now)
+    @replace_if_broken(waiter.patron, booking, now)
   }
 }
 
-fn NewScheduler.displace_booking(edit self, patron: PatronId, booking: Booking, now: Minute) {
+fn NewScheduler.replace_if_broken(edit self, patron: PatronId, booking: Booking, now: Minute) {
   // They keep exactly the rest of the booking, if it has begun and its desk is out of order.
-  claim before NewScheduler.await_replacement(_, displaced, kept) {
-    displaced == patron
+  claim before NewScheduler.await_replacement(_, keeper, kept) {
+    keeper == patron
       and kept.minutes == booking.span.ends - now
       and kept.warned_earlier == 0
       and kept.booked == BookedDesk.from(booking)
