@@ -56,33 +56,26 @@ pub fn Diary.add(edit self, booking: Booking) {
   @reserved[booking.patron] += booking.span.minutes()
 }
 
-// Returns the time by which anyone else has to have left the desk.
-pub fn Diary.free_until(self, desk: DeskId, closes: Minute) -> Minute {
-  claim result <= closes and every slot in @slots[desk] { result <= slot.booking.span.starts }
-  claim result == closes or any slot in @slots[desk] { result == slot.booking.span.starts }
-
-  claim every booking: Booking {
-    if @holds(booking) and booking.desk == desk { result <= booking.span.starts }
-  }
-
-  var earliest = closes
-  for slot in @slots[desk] { earliest = min(earliest, slot.booking.span.starts) }
-  earliest
-}
-
-// The same for a later time, by which some of the bookings may be over.
-pub fn Diary.free_after(self, desk: DeskId, at: Minute, closes: Minute) -> Minute {
+// Returns the time by which anyone else has to have left the desk. To look ahead to a later time,
+// pass that as `over_by`, which leaves out the bookings that will have ended by then.
+pub fn Diary.free_until(self, desk: DeskId, closes: Minute, over_by: Minute = 0) -> Minute {
   claim result <= closes and every slot in @slots[desk] {
-    slot.booking.span.ends <= at or result <= slot.booking.span.starts
+    slot.booking.span.ends <= over_by or result <= slot.booking.span.starts
   }
 
   claim result == closes or any slot in @slots[desk] {
-    at < slot.booking.span.ends and result == slot.booking.span.starts
+    over_by < slot.booking.span.ends and result == slot.booking.span.starts
+  }
+
+  claim every booking: Booking {
+    if @holds(booking) and booking.desk == desk and over_by < booking.span.ends {
+      result <= booking.span.starts
+    }
   }
 
   var earliest = closes
   for Slot { booking, .. } in @slots[desk] {
-    if at < booking.span.ends { earliest = min(earliest, booking.span.starts) }
+    if over_by < booking.span.ends { earliest = min(earliest, booking.span.starts) }
   }
 
   earliest

@@ -18,6 +18,12 @@ test "a booking holds its desk and its minutes until it's used or lapses" {
   expect diary.free_until(0, 720) == 720 and diary.reserved_for(1) == 0
 }
 
+test "a look ahead leaves out the bookings that will be over by then" {
+  diary = Diary.new(morning(["desk 1", "booking Ben 1 10:00-10:30", "booking Cy 1 11:00-11:20"]))
+  (over_by, free_until) = each((629, 600), (630, 660), (680, 720))
+  expect diary.free_until(0, 720, over_by) == free_until
+}
+
 test "a booking is checked in, settled or lapses without touching the others" {
   day = morning([
     "desk 1",

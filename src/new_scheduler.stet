@@ -184,6 +184,7 @@ fn NewScheduler.allowance(self, patron: PatronId) -> Minute {
   @ledger.minutes_left(patron) - @diary.reserved_for(patron)
 }
 
+// Sessions are granted from this, so it counts every booking that's still in the diary.
 fn NewScheduler.opening(self, desk: DeskId, at: Minute) -> Opening {
   claim (result.desk, result.at, result.closes) == (desk, at, @closes)
   claim result.is_accessible == @is_accessible(desk)

@@ -69,13 +69,14 @@ spec fn NewScheduler.stands_in_way(self, terminal: Terminal, booking: Booking) -
 
 // Whether the booking would cost a patron who keeps minutes its desk, when that's next free.
 fn NewScheduler.shuts_out(self, booking: Booking, next_free: Minute) -> Bool {
-  claim last Diary.free_after(_, booking.desk, next_free, @closes) returned until
-    and last WaitingList.is_shut_out_by(_, booking, judged) returned result
-    and (judged.desk, judged.at, judged.free_until, judged.closes)
-      == (booking.desk, next_free, until, @closes)
+  claim last WaitingList.is_shut_out_by(_, booking, judged) returned result
+    and (judged.desk, judged.at, judged.closes) == (booking.desk, next_free, @closes)
+    and judged.free_until == @diary.free_until(booking.desk, @closes, over_by: next_free)
     and judged.is_accessible == @is_accessible(booking.desk)
 
-  free_until = @diary.free_after(booking.desk, next_free, @closes)
+  // The desk's occupant may have a booking of it that starts and ends within their session. That's
+  // still in the diary, but it will be in nobody's way when they leave.
+  free_until = @diary.free_until(booking.desk, @closes, over_by: next_free)
   @waiting.is_shut_out_by(booking, Opening { ..@opening(booking.desk, next_free), free_until })
 }
 
