@@ -3,7 +3,8 @@ import glue
 import ./clock { Minute }
 import ./day { Booking, DeskId, PatronId }
 
-// A scheduler isn't told how long anyone's work will take, or how long they'll wait.
+// A scheduler isn't told how long anyone's work will take, or how long they'll wait. The booking is
+// the one that they've come for, even if it has lapsed or was declined.
 pub data Request { patron: PatronId, needs_accessible: Bool, booking: Booking? = none }
 
 pub type Happening =

@@ -14,16 +14,15 @@ pub data Story {
   cut_off: Int = 0,  // how many times they were signed out with work still to do
 }
 
-type Place = waiting(since: Minute) | at_desk(DeskId)
+type Place =
+  // They've arrived or lost a desk this minute, and the scheduler has yet to answer. If they came
+  // for a booking, this has its start.
+  | asking(booked_from: Minute?)
+  | waiting(since: Minute)
+  | at_desk(DeskId)
 
 // A visit that's under way.
-type Stay {
-  patience: Int,
-  work_left: Int,
-  booked_from: Minute?,  // the start of the booking that they came for
-  place: Place,
-  is_told_to_wait: Bool = false,
-}
+type Stay { patience: Int, work_left: Int, place: Place }
 
 type Library {
   stories: List<Story>,
@@ -31,7 +30,6 @@ type Library {
   occupants: List<PatronId?>,  // by desk
   // A visit that's due while its patron is still here from an earlier one begins once they've left.
   due: List<Visit> = [],
-  declined: Set<(PatronId, Minute)> = Set(),  // bookings, by their patrons and their starts
 }
 
 // Returns each patron's story.
@@ -116,35 +114,30 @@ fn Library.break_and_repair(edit self, day: Day, now: Minute) -> List<Happening>
 
     patron = @occupants[id] else continue
     @record(patron, now, :terminal_failed)
-    @wait_again(patron, now)
+    @ask_again(patron)
   }
 
   happenings
 }
 
 // A patron who has to give up their desk waits for another with their whole patience.
-fn Library.wait_again(edit self, patron: PatronId, now: Minute) {
+fn Library.ask_again(edit self, patron: PatronId) {
   edit stay = @stays[patron] else panic("whoever is at a desk is here")
   :at_desk(desk) = stay.place else panic("a patron with no desk can't give one up")
   @occupants[desk] = none
-  stay.place = :waiting(now)
-  stay.is_told_to_wait = false
+  stay.place = :asking(none)
 }
 
 fn Library.arrive(edit self, day: Day, now: Minute) -> List<Happening> {
   var happenings = List<Happening>()
   for visit in replace(edit @due, []) {
-    Visit { patron, needs, patience, .. } = visit
+    Visit { patron, needs, patience, booking, .. } = visit
     if @stays[patron] is not none {
       @due.push(visit)
       continue
     }
 
-    is_declined = visit.booking is some(booked) and @declined.has((patron, booked.span.starts))
-    booking = if is_declined { none } else { visit.booking }
-    booked_from = booking?.span.starts
-    since = max(now, booked_from else now)
-    @stays[patron] = Stay { patience, work_left: needs, booked_from, place: :waiting(since) }
+    @stays[patron] = Stay { patience, work_left: needs, place: :asking(booking?.span.starts) }
     @record(patron, now, :arrived)
     needs_accessible = day.patrons[patron].needs_accessible
     happenings.push(:arrives(Request { patron, needs_accessible, booking }))
@@ -168,16 +161,8 @@ fn Library.obey(edit self, decision: Decision, now: Minute) {
       @stories[patron].cut_off += 1
       @leave(patron)
     }
-    :leaves_for_booking => @wait_again(patron, now)
+    :leaves_for_booking => @ask_again(patron)
     :turned_away => @leave(patron)
-    :booking_declined(starts) => {
-      @declined.add((patron, starts))
-
-      // They may have come for it in this same minute, and now have no start to wait for.
-      if edit @stays[patron] is some(stay) and stay.booked_from == starts {
-        stay.place = :waiting(now)
-      }
-    }
     else => {}
   }
 }
@@ -186,18 +171,26 @@ fn Library.pass_minute(edit self, now: Minute) {
   for patron in 0..@stays.size {
     edit stay = @stays[patron] else continue
     edit story = @stories[patron]
-    match stay.place {
-      :at_desk(_) => {
-        stay.work_left -= 1
-        story.minutes_working += 1
-      }
-      :waiting(since) => {
-        if not stay.is_told_to_wait { story.entries.push(Entry { at: now, event: :waits }) }
-        stay.is_told_to_wait = true
-        if now >= since { story.minutes_waiting += 1 }
-      }
+    if stay.place is :asking(booked_from) {
+      stay.place = :waiting(story.start_of_wait(booked_from, now))
+      story.entries.push(Entry { at: now, event: :waits })
+    }
+
+    if stay.place is :at_desk(_) {
+      stay.work_left -= 1
+      story.minutes_working += 1
+    } else if stay.place is :waiting(since) and now >= since {
+      story.minutes_waiting += 1
     }
   }
+}
+
+// A patron who's early for a booking isn't kept waiting until it starts. One whose booking was
+// declined is a walk-in, and has been told so by the end of the minute in which they arrive.
+fn Story.start_of_wait(self, booked_from: Minute?, now: Minute) -> Minute {
+  starts = booked_from else return now
+  is_declined = @entries.any(entry => entry.event == :booking_declined(starts))
+  if is_declined { now } else { max(now, starts) }
 }
 
 fn Library.close(edit self, now: Minute) {
