@@ -1,5 +1,5 @@
 import ./events { Event, Notice }
-import ./helpers { morning, rough_day }
+import ./helpers { morning, rough_day, sign_outs }
 
 test "when nobody competes, the two schedulers agree" {
   pairs = run(morning([
@@ -49,7 +49,7 @@ test "a warning that's paused by a failure counts in full" {
   ]))[1]
 
   expect harms(ben.before) == Harms { sent_to_back: 1 }
-  expect ben.after.cut_off == 1 and harms(ben.after) == Harms {}
+  expect sign_outs(ben.after) == 1 and harms(ben.after) == Harms {}
 }
 
 fn story_of(entries: [(Minute, Event)]) -> Story {

@@ -29,6 +29,8 @@ pub fn Played.story(self, name: Str) -> Story {
   @stories[@day.patrons.find_where(patron => patron.name == name) else panic("no such patron")]
 }
 
+pub fn sign_outs(story: Story) -> Int { story.count(event => event is :signed_out(_)) }
+
 // Returns a line for each thing that happened to a patron, from a given time on.
 pub fn Played.of(self, name: Str, from: Str = "00:00") -> List<Text> {
   lines = @story(name).entries.map(entry => {

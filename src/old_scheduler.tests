@@ -1,7 +1,7 @@
 // These tests call the real C code, in its sandbox.
 import ./day_file
 import ./events { Notice, Request, Seat }
-import ./helpers { morning, play_old }
+import ./helpers { morning, play_old, sign_outs }
 
 test "a patron is seated, warned and signed out at closing" {
   var scheduler = OldScheduler.new(day_file.parse("hours 00:00-00:06\ndesk 1\npatron Ada"))
@@ -28,7 +28,7 @@ test "an extension is called in, at two minutes' notice, when someone waits" {
     "09:31 warned: ends 09:33, someone is waiting",
     "09:33 signed out: someone is waiting",
   ]
-  expect played.story("Ben").cut_off == 1
+  expect sign_outs(played.story("Ben")) == 1
 }
 
 test "the oldest extension is the one that's called in, and one at a time" {
@@ -48,7 +48,7 @@ test "the oldest extension is the one that's called in, and one at a time" {
     == ["09:34 warned: ends 09:36, someone is waiting", "09:36 signed out: someone is waiting"]
   expect played.of("Cy", from: "09:30")
     == ["09:36 warned: ends 09:38, someone is waiting", "09:38 signed out: someone is waiting"]
-  expect played.story("Di").cut_off == 0
+  expect sign_outs(played.story("Di")) == 0
 }
 
 test "of extensions that are as old, the first desk's is called in" {

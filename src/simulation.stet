@@ -11,7 +11,10 @@ pub data Story {
   entries: List<Entry> = [],
   minutes_waiting: Int = 0,  // leaves out the time before a booking starts
   minutes_working: Int = 0,
-  cut_off: Int = 0,  // how many times they were signed out with work still to do
+}
+
+pub fn Story.count(self, is_counted: fn(Event) -> Bool) -> Int {
+  @entries.count(entry => is_counted(entry.event))
 }
 
 type Place =
@@ -156,13 +159,8 @@ fn Library.obey(edit self, decision: Decision, now: Minute) {
       @vacate(patron, left)
       @occupants[seat.desk] = patron
     }
-    :signed_out(_) => {
-      // Someone whose work was done would already have left.
-      @stories[patron].cut_off += 1
-      @leave(patron)
-    }
     :leaves_for_booking => @ask_again(patron)
-    :turned_away => @leave(patron)
+    :signed_out(_) | :turned_away => @leave(patron)
     else => {}
   }
 }

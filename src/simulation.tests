@@ -1,5 +1,5 @@
 import ./events { Seat }
-import ./helpers { morning, play_new, play_old, rough_day }
+import ./helpers { morning, play_new, play_old, rough_day, sign_outs }
 
 test "a patron works until the work is done" {
   played = play_old(morning(["desk 1", "visit Ben 09:10 needs 30 waits 5"]))
@@ -9,7 +9,8 @@ test "a patron works until the work is done" {
     "09:35 extended until 09:50",
     "09:40 finishes",
   ]
-  expect played.story("Ben") is Story { minutes_waiting: 0, minutes_working: 30, cut_off: 0, .. }
+  expect played.story("Ben") is Story { minutes_waiting: 0, minutes_working: 30, .. }
+  expect sign_outs(played.story("Ben")) == 0
   expect played.story("Cy") == Story {}
 }
 
@@ -111,7 +112,6 @@ fn expect_story_fits(story: Story, take visits: List<Visit>, closes: Minute) {
         Visit { needs, patience, .. } = visit.take() else panic("they weren't here")
         expect if event is :finished { worked == needs } else { worked < needs }
         if event is :gave_up { expect at == since + patience }
-        if event is :signed_out(_) { recounted.cut_off += 1 }
         is_seated = false
       }
       else => {}
@@ -182,7 +182,7 @@ test "a patron who moves works on at the new desk, even if the old one was hande
   [_, ben, cy, _] = play(day, edit script) else panic("there are four patrons")
   expect ben.entries.has(Entry { at: 558, event: :terminal_failed })
   expect cy.entries.has(Entry { at: 555, event: :terminal_failed })
-  expect ben is Story { minutes_waiting: 1, minutes_working: 18, cut_off: 0, .. }
+  expect ben is Story { minutes_waiting: 1, minutes_working: 18, .. } and sign_outs(ben) == 0
 }
 
 test "a visit for a declined booking waits from when it arrives, even in that same minute" {

@@ -53,20 +53,16 @@ fn totals(day: Day, pairs: [Pair]) -> Text {
     ["", "old", "new"],
     total("Minutes at a computer", pairs, story => story.minutes_working),
     total("Minutes spent waiting", pairs, story => story.minutes_waiting),
-    total("Visits with the work done", pairs, story => count(story, [:finished])),
-    total("Visits signed out before that", pairs, story => story.cut_off),
-    total("Visits that ended on the waiting list", pairs, story => count(story, [
-      :gave_up,
-      :closed_out,
-    ])),
-    total("Visits turned away at the daily limit", pairs, story => count(story, [:turned_away])),
+    tally("Visits with the work done", pairs, event => event is :finished),
+    // Someone whose work was done would already have left.
+    tally("Visits signed out before that", pairs, event => event is :signed_out(_)),
+    tally("Visits that ended on the waiting list", pairs, event => event is :gave_up | :closed_out),
+    tally("Visits turned away at the daily limit", pairs, event => event is :turned_away),
     total("Granted minutes taken away", pairs, story => harms(story).minutes_taken),
     total("Sign-outs without the full warning", pairs, story => harms(story).short_warnings),
     total("Places lost to a failed terminal", pairs, story => harms(story).sent_to_back),
     total("Minutes waited for an accessible desk", with_need, story => story.minutes_waiting),
-    total("Moves to another desk", pairs, story => {
-      story.entries.count(entry => entry.event is :moved(_))
-    }),
+    tally("Moves to another desk", pairs, event => event is :moved(_)),
   ]
 
   heading("The whole day") + indented(rows, [:left, :right, :right])
@@ -76,6 +72,6 @@ fn total(label: Str, pairs: [Pair], measure: fn(Story) -> Int) -> Row {
   [label, "{pairs.sum(pair => measure(pair.before))}", "{pairs.sum(pair => measure(pair.after))}"]
 }
 
-fn count(story: Story, endings: [Event]) -> Int {
-  story.entries.count(entry => endings.has(entry.event))
+fn tally(label: Str, pairs: [Pair], is_counted: fn(Event) -> Bool) -> Row {
+  total(label, pairs, story => story.count(is_counted))
 }

@@ -112,7 +112,7 @@ test "every visit is in just one row of the totals" {
   expect rows.sum(row => row[1]) == pairs.sum(pair => arrivals(pair.after))
 }
 
-fn arrivals(story: Story) -> Int { story.entries.count(entry => entry.event is :arrived) }
+fn arrivals(story: Story) -> Int { story.count(event => event is :arrived) }
 
 test "a patron who's cut off only by the new scheduler is named as such" {
   day = morning(["desk 1", "booking Cy 1 09:30-10:00", "visit Ben 09:00 needs 35 waits 5"])
@@ -126,7 +126,7 @@ test "a harm would be shown under either scheduler, however small or often" {
     Entry { at: 29, event: :signed_out(:desk_booked) },
   ]
 
-  harmed = Story { entries, cut_off: 2 }
+  harmed = Story { entries }
   pairs = [
     Pair { patron: 1, before: harmed, after: Story {} },
     Pair { patron: 2, before: Story {}, after: harmed },
