@@ -116,9 +116,16 @@ pub NewScheduler is Scheduler {
         and every NewScheduler.defer_sign_out(_, ending) returned _ { is_among(ending, leavers) }
     }
 
-    for happening in happenings { @note(happening, now) }
+    for happening in happenings {
+      invariant @has_every_ending()
+
+      @note(happening, now)
+    }
+
     for booking in @diary.starting_at(now) { @seat_in_place(booking) }
+    prove @has_every_ending()
     for desk in 0..@desks.size { @end_part(desk, now) }
+    prove @has_every_ending()
     @lapse_bookings(now)
     @turn_away_spent()
     @replace_broken_bookings(now)
@@ -127,7 +134,9 @@ pub NewScheduler is Scheduler {
     // one. Moves only take the desks that are left. Warnings come last, since a session that starts
     // now may be short enough to need one.
     @fill_empty_desks(now)
+    prove @has_every_ending()
     @review_ending(now)
+    prove @has_every_ending()
     leavers = @take_leavers()
     @make_moves(leavers, now)
     @review_upcoming(now)
@@ -148,6 +157,10 @@ fn NewScheduler.tell(edit self, patron: PatronId, event: Event) {
 
 // Every session that ends with nothing to keep comes through here, on its way to `make_moves`.
 fn NewScheduler.defer_sign_out(edit self, ending: Ending) { @endings.push(ending) }
+
+spec fn NewScheduler.has_every_ending(self) -> Bool {
+  every NewScheduler.defer_sign_out(_, ending) returned _ { @endings.has(ending) }
+}
 
 fn NewScheduler.note(edit self, happening: Happening, now: Minute) {
   // A session only ends here if its own patron finishes or its own terminal fails.

@@ -77,7 +77,14 @@ pub fn Session.for_booking(self, booking: Booking) -> Session {
 
 // Whether its patron was seated for a booking that's still running.
 pub fn Session.is_in_booking(self, now: Minute) -> Bool {
+  claim result == @is_pinned(now)
+
   @is_seated_for_booking and @booked is some(booked) and now < booked.until
+}
+
+// The claims' own copy.
+pub spec fn Session.is_pinned(self, now: Int) -> Bool {
+  @is_seated_for_booking and (@booked?.until else 0) > now
 }
 
 // Whether the session is near enough to its end for `review` to do anything.

@@ -164,10 +164,22 @@ pub type Round = own_desk | any_desk
 
 // Returns the position of the desk that this patron takes in a round.
 pub fn Waiter.pick(self, round: Round, openings: [Opening]) -> Size? {
+  claim match result {
+    none => every opening in openings { not @would_take(round, opening) }
+    some(chosen) => chosen < openings.size and @would_take(round, openings[chosen])
+  }
+
   if not @keeps_minutes() { return none }
   match round {
     :own_desk => openings.find_where(opening => @can_reclaim(opening))
     :any_desk => @choose(openings)
+  }
+}
+
+spec fn Waiter.would_take(self, round: Round, opening: Opening) -> Bool {
+  match round {
+    :own_desk => @is_owed_this_desk(opening)
+    :any_desk => @is_owed_a_terminal() and @offer(opening) is not none
   }
 }
 
@@ -250,6 +262,10 @@ pub fn WaitingList.find_next(self, opening: Opening) -> Size? {
     }
   }
 
+  claim if result is some(chosen) {
+    every waiter in @waiters[..chosen] { not waiter.is_owed_this_desk(opening) }
+  }
+
   // Otherwise a patron who keeps minutes is only passed over for one who has kept theirs for
   // longer.
   claim if result is some(chosen) and not @waiters[chosen].is_owed_this_desk(opening) {
@@ -304,6 +320,24 @@ pub fn WaitingList.find_next(self, opening: Opening) -> Size? {
 pub spec fn WaitingList.has_no_owner_for(self, openings: [Opening]) -> Bool {
   every waiter in @waiters {
     every opening in openings { not waiter.is_owed_this_desk(opening) }
+  }
+}
+
+// Whether a round has got as far as this place, and left nobody behind who'd take one of these
+// desks.
+pub spec fn WaitingList.has_reached(self, place: Int, round: Round, openings: [Opening]) -> Bool {
+  0 <= place <= @waiters.size
+    and (round is :own_desk or @has_no_owner_for(openings))
+    and every earlier in 0..place {
+      every opening in openings { not @waiters[earlier].would_take(round, opening) }
+    }
+}
+
+// A patron who picks a desk in a round is the one whose turn it is for that desk.
+pub proof fn WaitingList.pick_is_in_turn(self, place: Size, round: Round, openings: [Opening]) {
+  require place < @waiters.size and @has_reached(place, round, openings)
+  claim if @waiters[place].pick(round, openings) is some(chosen) {
+    @find_next(openings[chosen]) == place
   }
 }
 

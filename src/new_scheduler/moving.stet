@@ -76,7 +76,7 @@ fn NewScheduler.spare_desks(self, now: Minute) -> List<Opening> {
 
 // Returns all of the accessible desks, in the order in which they'd be offered if they were empty.
 fn NewScheduler.accessible_desks(self, now: Minute) -> List<Opening> {
-  claim @knows_desks(result)
+  claim @knows_desks(result) and every opening in result { opening.at == now }
   claim every later in 0..result.size {
     every earlier in 0..later { not is_offered_before(result[later], result[earlier]) }
   }
@@ -99,6 +99,7 @@ fn NewScheduler.accessible_desks(self, now: Minute) -> List<Opening> {
 // Moves the occupant of an accessible desk, if they can make way for someone who needs it.
 fn NewScheduler.free_desk(edit self, opening: Opening, edit spare: List<Opening>) {
   proved require @knows_desks(spare) and opening.is_accessible == @is_accessible(opening.desk)
+  proved require every each in spare { each.at == opening.at }
 
   claim every each in spare { (old spare).has(each) }
   claim before NewScheduler.move_to(_, target, _, _) { (old spare).has(target) }
@@ -154,12 +155,7 @@ spec fn NewScheduler.can_be_moved(self, patron: Int, from: Opening) -> Bool {
   @needs_accessible.get(patron) == false
     and @desks.get(from.desk) is some(desk)
     and desk.latest.rest == 0
-    and not is_pinned(desk.latest, from.at)
-}
-
-// The claims' own copy of `Session.is_in_booking`.
-spec fn is_pinned(session: Session, now: Int) -> Bool {
-  session.is_seated_for_booking and (session.booked?.until else 0) > now
+    and not desk.latest.is_pinned(from.at)
 }
 
 fn NewScheduler.move_or_sign_out(edit self, leaver: Leaver, edit spare: List<Opening>) {
@@ -192,7 +188,7 @@ fn NewScheduler.move_to(edit self, opening: Opening, patron: PatronId, session: 
   proved require session.ends <= opening.free_until
 
   // No booking keeps them from being moved again.
-  proved require not is_pinned(session, opening.at)
+  proved require not session.is_pinned(opening.at)
 
   claim before Ledger.sign_in(_, desk, moved, at, ends) {
     (desk, moved, at, ends) == (opening.desk, patron, opening.at, session.ends)

@@ -11,6 +11,12 @@ fn NewScheduler.review_ending(edit self, now: Minute) {
     last NewScheduler.opening(_, offered.desk, now) returned found and found == offered
   }
 
+  claim if succeeds {
+    every ending in old @endings { @endings.has(ending) }
+  }
+
+  claim if succeeds { @has_every_ending() }
+
   for due in @due_sessions(now) {
     if due.session.ends > now { break }
     opening = @opening(due.desk, now)
@@ -25,6 +31,8 @@ fn NewScheduler.review_upcoming(edit self, now: Minute) {
     last NewScheduler.due_sessions(_, now) returned sessions
       and every each in sessions { NewScheduler.review(_, each, now) called }
   }
+
+  claim if succeeds { NewScheduler.defer_sign_out never called }
 
   var unmatched = copy @waiting
   for due in @due_sessions(now) {

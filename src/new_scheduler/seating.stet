@@ -60,8 +60,16 @@ fn NewScheduler.seat_replacements(edit self, round: Round, edit unfilled: List<O
 
   var place = 0
   while place < @waiting.waiters.size {
+    invariant @waiting.has_reached(place, round, unfilled)
+    invariant every each in unfilled { (old unfilled).has(each) }
+    invariant every each in old unfilled {
+      unfilled.has(each) or NewScheduler.seat(_, _, each) called
+    }
+
+    proof @waiting.pick_is_in_turn(place, round, unfilled)
     match @waiting.waiters[place].pick(round, unfilled) {
-      some(chosen) => @seat(place, unfilled.remove(chosen))  // The next one moves up to this place.
+      // The next patron moves up to this place.
+      some(chosen) => @seat(place, unfilled.remove(chosen))
       none => place += 1
     }
   }
@@ -84,6 +92,9 @@ fn NewScheduler.seat(edit self, place: Size, opening: Opening) {
 
   // However they came by the desk, nobody is seated out of turn.
   proved require @waiting.find_next(opening) == place
+
+  // Everyone else stays on the list, in the same order.
+  claim @waiting.waiters == (old @waiting.waiters)[..place] + (old @waiting.waiters)[place + 1..]
 
   claim before Ledger.sign_in(_, desk, patron, at, ends) {
     last WaitingList.take_at(_, place, offered) returned (waiter, session)
