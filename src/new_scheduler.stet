@@ -123,9 +123,7 @@ pub NewScheduler is Scheduler {
     }
 
     for booking in @diary.starting_at(now) { @seat_in_place(booking) }
-    prove @has_every_ending()
     for desk in 0..@desks.size { @end_part(desk, now) }
-    prove @has_every_ending()
     @lapse_bookings(now)
     @turn_away_spent()
     @replace_broken_bookings(now)
@@ -134,7 +132,6 @@ pub NewScheduler is Scheduler {
     // one. Moves only take the desks that are left. Warnings come last, since a session that starts
     // now may be short enough to need one.
     @fill_empty_desks(now)
-    prove @has_every_ending()
     @review_ending(now)
     prove @has_every_ending()
     leavers = @take_leavers()

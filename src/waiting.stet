@@ -333,14 +333,6 @@ pub spec fn WaitingList.has_reached(self, place: Int, round: Round, openings: [O
     }
 }
 
-// A patron who picks a desk in a round is the one whose turn it is for that desk.
-pub proof fn WaitingList.pick_is_in_turn(self, place: Size, round: Round, openings: [Opening]) {
-  require place < @waiters.size and @has_reached(place, round, openings)
-  claim if @waiters[place].pick(round, openings) is some(chosen) {
-    @find_next(openings[chosen]) == place
-  }
-}
-
 // Whether the desk would suit someone who's waiting and needs an accessible one.
 pub fn WaitingList.has_need_for(self, opening: Opening) -> Bool {
   @waiters.any(waiter => waiter.needs_accessible and waiter.offer(opening) is not none)

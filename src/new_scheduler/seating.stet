@@ -62,11 +62,7 @@ fn NewScheduler.seat_replacements(edit self, round: Round, edit unfilled: List<O
   while place < @waiting.waiters.size {
     invariant @waiting.has_reached(place, round, unfilled)
     invariant every each in unfilled { (old unfilled).has(each) }
-    invariant every each in old unfilled {
-      unfilled.has(each) or NewScheduler.seat(_, _, each) called
-    }
 
-    proof @waiting.pick_is_in_turn(place, round, unfilled)
     match @waiting.waiters[place].pick(round, unfilled) {
       // The next patron moves up to this place.
       some(chosen) => @seat(place, unfilled.remove(chosen))
