@@ -1,0 +1,475 @@
+// Looks for breaches of the rules in NOTES.md. The referee sees only the day and what the patrons
+// were told. It has its own copies of the numbers, and calls none of the scheduler's code.
+import ./day { Booking, Day, Visit }
+import ./events { Event, Reason, Seat }
+import ./simulation { Entry, Story }
+
+const warning = 5
+const extension = 10
+const hold = 10          // how long a booked desk waits for its patron
+const shortest_gap = 15  // before a booking, for a walk-in, a part or a move
+const daily_limit = 120
+
+pub type Breach =
+  | minutes_taken
+  | booking_not_honored
+  | booked_desk_given_away
+  | short_warning
+  | wrong_minutes_kept
+  | replacement_passed_over
+  | replacement_out_of_turn
+  | replacement_booked_out
+  | needless_sign_out
+  | wrong_reason
+  | signed_out_beside_spare_desk
+  | desk_left_empty
+  | accessible_desk_not_freed
+  | wrongful_move
+  | unsuitable_desk
+  | overstay
+  | over_daily_limit
+
+type Person {
+  visits: List<Visit>,  // those to come, in order
+  seat: Seat? = none,
+  is_waiting: Bool = false,
+  booking: Booking? = none,       // one that they've come for in time, and are still owed
+  booked_until: Int = 0,          // if they were seated for a booking
+  minutes_from: Booking? = none,  // the last one whose minutes they were given on this visit
+  kept: Int? = none,
+  rest: Int = 0,           // the kept minutes that their session leaves out, if it's a part
+  failed_at: Int = 0,      // when they last lost a terminal, or found their booked one out of order
+  warned_at: Int? = none,  // at this desk
+  minutes_warned: Int = 0,
+  minutes_used: Int = 0,
+}
+
+type Referee {
+  day: Day,
+  people: List<Person>,
+  declined: List<Booking>,  // at any time in the day
+  claimed: List<Booking> = [],
+  given_out: List<Size> = [],  // desks that anyone sat down at, this minute
+  given_to_walk_ins: List<Size> = [],  // desks, this minute
+  replacements: Map<Size, Int> = Map(),  // by desk, this minute: when its patron's terminal failed
+  given_up_for_others: List<Size> = [],  // desks, this minute
+  freed: List<Size> = [],  // accessible desks, this minute
+  moved_to: List<Size> = [],  // desks, this minute
+  sent_home: List<Size> = [],  // patrons, this minute, apart from those at the desks below
+  left_before_limit: List<Size> = [],  // desks, this minute: for a limit that's five minutes off
+  breaches: Set<Breach> = Set(),
+}
+
+// Returns the desk of the booking whose minutes they have, for as long as that booking runs.
+fn Person.own_desk(self, now: Int) -> Size? {
+  booking = try @minutes_from
+  if now < booking.span.ends { booking.desk } else { none }
+}
+
+pub fn breaches(day: Day, stories: [Story]) -> Set<Breach> {
+  visits = day.visits.sorted_by(visit => visit.arrives)
+  people = List.filled_by(stories.size, patron => {
+    Person { visits: visits.filter(visit => visit.patron == patron) }
+  })
+
+  var referee = Referee { day, people, declined: declined_bookings(day, stories) }
+  for now in day.hours.starts..=day.hours.ends {
+    events = stories.map(story => {
+      story.entries.filter_map(entry => if entry.at == now { entry.event } else { none })
+    })
+
+    referee.see_all(events, now, comes_first)
+    referee.see_bookings(now)
+    referee.see_all(events, now, event => not comes_first(event))
+    referee.end_minute(now)
+  }
+
+  referee.breaches
+}
+
+// Patrons leave and terminals fail before the minute's bookings are made, or start.
+fn comes_first(event: Event) -> Bool { event is :finished | :gave_up | :terminal_failed }
+
+fn Referee.see_all(edit self, events: [List<Event>], now: Int, is_due: fn(Event) -> Bool) {
+  for patron, theirs in events {
+    for event in theirs {
+      if is_due(event) { @see(patron, event, now) }
+    }
+  }
+}
+
+fn Referee.see_bookings(edit self, now: Int) {
+  taken = @day.desks.flat_map(desk => desk.bookings).filter(booking => @is_taken(booking, now))
+  for booking in taken {
+    if booking.made != now { continue }
+    for patron in 0..@people.size {
+      @demand(not @is_shut_out_by(booking, patron, now), :replacement_booked_out)
+    }
+  }
+
+  // A patron who's at the desk, and not for a part, is owed the booking without asking.
+  for booking in taken {
+    edit person = @people[booking.patron]
+    if now == booking.span.starts and person.seat?.desk == booking.desk and person.rest == 0 {
+      person.booking = booking
+      @claimed.push(booking)
+    }
+  }
+}
+
+// Whether another patron's new booking is what keeps one who waits with kept minutes from having
+// its desk when that's next free.
+fn Referee.is_shut_out_by(self, booking: Booking, patron: Size, now: Int) -> Bool {
+  Person { is_waiting, kept, .. } = @people[patron]
+  if patron == booking.patron or not is_waiting or kept is none { return false }
+  seats = @people.filter_map(person => person.seat)
+  next_free = seats.first_where(seat => seat.desk == booking.desk)?.until else now
+  until = @needs_until(patron, next_free) else return false
+  in_the_way = @day.desks[booking.desk].bookings.filter(other => {
+    starts = other.span.starts
+    @is_taken(other, now)
+      and now - hold <= starts < until
+      and next_free < other.span.ends
+      and (now <= starts or not @claimed.has(other))
+  })
+
+  @suits(patron, booking.desk, now)
+    and in_the_way.has(booking)
+    and in_the_way.all(other => other.made == now and other.patron != patron)
+}
+
+pub fn declined_bookings(day: Day, stories: [Story]) -> List<Booking> {
+  day.desks.flat_map(desk => desk.bookings).filter(booking => {
+    booking.made is some(at) and stories[booking.patron].entries.has(Entry {
+      at,
+      event: :booking_declined(booking.span.starts),
+    })
+  })
+}
+
+// Once it's taken, a booking is held to all of the same rules as one that was known from opening.
+fn Referee.is_taken(self, booking: Booking, now: Int) -> Bool {
+  (booking.made else 0) <= now and not @declined.has(booking)
+}
+
+fn Referee.demand(edit self, holds: Bool, breach: Breach) {
+  if not holds { @breaches.add(breach) }
+}
+
+fn Referee.see(edit self, patron: Size, event: Event, now: Int) {
+  var person = copy @people[patron]
+  match event {
+    :arrived => {
+      booking = person.visits.remove(0).booking
+      person = Person { visits: person.visits, minutes_used: person.minutes_used, is_waiting: true }
+      if booking is some(booked)
+          and @is_taken(booked, now)
+          and now <= booked.span.starts + hold
+          and not @claimed.has(booked) {
+        person.booking = booked
+        @claimed.push(booked)
+      }
+    }
+    :seated(seat) => {
+      @given_out.push(seat.desk)
+      person.booked_until = person.booking?.span.ends else 0
+      if person.booking is some(booked) {
+        person.minutes_from = booked
+        is_as_booked = seat.desk == booked.desk and seat.until == booked.span.ends
+        @demand(is_as_booked, :booking_not_honored)
+      } else if person.kept is some(kept) {
+        if seat.until != min(now + kept, @day.hours.ends) {
+          person.rest = kept - (seat.until - now)
+          is_part = person.rest > 0 and seat.until >= now + shortest_gap
+          @demand(is_part and @next_booking(seat.desk, now) == seat.until, :wrong_minutes_kept)
+        }
+
+        if person.own_desk(now) != seat.desk { @replacements[seat.desk] = person.failed_at }
+      } else {
+        @given_to_walk_ins.push(seat.desk)
+      }
+
+      person = Person { ..person, seat, is_waiting: false, booking: none, kept: none }
+    }
+    :extended(until) => {
+      edit seat = person.seat else panic("only a session can be extended")
+      @demand(until > seat.until, :minutes_taken)
+      @demand(person.rest == 0, :wrong_minutes_kept)
+      if person.booking is some(booked) { @demand(until == booked.span.ends, :booking_not_honored) }
+      seat.until = until
+      person = Person { ..person, warned_at: none, minutes_warned: 0 }
+    }
+    :warned(notice) => {
+      @demand(notice.until == person.seat?.until, :minutes_taken)
+      person.warned_at = person.warned_at else now
+    }
+    :terminal_failed | :leaves_for_booking => {
+      seat = person.seat else panic("only someone who has a desk can lose it")
+      if event is :leaves_for_booking {
+        @demand(now == seat.until, :minutes_taken)
+        @demand(person.rest > 0, :wrong_minutes_kept)
+        @demand(person.warned_at is some(at) and now - at >= warning, :short_warning)
+      }
+
+      person = Person {
+        ..person,
+        seat: none,
+        is_waiting: true,
+        kept: seat.until - now + person.rest,
+        rest: 0,
+        failed_at: now,
+        warned_at: none,
+      }
+    }
+    :keeps(minutes) => {
+      if person.booking.take() is some(booked) {
+        @demand(@is_broken(booked.desk, now), :booking_not_honored)
+        person.kept = booked.span.ends - now
+        person.minutes_from = booked
+        person.failed_at = now
+      }
+
+      @demand(person.kept == minutes, :wrong_minutes_kept)
+    }
+    :signed_out(reason) => {
+      if person.seat is some(seat) and @minutes_to_limit(reason, patron, now) == warning {
+        @left_before_limit.push(seat.desk)
+      } else {
+        @sent_home.push(patron)
+      }
+
+      @demand(person.minutes_warned >= warning, :short_warning)
+      if person.seat is some(seat) {
+        @demand(now == seat.until, :minutes_taken)
+        @demand(person.rest == 0, :wrong_minutes_kept)
+        @see_reason(reason, patron, seat.desk, now)
+      } else {
+        @demand(person.kept == 0, :wrong_minutes_kept)
+      }
+
+      person = Person { ..person, seat: none, is_waiting: false }
+    }
+    :turned_away | :gave_up | :closed_out | :finished => {
+      @demand(person.booking is none, :booking_not_honored)
+      if event is :turned_away {
+        @demand(@spare_minutes(patron, now) < warning, :desk_left_empty)
+      }
+
+      person = Person { ..person, seat: none, is_waiting: false }
+    }
+    :frees_accessible_desk => {
+      @freed.push(person.seat?.desk else panic("only someone who has a desk can free it"))
+      @demand(not @day.patrons[patron].needs_accessible, :wrongful_move)
+    }
+    :moved(seat) if person.seat is none => {
+      // Their terminal failed just as their time was up.
+      @demand(person.kept == 0 and person.failed_at == now, :wrongful_move)
+      @demand(now + warning <= seat.until <= now + extension, :wrongful_move)
+      @demand(not @runs_into_booking(seat, now), :booking_not_honored)
+      @moved_to.push(seat.desk)
+      person = Person { ..person, seat, is_waiting: false, kept: none, minutes_warned: 0 }
+    }
+    :moved(seat) => {
+      left = person.seat else panic("they have a desk")
+      @demand(seat.until >= left.until, :minutes_taken)
+      @demand(not @runs_into_booking(seat, now), :booking_not_honored)
+      @demand(person.rest == 0 and now >= person.booked_until, :wrongful_move)
+      if @freed.has(left.desk) {
+        @demand(seat.until == left.until, :wrongful_move)
+      } else {
+        // It's in place of a sign-out.
+        @demand(
+          now == left.until and now + warning <= seat.until <= now + extension,
+          :wrongful_move,
+        )
+        if not @is_booked(left.desk, now, warning + 1) { @given_up_for_others.push(left.desk) }
+        person = Person { ..person, warned_at: none, minutes_warned: 0 }
+      }
+
+      @moved_to.push(seat.desk)
+      person.seat = seat
+    }
+    :booking_lapsed => {
+      bookings = @day.patrons[patron].bookings
+      is_unclaimed =
+        bookings.any(booked => booked.span.starts + hold == now and not @claimed.has(booked))
+      @demand(is_unclaimed, :booking_not_honored)
+    }
+    :waits | :booking_declined(_) | :sent_to_back => {}
+  }
+
+  @people[patron] = person
+}
+
+fn Referee.minutes_to_limit(self, reason: Reason, patron: Size, now: Int) -> Int? {
+  match reason {
+    :daily_limit => @spare_minutes(patron, now)
+    :closing => @day.hours.ends - now
+    else => none
+  }
+}
+
+// The reason that's given for a sign-out has to be true, or about to be.
+fn Referee.see_reason(edit self, reason: Reason, patron: Size, desk: Size, now: Int) {
+  match reason {
+    :someone_waiting => @given_up_for_others.push(desk)
+    :desk_booked => @demand(@is_booked(desk, now, warning + 1), :needless_sign_out)
+    :daily_limit => @demand(@spare_minutes(patron, now) <= warning, :needless_sign_out)
+    :closing => @demand(now + warning >= @day.hours.ends, :needless_sign_out)
+    :nothing_to_keep => @demand(false, :needless_sign_out)
+  }
+}
+
+fn Referee.end_minute(edit self, now: Int) {
+  occupied = @people.filter_map(person => person.seat?.desk)
+  @demand(Set.of(occupied).size == occupied.size, :unsuitable_desk)
+  @demand(@given_up_for_others.all(desk => occupied.has(desk)), :needless_sign_out)
+
+  // Rule 4 lets a warning stand for a limit that's five minutes off, if nobody wants the desk.
+  @demand(not @left_before_limit.any(desk => @given_out.has(desk)), :wrong_reason)
+  @demand(@freed.all(desk => @is_used_for_need(desk)), :wrongful_move)
+  @demand(not @sent_home.any(patron => @could_stay(patron, now)), :signed_out_beside_spare_desk)
+
+  for patron, person in copy @people {
+    if person.is_waiting
+        and person.own_desk(now) is some(desk)
+        and @could_resume(patron, desk, now) {
+      @demand(not @given_out.has(desk) and not @moved_to.has(desk), :booked_desk_given_away)
+    }
+
+    if person.seat is some(seat) {
+      @demand(@suits(patron, seat.desk, now), :unsuitable_desk)
+      @demand(now < seat.until <= @day.hours.ends, :overstay)
+      @demand(person.rest == 0 or not @runs_into_booking(seat, now), :booking_not_honored)
+      if person.booking is some(booked) {
+        @demand(seat.desk == booked.desk and seat.until >= booked.span.ends, :booking_not_honored)
+        @people[patron] = Person {
+          ..person,
+          booking: none,
+          booked_until: booked.span.ends,
+          minutes_from: booked,
+        }
+      }
+
+      @demand(person.minutes_used < daily_limit, :over_daily_limit)
+      @people[patron].minutes_used += 1
+      if person.warned_at is not none { @people[patron].minutes_warned += 1 }
+    } else if person.booking is some(booked) {
+      @demand(now < booked.span.starts, :booking_not_honored)
+    } else if person.is_waiting and now + warning <= @day.hours.ends {
+      for desk in 0..@day.desks.size {
+        if not @suits(patron, desk, now) { continue }
+        @demand(person.kept is none or not @given_to_walk_ins.has(desk), :replacement_passed_over)
+        if @is_booked(desk, now, min(person.kept else shortest_gap, shortest_gap)) { continue }
+        @demand(occupied.has(desk), :desk_left_empty)
+        @demand(not @moved_to.has(desk), :wrongful_move)
+        if @day.patrons[patron].needs_accessible {
+          @demand(not @could_be_freed(desk, now), :accessible_desk_not_freed)
+        }
+
+        if person.kept is not none and @replacements.get(desk) is some(failed_at) {
+          @demand(failed_at <= person.failed_at, :replacement_out_of_turn)
+        }
+      }
+    }
+  }
+
+  @given_out.clear()
+  @given_to_walk_ins.clear()
+  @replacements.clear()
+  @given_up_for_others.clear()
+  @freed.clear()
+  @moved_to.clear()
+  @sent_home.clear()
+  @left_before_limit.clear()
+}
+
+fn Referee.occupant(self, desk: Size) -> Size? {
+  @people.find_where(person => person.seat?.desk == desk)
+}
+
+fn Referee.is_used_for_need(self, desk: Size) -> Bool {
+  @occupant(desk) is some(patron) and @day.patrons[patron].needs_accessible
+}
+
+fn Referee.spare_desks(self, now: Int) -> List<Int> {
+  List.filled_by(@day.desks.size, desk => desk).filter(desk => {
+    @occupant(desk) is none
+      and not @is_broken(desk, now)
+      and not @is_booked(desk, now, shortest_gap)
+  })
+}
+
+fn Referee.could_stay(self, patron: Size, now: Int) -> Bool {
+  @spare_minutes(patron, now) >= warning
+    and now + warning <= @day.hours.ends
+    and @spare_desks(now).any(desk => @suits(patron, desk, now))
+}
+
+// Whether a patron who keeps minutes could have all of them at this desk, or a part.
+fn Referee.could_resume(self, patron: Size, desk: Size, now: Int) -> Bool {
+  until = @needs_until(patron, now) else return false
+  @suits(patron, desk, now) and not @runs_into_booking(Seat { desk, until }, now)
+}
+
+// Returns how long a desk has to be free if a patron who keeps minutes is to sit down then. It's
+// none if closing is too near for the rest of their warning.
+fn Referee.needs_until(self, patron: Size, at: Int) -> Int? {
+  person = @people[patron]
+  until = min(at + min(try person.kept, shortest_gap), @day.hours.ends)
+  if until - at >= max(warning - person.minutes_warned, 1) { until } else { none }
+}
+
+// Whether this desk's occupant could just as well be at an ordinary one that stands empty.
+fn Referee.could_be_freed(self, desk: Size, now: Int) -> Bool {
+  patron = @occupant(desk) else return false
+  Person { seat, rest, booked_until, .. } = @people[patron]
+  until = seat?.until else panic("they're at this desk")
+  if @day.patrons[patron].needs_accessible or rest > 0 or now < booked_until { return false }
+  @spare_desks(now).any(spare => {
+    not @day.desks[spare].is_accessible and not @is_booked(spare, now, until - now)
+  })
+}
+
+// A booking that has begun no longer counts once its patron has come for it, or it has lapsed.
+fn Referee.runs_into_booking(self, seat: Seat, now: Int) -> Bool {
+  @day.desks[seat.desk].bookings.any(booking => {
+    starts = booking.span.starts
+    @is_taken(booking, now)
+      and now - hold < starts < seat.until
+      and (now < starts or not @claimed.has(booking))
+  })
+}
+
+fn Referee.is_broken(self, desk: Size, now: Int) -> Bool {
+  @day.desks[desk].faults.any(fault => fault.starts <= now < fault.ends)
+}
+
+fn Referee.suits(self, patron: Size, desk: Size, now: Int) -> Bool {
+  not @is_broken(desk, now)
+    and (@day.desks[desk].is_accessible or not @day.patrons[patron].needs_accessible)
+}
+
+// Whether a booking starts in the next so many minutes, or may still be being held.
+fn Referee.is_booked(self, desk: Size, now: Int, minutes: Int) -> Bool {
+  @day.desks[desk].bookings.any(booking => {
+    @is_taken(booking, now) and now - hold < booking.span.starts < now + minutes
+  })
+}
+
+fn Referee.next_booking(self, desk: Size, now: Int) -> Int? {
+  taken = @day.desks[desk].bookings.filter(booking => @is_taken(booking, now))
+  taken.map(booking => Int(booking.span.starts)).filter(at => at > now).min()
+}
+
+// Minutes are only set aside for a booking that its patron could still come back for.
+fn Referee.spare_minutes(self, patron: Size, now: Int) -> Int {
+  ahead = @day.patrons[patron].bookings.filter(
+    booking => @is_taken(booking, now)
+      and now < booking.span.starts + hold
+      and not @claimed.has(booking)
+  )
+  daily_limit
+    - @people[patron].minutes_used
+    - ahead.sum(booking => booking.span.ends - booking.span.starts)
+}
