@@ -1,5 +1,6 @@
 // Looks for breaches of the rules in NOTES.md. The referee sees only the day and what the patrons
 // were told. It has its own copies of the numbers, and calls none of the scheduler's code.
+import ./clock { Minute }
 import ./day { Booking, Day, Visit }
 import ./events { Event, Reason, Seat }
 import ./simulation { Entry, Story }
@@ -64,6 +65,22 @@ type Referee {
 fn Person.own_desk(self, now: Int) -> Size? {
   booking = try @minutes_from
   if now < booking.span.ends { booking.desk } else { none }
+}
+
+fn Person.forget_warning(edit self) {
+  @warned_at = none
+  @minutes_warned = 0
+}
+
+fn Person.lose_desk(edit self, now: Int) {
+  seat = @seat.take() else panic("only someone who has a desk can lose it")
+  kept = seat.until - now + @rest
+  self = Person { ..self, is_waiting: true, kept, rest: 0, failed_at: now, warned_at: none }
+}
+
+fn Person.go_home(edit self) {
+  @seat = none
+  @is_waiting = false
 }
 
 pub fn breaches(day: Day, stories: [Story]) -> Set<Breach> {
@@ -159,146 +176,110 @@ fn Referee.demand(edit self, holds: Bool, breach: Breach) {
 fn Referee.see(edit self, patron: Size, event: Event, now: Int) {
   var person = copy @people[patron]
   match event {
-    :arrived => {
-      booking = person.visits.remove(0).booking
-      person = Person { visits: person.visits, minutes_used: person.minutes_used, is_waiting: true }
-      if booking is some(booked)
-          and @is_taken(booked, now)
-          and now <= booked.span.starts + hold
-          and not @claimed.has(booked) {
-        person.booking = booked
-        @claimed.push(booked)
-      }
-    }
-    :seated(seat) => {
-      @given_out.push(seat.desk)
-      person.booked_until = person.booking?.span.ends else 0
-      if person.booking is some(booked) {
-        person.minutes_from = booked
-        is_as_booked = seat.desk == booked.desk and seat.until == booked.span.ends
-        @demand(is_as_booked, :booking_not_honored)
-      } else if person.kept is some(kept) {
-        if seat.until != min(now + kept, @day.hours.ends) {
-          person.rest = kept - (seat.until - now)
-          is_part = person.rest > 0 and seat.until >= now + shortest_gap
-          @demand(is_part and @next_booking(seat.desk, now) == seat.until, :wrong_minutes_kept)
-        }
-
-        if person.own_desk(now) != seat.desk { @replacements[seat.desk] = person.failed_at }
-      } else {
-        @given_to_walk_ins.push(seat.desk)
-      }
-
-      person = Person { ..person, seat, is_waiting: false, booking: none, kept: none }
-    }
-    :extended(until) => {
-      edit seat = person.seat else panic("only a session can be extended")
-      @demand(until > seat.until, :minutes_taken)
-      @demand(person.rest == 0, :wrong_minutes_kept)
-      if person.booking is some(booked) { @demand(until == booked.span.ends, :booking_not_honored) }
-      seat.until = until
-      person = Person { ..person, warned_at: none, minutes_warned: 0 }
-    }
-    :warned(notice) => {
-      @demand(notice.until == person.seat?.until, :minutes_taken)
-      person.warned_at = person.warned_at else now
-    }
-    :terminal_failed | :leaves_for_booking => {
-      seat = person.seat else panic("only someone who has a desk can lose it")
-      if event is :leaves_for_booking {
-        @demand(now == seat.until, :minutes_taken)
-        @demand(person.rest > 0, :wrong_minutes_kept)
-        @demand(person.warned_at is some(at) and now - at >= warning, :short_warning)
-      }
-
-      person = Person {
-        ..person,
-        seat: none,
-        is_waiting: true,
-        kept: seat.until - now + person.rest,
-        rest: 0,
-        failed_at: now,
-        warned_at: none,
-      }
-    }
-    :keeps(minutes) => {
-      if person.booking.take() is some(booked) {
-        @demand(@is_broken(booked.desk, now), :booking_not_honored)
-        person.kept = booked.span.ends - now
-        person.minutes_from = booked
-        person.failed_at = now
-      }
-
-      @demand(person.kept == minutes, :wrong_minutes_kept)
-    }
-    :signed_out(reason) => {
-      if person.seat is some(seat) and @minutes_to_limit(reason, patron, now) == warning {
-        @left_before_limit.push(seat.desk)
-      } else {
-        @sent_home.push(patron)
-      }
-
-      @demand(person.minutes_warned >= warning, :short_warning)
-      if person.seat is some(seat) {
-        @demand(now == seat.until, :minutes_taken)
-        @demand(person.rest == 0, :wrong_minutes_kept)
-        @see_reason(reason, patron, seat.desk, now)
-      } else {
-        @demand(person.kept == 0, :wrong_minutes_kept)
-      }
-
-      person = Person { ..person, seat: none, is_waiting: false }
-    }
-    :turned_away | :gave_up | :closed_out | :finished => {
-      @demand(person.booking is none, :booking_not_honored)
-      if event is :turned_away {
-        @demand(@spare_minutes(patron, now) < warning, :desk_left_empty)
-      }
-
-      person = Person { ..person, seat: none, is_waiting: false }
-    }
-    :frees_accessible_desk => {
-      @freed.push(person.seat?.desk else panic("only someone who has a desk can free it"))
-      @demand(not @day.patrons[patron].needs_accessible, :wrongful_move)
-    }
-    :moved(seat) if person.seat is none => {
-      // Their terminal failed just as their time was up.
-      @demand(person.kept == 0 and person.failed_at == now, :wrongful_move)
-      @demand(now + warning <= seat.until <= now + extension, :wrongful_move)
-      @demand(not @runs_into_booking(seat, now), :booking_not_honored)
-      @moved_to.push(seat.desk)
-      person = Person { ..person, seat, is_waiting: false, kept: none, minutes_warned: 0 }
-    }
-    :moved(seat) => {
-      left = person.seat else panic("they have a desk")
-      @demand(seat.until >= left.until, :minutes_taken)
-      @demand(not @runs_into_booking(seat, now), :booking_not_honored)
-      @demand(person.rest == 0 and now >= person.booked_until, :wrongful_move)
-      if @freed.has(left.desk) {
-        @demand(seat.until == left.until, :wrongful_move)
-      } else {
-        // It's in place of a sign-out.
-        @demand(
-          now == left.until and now + warning <= seat.until <= now + extension,
-          :wrongful_move,
-        )
-        if not @is_booked(left.desk, now, warning + 1) { @given_up_for_others.push(left.desk) }
-        person = Person { ..person, warned_at: none, minutes_warned: 0 }
-      }
-
-      @moved_to.push(seat.desk)
-      person.seat = seat
-    }
-    :booking_lapsed => {
-      bookings = @day.patrons[patron].bookings
-      is_unclaimed =
-        bookings.any(booked => booked.span.starts + hold == now and not @claimed.has(booked))
-      @demand(is_unclaimed, :booking_not_honored)
-    }
+    :arrived => @see_arrival(edit person, now)
+    :seated(seat) => @see_seating(edit person, seat, now)
+    :extended(until) => @see_extension(edit person, until)
+    :warned(notice) => @see_warning(edit person, notice.until, now)
+    :terminal_failed => person.lose_desk(now)
+    :leaves_for_booking => @see_end_of_part(edit person, now)
+    :keeps(minutes) => @see_kept_minutes(edit person, minutes, now)
+    :signed_out(reason) => @see_sign_out(edit person, patron, reason, now)
+    :turned_away => @see_turning_away(edit person, patron, now)
+    :gave_up | :closed_out | :finished => @see_departure(edit person)
+    :frees_accessible_desk => @see_desk_freed(person, patron)
+    :moved(seat) => @see_move(edit person, seat, now)
+    :booking_lapsed => @see_lapse(patron, now)
     :waits | :booking_declined(_) | :sent_to_back => {}
   }
 
   @people[patron] = person
+}
+
+fn Referee.see_arrival(edit self, edit person: Person, now: Int) {
+  visit = person.visits.remove(0)
+  person = Person { visits: person.visits, minutes_used: person.minutes_used, is_waiting: true }
+  booking = visit.booking else return
+  if @is_taken(booking, now) and now <= booking.span.starts + hold and not @claimed.has(booking) {
+    person.booking = booking
+    @claimed.push(booking)
+  }
+}
+
+fn Referee.see_seating(edit self, edit person: Person, seat: Seat, now: Int) {
+  @given_out.push(seat.desk)
+  person.booked_until = person.booking?.span.ends else 0
+  if person.booking is some(booked) {
+    person.minutes_from = booked
+    @demand(seat.desk == booked.desk and seat.until == booked.span.ends, :booking_not_honored)
+  } else if person.kept is some(kept) {
+    @see_replacement(edit person, seat, kept, now)
+  } else {
+    @given_to_walk_ins.push(seat.desk)
+  }
+
+  person = Person { ..person, seat, is_waiting: false, booking: none, kept: none }
+}
+
+// A replacement has all of the kept minutes that fit before closing, or else it's a part.
+fn Referee.see_replacement(edit self, edit person: Person, seat: Seat, kept: Int, now: Int) {
+  if seat.until != min(now + kept, @day.hours.ends) {
+    person.rest = kept - (seat.until - now)
+    is_part = person.rest > 0 and seat.until >= now + shortest_gap
+    @demand(is_part and @next_booking(seat.desk, now) == seat.until, :wrong_minutes_kept)
+  }
+
+  if person.own_desk(now) != seat.desk { @replacements[seat.desk] = person.failed_at }
+}
+
+fn Referee.see_extension(edit self, edit person: Person, until: Minute) {
+  edit seat = person.seat else panic("only a session can be extended")
+  @demand(until > seat.until, :minutes_taken)
+  @demand(person.rest == 0, :wrong_minutes_kept)
+  if person.booking is some(booked) { @demand(until == booked.span.ends, :booking_not_honored) }
+  seat.until = until
+  person.forget_warning()
+}
+
+fn Referee.see_warning(edit self, edit person: Person, until: Minute, now: Int) {
+  @demand(until == person.seat?.until, :minutes_taken)
+  person.warned_at = person.warned_at else now
+}
+
+fn Referee.see_end_of_part(edit self, edit person: Person, now: Int) {
+  @demand(now == person.seat?.until, :minutes_taken)
+  @demand(person.rest > 0, :wrong_minutes_kept)
+  @demand(person.warned_at is some(at) and now - at >= warning, :short_warning)
+  person.lose_desk(now)
+}
+
+fn Referee.see_kept_minutes(edit self, edit person: Person, minutes: Int, now: Int) {
+  if person.booking.take() is some(booked) {
+    @demand(@is_broken(booked.desk, now), :booking_not_honored)
+    person.kept = booked.span.ends - now
+    person.minutes_from = booked
+    person.failed_at = now
+  }
+
+  @demand(person.kept == minutes, :wrong_minutes_kept)
+}
+
+fn Referee.see_sign_out(edit self, edit person: Person, patron: Size, reason: Reason, now: Int) {
+  if person.seat is some(seat) and @minutes_to_limit(reason, patron, now) == warning {
+    @left_before_limit.push(seat.desk)
+  } else {
+    @sent_home.push(patron)
+  }
+
+  @demand(person.minutes_warned >= warning, :short_warning)
+  if person.seat is some(seat) {
+    @demand(now == seat.until, :minutes_taken)
+    @demand(person.rest == 0, :wrong_minutes_kept)
+    @see_reason(reason, patron, seat.desk, now)
+  } else {
+    @demand(person.kept == 0, :wrong_minutes_kept)
+  }
+
+  person.go_home()
 }
 
 fn Referee.minutes_to_limit(self, reason: Reason, patron: Size, now: Int) -> Int? {
@@ -318,6 +299,58 @@ fn Referee.see_reason(edit self, reason: Reason, patron: Size, desk: Size, now: 
     :closing => @demand(now + warning >= @day.hours.ends, :needless_sign_out)
     :nothing_to_keep => @demand(false, :needless_sign_out)
   }
+}
+
+fn Referee.see_turning_away(edit self, edit person: Person, patron: Size, now: Int) {
+  @demand(@spare_minutes(patron, now) < warning, :desk_left_empty)
+  @see_departure(edit person)
+}
+
+fn Referee.see_departure(edit self, edit person: Person) {
+  @demand(person.booking is none, :booking_not_honored)
+  person.go_home()
+}
+
+fn Referee.see_desk_freed(edit self, person: Person, patron: Size) {
+  @freed.push(person.seat?.desk else panic("only someone who has a desk can free it"))
+  @demand(not @day.patrons[patron].needs_accessible, :wrongful_move)
+}
+
+fn Referee.see_move(edit self, edit person: Person, seat: Seat, now: Int) {
+  @demand(not @runs_into_booking(seat, now), :booking_not_honored)
+  if person.seat is some(left) {
+    @demand(seat.until >= left.until, :minutes_taken)
+    @demand(person.rest == 0 and now >= person.booked_until, :wrongful_move)
+    if @freed.has(left.desk) {
+      @demand(seat.until == left.until, :wrongful_move)
+    } else {
+      @demand(now == left.until, :wrongful_move)
+      if not @is_booked(left.desk, now, warning + 1) { @given_up_for_others.push(left.desk) }
+      @see_reprieve(edit person, seat, now)
+    }
+  } else {
+    // Their terminal failed just as their time was up.
+    @demand(person.kept == 0 and person.failed_at == now, :wrongful_move)
+    person = Person { ..person, is_waiting: false, kept: none }
+    @see_reprieve(edit person, seat, now)
+  }
+
+  @moved_to.push(seat.desk)
+  person.seat = seat
+}
+
+// A move in place of a sign-out brings a few more minutes, with a warning of their own.
+fn Referee.see_reprieve(edit self, edit person: Person, seat: Seat, now: Int) {
+  @demand(now + warning <= seat.until <= now + extension, :wrongful_move)
+  person.forget_warning()
+}
+
+fn Referee.see_lapse(edit self, patron: Size, now: Int) {
+  is_unclaimed = @day.patrons[patron].bookings.any(booking => {
+    booking.span.starts + hold == now and not @claimed.has(booking)
+  })
+
+  @demand(is_unclaimed, :booking_not_honored)
 }
 
 fn Referee.end_minute(edit self, now: Int) {
