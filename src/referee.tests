@@ -45,19 +45,24 @@ type Person {
   minutes_used: Int = 0,
 }
 
+// What has happened so far in one minute, for the checks at its end.
+type Tally {
+  given_out: List<Size> = [],            // desks that anyone sat down at
+  given_to_walk_ins: List<Size> = [],    // desks
+  replacements: Map<Size, Int> = Map(),  // by desk, when its new patron's terminal failed
+  given_up_for_others: List<Size> = [],  // desks
+  freed: List<Size> = [],                // accessible desks
+  moved_to: List<Size> = [],             // desks
+  left_before_limit: List<Size> = [],    // desks, for a limit that's five minutes off
+  sent_home: List<Size> = [],            // patrons, apart from those who left the desks above
+}
+
 type Referee {
   day: Day,
   people: List<Person>,
-  declined: List<Booking>,  // at any time in the day
-  claimed: List<Booking> = [],
-  given_out: List<Size> = [],  // desks that anyone sat down at, this minute
-  given_to_walk_ins: List<Size> = [],  // desks, this minute
-  replacements: Map<Size, Int> = Map(),  // by desk, this minute: when its patron's terminal failed
-  given_up_for_others: List<Size> = [],  // desks, this minute
-  freed: List<Size> = [],  // accessible desks, this minute
-  moved_to: List<Size> = [],  // desks, this minute
-  sent_home: List<Size> = [],  // patrons, this minute, apart from those at the desks below
-  left_before_limit: List<Size> = [],  // desks, this minute: for a limit that's five minutes off
+  declined: List<Booking>,      // at any time in the day
+  claimed: List<Booking> = [],  // those that their patrons have come for
+  minute: Tally = Tally {},
   breaches: Set<Breach> = Set(),
 }
 
@@ -206,7 +211,7 @@ fn Referee.see_arrival(edit self, edit person: Person, now: Int) {
 }
 
 fn Referee.see_seating(edit self, edit person: Person, seat: Seat, now: Int) {
-  @given_out.push(seat.desk)
+  @minute.given_out.push(seat.desk)
   person.booked_until = person.booking?.span.ends else 0
   if person.booking is some(booked) {
     person.minutes_from = booked
@@ -214,7 +219,7 @@ fn Referee.see_seating(edit self, edit person: Person, seat: Seat, now: Int) {
   } else if person.kept is some(kept) {
     @see_replacement(edit person, seat, kept, now)
   } else {
-    @given_to_walk_ins.push(seat.desk)
+    @minute.given_to_walk_ins.push(seat.desk)
   }
 
   person = Person { ..person, seat, is_waiting: false, booking: none, kept: none }
@@ -228,7 +233,7 @@ fn Referee.see_replacement(edit self, edit person: Person, seat: Seat, kept: Int
     @demand(is_part and @next_booking(seat.desk, now) == seat.until, :wrong_minutes_kept)
   }
 
-  if person.own_desk(now) != seat.desk { @replacements[seat.desk] = person.failed_at }
+  if person.own_desk(now) != seat.desk { @minute.replacements[seat.desk] = person.failed_at }
 }
 
 fn Referee.see_extension(edit self, edit person: Person, until: Minute) {
@@ -265,9 +270,9 @@ fn Referee.see_kept_minutes(edit self, edit person: Person, minutes: Int, now: I
 
 fn Referee.see_sign_out(edit self, edit person: Person, patron: Size, reason: Reason, now: Int) {
   if person.seat is some(seat) and @minutes_to_limit(reason, patron, now) == warning {
-    @left_before_limit.push(seat.desk)
+    @minute.left_before_limit.push(seat.desk)
   } else {
-    @sent_home.push(patron)
+    @minute.sent_home.push(patron)
   }
 
   @demand(person.minutes_warned >= warning, :short_warning)
@@ -293,7 +298,7 @@ fn Referee.minutes_to_limit(self, reason: Reason, patron: Size, now: Int) -> Int
 // The reason that's given for a sign-out has to be true, or about to be.
 fn Referee.see_reason(edit self, reason: Reason, patron: Size, desk: Size, now: Int) {
   match reason {
-    :someone_waiting => @given_up_for_others.push(desk)
+    :someone_waiting => @minute.given_up_for_others.push(desk)
     :desk_booked => @demand(@is_booked(desk, now, warning + 1), :needless_sign_out)
     :daily_limit => @demand(@spare_minutes(patron, now) <= warning, :needless_sign_out)
     :closing => @demand(now + warning >= @day.hours.ends, :needless_sign_out)
@@ -312,7 +317,7 @@ fn Referee.see_departure(edit self, edit person: Person) {
 }
 
 fn Referee.see_desk_freed(edit self, person: Person, patron: Size) {
-  @freed.push(person.seat?.desk else panic("only someone who has a desk can free it"))
+  @minute.freed.push(person.seat?.desk else panic("only someone who has a desk can free it"))
   @demand(not @day.patrons[patron].needs_accessible, :wrongful_move)
 }
 
@@ -321,11 +326,11 @@ fn Referee.see_move(edit self, edit person: Person, seat: Seat, now: Int) {
   if person.seat is some(left) {
     @demand(seat.until >= left.until, :minutes_taken)
     @demand(person.rest == 0 and now >= person.booked_until, :wrongful_move)
-    if @freed.has(left.desk) {
+    if @minute.freed.has(left.desk) {
       @demand(seat.until == left.until, :wrongful_move)
     } else {
       @demand(now == left.until, :wrongful_move)
-      if not @is_booked(left.desk, now, warning + 1) { @given_up_for_others.push(left.desk) }
+      if not @is_booked(left.desk, now, warning + 1) { @minute.given_up_for_others.push(left.desk) }
       @see_reprieve(edit person, seat, now)
     }
   } else {
@@ -335,7 +340,7 @@ fn Referee.see_move(edit self, edit person: Person, seat: Seat, now: Int) {
     @see_reprieve(edit person, seat, now)
   }
 
-  @moved_to.push(seat.desk)
+  @minute.moved_to.push(seat.desk)
   person.seat = seat
 }
 
@@ -353,68 +358,91 @@ fn Referee.see_lapse(edit self, patron: Size, now: Int) {
   @demand(is_unclaimed, :booking_not_honored)
 }
 
+// Judges how the minute's decisions have left everyone, and then lets the minute pass.
 fn Referee.end_minute(edit self, now: Int) {
-  occupied = @people.filter_map(person => person.seat?.desk)
-  @demand(Set.of(occupied).size == occupied.size, :unsuitable_desk)
-  @demand(@given_up_for_others.all(desk => occupied.has(desk)), :needless_sign_out)
+  @check_desks_given_up(now)
+  for patron in 0..@people.size { @check_session(patron, now) }
+  for patron in 0..@people.size { @check_wait(patron, now) }
 
-  // Rule 4 lets a warning stand for a limit that's five minutes off, if nobody wants the desk.
-  @demand(not @left_before_limit.any(desk => @given_out.has(desk)), :wrong_reason)
-  @demand(@freed.all(desk => @is_used_for_need(desk)), :wrongful_move)
-  @demand(not @sent_home.any(patron => @could_stay(patron, now)), :signed_out_beside_spare_desk)
-
-  for patron, person in copy @people {
-    if person.is_waiting
-        and person.own_desk(now) is some(desk)
-        and @could_resume(patron, desk, now) {
-      @demand(not @given_out.has(desk) and not @moved_to.has(desk), :booked_desk_given_away)
-    }
-
-    if person.seat is some(seat) {
-      @demand(@suits(patron, seat.desk, now), :unsuitable_desk)
-      @demand(now < seat.until <= @day.hours.ends, :overstay)
-      @demand(person.rest == 0 or not @runs_into_booking(seat, now), :booking_not_honored)
-      if person.booking is some(booked) {
-        @demand(seat.desk == booked.desk and seat.until >= booked.span.ends, :booking_not_honored)
-        @people[patron] = Person {
-          ..person,
-          booking: none,
-          booked_until: booked.span.ends,
-          minutes_from: booked,
-        }
-      }
-
-      @demand(person.minutes_used < daily_limit, :over_daily_limit)
-      @people[patron].minutes_used += 1
-      if person.warned_at is not none { @people[patron].minutes_warned += 1 }
-    } else if person.booking is some(booked) {
-      @demand(now < booked.span.starts, :booking_not_honored)
-    } else if person.is_waiting and now + warning <= @day.hours.ends {
-      for desk in 0..@day.desks.size {
-        if not @suits(patron, desk, now) { continue }
-        @demand(person.kept is none or not @given_to_walk_ins.has(desk), :replacement_passed_over)
-        if @is_booked(desk, now, min(person.kept else shortest_gap, shortest_gap)) { continue }
-        @demand(occupied.has(desk), :desk_left_empty)
-        @demand(not @moved_to.has(desk), :wrongful_move)
-        if @day.patrons[patron].needs_accessible {
-          @demand(not @could_be_freed(desk, now), :accessible_desk_not_freed)
-        }
-
-        if person.kept is not none and @replacements.get(desk) is some(failed_at) {
-          @demand(failed_at <= person.failed_at, :replacement_out_of_turn)
-        }
-      }
-    }
+  for edit person in @people {
+    if person.seat is none { continue }
+    person.minutes_used += 1
+    if person.warned_at is not none { person.minutes_warned += 1 }
   }
 
-  @given_out.clear()
-  @given_to_walk_ins.clear()
-  @replacements.clear()
-  @given_up_for_others.clear()
-  @freed.clear()
-  @moved_to.clear()
-  @sent_home.clear()
-  @left_before_limit.clear()
+  @minute = Tally {}
+}
+
+// Nobody left a desk for nothing.
+fn Referee.check_desks_given_up(edit self, now: Int) {
+  minute = copy @minute
+  @demand(minute.given_up_for_others.all(desk => @occupant(desk) is not none), :needless_sign_out)
+  @demand(minute.freed.all(desk => @is_used_for_need(desk)), :wrongful_move)
+  @demand(
+    minute.sent_home.all(patron => not @could_stay(patron, now)),
+    :signed_out_beside_spare_desk,
+  )
+
+  // Rule 4 lets a warning stand for a limit that's five minutes off, if nobody wants the desk.
+  @demand(not minute.left_before_limit.any(desk => minute.given_out.has(desk)), :wrong_reason)
+}
+
+// A patron who's at a desk has every right to be there.
+fn Referee.check_session(edit self, patron: Size, now: Int) {
+  person = copy @people[patron]
+  seat = person.seat else return
+  @demand(@occupant(seat.desk) == patron and @suits(patron, seat.desk, now), :unsuitable_desk)
+  @demand(now < seat.until <= @day.hours.ends, :overstay)
+  @demand(person.minutes_used < daily_limit, :over_daily_limit)
+  @demand(person.rest == 0 or not @runs_into_booking(seat, now), :booking_not_honored)
+
+  // If their booking has just started under them, they've been granted all of it.
+  booked = person.booking else return
+  @demand(seat.desk == booked.desk and seat.until >= booked.span.ends, :booking_not_honored)
+  @people[patron] = Person {
+    ..person,
+    booking: none,
+    booked_until: booked.span.ends,
+    minutes_from: booked,
+  }
+}
+
+// A patron who has no desk couldn't have had one.
+fn Referee.check_wait(edit self, patron: Size, now: Int) {
+  person = copy @people[patron]
+  if person.seat is not none { return }
+  if person.is_waiting and person.own_desk(now) is some(desk) and @could_resume(patron, desk, now) {
+    @demand(
+      not @minute.given_out.has(desk) and not @minute.moved_to.has(desk),
+      :booked_desk_given_away,
+    )
+  }
+
+  if person.booking is some(booked) {
+    @demand(now < booked.span.starts, :booking_not_honored)
+  } else if person.is_waiting and now + warning <= @day.hours.ends {
+    for desk in 0..@day.desks.size {
+      if @suits(patron, desk, now) { @check_desk_missed(patron, desk, now) }
+    }
+  }
+}
+
+// A desk that a waiting patron could use is booked, or is with someone who has a better right to
+// it.
+fn Referee.check_desk_missed(edit self, patron: Size, desk: Size, now: Int) {
+  Person { kept, failed_at, .. } = @people[patron]
+  @demand(kept is none or not @minute.given_to_walk_ins.has(desk), :replacement_passed_over)
+  if @is_booked(desk, now, min(kept else shortest_gap, shortest_gap)) { return }
+
+  @demand(@occupant(desk) is not none, :desk_left_empty)
+  @demand(not @minute.moved_to.has(desk), :wrongful_move)
+  if @day.patrons[patron].needs_accessible {
+    @demand(not @could_be_freed(desk, now), :accessible_desk_not_freed)
+  }
+
+  if kept is not none and @minute.replacements.get(desk) is some(other_failed_at) {
+    @demand(other_failed_at <= failed_at, :replacement_out_of_turn)
+  }
 }
 
 fn Referee.occupant(self, desk: Size) -> Size? {
