@@ -147,12 +147,13 @@ fn Referee.is_shut_out_by(self, booking: Booking, patron: Size, now: Int) -> Boo
   seats = @people.filter_map(person => person.seat)
   next_free = seats.first_where(seat => seat.desk == booking.desk)?.until else now
   until = @needs_until(patron, next_free) else return false
-  in_the_way = @day.desks[booking.desk].bookings.filter(other => {
-    starts = other.span.starts
-    @is_taken(other, now)
-      and now - hold <= starts < until
+
+  // A booking is made before this minute's decisions, so no other has yet lapsed or been used in
+  // it.
+  in_the_way = @taken_bookings(booking.desk, now).filter(other => {
+    @still_holds(other, decided: now - 1)
+      and other.span.starts < until
       and next_free < other.span.ends
-      and (now <= starts or not @claimed.has(other))
   })
 
   @suits(patron, booking.desk, now)
@@ -299,7 +300,7 @@ fn Referee.minutes_to_limit(self, reason: Reason, patron: Size, now: Int) -> Int
 fn Referee.see_reason(edit self, reason: Reason, patron: Size, desk: Size, now: Int) {
   match reason {
     :someone_waiting => @minute.given_up_for_others.push(desk)
-    :desk_booked => @demand(@is_booked(desk, now, warning + 1), :needless_sign_out)
+    :desk_booked => @demand(@is_booking_due(desk, now), :needless_sign_out)
     :daily_limit => @demand(@spare_minutes(patron, now) <= warning, :needless_sign_out)
     :closing => @demand(now + warning >= @day.hours.ends, :needless_sign_out)
     :nothing_to_keep => @demand(false, :needless_sign_out)
@@ -322,7 +323,7 @@ fn Referee.see_desk_freed(edit self, person: Person, patron: Size) {
 }
 
 fn Referee.see_move(edit self, edit person: Person, seat: Seat, now: Int) {
-  @demand(not @runs_into_booking(seat, now), :booking_not_honored)
+  @demand(not @is_booked_before(seat.desk, seat.until, now), :booking_not_honored)
   if person.seat is some(left) {
     @demand(seat.until >= left.until, :minutes_taken)
     @demand(person.rest == 0 and now >= person.booked_until, :wrongful_move)
@@ -330,7 +331,7 @@ fn Referee.see_move(edit self, edit person: Person, seat: Seat, now: Int) {
       @demand(seat.until == left.until, :wrongful_move)
     } else {
       @demand(now == left.until, :wrongful_move)
-      if not @is_booked(left.desk, now, warning + 1) { @minute.given_up_for_others.push(left.desk) }
+      if not @is_booking_due(left.desk, now) { @minute.given_up_for_others.push(left.desk) }
       @see_reprieve(edit person, seat, now)
     }
   } else {
@@ -394,7 +395,10 @@ fn Referee.check_session(edit self, patron: Size, now: Int) {
   @demand(@occupant(seat.desk) == patron and @suits(patron, seat.desk, now), :unsuitable_desk)
   @demand(now < seat.until <= @day.hours.ends, :overstay)
   @demand(person.minutes_used < daily_limit, :over_daily_limit)
-  @demand(person.rest == 0 or not @runs_into_booking(seat, now), :booking_not_honored)
+  @demand(
+    person.rest == 0 or not @is_booked_before(seat.desk, seat.until, now),
+    :booking_not_honored,
+  )
 
   // If their booking has just started under them, they've been granted all of it.
   booked = person.booking else return
@@ -432,7 +436,7 @@ fn Referee.check_wait(edit self, patron: Size, now: Int) {
 fn Referee.check_desk_missed(edit self, patron: Size, desk: Size, now: Int) {
   Person { kept, failed_at, .. } = @people[patron]
   @demand(kept is none or not @minute.given_to_walk_ins.has(desk), :replacement_passed_over)
-  if @is_booked(desk, now, min(kept else shortest_gap, shortest_gap)) { return }
+  if @is_booked_before(desk, now + min(kept else shortest_gap, shortest_gap), now) { return }
 
   @demand(@occupant(desk) is not none, :desk_left_empty)
   @demand(not @minute.moved_to.has(desk), :wrongful_move)
@@ -457,7 +461,7 @@ fn Referee.spare_desks(self, now: Int) -> List<Int> {
   List.filled_by(@day.desks.size, desk => desk).filter(desk => {
     @occupant(desk) is none
       and not @is_broken(desk, now)
-      and not @is_booked(desk, now, shortest_gap)
+      and not @is_booked_before(desk, now + shortest_gap, now)
   })
 }
 
@@ -470,7 +474,7 @@ fn Referee.could_stay(self, patron: Size, now: Int) -> Bool {
 // Whether a patron who keeps minutes could have all of them at this desk, or a part.
 fn Referee.could_resume(self, patron: Size, desk: Size, now: Int) -> Bool {
   until = @needs_until(patron, now) else return false
-  @suits(patron, desk, now) and not @runs_into_booking(Seat { desk, until }, now)
+  @suits(patron, desk, now) and not @is_booked_before(desk, until, now)
 }
 
 // Returns how long a desk has to be free if a patron who keeps minutes is to sit down then. It's
@@ -488,18 +492,34 @@ fn Referee.could_be_freed(self, desk: Size, now: Int) -> Bool {
   until = seat?.until else panic("they're at this desk")
   if @day.patrons[patron].needs_accessible or rest > 0 or now < booked_until { return false }
   @spare_desks(now).any(spare => {
-    not @day.desks[spare].is_accessible and not @is_booked(spare, now, until - now)
+    not @day.desks[spare].is_accessible and not @is_booked_before(spare, until, now)
   })
 }
 
-// A booking that has begun no longer counts once its patron has come for it, or it has lapsed.
-fn Referee.runs_into_booking(self, seat: Seat, now: Int) -> Bool {
-  @day.desks[seat.desk].bookings.any(booking => {
-    starts = booking.span.starts
-    @is_taken(booking, now)
-      and now - hold < starts < seat.until
-      and (now < starts or not @claimed.has(booking))
-  })
+fn Referee.taken_bookings(self, desk: Size, now: Int) -> List<Booking> {
+  @day.desks[desk].bookings.filter(booking => @is_taken(booking, now))
+}
+
+// Whether a booking still holds its desk, when the latest minute that the scheduler has decided is
+// `decided`. One that has begun only does until its patron comes for it, or it lapses.
+fn Referee.still_holds(self, booking: Booking, decided: Int) -> Bool {
+  starts = booking.span.starts
+  decided < starts or (decided < starts + hold and not @claimed.has(booking))
+}
+
+// Whether a booking holds the desk at any time before `until`, after this minute's decisions.
+fn Referee.is_booked_before(self, desk: Size, until: Int, now: Int) -> Bool {
+  @taken_bookings(desk, now)
+    .any(booking => booking.span.starts < until and @still_holds(booking, now))
+}
+
+// Whether a booking is a reason to leave the desk now. It has to start now, or within a warning.
+fn Referee.is_booking_due(self, desk: Size, now: Int) -> Bool {
+  @taken_bookings(desk, now).any(booking => now <= booking.span.starts <= now + warning)
+}
+
+fn Referee.next_booking(self, desk: Size, now: Int) -> Int? {
+  @taken_bookings(desk, now).map(booking => Int(booking.span.starts)).filter(at => at > now).min()
 }
 
 fn Referee.is_broken(self, desk: Size, now: Int) -> Bool {
@@ -509,18 +529,6 @@ fn Referee.is_broken(self, desk: Size, now: Int) -> Bool {
 fn Referee.suits(self, patron: Size, desk: Size, now: Int) -> Bool {
   not @is_broken(desk, now)
     and (@day.desks[desk].is_accessible or not @day.patrons[patron].needs_accessible)
-}
-
-// Whether a booking starts in the next so many minutes, or may still be being held.
-fn Referee.is_booked(self, desk: Size, now: Int, minutes: Int) -> Bool {
-  @day.desks[desk].bookings.any(booking => {
-    @is_taken(booking, now) and now - hold < booking.span.starts < now + minutes
-  })
-}
-
-fn Referee.next_booking(self, desk: Size, now: Int) -> Int? {
-  taken = @day.desks[desk].bookings.filter(booking => @is_taken(booking, now))
-  taken.map(booking => Int(booking.span.starts)).filter(at => at > now).min()
 }
 
 // Minutes are only set aside for a booking that its patron could still come back for.
