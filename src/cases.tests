@@ -1,12 +1,6 @@
 // Days that the library has given, each with the whole report that it expects.
-import ./comparison
 import ./day_file
-import ./report
-
-fn report_on(text: Str) -> Text {
-  day = day_file.parse(text)
-  report.render(day, comparison.run(day))
-}
+import ./helpers { report_on }
 
 test "a repaired desk goes to the patron it failed under, though not all her minutes fit" {
   day = """
@@ -23,7 +17,7 @@ test "a repaired desk goes to the patron it failed under, though not all her min
     visit Ben 11:00 needs 20 waits 10 booked 11:00
     """
 
-  expect report_on(day) == """
+  expect report_on(day_file.parse(day)) == """
     Open 10:00-12:00: 1 desk (0 accessible), 3 patrons, 3 visits, 2 bookings, 1 fault
 
     The first decision that separates them, at 10:10
@@ -97,7 +91,7 @@ test "the rest comes after the booking, and ahead of a walk-in, however short it
     visit Ben 11:00 needs 20 waits 10 booked 11:00
     """
 
-  expect report_on(day) == """
+  expect report_on(day_file.parse(day)) == """
     Open 10:00-12:00: 1 desk (0 accessible), 3 patrons, 3 visits, 2 bookings, 1 fault
 
     The first decision that separates them, at 10:10
@@ -185,7 +179,7 @@ test "a desk that fits all of the kept minutes goes before one that fits a part"
     visit Ada 09:00 needs 40 waits 10 booked 09:00
     """
 
-  expect report_on(day) == """
+  expect report_on(day_file.parse(day)) == """
     Open 09:00-11:00: 3 desks (1 accessible), 2 patrons, 1 visit, 2 bookings, 1 fault
 
     The first decision that separates them, at 09:10
@@ -260,7 +254,7 @@ test "a part for the patron whose terminal failed first goes before another's wh
     visit Cy 09:35 needs 20 waits 10 booked 09:35
     """
 
-  expect report_on(day) == """
+  expect report_on(day_file.parse(day)) == """
     Open 09:00-11:00: 3 desks (0 accessible), 3 patrons, 3 visits, 2 bookings, 3 faults
 
     The first decision that separates them, at 09:10
@@ -346,7 +340,7 @@ test "a part needs 15 minutes, and the rest may follow in the minute that it end
     visit Dev 09:20 needs 10 waits 20
     """
 
-  expect report_on(day) == """
+  expect report_on(day_file.parse(day)) == """
     Open 09:00-11:00: 3 desks (1 accessible), 4 patrons, 2 visits, 3 bookings, 1 fault
 
     The first decision that separates them, at 09:10
@@ -429,7 +423,7 @@ test "a failure during a part, or as it ends, leaves its unused minutes and the 
     visit Ada 09:00 needs 58 waits 15 booked 09:00
     """
 
-  expect report_on(day) == """
+  expect report_on(day_file.parse(day)) == """
     Open 09:00-12:00: 1 desk (0 accessible), 2 patrons, 1 visit, 2 bookings, 3 faults
 
     The first decision that separates them, at 09:10
@@ -514,7 +508,7 @@ test "a desk that would give only a part is needed" {
     visit Ben 09:00 needs 50 waits 10
     """
 
-  expect report_on(day) == """
+  expect report_on(day_file.parse(day)) == """
     Open 09:00-11:00: 3 desks (2 accessible), 3 patrons, 2 visits, 2 bookings, 2 faults
 
     The first decision that separates them, at 09:20
@@ -587,7 +581,7 @@ test "an accessible desk is freed, though it would give only a part" {
     visit Ben 09:00 needs 50 waits 10
     """
 
-  expect report_on(day) == """
+  expect report_on(day_file.parse(day)) == """
     Open 09:00-11:00: 3 desks (2 accessible), 3 patrons, 2 visits, 2 bookings, 2 faults
 
     The first decision that separates them, at 09:20
@@ -665,7 +659,7 @@ test "a patron who's turned away after a failure has gone home with work to do" 
     visit Ada 09:00 needs 150 waits 30
     """
 
-  expect report_on(day) == """
+  expect report_on(day_file.parse(day)) == """
     Open 09:00-12:00: 1 desk (0 accessible), 1 patron, 1 visit, 0 bookings, 1 fault
 
     The first decision that separates them, at 11:00
@@ -730,7 +724,7 @@ test "a patron whose desk is booked moves to a spare one, and goes on as usual" 
     visit Ben 09:40 needs 20 waits 10 booked 09:40
     """
 
-  expect report_on(day) == """
+  expect report_on(day_file.parse(day)) == """
     Open 09:00-12:00: 2 desks (0 accessible), 2 patrons, 2 visits, 1 booking, 0 faults
 
     The first decision that separates them, at 09:35
@@ -805,7 +799,7 @@ test "those who need an accessible desk choose a spare one first, and then the l
     visit Ben 09:10 needs 34 waits 10
     """
 
-  expect report_on(day) == """
+  expect report_on(day_file.parse(day)) == """
     Open 09:00-12:00: 5 desks (2 accessible), 6 patrons, 3 visits, 3 bookings, 0 faults
 
     The first decision that separates them, at 09:35
@@ -891,7 +885,7 @@ test "five daily minutes are enough for a move, with a fresh warning, and four a
     visit Ben 09:00 needs 150 waits 10 booked 09:00
     """
 
-  expect report_on(day) == """
+  expect report_on(day_file.parse(day)) == """
     Open 09:00-12:00: 4 desks (0 accessible), 4 patrons, 2 visits, 4 bookings, 0 faults
 
     The first decision that separates them, at 10:50
@@ -964,7 +958,7 @@ test "a patron frees an accessible desk, and keeps their end time" {
     visit Ada 09:05 needs 20 waits 15
     """
 
-  expect report_on(day) == """
+  expect report_on(day_file.parse(day)) == """
     Open 09:00-12:00: 2 desks (1 accessible), 3 patrons, 3 visits, 0 bookings, 0 faults
 
     The first decision that separates them, at 09:10
@@ -1040,7 +1034,7 @@ test "whoever is waiting gets an empty desk first, and a move can lift a warning
     visit Dev 09:08 needs 18 waits 40
     """
 
-  expect report_on(day) == """
+  expect report_on(day_file.parse(day)) == """
     Open 09:00-12:00: 2 desks (1 accessible), 4 patrons, 4 visits, 0 bookings, 0 faults
 
     The first decision that separates them, at 09:10
@@ -1127,7 +1121,7 @@ test "nobody is moved before the end of the booking that they were seated for" {
     visit Di 10:35 needs 10 waits 20
     """
 
-  expect report_on(day) == """
+  expect report_on(day_file.parse(day)) == """
     Open 09:00-12:00: 2 desks (1 accessible), 4 patrons, 4 visits, 2 bookings, 0 faults
 
     The first decision that separates them, at 09:30
@@ -1216,7 +1210,7 @@ test "a spare desk has to have room for all of the granted minutes" {
     visit Ada 09:10 needs 10 waits 10
     """
 
-  expect report_on(day) == """
+  expect report_on(day_file.parse(day)) == """
     Open 09:00-12:00: 3 desks (1 accessible), 5 patrons, 2 visits, 3 bookings, 2 faults
 
     The first decision that separates them, at 09:16
@@ -1298,7 +1292,7 @@ test "a part isn't moved, and a whole replacement is" {
     visit Ada 11:07 needs 10 waits 20
     """
 
-  expect report_on(day) == """
+  expect report_on(day_file.parse(day)) == """
     Open 09:00-12:00: 2 desks (1 accessible), 3 patrons, 4 visits, 2 bookings, 3 faults
 
     The first decision that separates them, at 09:10
@@ -1389,7 +1383,7 @@ test "a booking that's made during the day holds its desk from then on" {
     visit Ben 10:04 needs 20 waits 10 booked 10:00
     """
 
-  expect report_on(day) == """
+  expect report_on(day_file.parse(day)) == """
     Open 09:00-12:00: 1 desk (0 accessible), 2 patrons, 2 visits, 1 booking, 0 faults
 
     The first decision that separates them, at 09:50
@@ -1453,7 +1447,7 @@ test "a booking is heard after a patron leaves, and before another arrives" {
     visit Cy 09:56 needs 20 waits 30
     """
 
-  expect report_on(day) == """
+  expect report_on(day_file.parse(day)) == """
     Open 09:00-12:00: 1 desk (0 accessible), 3 patrons, 2 visits, 1 booking, 0 faults
 
     The first decision that separates them, at 09:56
@@ -1522,7 +1516,7 @@ test "a booking for a desk that's out of order is declined, and its visit is a w
     visit Cy 09:59 needs 10 waits 5
     """
 
-  expect report_on(day) == """
+  expect report_on(day_file.parse(day)) == """
     Open 09:00-12:00: 2 desks (0 accessible), 3 patrons, 3 visits, 1 booking, 1 fault
 
     The first decision that separates them, at 09:20
@@ -1604,7 +1598,7 @@ test "one patron's bookings in a minute go in order of their starts, while the d
     visit Ben 12:00 needs 10 waits 10 booked 12:00
     """
 
-  expect report_on(day) == """
+  expect report_on(day_file.parse(day)) == """
     Open 09:00-14:00: 2 desks (0 accessible), 2 patrons, 4 visits, 3 bookings, 0 faults
 
     The first decision that separates them, at 11:00
@@ -1671,7 +1665,7 @@ test "kept and granted minutes count against a booking, and a taken one's are se
     visit Ben 09:05 needs 80 waits 10
     """
 
-  expect report_on(day) == """
+  expect report_on(day_file.parse(day)) == """
     Open 09:00-14:00: 2 desks (0 accessible), 2 patrons, 2 visits, 2 bookings, 1 fault
 
     The first decision that separates them, at 09:10
@@ -1752,7 +1746,7 @@ test "a booked desk that's repaired goes to its patron, and not to one whose ter
     visit Ben 10:00 needs 60 waits 10 booked 10:00
     """
 
-  expect report_on(day) == """
+  expect report_on(day_file.parse(day)) == """
     Open 09:00-12:00: 1 desk (0 accessible), 2 patrons, 2 visits, 1 booking, 1 fault
 
     The first decision that separates them, at 09:45
@@ -1845,7 +1839,7 @@ test "a patron goes first for their booked desk until the booking ends, and no l
     visit Cy 12:00 needs 25 waits 60
     """
 
-  expect report_on(day) == """
+  expect report_on(day_file.parse(day)) == """
     Open 09:00-14:00: 2 desks (0 accessible), 4 patrons, 4 visits, 2 bookings, 4 faults
 
     The first decision that separates them, at 09:05
@@ -1940,7 +1934,7 @@ test "a patron whose session ends as their booking of the desk starts is extende
     visit Ben 09:40 needs 70 waits 10
     """
 
-  expect report_on(day) == """
+  expect report_on(day_file.parse(day)) == """
     Open 09:00-12:00: 1 desk (0 accessible), 1 patron, 1 visit, 1 booking, 0 faults
 
     The first decision that separates them, at 10:05
@@ -2008,7 +2002,7 @@ test "a booking doesn't lapse under its patron, and a later visit for it is a wa
     visit Cy 09:20 needs 30 waits 30
     """
 
-  expect report_on(day) == """
+  expect report_on(day_file.parse(day)) == """
     Open 09:00-12:00: 1 desk (0 accessible), 2 patrons, 3 visits, 1 booking, 0 faults
 
     The first decision that separates them, at 09:15
@@ -2090,7 +2084,7 @@ test "a booking that's made as a desk is repaired doesn't pass a patron who keep
     visit Cy 09:30 needs 90 waits 5 booked 09:30
     """
 
-  expect report_on(day) == """
+  expect report_on(day_file.parse(day)) == """
     Open 09:00-12:00: 1 desk (0 accessible), 2 patrons, 2 visits, 1 booking, 1 fault
 
     The first decision that separates them, at 09:10
@@ -2178,7 +2172,7 @@ test "a booking has to leave a waiting patron a part, after the desk's session" 
     visit Dev 09:45 needs 20 waits 5 booked 09:45
     """
 
-  expect report_on(day) == """
+  expect report_on(day_file.parse(day)) == """
     Open 09:00-12:00: 3 desks (0 accessible), 5 patrons, 5 visits, 2 bookings, 1 fault
 
     The first decision that separates them, at 09:10
@@ -2263,7 +2257,7 @@ test "a patron whose terminal fails just as their time ends moves to a spare des
     visit Ada 09:00 needs 60 waits 30
     """
 
-  expect report_on(day) == """
+  expect report_on(day_file.parse(day)) == """
     Open 09:00-12:00: 2 desks (0 accessible), 2 patrons, 1 visit, 1 booking, 1 fault
 
     The first decision that separates them, at 09:25
@@ -2331,7 +2325,7 @@ test "a patron who makes way with exactly five daily minutes left moves to a spa
     visit Ada 10:45 needs 20 waits 30
     """
 
-  expect report_on(day) == """
+  expect report_on(day_file.parse(day)) == """
     Open 09:00-13:00: 2 desks (1 accessible), 2 patrons, 2 visits, 1 booking, 0 faults
 
     The first decision that separates them, at 10:55
@@ -2396,7 +2390,7 @@ test "when nobody competes, the schedulers make the same decisions all day" {
     visit Ada 09:55 needs 20 waits 5 booked 10:00
     """
 
-  expect report_on(day) == """
+  expect report_on(day_file.parse(day)) == """
     Open 09:00-12:00: 2 desks (1 accessible), 2 patrons, 2 visits, 1 booking, 0 faults
 
     The two schedulers make the same decisions all day.
@@ -2447,7 +2441,7 @@ test "a day can end at midnight, and a visit that never begins is in none of the
     visit Cy 23:57 needs 9 waits 30
     """
 
-  expect report_on(day) == """
+  expect report_on(day_file.parse(day)) == """
     Open 23:00-24:00: 2 desks (0 accessible), 2 patrons, 3 visits, 0 bookings, 0 faults
 
     The first decision that separates them, at 23:57
@@ -2510,7 +2504,7 @@ test "a patron who has booked all of their minutes for later is turned away now"
     visit Ben 10:00 needs 110 waits 10 booked 10:00
     """
 
-  expect report_on(day) == """
+  expect report_on(day_file.parse(day)) == """
     Open 09:00-13:00: 1 desk (0 accessible), 1 patron, 2 visits, 1 booking, 0 faults
 
     The first decision that separates them, at 09:00
@@ -2583,7 +2577,7 @@ test "a booking for after a hold is taken, though it keeps the desk from a patro
     visit Di 09:15 needs 20 waits 5 booked 09:15
     """
 
-  expect report_on(day) == """
+  expect report_on(day_file.parse(day)) == """
     Open 09:00-12:00: 2 desks (0 accessible), 3 patrons, 2 visits, 2 bookings, 1 fault
 
     The first decision that separates them, at 09:00
@@ -2654,7 +2648,7 @@ test "minutes that are granted and then booked count twice until the booking sta
     visit Cy 09:00 needs 40 waits 5
     """
 
-  expect report_on(day) == """
+  expect report_on(day_file.parse(day)) == """
     Open 09:00-12:00: 2 desks (0 accessible), 2 patrons, 2 visits, 2 bookings, 0 faults
 
     The first decision that separates them, at 09:05
@@ -2727,7 +2721,7 @@ test "a booking lapses if its patron's terminal fails just as it starts" {
     visit Ben 09:00 needs 35 waits 30
     """
 
-  expect report_on(day) == """
+  expect report_on(day_file.parse(day)) == """
     Open 09:00-12:00: 1 desk (0 accessible), 1 patron, 1 visit, 1 booking, 1 fault
 
     The first decision that separates them, at 09:20

@@ -79,6 +79,9 @@ pub table Conflict    | message: Str {
 
 pub fn Day.new(hours: Span) -> Day { Day { hours } }
 
+// Returns all of the bookings, desk by desk.
+pub fn Day.bookings(self) -> List<Booking> { @desks.flat_map(desk => desk.bookings) }
+
 pub fn Day.add_desk(edit self, name: Str, is_accessible: Bool) -> DeskId {
   @desks.push(Desk { name, is_accessible })
   @desks.size - 1

@@ -33,7 +33,7 @@ test "a booking is checked in, settled or lapses without touching the others" {
     "booking Di 2 10:15-10:40",
   ])
 
-  [bens, cys, dis] = day.desks.flat_map(desk => desk.bookings) else panic("there are three")
+  [bens, cys, dis] = day.bookings() else panic("there are three")
   var diary = Diary.new(day)
   expect diary.check_in(cys)
   diary.settle(cys)

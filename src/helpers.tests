@@ -1,13 +1,19 @@
-import random
+import random { Rng }
 import ./clock { Span }
+import ./comparison
 import ./day { Booking, Day, Visit }
 import ./day_file
 import ./new_scheduler { NewScheduler }
 import ./old_scheduler { OldScheduler }
+import ./report
 import ./simulation { Story }
 import ./wording
 
 pub type Played { day: Day, pub readonly stories: List<Story> }
+
+// The sizes of the invented days that tests try.
+pub type Desks = Int where 1 <= it <= 6
+pub type Patrons = Int where 1 <= it <= 50
 
 // Opens a library from 09:00 to 12:00, with four patrons. Only Ada needs an accessible desk.
 pub fn morning(lines: [Str]) -> Day {
@@ -25,6 +31,8 @@ pub fn play_new(day: Day) -> Played {
   Played { day, stories: simulation.play(day, edit scheduler) }
 }
 
+pub fn report_on(day: Day) -> Text { report.render(day, comparison.run(day)) }
+
 pub fn Played.story(self, name: Str) -> Story {
   @stories[@day.patrons.find_where(patron => patron.name == name) else panic("no such patron")]
 }
@@ -40,29 +48,43 @@ pub fn Played.of(self, name: Str, from: Str = "00:00") -> List<Text> {
   lines.filter(line => line >= from)
 }
 
+// When the short days below end. They begin at midnight.
+const closes = 200
+
+// A short day on which nothing happens yet.
+fn short_day(edit rng: Rng, desks: Int, patrons: Int, share_with_need: F64) -> Day {
+  var day = Day.new(Span { starts: 0, ends: closes })
+  for desk in 0..desks { _ = day.add_desk("{desk}", rng.chance(0.4)) }
+  for patron in 0..patrons { _ = day.add_patron("{patron}", rng.chance(share_with_need)) }
+  day
+}
+
+fn booking_span(edit rng: Rng, longest: Int) -> Span {
+  starts = 5 * rng.below(38)
+  Span { starts, ends: min(starts + 5 * rng.between(3, longest / 5), closes) }
+}
+
 // A short day with far more bookings, faults and return visits than an invented one has. Faults
 // and walk-ins come on multiples of `beat`, so a larger one makes more things happen together.
 pub fn rough_day(seed: Int, beat: Int = 1) -> Day {
-  var rng = random.new(seed), day = Day.new(Span { starts: 0, ends: 200 })
+  var rng = random.new(seed)
   desks = rng.between(1, 4)
   patrons = rng.between(1, 8)
-  for desk in 0..desks { _ = day.add_desk("{desk}", rng.chance(0.4)) }
-  for patron in 0..patrons { _ = day.add_patron("{patron}", rng.chance(0.25)) }
+  var day = short_day(edit rng, desks, patrons, share_with_need: 0.25)
 
   // A fault, a booking or a visit that conflicts with the rest is just left out.
   for _ in 0..rng.below(6 * desks) {
-    starts = rng.below(200) / beat * beat
-    span = Span { starts, ends: min(starts + rng.between(1, 30), 200) }
+    starts = rng.below(closes) / beat * beat
+    span = Span { starts, ends: min(starts + rng.between(1, 30), closes) }
     day.add_fault(rng.below(desks), span) catch _ {}
   }
 
   for _ in 0..rng.below(4 * desks) {
-    starts = 5 * rng.below(38)
-    span = Span { starts, ends: min(starts + 5 * rng.between(3, 16), 200) }
+    span = booking_span(edit rng, longest: 80)
     booking = Booking { patron: rng.below(patrons), desk: rng.below(desks), span }
     day.add_booking(booking) catch _ { continue }
     for _ in 0..rng.below(3) {
-      arrives = max(starts + rng.between(-15, 13), 0)
+      arrives = max(span.starts + rng.between(-15, 13), 0)
       needs = rng.between(1, 150)
       patience = rng.between(1, 60)
       day.add_visit(Visit { patron: booking.patron, arrives, needs, patience, booking }) catch _ {}
@@ -72,7 +94,7 @@ pub fn rough_day(seed: Int, beat: Int = 1) -> Day {
   for _ in 0..rng.below(3 * patrons + 1) {
     day.add_visit(Visit {
       patron: rng.below(patrons),
-      arrives: rng.below(200) / beat * beat,
+      arrives: rng.below(closes) / beat * beat,
       needs: rng.between(1, 150),
       patience: rng.between(1, 60),
     })
@@ -84,11 +106,10 @@ pub fn rough_day(seed: Int, beat: Int = 1) -> Day {
 // A short day on which kept minutes seldom fit, since each desk has a run of bookings and often
 // fails. Everything comes on multiples of `beat`, which has to divide 5.
 pub fn booked_up_day(seed: Int, beat: Int) -> Day {
-  var rng = random.new(seed), day = Day.new(Span { starts: 0, ends: 200 })
+  var rng = random.new(seed)
   desks = rng.between(1, 4)
   patrons = 4 * desks
-  for desk in 0..desks { _ = day.add_desk("{desk}", rng.chance(0.4)) }
-  for patron in 0..patrons { _ = day.add_patron("{patron}", rng.chance(0.15)) }
+  var day = short_day(edit rng, desks, patrons, share_with_need: 0.15)
 
   for desk in 0..desks {
     for _ in 0..4 {
@@ -98,18 +119,18 @@ pub fn booked_up_day(seed: Int, beat: Int) -> Day {
     }
 
     for _ in 0..6 {
-      starts = 5 * rng.below(38)
-      span = Span { starts, ends: min(starts + 5 * rng.between(3, 14), 200) }
+      span = booking_span(edit rng, longest: 70)
       booking = Booking { patron: rng.below(patrons), desk, span }
       day.add_booking(booking) catch _ { continue }
       if rng.chance(0.3) { continue }
       needs = rng.between(10, 100)
-      day.add_visit(Visit { patron: booking.patron, arrives: starts, needs, patience: 40, booking })
+      arrives = span.starts
+      day.add_visit(Visit { patron: booking.patron, arrives, needs, patience: 40, booking })
     }
   }
 
   for patron in 0..patrons {
-    arrives = rng.below(200) / beat * beat
+    arrives = rng.below(closes) / beat * beat
     day.add_visit(Visit { patron, arrives, needs: rng.between(10, 100), patience: 30 })
   }
 

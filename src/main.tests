@@ -1,6 +1,7 @@
 // These tests run the real main on a simulated machine.
 import glue
 import server/scenarios { CommandResult, run_command, write_file }
+import ./helpers { report_on }
 import ./records { Records }
 
 fn with_tool(scene: fn()) {
@@ -110,8 +111,7 @@ test "options that make no sense are refused" with scenarios {
 }
 
 test "an invented day is compared" with scenarios {
-  day = invent.day(1, 4, 30)
-  expected = report.render(day, comparison.run(day))
+  expected = report_on(invent.day(1, 4, 30))
   with_tool(() => { expect run_command("") == CommandResult { stdout: expected } })
 }
 

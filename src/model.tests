@@ -4,7 +4,7 @@
 import ./clock { Minute }
 import ./day { Booking, Day }
 import ./events { Decision, Event, Happening, Notice, Reason, Scheduler, Seat }
-import ./helpers { booked_up_day, play_new, rough_day, short_notice_day }
+import ./helpers { Desks, Patrons, booked_up_day, play_new, rough_day, short_notice_day }
 import ./invent
 import ./simulation
 
@@ -407,7 +407,7 @@ fn Model.judge(edit self, sitting: Sitting, is_needed: Bool) {
 fn expect_same_as_model(day: Day) {
   var model = Model {
     day,
-    bookings: day.desks.flat_map(desk => desk.bookings).filter(booking => booking.made is none),
+    bookings: day.bookings().filter(booking => booking.made is none),
     minutes_used: List.filled(day.patrons.size, 0),
   }
 
@@ -432,9 +432,6 @@ test "the new scheduler agrees with a plain one when bookings are made during th
   day = short_notice_day(each(0..150), beat: each(1, 5))
   expect_same_as_model(day)
 }
-
-type Desks = Int where 1 <= it <= 6
-type Patrons = Int where 1 <= it <= 50
 
 test "the new scheduler agrees with a plain one on invented days" (
   seed: Int,

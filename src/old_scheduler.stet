@@ -23,7 +23,7 @@ pub type OldScheduler { module: Module }
 
 pub fn OldScheduler.new(day: Day) -> OldScheduler {
   accessible = day.desks.map(desk => desk.is_accessible)
-  bookings = day.desks.flat_map(desk => desk.bookings)
+  bookings = day.bookings()
   module = Module.open(accessible, day.patrons.size, bookings, terms.daily_limit, day.hours.ends)
   OldScheduler { module }
 }

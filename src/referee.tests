@@ -121,7 +121,7 @@ fn Referee.see_all(edit self, events: [List<Event>], now: Int, is_due: fn(Event)
 }
 
 fn Referee.see_bookings(edit self, now: Int) {
-  taken = @day.desks.flat_map(desk => desk.bookings).filter(booking => @is_taken(booking, now))
+  taken = @day.bookings().filter(booking => @is_taken(booking, now))
   for booking in taken {
     if booking.made != now { continue }
     for patron in 0..@people.size {
@@ -162,7 +162,7 @@ fn Referee.is_shut_out_by(self, booking: Booking, patron: Size, now: Int) -> Boo
 }
 
 pub fn declined_bookings(day: Day, stories: [Story]) -> List<Booking> {
-  day.desks.flat_map(desk => desk.bookings).filter(booking => {
+  day.bookings().filter(booking => {
     booking.made is some(at) and stories[booking.patron].entries.has(Entry {
       at,
       event: :booking_declined(booking.span.starts),

@@ -1,10 +1,5 @@
-import ./helpers { morning }
+import ./helpers { morning, report_on }
 import ./invent
-
-fn report_on(lines: [Str]) -> Text {
-  day = morning(lines)
-  render(day, comparison.run(day))
-}
 
 // Returns the lines that come between two that begin in the given ways.
 fn lines_between(text: Str, first: Str, last: Str) -> List<Text> {
@@ -20,8 +15,11 @@ fn section_titles(text: Str) -> List<Text> {
 }
 
 test "each patron is shown from their first difference, and those with none aren't" {
-  text =
-    report_on(["desk 1", "visit Ben 09:00 needs 90 waits 5", "visit Cy 09:31 needs 9 waits 30"])
+  text = report_on(morning([
+    "desk 1",
+    "visit Ben 09:00 needs 90 waits 5",
+    "visit Cy 09:31 needs 9 waits 30",
+  ]))
   expect text.starts_with("""
     Open 09:00-12:00: 1 desk (0 accessible), 4 patrons, 2 visits, 0 bookings, 0 faults
 
@@ -53,25 +51,25 @@ test "each patron is shown from their first difference, and those with none aren
 }
 
 test "a change of desk alone is shown in brief" {
-  text = report_on(["desk 1 accessible", "desk 2", "visit Ben 09:00 needs 50 waits 5"])
+  text = report_on(morning(["desk 1 accessible", "desk 2", "visit Ben 09:00 needs 50 waits 5"]))
   expect text.contains("Ben: the same times, at a different desk\n")
   expect text.contains("gets desk 1 until 09:30  gets desk 2 until 09:30\n")
   expect not text.contains("extended")
 }
 
 test "a day with no differences says so" {
-  expect report_on(["desk 1", "visit Ben 09:00 needs 50 waits 5"])
+  expect report_on(morning(["desk 1", "visit Ben 09:00 needs 50 waits 5"]))
     .contains("\nThe two schedulers make the same decisions all day.\n")
 }
 
 test "two who part together are both in the first decision, and one who parts later comes later" {
-  text = report_on([
+  text = report_on(morning([
     "desk 1 accessible",
     "desk 2",
     "visit Di 09:00 needs 12 waits 60",
     "visit Cy 09:00 needs 4 waits 60",
     "visit Ada 09:05 needs 5 waits 10",
-  ])
+  ]))
 
   expect lines_between(text, "The first decision", "Each patron")[1..] == [
     "      old                      new",
@@ -89,12 +87,12 @@ test "two who part together are both in the first decision, and one who parts la
 }
 
 test "a patron who's left on the list is said to go on waiting" {
-  text = report_on([
+  text = report_on(morning([
     "desk 1",
     "visit Di 09:00 needs 10 waits 60",
     "visit Ada 09:01 needs 9 waits 20",
     "visit Ben 09:02 needs 9 waits 60",
-  ])
+  ]))
 
   expect text.contains("\n  Ben  goes on waiting  gets desk 1 until 09:40\n")
   expect section_titles(text) == ["Ben: waits 11 minutes less under the new"]
@@ -102,24 +100,24 @@ test "a patron who's left on the list is said to go on waiting" {
 
 test "a section's title gives the changes in both waiting and work, or says that there are none" {
   visits = "desk 1\nvisit Ben 09:00 needs 20 waits 12\nvisit Cy 09:05 needs 9 waits 60"
-  expect section_titles(report_on([visits, "fault 1 09:10-09:15"]))[0]
+  expect section_titles(report_on(morning([visits, "fault 1 09:10-09:15"])))[0]
     == "Ben: waits 7 minutes less and works 10 minutes more under the new"
-  expect section_titles(report_on([
+  expect section_titles(report_on(morning([
     "desk 1",
     "fault 1 09:10-09:15",
     "visit Ben 09:00 needs 20 waits 12",
-  ])) == ["Ben: waits and works as long under both"]
+  ]))) == ["Ben: waits and works as long under both"]
 }
 
 test "the overview counts what's in the day" {
-  text = report_on([
+  text = report_on(morning([
     "desk 1 accessible",
     "desk 2",
     "desk 3",
     "booking Ben 1 10:00-10:30",
     "booking Cy 1 11:00-11:30",
     "fault 2 09:00-09:10",
-  ])
+  ]))
 
   expect text.lines()[0]
     == "Open 09:00-12:00: 3 desks (1 accessible), 4 patrons, 0 visits, 2 bookings, 1 fault"

@@ -3,7 +3,8 @@ import ./clock
 import ./comparison { Harms }
 import ./day { Booking, Day }
 import ./helpers {
-  booked_up_day, morning, play_new, play_old, rough_day, short_notice_day, with_bookings,
+  Desks, Patrons, booked_up_day, morning, play_new, play_old, rough_day, short_notice_day,
+  with_bookings,
 }
 import ./invent
 import ./referee { Breach, breaches, declined_bookings }
@@ -41,9 +42,7 @@ test "the new scheduler keeps every rule when bookings are made during the day" 
 
 test "on those days, many bookings are taken and many are declined" {
   days = List.filled_by(40, seed => short_notice_day(seed, 1))
-  made = days.sum(
-    day => day.desks.flat_map(desk => desk.bookings).count(booking => booking.made is not none)
-  )
+  made = days.sum(day => day.bookings().count(booking => booking.made is not none))
   var declined = 0
   for day in days {
     declined += declined_bookings(day, play_new(day).stories).size
@@ -60,7 +59,7 @@ test "a booking changes nobody's day until it's made, or at all if it's declined
   set_time_limit(120s)
   day = short_notice_day(each(0..30), beat: 5)
   stories = play_new(day).stories
-  for booking in day.desks.flat_map(desk => desk.bookings) {
+  for booking in day.bookings() {
     made = booking.made else continue
     without = with_bookings(day, other => if other == booking { none } else { other })
     unbooked = play_new(without).stories
@@ -125,9 +124,6 @@ test "the new scheduler keeps every rule for a patron who makes way near a limit
 
   expect_rules_kept(day)
 }
-
-type Desks = Int where 1 <= it <= 6
-type Patrons = Int where 1 <= it <= 50
 
 test "the new scheduler keeps every rule on invented days" (
   seed: Int,

@@ -44,10 +44,8 @@ pub fn play(day: Day, edit scheduler: any Scheduler) -> List<Story> {
   }
 
   arrivals = day.visits.group_by(visit => visit.arrives)
-  bookings = day.desks
-    .flat_map(desk => desk.bookings)
-    .sorted_by(booking => booking.span.starts)
-    .group_by(booking => booking.made)
+  bookings =
+    day.bookings().sorted_by(booking => booking.span.starts).group_by(booking => booking.made)
 
   for now in day.hours.starts..=day.hours.ends {
     if arrivals.get(now) is some(visits) { library.due.extend(visits) }

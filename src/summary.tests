@@ -97,7 +97,7 @@ test "the wait for an accessible desk is all the waiting of those who need one, 
   expect figures(text, "Minutes spent waiting") == [28, 51]
 }
 
-test "every visit is in just one row of the totals" {
+test "every visit that begins is in just one row of the totals" {
   day = rough_day(each(0..40))
   pairs = comparison.run(day)
   text = totals(day, pairs)

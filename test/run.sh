@@ -18,6 +18,13 @@ expect_line() {
   grep -qE -- "$2" "$1" || { echo "expected '$2' in $1, but got: $(tail -n 60 "$1")"; exit 1; }
 }
 
+# Checks that the report in out has each harm under the old scheduler, and none under the new.
+expect_promises_kept() {
+  expect_line out '^  Granted minutes taken away +[1-9][0-9]* +0$'
+  expect_line out '^  Sign-outs without the full warning +[1-9][0-9]* +0$'
+  expect_line out '^  Places lost to a failed terminal +[1-9][0-9]* +0$'
+}
+
 # An invented day gives the same report after it's been saved and read back.
 "$PROGRAM" --seed 7 > expected
 "$PROGRAM" --seed 7 --print-day > day
@@ -55,14 +62,11 @@ expect_line out '^  Ben  warned: ends 09:33, someone is waiting  keeps the desk 
 
 # The promises hold in a very large and crowded library.
 expect_exit 0 "$PROGRAM" --desks 1000 --patrons 30000
-expect_line out '^  Granted minutes taken away +[1-9][0-9]* +0$'
-expect_line out '^  Sign-outs without the full warning +[1-9][0-9]* +0$'
-expect_line out '^  Places lost to a failed terminal +[1-9][0-9]* +0$'
+expect_promises_kept
 
 # They also hold in one that has room for patrons to move.
 expect_exit 0 "$PROGRAM" --desks 2000 --patrons 15000
-expect_line out '^  Granted minutes taken away +[1-9][0-9]* +0$'
-expect_line out '^  Sign-outs without the full warning +[1-9][0-9]* +0$'
+expect_promises_kept
 expect_line out '^  Moves to another desk +0 +[1-9][0-9]*$'
 
 # And in one whose bookings are all made a quarter of an hour ahead.
@@ -74,8 +78,7 @@ expect_line out '^  Moves to another desk +0 +[1-9][0-9]*$'
   { print }' > short_notice
 expect_exit 0 "$PROGRAM" short_notice
 expect_line out ' booking declined$'
-expect_line out '^  Granted minutes taken away +[1-9][0-9]* +0$'
-expect_line out '^  Sign-outs without the full warning +[1-9][0-9]* +0$'
+expect_promises_kept
 
 # A report that can't be written isn't passed off as complete.
 if [ -w /dev/full ]; then
