@@ -1,5 +1,6 @@
 // How a booking holds its desk and its minutes, until it's used or lapses (rule 1).
-import /src/helpers { morning, play_new }
+import /src/day_file
+import /src/helpers { morning, play_new, report_on }
 
 test "sessions stop short of a booking, whose desk is held for ten minutes" {
   played = play_new(morning([
@@ -73,4 +74,74 @@ test "a booking lapses while its patron is still here from an earlier visit" {
     "09:45 gets desk 1 until 10:15",
     "09:54 finishes",
   ]
+}
+
+// The library gave these days, each with the whole report that it expects.
+
+test "a patron who has booked all of their minutes for later is turned away now" {
+  day = """
+    # Ben has booked all of his minutes for later, and walks in now.
+    hours 09:00-13:00
+    desk 1
+    patron Ben
+    booking Ben 1 10:00-12:00
+    visit Ben 09:00 needs 20 waits 10
+    visit Ben 10:00 needs 110 waits 10 booked 10:00
+    """
+
+  expect report_on(day_file.parse(day)) == """
+    Open 09:00-13:00: 1 desk (0 accessible), 1 patron, 2 visits, 1 booking, 0 faults
+
+    The first decision that separates them, at 09:00
+    ================================================
+           old                      new
+      Ben  arrives                  arrives
+           gets desk 1 until 09:30  turned away: daily minutes used up
+
+    Each patron whose day differs, from the minute that it does
+    ===========================================================
+
+    Ben: works 10 minutes less under the new
+               old                              new
+      09:00    arrives                          arrives
+               gets desk 1 until 09:30          turned away: daily minutes used up
+      09:20    finishes                         -
+      10:00    arrives                          arrives
+               gets desk 1 until 11:40          gets desk 1 until 12:00
+      11:35    warned: ends 11:40, daily limit  -
+      11:40    signed out: daily limit          -
+      11:50    -                                finishes
+      all day  waits 0, works 120 minutes       waits 0, works 110 minutes
+
+    Whose sessions end early
+    ========================
+    Signed out before the time that they'd been granted, by how many minutes:
+      old  nobody
+      new  nobody
+    Before their work was done:
+      old only  Ben
+      new only  nobody
+      both      nobody
+
+    Who waits longer, by how many minutes
+    =====================================
+      old  nobody
+      new  nobody
+
+    The whole day
+    =============
+                                             old  new
+      Minutes at a computer                  120  110
+      Minutes spent waiting                    0    0
+      Visits with the work done                1    1
+      Visits signed out before that            1    0
+      Visits that ended on the waiting list    0    0
+      Visits turned away at the daily limit    0    1
+      Granted minutes taken away               0    0
+      Sign-outs without the full warning       0    0
+      Places lost to a failed terminal         0    0
+      Minutes waited for an accessible desk    0    0
+      Moves to another desk                    0    0
+
+    """
 }

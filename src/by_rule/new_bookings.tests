@@ -1,5 +1,6 @@
 // Which of the bookings that are made during the day are taken (rules 1 and 9).
-import /src/helpers { morning, play_new }
+import /src/day_file
+import /src/helpers { morning, play_new, report_on }
 
 test "a booking is declined if its desk is out of order, after that minute's faults and repairs" {
   (made, told) = each(
@@ -143,4 +144,444 @@ test "a declined booking is told before a lapse or kept minutes, and can't have 
     "10:10 booking lapses",
     "10:10 keeps 19 minutes and goes first",
   ]
+}
+
+// The library gave these days, each with the whole report that it expects.
+
+test "a booking that's made during the day holds its desk from then on" {
+  day = """
+    hours 09:00-12:00
+    desk 1
+    patron Ada
+    patron Ben
+    booking Ben 1 10:00-10:30 made 09:30
+    visit Ada 09:05 needs 90 waits 10
+    visit Ben 10:04 needs 20 waits 10 booked 10:00
+    """
+
+  expect report_on(day_file.parse(day)) == """
+    Open 09:00-12:00: 1 desk (0 accessible), 2 patrons, 2 visits, 1 booking, 0 faults
+
+    The first decision that separates them, at 09:50
+    ================================================
+           old                   new
+      Ada  extended until 10:05  extended until 10:00
+
+    Each patron whose day differs, from the minute that it does
+    ===========================================================
+
+    Ada: works 4 minutes less under the new
+               old                             new
+      09:50    extended until 10:05            extended until 10:00
+      09:55    -                               warned: ends 10:00, the desk is booked
+      10:00    extended until 10:15            signed out: the desk is booked
+      10:04    signed out: the desk is booked  -
+      all day  waits 0, works 59 minutes       waits 0, works 55 minutes
+
+    Whose sessions end early
+    ========================
+    Signed out before the time that they'd been granted, by how many minutes:
+      old  Ada 11
+      new  nobody
+    Before their work was done:
+      old only  nobody
+      new only  nobody
+      both      Ada
+
+    Who waits longer, by how many minutes
+    =====================================
+      old  nobody
+      new  nobody
+
+    The whole day
+    =============
+                                             old  new
+      Minutes at a computer                   79   75
+      Minutes spent waiting                    0    0
+      Visits with the work done                1    1
+      Visits signed out before that            1    1
+      Visits that ended on the waiting list    0    0
+      Visits turned away at the daily limit    0    0
+      Granted minutes taken away              11    0
+      Sign-outs without the full warning       1    0
+      Places lost to a failed terminal         0    0
+      Minutes waited for an accessible desk    0    0
+      Moves to another desk                    0    0
+
+    """
+}
+
+test "a booking is heard after a patron leaves, and before another arrives" {
+  day = """
+    hours 09:00-12:00
+    desk 1
+    patron Ada
+    patron Ben
+    patron Cy
+    booking Ben 1 10:00-10:30 made 09:56
+    visit Ada 09:50 needs 6 waits 5
+    visit Cy 09:56 needs 20 waits 30
+    """
+
+  expect report_on(day_file.parse(day)) == """
+    Open 09:00-12:00: 1 desk (0 accessible), 3 patrons, 2 visits, 1 booking, 0 faults
+
+    The first decision that separates them, at 09:56
+    ================================================
+          old                      new
+      Cy  arrives                  arrives
+          gets desk 1 until 10:26  waits
+
+    Each patron whose day differs, from the minute that it does
+    ===========================================================
+
+    Cy: waits 14 minutes more under the new
+               old                        new
+      09:56    arrives                    arrives
+               gets desk 1 until 10:26    waits
+      10:10    -                          gets desk 1 until 10:40
+      10:16    finishes                   -
+      10:30    -                          finishes
+      all day  waits 0, works 20 minutes  waits 14, works 20 minutes
+
+    Whose sessions end early
+    ========================
+    Signed out before the time that they'd been granted, by how many minutes:
+      old  nobody
+      new  nobody
+    Before their work was done:
+      old only  nobody
+      new only  nobody
+      both      nobody
+
+    Who waits longer, by how many minutes
+    =====================================
+      old  nobody
+      new  Cy 14
+
+    The whole day
+    =============
+                                             old  new
+      Minutes at a computer                   26   26
+      Minutes spent waiting                    0   14
+      Visits with the work done                2    2
+      Visits signed out before that            0    0
+      Visits that ended on the waiting list    0    0
+      Visits turned away at the daily limit    0    0
+      Granted minutes taken away               0    0
+      Sign-outs without the full warning       0    0
+      Places lost to a failed terminal         0    0
+      Minutes waited for an accessible desk    0    0
+      Moves to another desk                    0    0
+
+    """
+}
+
+test "a booking for a desk that's out of order is declined, and its visit is a walk-in's" {
+  day = """
+    hours 09:00-12:00
+    desk 1
+    desk 2
+    patron Ada
+    patron Ben
+    patron Cy
+    fault 2 09:20-09:58
+    booking Ben 2 10:00-10:45 made 09:20
+    visit Ada 09:22 needs 28 waits 10
+    visit Ben 09:40 needs 25 waits 30 booked 10:00
+    visit Cy 09:59 needs 10 waits 5
+    """
+
+  expect report_on(day_file.parse(day)) == """
+    Open 09:00-12:00: 2 desks (0 accessible), 3 patrons, 3 visits, 1 booking, 1 fault
+
+    The first decision that separates them, at 09:20
+    ================================================
+           old        new
+      Ben  no change  booking declined
+
+    Each patron whose day differs, from the minute that it does
+    ===========================================================
+
+    Ben: waits 10 minutes more under the new
+               old                        new
+      09:20    -                          booking declined
+      09:40    arrives                    arrives
+               waits                      waits
+      09:50    -                          gets desk 1 until 10:20
+      10:00    gets desk 2 until 10:45    -
+      10:15    -                          finishes
+      10:25    finishes                   -
+      all day  waits 0, works 25 minutes  waits 10, works 25 minutes
+
+    Ada: waits and works as long under both
+               old                        new
+      09:47    extended until 10:02       warned: ends 09:52, someone is waiting
+      09:50    finishes                   finishes
+      all day  waits 0, works 28 minutes  waits 0, works 28 minutes
+
+    Cy: the same times, at a different desk
+             old                      new
+      09:59  arrives                  arrives
+             gets desk 1 until 10:29  gets desk 2 until 10:29
+
+    Whose sessions end early
+    ========================
+    Signed out before the time that they'd been granted, by how many minutes:
+      old  nobody
+      new  nobody
+    Before their work was done:
+      old only  nobody
+      new only  nobody
+      both      nobody
+
+    Who waits longer, by how many minutes
+    =====================================
+      old  nobody
+      new  Ben 10
+
+    The whole day
+    =============
+                                             old  new
+      Minutes at a computer                   63   63
+      Minutes spent waiting                    0   10
+      Visits with the work done                3    3
+      Visits signed out before that            0    0
+      Visits that ended on the waiting list    0    0
+      Visits turned away at the daily limit    0    0
+      Granted minutes taken away               0    0
+      Sign-outs without the full warning       0    0
+      Places lost to a failed terminal         0    0
+      Minutes waited for an accessible desk    0    0
+      Moves to another desk                    0    0
+
+    """
+}
+
+test "one patron's bookings in a minute go in order of their starts, while the daily minutes last" {
+  day = """
+    hours 09:00-14:00
+    desk 1
+    desk 2
+    patron Ada
+    patron Ben
+    booking Ada 1 12:00-12:30 made 11:00
+    booking Ben 2 13:00-13:15 made 11:00
+    booking Ben 2 12:00-12:20 made 11:00
+    visit Ada 09:00 needs 90 waits 10
+    visit Ben 09:00 needs 90 waits 10
+    visit Ada 12:00 needs 20 waits 10 booked 12:00
+    visit Ben 12:00 needs 10 waits 10 booked 12:00
+    """
+
+  expect report_on(day_file.parse(day)) == """
+    Open 09:00-14:00: 2 desks (0 accessible), 2 patrons, 4 visits, 3 bookings, 0 faults
+
+    The first decision that separates them, at 11:00
+    ================================================
+           old        new
+      Ben  no change  booking declined
+
+    Each patron whose day differs, from the minute that it does
+    ===========================================================
+
+    Ben: waits and works as long under both
+               old                         new
+      11:00    -                           booking declined
+      12:00    arrives                     arrives
+               gets desk 2 until 12:20     gets desk 2 until 12:20
+      12:10    finishes                    finishes
+      13:10    booking lapses              -
+      all day  waits 0, works 100 minutes  waits 0, works 100 minutes
+
+    Whose sessions end early
+    ========================
+    Signed out before the time that they'd been granted, by how many minutes:
+      old  nobody
+      new  nobody
+    Before their work was done:
+      old only  nobody
+      new only  nobody
+      both      nobody
+
+    Who waits longer, by how many minutes
+    =====================================
+      old  nobody
+      new  nobody
+
+    The whole day
+    =============
+                                             old  new
+      Minutes at a computer                  210  210
+      Minutes spent waiting                    0    0
+      Visits with the work done                4    4
+      Visits signed out before that            0    0
+      Visits that ended on the waiting list    0    0
+      Visits turned away at the daily limit    0    0
+      Granted minutes taken away               0    0
+      Sign-outs without the full warning       0    0
+      Places lost to a failed terminal         0    0
+      Minutes waited for an accessible desk    0    0
+      Moves to another desk                    0    0
+
+    """
+}
+
+test "kept and granted minutes count against a booking, and a taken one's are set aside" {
+  day = """
+    hours 09:00-14:00
+    desk 1
+    desk 2
+    patron Ada
+    patron Ben
+    fault 1 09:10-09:30
+    booking Ada 2 11:00-12:31 made 09:15
+    booking Ben 1 11:00-12:15 made 09:40
+    visit Ada 09:00 needs 25 waits 60
+    visit Ben 09:05 needs 80 waits 10
+    """
+
+  expect report_on(day_file.parse(day)) == """
+    Open 09:00-14:00: 2 desks (0 accessible), 2 patrons, 2 visits, 2 bookings, 1 fault
+
+    The first decision that separates them, at 09:10
+    ================================================
+           old                           new
+      Ada  terminal fails                terminal fails
+           sent to the back of the list  keeps 20 minutes and goes first
+           waits                         waits
+
+    Each patron whose day differs, from the minute that it does
+    ===========================================================
+
+    Ada: waits and works as long under both
+               old                           new
+      09:10    terminal fails                terminal fails
+               sent to the back of the list  keeps 20 minutes and goes first
+               waits                         waits
+      09:15    -                             booking declined
+      09:30    gets desk 1 until 10:00       gets desk 1 until 09:50
+      09:45    finishes                      finishes
+      11:10    booking lapses                -
+      all day  waits 20, works 25 minutes    waits 20, works 25 minutes
+
+    Ben: works 35 minutes less under the new
+               old                        new
+      09:40    extended until 09:55       extended until 09:50
+      09:45    -                          warned: ends 09:50, daily limit
+      09:50    extended until 10:05       signed out: daily limit
+      10:00    extended until 10:15       -
+      10:10    extended until 10:25       -
+      10:20    extended until 10:35       -
+      10:25    finishes                   -
+      11:10    booking lapses             booking lapses
+      all day  waits 0, works 80 minutes  waits 0, works 45 minutes
+
+    Whose sessions end early
+    ========================
+    Signed out before the time that they'd been granted, by how many minutes:
+      old  nobody
+      new  nobody
+    Before their work was done:
+      old only  nobody
+      new only  Ben
+      both      nobody
+
+    Who waits longer, by how many minutes
+    =====================================
+      old  nobody
+      new  nobody
+
+    The whole day
+    =============
+                                             old  new
+      Minutes at a computer                  105   70
+      Minutes spent waiting                   20   20
+      Visits with the work done                2    1
+      Visits signed out before that            0    1
+      Visits that ended on the waiting list    0    0
+      Visits turned away at the daily limit    0    0
+      Granted minutes taken away               0    0
+      Sign-outs without the full warning       0    0
+      Places lost to a failed terminal         1    0
+      Minutes waited for an accessible desk    0    0
+      Moves to another desk                    0    0
+
+    """
+}
+
+test "minutes that are granted and then booked count twice until the booking starts" {
+  day = """
+    # Until the start, 09:15-09:30 counts as both granted and set aside.
+    hours 09:00-12:00
+    desk 1
+    desk 2
+    patron Ben
+    patron Cy
+    booking Ben 1 09:15-10:45 made 09:05
+    booking Cy 2 09:15-10:46 made 09:05
+    visit Ben 09:00 needs 40 waits 5
+    visit Cy 09:00 needs 40 waits 5
+    """
+
+  expect report_on(day_file.parse(day)) == """
+    Open 09:00-12:00: 2 desks (0 accessible), 2 patrons, 2 visits, 2 bookings, 0 faults
+
+    The first decision that separates them, at 09:05
+    ================================================
+          old                         new
+      Cy  keeps the desk until 09:30  booking declined
+
+    Each patron whose day differs, from the minute that it does
+    ===========================================================
+
+    Cy: waits and works as long under both
+               old                        new
+      09:05    -                          booking declined
+      09:25    booking lapses             extended until 09:40
+               extended until 09:40       -
+      09:35    extended until 09:50       extended until 09:50
+      09:40    finishes                   finishes
+      all day  waits 0, works 40 minutes  waits 0, works 40 minutes
+
+    Ben: waits and works as long under both
+               old                        new
+      09:15    -                          extended until 10:45
+      09:25    booking lapses             -
+               extended until 09:40       -
+      09:35    extended until 09:50       -
+      09:40    finishes                   finishes
+      all day  waits 0, works 40 minutes  waits 0, works 40 minutes
+
+    Whose sessions end early
+    ========================
+    Signed out before the time that they'd been granted, by how many minutes:
+      old  nobody
+      new  nobody
+    Before their work was done:
+      old only  nobody
+      new only  nobody
+      both      nobody
+
+    Who waits longer, by how many minutes
+    =====================================
+      old  nobody
+      new  nobody
+
+    The whole day
+    =============
+                                             old  new
+      Minutes at a computer                   80   80
+      Minutes spent waiting                    0    0
+      Visits with the work done                2    2
+      Visits signed out before that            0    0
+      Visits that ended on the waiting list    0    0
+      Visits turned away at the daily limit    0    0
+      Granted minutes taken away               0    0
+      Sign-outs without the full warning       0    0
+      Places lost to a failed terminal         0    0
+      Minutes waited for an accessible desk    0    0
+      Moves to another desk                    0    0
+
+    """
 }
