@@ -35,7 +35,7 @@ Sessions and desks, under the new scheduler:
   minutes, so one who was warned for 11:55 is signed out then if closing is at 12:00, though nobody
   is waiting any more.
 - A patron who makes way with the daily limit or closing a full five minutes off is told that
-  "someone is waiting", though their warning may have named the limit.
+  "someone is waiting", though their warning may have named the limit. So they may move.
 - The session that makes way for a waiting patron is the soonest to end. Ties go to one that has to
   end anyway, then to an ordinary desk, and then to whoever has had the most minutes that day.
 - Of the empty desks, ordinary ones are offered first. Among those of a kind, one with room for a

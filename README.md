@@ -1,121 +1,191 @@
 # Ten More Minutes, Please
 
-A public library lets patrons stay at its computers until someone else needs one. This command
-replaces the extensions, warnings and waiting list of an older C scheduler. It runs one invented day
-through both, and prints the first decision that separates them, each patron's day from the minute
-that it differs, whose sessions end early and who waits longer.
+A public library lets patrons stay at its computers until someone else needs one. An older scheduler,
+written in C, decides who gets a desk, whose session is extended and who has to leave. This program
+has a new scheduler to replace it, and shows the library what the change would mean. It plays the
+same day through both, and reports where each patron's day differs, whose sessions end early and who
+waits longer.
 
-    stet build                                    # needs a C compiler
-    tmp/main                                      # 4 desks and 30 patrons
-    tmp/main --seed 7 --desks 6 --patrons 50      # another day
-    tmp/main --seed 7 --print-day > tmp/day.txt   # save a day, to edit it
-    tmp/main tmp/day.txt
+## Running it
+You need Stet and a C compiler. In this small day there's one desk. Ben has 38 minutes of work, and
+Cy comes in just after Ben's session has been extended. Run these commands in the project's folder:
+
+```sh
+stet build
+cat > tmp/day.txt <<'END'
+hours 09:00-12:00
+desk 1
+patron Ben
+patron Cy
+visit Ben 09:00 needs 38 waits 5
+visit Cy 09:31 needs 9 waits 30
+END
+tmp/main tmp/day.txt
+```
+
+The last of them prints this report. The old scheduler takes back seven minutes that it had given to
+Ben. The new one lets him finish, and Cy waits five minutes longer.
+
+```text
+Open 09:00-12:00: 1 desk (0 accessible), 2 patrons, 2 visits, 0 bookings, 0 faults
+
+The first decision that separates them, at 09:31
+================================================
+       old                                     new
+  Ben  warned: ends 09:33, someone is waiting  keeps the desk until 09:40
+
+Each patron whose day differs, from the minute that it does
+===========================================================
+
+Ben: works 5 minutes more under the new
+           old                                     new
+  09:31    warned: ends 09:33, someone is waiting  -
+  09:33    signed out: someone is waiting          -
+  09:35    -                                       warned: ends 09:40, someone is waiting
+  09:38    -                                       finishes
+  all day  waits 0, works 33 minutes               waits 0, works 38 minutes
+
+Cy: waits 5 minutes more under the new
+           old                       new
+  09:33    gets desk 1 until 10:03   -
+  09:38    -                         gets desk 1 until 10:08
+  09:42    finishes                  -
+  09:47    -                         finishes
+  all day  waits 2, works 9 minutes  waits 7, works 9 minutes
+
+Whose sessions end early
+========================
+Signed out before the time that they'd been granted, by how many minutes:
+  old  Ben 7
+  new  nobody
+Before their work was done:
+  old only  Ben
+  new only  nobody
+  both      nobody
+
+Who waits longer, by how many minutes
+=====================================
+  old  nobody
+  new  Cy 5
+
+The whole day
+=============
+                                         old  new
+  Minutes at a computer                   42   47
+  Minutes spent waiting                    2    7
+  Visits with the work done                1    2
+  Visits signed out before that            1    0
+  Visits that ended on the waiting list    0    0
+  Visits turned away at the daily limit    0    0
+  Granted minutes taken away               7    0
+  Sign-outs without the full warning       1    0
+  Places lost to a failed terminal         0    0
+  Minutes waited for an accessible desk    0    0
+  Moves to another desk                    0    0
+```
+
+If you don't name a file, the program invents a day. The same seed always gives the same one.
+
+```sh
+tmp/main                                      # 4 desks and 30 patrons
+tmp/main --seed 7 --desks 6 --patrons 50      # another day
+tmp/main --seed 7 --print-day > tmp/day.txt   # save a day, to edit it
+```
 
 The program needs the folder main.foreign beside it. It exits with 1 for a mistake in a day, 2 for a
-wrong option or a file that can't be read, 3 if output was lost, and 4 if the C records refuse a
+wrong option or a file that can't be read, 3 if output was lost, and 4 if the C code refuses a
 decision, which would be a bug. If a pipe's reader leaves early, it ends quietly with 141.
 
-Here's one patron from the first of those runs:
+## Writing a day
+A day has one fact on each line. It begins with its hours, and each desk and patron has to be
+declared before another line names it.
 
-    Grace: works 36 minutes more under the new
-               old                             new
-      13:26    arrives                         arrives
-               gets desk 2 until 13:56         gets desk 3 until 13:56
-      13:30    signed out: the desk is booked  -
-      13:51    -                               extended until 14:06
-      14:01    -                               warned: ends 14:06, someone is waiting
-      14:06    -                               signed out: someone is waiting
-      all day  waits 0, works 4 minutes        waits 0, works 40 minutes
+```text
+hours 09:00-12:00
+desk 1
+desk 2 accessible
+patron Ada accessible                            # needs an accessible desk
+patron Ben
+booking Ben 1 10:00-10:45                        # with no visit, this would be a no-show
+booking Ada 2 11:00-11:30 made 09:45             # without `made`, it's known from opening
+fault 2 09:20-09:40                              # desk 2 is out of order
+visit Ada 09:05 needs 50 waits 30                # minutes of work, and of patience
+visit Ben 10:03 needs 40 waits 10 booked 10:00   # comes for the booking that starts then
+```
 
-## The two schedulers
-Both give 30 minutes at first and then 10 at a time, up to 120 a day, with a 5-minute warning. Both
-keep sessions, daily minutes and broken terminals in the older C module, legacy/termrec.c.
+A booking's `made` has to be within the hours and no later than its start, and a visit for it can't
+arrive before then. A patron makes one visit at a time, so one that's due while they're still here
+begins once they've left.
 
-| | Old (legacy/oldsched.c) | New (src/new_scheduler.stet) |
+Names are single words. A `#` starts a comment anywhere, so `desk Lab#1 accessible` declares an
+ordinary desk named Lab. A no-break space doesn't separate words, so it becomes part of a name.
+
+## How the schedulers differ
+Both give a *walk-in*, who's a patron without a booking, 30 minutes at first and then 10 at a time.
+Both mean to give a 5-minute warning, and nobody stays past their 120 daily minutes, even at a desk
+that isn't needed. Both record sessions, daily minutes and broken terminals in the older C module.
+
+| When | The old scheduler | The new scheduler |
 |-|-|-|
-| Someone is waiting | No session is extended, and an extension is called in at 2 minutes' notice | One session for each waiting patron is warned, and runs to its end |
-| They stop waiting | The warning stands | The session is extended |
-| A booking | Whoever is at the desk is signed out on the spot | Sessions stop short of it, and the desk is held for 10 minutes. If its patron is already there, they stay |
-| A booking that's made during the day | Like any other | Taken or declined in the minute that it's made |
-| Accessible desks | Given out like any other, and a patron who's waiting for one holds up the list | Given out last, and first to those who need them |
-| A terminal fails | Back of the list | Keeps the unused minutes, and goes first. They come in parts if a booking is in the way. A booked desk goes back to its own patron first |
-| A desk stands empty | Nobody is moved | A patron is moved to it, to free an accessible desk or in place of a sign-out |
+| Someone is waiting | It extends nobody, and takes back an extension at 2 minutes' notice. | It warns one session for each waiting patron, and lets it run to its end. |
+| They stop waiting | The warning stands. | The session is extended. |
+| A desk is booked | Whoever is there is signed out on the spot. | Sessions stop short of the booking, and the desk is held for 10 minutes. The booked minutes are *set aside* from the patron's daily minutes. |
+| A desk is accessible | It's given out like any other, and a patron who's waiting for one holds up the list. | It's given out last, and first to those who need it. |
+| A terminal fails | The patron goes to the back of the list. | The patron keeps the unused minutes, and goes first. |
+| A desk stands empty | Nobody is moved. | A patron may be moved to it, to free an accessible desk or in place of a sign-out. |
 
-A patron whose terminal fails *keeps* the minutes that they hadn't used. If a desk's next booking
-comes too soon for all of those, but is at least 15 minutes off, they can have the desk until then
-as a *part*. They get the usual warning, "leave the desk for a booking", and keep exactly the rest.
+The rest of this section is about the new scheduler. NOTES.md has the finer points of both.
 
-## Moves
-Once everyone who's waiting has been offered the empty desks, the new scheduler moves people to
-those that are left, as staff would. A desk is *spare* if it's working and empty, isn't being held,
-and has no booking in under 15 minutes. A move takes no time, and a patron may move any number of
-times.
+### When a terminal fails
+The minutes that the patron hadn't used are their *kept minutes*, and they get them at the next desk
+that suits. Patrons with kept minutes go ahead of everyone else, in the order in which they lost
+their desks.
 
-1. **To free an accessible desk.** If someone who needs it is waiting, an occupant who doesn't need
-   it moves to a spare ordinary desk with room for all of their granted minutes. They keep their end
-   time and any warning. Their day shows "frees an accessible desk", and then "moves to desk 1 until
-   09:31". Nobody is moved during a part of their kept minutes, or during the booking that they were
-   seated for.
-2. **In place of a sign-out.** A patron who would be signed out because the desk is booked, someone
-   is waiting, or their terminal failed just as their time ended "moves to desk 2 until 09:50". They
-   get 10 minutes, or fewer if their daily minutes or closing come first, and the earlier warning no
-   longer counts. If that's under 5, or no desk is spare, they're signed out. Those who need an
-   accessible desk choose first, and then whoever has had the fewest minutes that day. If someone
-   who's waiting needs the desk, a daily limit or closing that's a full five minutes off isn't the
-   reason, so the patron may move.
+A desk's next booking may come too soon for all of those minutes. If it's at least 15 minutes off,
+the patron can have the desk until then, and that session is called a *part*. They get the usual
+warning, "leave the desk for a booking", and keep exactly the rest.
 
-The report ends with the minutes waited by patrons who need an accessible desk, and the number of
-moves of both kinds.
-
-## A day of your own
-A day begins with its hours, and a name has to be declared before it's used. Names are single words.
-A `#` starts a comment anywhere, so `desk Lab#1 accessible` declares an ordinary desk named Lab. A
-no-break space doesn't separate words, so with one before `accessible`, that's part of the name.
-
-    hours 09:00-12:00
-    desk 1
-    desk 2 accessible
-    patron Ada accessible                            # needs an accessible desk
-    patron Ben
-    booking Ben 1 10:00-10:45                        # with no visit, this would be a no-show
-    booking Ada 2 11:00-11:30 made 09:45             # without `made`, it's known from opening
-    fault 2 09:20-09:40                              # desk 2 is out of order
-    visit Ada 09:05 needs 50 waits 30                # minutes of work, and of patience
-    visit Ben 10:03 needs 40 waits 10 booked 10:00
-
-A patron makes one visit at a time, so one that's due while they're still here begins once they've
-left.
-
-## Keeping a booked desk
-Under the new scheduler, a patron who's still at the desk when their booking of it starts has come
-for it. Their session is extended to the booking's end, unless it already runs that long, and any
-warning no longer counts. No minute is charged twice, and a later visit that says `booked` for it is
-a walk-in's. Waiting, being at another desk, or being there for a part of their kept minutes isn't
-coming for a booking, which can lapse in the meantime.
+### Keeping a booked desk
+A patron who's still at the desk when their booking of it starts has come for it. Their session is
+extended to the booking's end, unless it already runs that long, and any warning no longer counts.
+No minute is charged twice, and a later visit for that booking is a walk-in's. A patron who's
+waiting, at another desk, or there for a part hasn't come for the booking, so it can lapse.
 
 Until a booking ends, its patron goes first for its desk whenever they're waiting with minutes kept
-from it and the desk suits them, even for a part. They get it before anyone else chooses. Otherwise
-those who keep minutes go in the order of their failures.
+from it and the desk suits them, even for a part. They get it before anyone else chooses.
 
-## Bookings made during the day
-A booking's `made` has to be within the hours and no later than its start, and a visit that says
-`booked` for it can't arrive before then. The new scheduler knows nothing of it until that minute,
-and hears of it after the minute's departures, repairs and failures, and before its arrivals. It
-declines the booking if:
+### Moves
+Once everyone who's waiting has been offered the empty desks, the scheduler moves people to those
+that are left, as staff would. A desk is *spare* if it's working and empty, isn't being held, and has
+no booking in under 15 minutes. A move takes no time, and a patron may move any number of times.
+There are two kinds, and the report's total counts both.
+
+1. **A move can free an accessible desk.** If someone who needs it is waiting, an occupant who doesn't
+   need it moves to a spare ordinary desk with room for all of their granted minutes. They keep their
+   end time and any warning. Nobody is moved during a part, or during the booking that they were
+   seated for.
+2. **A move can take the place of a sign-out.** A patron who'd be signed out because the desk is
+   booked, someone is waiting, or their terminal failed just as their time ended moves to a spare
+   desk instead. They get 10 minutes, or fewer if their daily minutes or closing come first, and the
+   earlier warning no longer counts. If that's under 5, or no desk is spare, they're signed out. Those
+   who need an accessible desk choose first, and then whoever has had the fewest minutes that day.
+
+### Bookings made during the day
+The scheduler knows nothing of such a booking until the minute in which it's made. It then declines
+the booking if:
 
 - the desk is out of order then,
 - the patron's daily minutes can't cover all of it on top of those that are used, granted, kept or
   set aside,
-- another patron has already been granted that desk past the booking's start, since granted minutes
-  are never taken away (the patron's own session only counts if it's a part of their kept minutes),
-  or
+- another patron has already been granted that desk past the booking's start, or anyone's part runs
+  past it, or
 - the desk would suit another patron who's waiting with kept minutes, if only for a part, but
   wouldn't with that booking. That's judged for the present minute if the desk is empty, and
   otherwise for the end of its session.
 
-Their day then shows "booking declined". The booking holds nothing and never lapses, and a visit for
-it is a walk-in's. A booking that's taken shows nothing, and is like any other from then on. The old
-scheduler only looks at a booking once it starts, so `made` makes no difference to it.
+The patron's day then shows "booking declined". The booking holds nothing and never lapses, and a
+visit for it is a walk-in's. A booking that's taken shows nothing, and is like any other from then
+on. The old scheduler only looks at a booking once it starts, so `made` makes no difference to it.
 
 ## Limits
 The library has chosen to live with these.
@@ -140,86 +210,61 @@ The library has chosen to live with these.
   it.** They keep the unused minutes of their session, and the booking can lapse.
 
 ## What's proved
-The proofs are about the new scheduler and the report. They take the library's numbers from
-src/terms.stet, and they don't rule out a panic. Below, a *review* is the check that extends, warns
-or ends a session, and a *part* is as many of a patron's kept minutes as fit before a desk's next
-booking.
+`stet prove` proves the claims in the code for every input. They're about the new scheduler and the
+report. They take the library's numbers from src/terms.stet, and they don't rule out a crash.
 
-This holds for every decision of every minute, whatever the C records answer:
-- A patron who needs an accessible desk is never given any other, even after a failure or a move.
+One rule is proved for all that the scheduler decides, whatever the C code answers: a patron who
+needs an accessible desk is never given any other, even after a failure or a move.
 
-The rest are proved for one decision at a time, if it's given the right facts. That they hold over a
-whole day is only tested.
-- **Granted minutes.** Reviewing a session never shortens it or ends it early. Otherwise a session
-  only ends when its own patron finishes, its own terminal fails, or it's a part whose time is up.
-  One that's moved to free an accessible desk goes on, with the same end and the same warning.
-- **Warnings.** A review signs nobody out without the full warning, and a warning only counts if
-  the patron was told. Any warning that they had before a failure or the end of a part counts too,
-  so the warning at a replacement can be as short as a minute. Nobody leaves a desk at the end of a
-  part without a whole warning there. A session that's reviewed every minute ends on time.
-- **Staying.** A session in its last five minutes is extended unless its desk is needed, or it would
-  reach a booking, the daily limit or closing within five minutes from now. The records and the
-  patron are given the same times.
-- **Failures.** A patron whose terminal fails keeps exactly the unused minutes, and one whose booked
-  desk is out of order keeps exactly the rest of the booking. The replacement is exactly that long
-  unless the library closes first, or it's a part. If they had no minutes left, they're put with
-  those who may move.
-- **Parts.** A part lasts at least 15 minutes, runs until the desk's next booking, and with its rest
-  adds up to the kept minutes. The patron keeps exactly the rest when it ends, and its unused minutes
-  as well if the terminal fails. Of the desks that they choose among, they take the first that fits
-  everything, or else the first that gives a part.
-- **Moves.** A move is always to a desk that was found to be spare, and never runs into its next
-  booking. An accessible desk that's tried is freed just when it would suit someone who's waiting
-  and needs it, its occupant can be moved, and a spare ordinary desk has room. If the reason for a
-  sign-out would be "the desk is booked", "someone is waiting" or "no minutes were left", a patron
-  with five minutes to spend moves instead, to the first spare desk on offer that they can use. The
-  minutes that they get, and who chooses first, are as "Moves" says above. A patron whose desk is
-  needed is only signed out for the daily limit or closing if that's under five minutes off.
-- **Whose turn it is.** Patrons join the list at the back, and keep their order when others leave.
-  A desk that's offered goes to someone if it suits anyone: first a patron who keeps minutes from a
-  booking of it that's still running, then the earliest who needs a replacement, then the earliest
-  who needs an accessible desk, and then the earliest of the rest. No walk-in gets a desk while
-  someone waits with kept minutes, unless that patron needs an accessible desk and it isn't one.
-  That last rule is only tested for minutes that are kept because a booked desk was out of order.
-- **Which desk.** Empty desks, and sessions that could make way, are sorted as NOTES.md says, apart
-  from the last tie-break. None that's in the records is left out.
-- **Bookings.** No two overlap at a desk or for a patron. At opening, the scheduler's diary has just
-  those with no `made`. One only leaves the diary when its patron is seated for it, finds the desk
-  out of order and keeps the rest, or hasn't come by the end of the hold. No review's extension,
-  walk-in's session, replacement or part runs into a booking that's in the diary. At an accessible
-  desk that a move has just freed, that's only tested.
-- **Staying for a booking.** Each booking in the diary is looked at as it starts. Just when its
-  patron is at the desk, and not for a part, they count as seated for it. They're then extended to
-  its end with no warning standing, unless their session already runs that long.
-- **Bookings made during the day.** One that the scheduler hears of is declined just for the four
-  reasons above. Then the patron is told, and the diary and the waiting list don't change.
-  Otherwise it joins the diary, and nobody is told anything. None is taken for a minute that another
-  patron has been granted at that desk.
-- **The report.** A section is made for every patron whose day differs. They're sorted by the minute
-  in which their days part, and all who part in the earliest are put in the first decision. That
-  minute is the first difference, given stories that are in order of time.
+The rest are proved for one decision at a time, provided that it's given the right facts:
+- Granted minutes aren't taken away. A session only ends early if its own patron finishes or its own
+  terminal fails, and a patron who frees an accessible desk keeps their end time and their warning.
+- Nobody is signed out at a time limit until they've been warned for five minutes in all. The end of
+  a part has a whole warning of its own.
+- A session in its last five minutes is extended unless its desk is needed, or a booking, the daily
+  limit or closing is at most five minutes off.
+- A patron keeps exactly their unused minutes after a failure or a part, and exactly the rest of a
+  booking whose desk is out of order. They get just those minutes back, unless the library closes
+  first.
+- A desk that's offered goes to someone if it suits anyone, and nobody is seated out of turn. Its own
+  patron goes first, then the earliest with kept minutes, then the earliest who needs an accessible
+  desk, and then the earliest of the rest.
+- Empty desks, and the sessions that could make way, are put in the order that NOTES.md gives, apart
+  from its last tie-break.
+- No two bookings overlap at a desk or for a patron, and none is dropped before it's used or its hold
+  is over. A walk-in's session, a replacement or an ordinary extension stops short of the desk's next
+  booking. At a desk that a move has just freed, that's only tested.
+- A patron who's at their booked desk when the booking starts, and not for a part, is granted all of
+  it.
+- A booking that's made during the day is declined for the four reasons above, and for no other.
+- A move is always to a spare desk, and never runs into its next booking. Who may move, how long they
+  get and who chooses first are as "Moves" says above.
+- The report makes a section for every patron whose day differs, and its first decision is about all
+  of those whose days differ earliest.
 
 ## What's only tested
-- How those decisions are put together into a minute and a day: the order of the steps, going
-  through the sorted lists in order, giving booked desks back to their patrons and then those who
-  keep minutes the first choice of empty desks, ending each part when it's over, judging whether a
-  desk is needed, and turning patrons away. An independent referee holds hundreds of days to rules 1
-  to 5, 7, 8, 10 and 11 in NOTES.md, and on hundreds every decision is compared with a slow,
-  plain scheduler's.
-- Which reason is given for a warning, and otherwise for a sign-out, which decides who may move
-  instead.
-- That minutes stay a booking's from one desk to the next, and that none is charged twice.
-- That a patron who comes for a booking gets the desk on time, and that a used booking stops holding
-  it.
-- The counts of a patron's kept and set-aside minutes, which can decide whether a booking is taken.
-- That a spare desk is of no use to anyone who's waiting, that every accessible desk is tried and a
-  freed one goes to someone who needs it, and that a spare desk stays on offer until it's taken.
-- That a booking is heard of at the right point of the right minute, and changes nobody's day before
-  then (rule 9). So are what a waiting walk-in has left to spend once they've booked, and how a
-  visit for a declined booking goes.
-- All of the C, including the old scheduler and the records of sessions and daily minutes.
-- The patrons' behavior, and reading, saving and inventing days.
-- The report's text, the counts of harm, and the summary and its totals.
+`stet test --scripts` runs the tests. They're all that checks the following:
+- That the proved decisions are made in the right order and with the right facts, so that the rules
+  hold over a whole day. That includes judging whether a desk is needed or wanted for a move, ending
+  each part on time, and turning patrons away. An independent referee holds hundreds of days to rules
+  1 to 5, 7, 8, 10 and 11 in NOTES.md, and on hundreds every decision is compared with that of a slow,
+  plain scheduler.
+- That the right reason is given for a warning or a sign-out, which decides who may move instead.
+- That a patron's kept and set-aside minutes are counted correctly, and that none is charged twice.
+- That a patron who comes for a booking gets the desk on time, that minutes stay a booking's from one
+  desk to the next, and that a used booking stops holding its desk.
+- That a booking changes nobody's day until it's made, and that a visit for a declined one goes as a
+  walk-in's does.
+- That the C code is right, both the old scheduler and the records.
+- That patrons behave as described, and that days are read, saved and invented correctly.
+- That the report's words, counts and totals are right.
 
 As the program runs, the C records also refuse a grant beyond the daily minutes, two patrons at one
 desk, and a session at a terminal that's out of order.
+
+## Where things are
+The older C code is in legacy/. The new scheduler's minute is in src/new_scheduler.stet, each of its
+jobs has a file in src/new_scheduler/, and the rules that they apply are in sessions.stet,
+waiting.stet, moves.stet and diary.stet. To find the tests of a rule, look in src/by_rule/. The referee
+is src/referee.tests, and the plain scheduler is src/model.tests. Both have to stay apart from the
+code that they check.

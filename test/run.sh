@@ -32,7 +32,7 @@ expect_exit 0 "$PROGRAM" day
 diff expected out
 expect_line out '^The first decision that separates them, at '
 
-# With no options, it prints the patron whom README.md shows.
+# With no options, it always invents the same day.
 cat > expected <<'END'
 Grace: works 36 minutes more under the new
            old                             new
