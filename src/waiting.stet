@@ -262,6 +262,7 @@ pub fn WaitingList.find_next(self, opening: Opening) -> Size? {
     }
   }
 
+  // Nor is anyone who's owed the desk passed over for someone further down the list.
   claim if result is some(chosen) {
     every waiter in @waiters[..chosen] { not waiter.is_owed_this_desk(opening) }
   }

@@ -75,6 +75,7 @@ fn NewScheduler.seat_replacements(edit self, round: Round, edit unfilled: List<O
 fn NewScheduler.fill(edit self, opening: Opening) {
   proved require opening.is_accessible == @is_accessible(opening.desk)
 
+  claim before NewScheduler.seat(_, _, given) { given == opening }
   claim if succeeds and (old @waiting).find_next(opening) is some(place) {
     NewScheduler.seat(_, place, opening) called
   }
